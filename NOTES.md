@@ -1,0 +1,42 @@
+# Notes
+
+## Open questions
+The brief is silent on these. Each says what the app does until the owner decides otherwise.
+
+- **Who signs a joint when one member owns both modules?** Nobody approves their own, so a track inspector or a coordinator stands in for the neighbor.
+- **Who inspects an inspector's own module?** Another inspector of the same kind. If the club has none, the layout says so, and the coordinator appoints one.
+- **May a signer wave through something that's out of tolerance?** No. They can only send it back.
+- **If a measurement is changed and then changed back, does the signature return?** No, it stays canceled. But someone who was looking at the first values all along may still sign, since those are the values that they examined.
+- **Should the coordinator have to accept a place first?** No. A module takes its place when it's submitted, even between two cleared modules, and the form warns what that cancels.
+
+## Who may do what
+- **A visitor** can only sign in or reset a password. Members are invited by a coordinator.
+- **Every member** sees every show, module, signature and history. They submit modules, change and withdraw their own, and sign for the modules next to theirs.
+- **A track inspector** also signs for curves, track positions and rail heights. **A wiring inspector** signs for wiring.
+- **A coordinator** adds, edits and deletes shows, reorders a lineup, takes any module out, manages people and loads the sample club. Only they see email addresses. They can't change anyone else's measurements, or sign as an inspector.
+
+## Rules that always hold
+1. A module is cleared exactly when all its signatures are current approvals: track, wiring, and one from the neighbor on each side that has one.
+2. Nobody signs for their own module.
+3. A signature is in the name of whoever gave it, and only the right person can give it.
+4. A signature covers only what its signer examined. It's canceled when that changes, and otherwise it stands.
+   - The track inspector examines the tightest curve, and the tracks and rail height at both ends.
+   - The wiring inspector examines the wiring.
+   - A neighbor examines the two ends that meet, and so a different neighbor has to sign afresh.
+5. Signing for details that have since changed is refused, and alters nothing.
+6. Approvals come in order: track, then wiring, then the two neighbors in either order.
+7. Nothing outside the club's tolerances is approved.
+8. A module's two inspections are passed by two different people.
+9. Only its owner submits or changes a module, and only they or a coordinator take it out.
+10. Only a coordinator manages shows or reorders a lineup.
+11. Once a show is over, its lineup and signatures don't change.
+
+## Other rules
+- A joint has two signatures, one for each module. Moving one of its ends cancels both.
+- Nobody signs for a module's name or length, so changing those cancels nothing.
+- Sending a module back takes a written reason. It then waits on its owner, until they change what was examined or reply and ask for another look.
+- A signer can change their mind: they may send back what they approved, or approve what they sent back. So may another inspector of the same kind.
+- A decision is also refused if someone else has decided the same step since it was shown.
+- A signature stands if its signer later loses their role or leaves.
+- A show is over when its last day has ended in every time zone. A coordinator can reopen it by moving its dates, and can't give a show dates that have passed.
+- A lineup holds up to 60 modules, and an end up to 4 tracks, at least 30 mm apart. Two modules in a show can't share a name.
