@@ -1,0 +1,80 @@
+// Two ends that meet, and how far they are from matching.
+import ./design { End, Millimeters, TrackPosition }
+
+pub const max_track_offset: Millimeters = 1.0
+pub const max_rail_step: Millimeters = 0.5
+
+// `west` is the end that lies west of the joint, so it's that module's east end.
+pub data Joint { west: End, east: End }
+
+// What happens to a track at a joint.
+pub data Crossing =
+  | pair(west: TrackPosition, east: TrackPosition)
+  | west_only(TrackPosition)
+  | east_only(TrackPosition)
+
+pub fn Joint.rail_step(self) -> Millimeters { (@west.rail_height - @east.rail_height).abs() }
+
+pub fn Joint.fits(self) -> Bool {
+  // No train runs off a joint that fits, whichever way it's going.
+  claim if result {
+    (every here in @west.tracks {
+      any there in @east.tracks { -1.0 <= here - there <= 1.0 }
+    })
+      and (every here in @east.tracks {
+        any there in @west.tracks { -1.0 <= here - there <= 1.0 }
+      })
+      and -0.5 <= @west.rail_height - @east.rail_height <= 0.5
+  }
+
+  claim if @west == @east { result }
+
+  @rail_step() <= max_rail_step
+    and @west.tracks.size == @east.tracks.size
+    and every i in 0..@west.tracks.size {
+      (@west.tracks[i] - @east.tracks[i]).abs() <= max_track_offset
+    }
+}
+
+// Pairs the tracks from front to back. If one end has more, those that are left over are chosen so
+// that the rest line up best.
+pub fn Joint.crossings(self) -> List<Crossing> { pair_up(@west.tracks, @east.tracks) }
+
+fn pair_up(west: [TrackPosition], east: [TrackPosition]) -> List<Crossing> {
+  if east.is_empty() { return west.map(track => Crossing.west_only(track)) }
+  if west.is_empty() { return east.map(track => Crossing.east_only(track)) }
+
+  paired = [Crossing.pair(west[0], east[0])] + pair_up(west[1..], east[1..])
+  if west.size == east.size { return paired }
+
+  skipped = if west.size > east.size {
+    [Crossing.west_only(west[0])] + pair_up(west[1..], east)
+  } else {
+    [Crossing.east_only(east[0])] + pair_up(west, east[1..])
+  }
+
+  if total_offset(skipped) < total_offset(paired) { skipped } else { paired }
+}
+
+fn total_offset(crossings: [Crossing]) -> Millimeters { crossings.sum(it => it.offset() else 0) }
+
+// This is none for a track that has nothing to meet.
+pub fn Crossing.offset(self) -> Millimeters? {
+  if self is :pair(west, east) { (west - east).abs() } else { none }
+}
+
+pub fn Crossing.fits(self) -> Bool { @offset() is some(offset) and offset <= max_track_offset }
+
+// A sentence for each mismatch that's out of tolerance.
+pub fn Joint.faults(self) -> List<Text> {
+  var found = @crossings().filter(it => not it.fits()).map(it => it.description())
+  if @rail_step() > max_rail_step { found.push("The rail heights differ by {@rail_step()} mm.") }
+  found
+}
+
+fn Crossing.description(self) -> Text {
+  match self {
+    :pair(west, east) => "The tracks at {west} and {east} mm miss by {(west - east).abs()} mm."
+    :west_only(track) | :east_only(track) => "The track at {track} mm has nothing to meet."
+  }
+}

@@ -1,0 +1,47 @@
+import ./design { Tracks }
+
+fn joint(west: Tracks, east: Tracks, east_height: Millimeters = 8) -> Joint {
+  Joint {
+    west: End { tracks: west, rail_height: 8 },
+    east: End { tracks: east, rail_height: east_height },
+  }
+}
+
+test "a joint fits up to the tolerances, and not a tenth beyond" {
+  expect joint([100, 150], [101, 149], east_height: each(7.5, 8.5)).fits()
+  expect joint([100, 150], [100, 151.1]).faults()
+    == ["The tracks at 150.0 and 151.1 mm miss by 1.1 mm."]
+  expect joint([100], [100], east_height: each(7.4, 8.6)).faults()
+    == ["The rail heights differ by 0.6 mm."]
+}
+
+test "the track that's left over is the one that lines up worst" {
+  expect joint([50, 100, 150], [102, 150]).crossings()
+    == [:west_only(50), :pair(100, 102), :pair(150, 150)]
+  expect joint([100, 200], [100, 150, 200]).crossings()
+    == [:pair(100, 100), :east_only(150), :pair(200, 200)]
+  expect joint([], [100]).faults() == ["The track at 100.0 mm has nothing to meet."]
+}
+
+// Each track is within 1.2 mm of a multiple of 50, so that many pairs are near the tolerance.
+type Nudge = Int where -12 <= it <= 12
+
+fn nudged_tracks(nudges: [Nudge?]) -> Tracks {
+  var tracks = List<TrackPosition>()
+  for i, nudge in nudges {
+    if nudge is some(tenths) { tracks.push(Millimeters.units(500 * (i + 1) + tenths)) }
+  }
+
+  tracks
+}
+
+test "every track is drawn once, and a joint has faults exactly when it doesn't fit" (
+  west: [Nudge?; 4],
+  east: [Nudge?; 4],
+  step: Nudge,
+) {
+  tried = joint(nudged_tracks(west), nudged_tracks(east), Millimeters.units(80 + step))
+  expect tried.faults().is_empty() == tried.fits()
+  expect tried.crossings().count(it => it is not :east_only(_)) == tried.west.tracks.size
+  expect tried.crossings().count(it => it is not :west_only(_)) == tried.east.tracks.size
+}
