@@ -41,6 +41,8 @@ pub fn Joint.fits(self) -> Bool {
 pub fn Joint.crossings(self) -> List<Crossing> { pair_up(@west.tracks, @east.tracks) }
 
 fn pair_up(west: [TrackPosition], east: [TrackPosition]) -> List<Crossing> {
+  claim terminates
+
   if east.is_empty() { return west.map(track => Crossing.west_only(track)) }
   if west.is_empty() { return east.map(track => Crossing.east_only(track)) }
 

@@ -1,5 +1,6 @@
 // A show, as it's saved.
 import time
+import ./lineup { Lineup }
 
 // A form shows the message that follows each `where`.
 pub type ShowName = Text
@@ -9,7 +10,7 @@ pub type Venue = Text where it.char_count() <= 100, "Keep the venue to 100 chara
 
 pub data ShowDetails { name: ShowName, venue: Venue, first_day: time.Date, last_day: time.Date }
 
-pub data Show { details: ShowDetails }
+pub data Show { details: ShowDetails, lineup: Lineup = Lineup {} }
 
 // The server doesn't know where a show is held, so its last day lasts until it has ended in every
 // time zone, which is at noon UTC on the day after.

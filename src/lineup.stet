@@ -1,0 +1,91 @@
+// A show's modules from west to east, and the latest signature in each of their slots.
+import ../share/design { Note }
+import ../share/subject { Module, Slot, Step, Subject, position_of, subject_of }
+
+pub type Verdict = approved | sent_back
+
+// A signature is `canceled` when what it examined changes. One that sent a module back is
+// `answered` when the owner replies, and asks for another look.
+pub data Standing = current | canceled | answered(reply: Note)
+
+pub data Signature {
+  id: Text,
+  signer_id: Text,
+  signed_at: Moment,
+  examined: Subject,
+  verdict: Verdict,
+  note: Note,
+  standing: Standing = :current,
+}
+
+pub data Lineup { modules: List<Module> = [], signatures: Map<Slot, Signature> = Map() }
+
+pub fn Lineup.module(self, id: Str) -> Module? { @modules[try position_of(@modules, id)] }
+
+pub fn Lineup.needs(self, slot: Slot) -> Bool { subject_of(@modules, slot) is not none }
+
+// The slot's signature, if it still stands for the details as they are now.
+pub fn Lineup.current(self, slot: Slot) -> Signature? {
+  signature = try @signatures.get(slot)
+  is_current = signature.standing is :current and subject_of(@modules, slot) == signature.examined
+  if is_current { signature } else { none }
+}
+
+pub fn Lineup.approver_id(self, slot: Slot) -> Text? {
+  signature = try @current(slot)
+  if signature.verdict is :approved { signature.signer_id } else { none }
+}
+
+pub fn Lineup.is_approved(self, slot: Slot) -> Bool { @approver_id(slot) is not none }
+
+pub fn Lineup.is_cleared(self, module_id: Str) -> Bool {
+  claim result
+    == (position_of(@modules, module_id) is some(at)
+      and @has_current_approval(module_id, :track)
+      and @has_current_approval(module_id, :wiring)
+      and (at == 0 or @has_current_approval(module_id, :west))
+      and (at == @modules.size - 1 or @has_current_approval(module_id, :east)))
+
+  @module(module_id) is not none and Step.all.all(step => {
+    slot = Slot { module_id, step }
+    not @needs(slot) or @is_approved(slot)
+  })
+}
+
+spec fn Lineup.has_current_approval(self, module_id: Str, step: Step) -> Bool {
+  @signatures.get(Slot { module_id, step }) is some(signature)
+    and signature.verdict is :approved
+    and signature.standing is :current
+    and subject_of(@modules, Slot { module_id, step }) == signature.examined
+}
+
+// The first of the module's earlier steps that hasn't been approved.
+pub fn Lineup.held_by(self, slot: Slot) -> Step? {
+  Step.all.first_where(
+    step => step.stage < slot.step.stage and not @is_approved(Slot { ..slot, step })
+  )
+}
+
+// Every change to the modules goes through here, whether one is added, edited, moved or taken out.
+pub fn Lineup.set_modules(edit self, modules: List<Module>) {
+  claim identical(@modules, modules)
+  claim every slot: Slot {
+    identical(
+      @signatures.get(slot),
+      (old @signatures).get(slot).map(signature => {
+        if subject_of(modules, slot) == signature.examined {
+          signature
+        } else {
+          signature.as_canceled()
+        }
+      }),
+    )
+  }
+
+  @modules = modules
+  for slot, edit signature in @signatures {
+    if subject_of(modules, slot) != signature.examined { signature.standing = :canceled }
+  }
+}
+
+pub fn Signature.as_canceled(self) -> Signature { Signature { ..self, standing: :canceled } }
