@@ -3,8 +3,12 @@
 import server/members
 import server/saved_state
 import server/store
+import ../share/subject { Slot }
+import ./lineup { Lineup, Signature }
 import ./roles { Role }
 import ./show { Show }
+import ./show_rules
+import ./signers { Actor }
 
 // A form shows the message that follows each `where`.
 pub type UserName = Text
@@ -47,7 +51,71 @@ pub State is saved_state.Stored {
 
     same_shows = shows.all_changes(before.shows, (_, was, now) => was?.details == now?.details)
     tx.guard_rule("only a coordinator manages shows", is_coordinator or same_shows)
+
+    past_is_kept = shows.all_changes(before.shows, (_, old_show, new_show) => {
+      (some(was), some(now)) = (old_show, new_show) else return true
+      not was.details.is_over(tx.now) or was.lineup == now.lineup
+    })
+
+    tx.guard_rule("a show that's over keeps its lineup", past_is_kept)
+
+    actor = Actor { id: tx.user_id, role: roles.with_rank(tx.role) }
+    by_owners =
+      all_lineups(before, after, (was, now) => show_rules.only_owners_write(was, now, actor))
+    tx.guard_rule("only its owner submits or changes a module", by_owners)
+
+    arranged = all_lineups(
+      before,
+      after,
+      (was, now) => show_rules.only_coordinators_arrange(was, now, actor),
+    )
+    tx.guard_rule("only a coordinator moves modules, or takes out another's", arranged)
+
+    not_own = all_given(before, after, (lineup, slot, signature) => {
+      lineup.module(slot.module_id) is some(module) and module.owner_id != signature.signer_id
+    })
+
+    tx.guard_rule("nobody signs for their own module", not_own)
+
+    by_signer = all_given(before, after, (lineup, slot, signature) => {
+      signature.signer_id == actor.id and signers.is_signer(lineup, slot, actor)
+    })
+
+    tx.guard_rule("only the right person signs, in their own name", by_signer)
+
+    in_order = all_given(before, after, (lineup, slot, signature) => {
+      signature.verdict is :sent_back or lineup.held_by(slot) is none
+    })
+
+    tx.guard_rule("approvals come in order", in_order)
+
+    in_tolerance = all_given(before, after, (_, _, signature) => {
+      signature.verdict is :sent_back or signature.examined.faults().is_empty()
+    })
+
+    tx.guard_rule("nothing out of tolerance is approved", in_tolerance)
+
+    are_current =
+      all_lineups(before, after, (was, now) => was == now or show_rules.covers_current_details(now))
+    tx.guard_rule("a signature is canceled when what it examined changes", are_current)
+
+    others_stand = all_lineups(before, after, show_rules.other_approvals_stand)
+    tx.guard_rule("the other approvals stand", others_stand)
   }
+}
+
+// Tests the lineup of each show that has changed, as it was and as it is now.
+fn all_lineups(before: State, after: State, is_allowed: fn(Lineup, Lineup) -> Bool) -> Bool {
+  after.shows.all_changes(before.shows, (_, old_show, new_show) => {
+    now = new_show else return true
+    is_allowed(old_show?.lineup else Lineup {}, now.lineup)
+  })
+}
+
+fn all_given(before: State, after: State, is_allowed: fn(Lineup, Slot, Signature) -> Bool) -> Bool {
+  all_lineups(before, after, (was, now) => {
+    show_rules.all_given(was, now, (slot, signature) => is_allowed(now, slot, signature))
+  })
 }
 
 pub fn State.name_of(self, member_id: Str) -> UserName {

@@ -1,14 +1,47 @@
 // These tests break each rule in `State.rules` on purpose. The mutations never do, so nothing else
 // would notice if a rule were weakened or removed.
+import ../share/subject { Step }
+import ./lineup { approval, plain_module }
 import ./shows { show_details }
 
-fn is_allowed(user_id: Str, role: Role, make_edit: fn(edit State)) -> Bool {
-  var before = State {}
-  before.shows.insert("spring", Show { details: show_details("Spring Meet") })
-  var after = copy before, tx = saved_state.fake_tx(user_id, Moment.epoch(), role.rank())
+// Ann's module has passed both inspections. Bo's has passed none, and Cy's has too tight a curve.
+fn sample_state() -> State {
+  var lineup = Lineup { modules: ["ann", "bo", "cy"].map(id => plain_module(id)) }
+  lineup.modules[2].design.tightest_curve = 600
+  approve(edit lineup, "ann", :track, "tess")
+  approve(edit lineup, "ann", :wiring, "walt")
+  var db = State {}
+  db.shows.insert("spring", Show { details: show_details("Spring Meet"), lineup })
+  db
+}
+
+fn approve(edit lineup: Lineup, module_id: Str, step: Step, signer_id: Str) {
+  slot = Slot { module_id, step }
+  lineup.signatures[slot] = approval(lineup, slot, signer_id)
+}
+
+// Gives the name of the first rule that the edit breaks.
+fn broken_rule(user_id: Str, role: Role, now: Moment, make_edit: fn(edit State)) -> Text? {
+  before = sample_state()
+  var after = copy before, tx = saved_state.fake_tx(user_id, now, role.rank())
   make_edit(edit after)
   saved_state.run_rules(before, after, edit tx)
-  tx.broken_rule is none
+  tx.broken_rule.map(rule => "{rule.text()}")
+}
+
+fn is_allowed(user_id: Str, role: Role, make_edit: fn(edit State)) -> Bool {
+  broken_rule(user_id, role, Moment.epoch(), make_edit) is none
+}
+
+fn breaks(
+  user_id: Str,
+  role: Role,
+  now: Moment = Moment.epoch(),
+  make_edit: fn(edit Lineup),
+) -> Text? {
+  broken_rule(user_id, role, now, db => {
+    _ = db.shows.update("spring", show => make_edit(edit show.lineup))
+  })
 }
 
 test "only a coordinator sets someone else's name" {
@@ -22,4 +55,57 @@ test "only a coordinator manages shows" {
   may_manage = role is :coordinator
   expect is_allowed("ann", role, db => db.shows.put(each("spring", "fall"), fall)) == may_manage
   expect is_allowed("ann", role, db => db.shows.remove("spring")) == may_manage
+}
+
+test "a show that's over keeps its lineup" {
+  later = show_details("Spring Meet").last_day.start_of_day() + 48h
+  expect breaks("tess", :track_inspector, now: later, it => approve(edit it, "bo", :track, "tess"))
+    == "a show that's over keeps its lineup"
+}
+
+test "only its owner submits or changes a module" {
+  rule = "only its owner submits or changes a module"
+  expect breaks("bo", :member, it => it.modules[1].design.length = 900) is none
+  expect breaks("di", :coordinator, it => it.modules[1].design.length = 900) == rule
+  expect breaks(each("bo", "di"), :member, it => it.modules[1].owner_id = "di") == rule
+  expect breaks("bo", :member, it => it.modules.push(plain_module("di"))) == rule
+}
+
+test "only a coordinator moves modules, or takes out another's" {
+  rule = "only a coordinator moves modules, or takes out another's"
+  expect breaks("di", :coordinator, it => it.modules.swap(1, 2)) is none
+  expect breaks("bo", :member, it => it.modules.swap(1, 2)) == rule
+  expect breaks("cy", :member, it => it.modules.truncate(2)) is none
+  expect breaks("bo", :member, it => it.modules.truncate(2)) == rule
+}
+
+test "nobody signs for their own module" {
+  expect breaks("bo", :track_inspector, it => approve(edit it, "bo", :track, "bo"))
+    == "nobody signs for their own module"
+}
+
+test "only the right person signs, in their own name" {
+  rule = "only the right person signs, in their own name"
+  expect breaks("tess", :track_inspector, it => approve(edit it, "bo", :track, "tess")) is none
+  expect breaks("tess", :track_inspector, it => approve(edit it, "bo", :track, "tom")) == rule
+  expect breaks(
+    "di",
+    each(:member, :wiring_inspector, :coordinator),
+    it => approve(edit it, "bo", :track, "di"),
+  ) == rule
+  expect breaks("bo", :member, it => approve(edit it, "ann", :east, "bo")) is none
+  expect breaks("cy", each(Role.all), it => approve(edit it, "ann", :east, "cy")) == rule
+}
+
+test "approvals come in order, and within the tolerances" {
+  expect breaks("walt", :wiring_inspector, it => approve(edit it, "bo", :wiring, "walt"))
+    == "approvals come in order"
+  expect breaks("tess", :track_inspector, it => approve(edit it, "cy", :track, "tess"))
+    == "nothing out of tolerance is approved"
+}
+
+test "a signature is canceled when what it examined changes, and only then" {
+  expect breaks("ann", :member, it => it.modules[0].design.west.tracks = [104])
+    == "a signature is canceled when what it examined changes"
+  expect breaks("di", :coordinator, it => it.signatures = Map()) == "the other approvals stand"
 }

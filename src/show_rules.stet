@@ -1,0 +1,41 @@
+// The rules about one change to a lineup. `State.rules` holds every change to them.
+import ../share/subject { Slot, subject_of }
+import ./lineup { Lineup, Signature }
+import ./signers { Actor }
+
+pub fn only_owners_write(was: Lineup, now: Lineup, actor: Actor) -> Bool {
+  now.modules.all(module => match was.module(module.id) {
+    some(earlier) => earlier == module or earlier.owner_id == module.owner_id == actor.id
+    none => module.owner_id == actor.id
+  })
+}
+
+pub fn only_coordinators_arrange(was: Lineup, now: Lineup, actor: Actor) -> Bool {
+  if actor.role is :coordinator { return true }
+  was.modules.all(module => module.owner_id == actor.id or now.module(module.id) is not none)
+    and ids_also_in(was, now) == ids_also_in(now, was)
+}
+
+fn ids_also_in(lineup: Lineup, other: Lineup) -> List<Text> {
+  lineup.modules.map(module => module.id).filter(id => other.module(id) is not none)
+}
+
+// Tests each signature that the change has given, altered or brought back.
+pub fn all_given(was: Lineup, now: Lineup, is_allowed: fn(Slot, Signature) -> Bool) -> Bool {
+  now.signatures.all((slot, signature) => {
+    signature.standing is not :current or was.signatures.get(slot) == signature or is_allowed(slot, signature)
+  })
+}
+
+pub fn covers_current_details(lineup: Lineup) -> Bool {
+  lineup.signatures.all((slot, signature) => {
+    signature.standing is not :current or subject_of(lineup.modules, slot) == signature.examined
+  })
+}
+
+// An approval only goes when what it examined changes, or a new signature takes its place.
+pub fn other_approvals_stand(was: Lineup, now: Lineup) -> Bool {
+  was.signatures.all((slot, signature) => {
+    not was.is_approved(slot) or subject_of(now.modules, slot) != signature.examined or now.current(slot) is not none
+  })
+}

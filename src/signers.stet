@@ -1,0 +1,39 @@
+// Who may sign in a slot. The mutations and `State.rules` both go by this.
+import ../share/subject { Slot, Step, neighbor_of }
+import ./lineup { Lineup }
+import ./roles { Role }
+
+pub data Actor { id: Text, role: Role }
+
+// Whether the slot is one for this person's signature, now or when its turn comes.
+pub fn is_signer(lineup: Lineup, slot: Slot, actor: Actor) -> Bool {
+  claim if result { lineup.module(slot.module_id) is some(it) and it.owner_id != actor.id }
+  claim if result and slot.step is :track { actor.role is :track_inspector }
+  claim if result and slot.step is :wiring { actor.role is :wiring_inspector }
+
+  module = lineup.module(slot.module_id) else return false
+  if module.owner_id == actor.id or passed_other_inspection(lineup, slot, actor.id) { return false }
+  if needs_stand_in(lineup, slot) { return actor.role is :track_inspector | :coordinator }
+  match slot.step {
+    :track => actor.role is :track_inspector
+    :wiring => actor.role is :wiring_inspector
+    :west | :east => neighbor_of(lineup.modules, slot)?.owner_id == actor.id
+  }
+}
+
+// When one member owns both sides of a joint, they can't sign as their own neighbor.
+pub fn needs_stand_in(lineup: Lineup, slot: Slot) -> Bool {
+  neighbor_of(lineup.modules, slot) is some(neighbor)
+    and lineup.module(slot.module_id)?.owner_id == neighbor.owner_id
+}
+
+// Roles can change, so one person could otherwise pass both inspections.
+pub fn passed_other_inspection(lineup: Lineup, slot: Slot, member_id: Str) -> Bool {
+  other_inspection(slot.step) is some(step) and lineup.approver_id(Slot { ..slot, step }) == member_id
+}
+
+table other_inspection(step: Step) -> Step? {
+  :track  => :wiring
+  :wiring => :track
+  else    => none
+}
