@@ -40,6 +40,7 @@ pub fn Joint.fits(self) -> Bool {
 // that the rest line up best.
 pub fn Joint.crossings(self) -> List<Crossing> { pair_up(@west.tracks, @east.tracks) }
 
+// allow(deep-input): an end has at most four tracks.
 fn pair_up(west: [TrackPosition], east: [TrackPosition]) -> List<Crossing> {
   claim terminates
 

@@ -1,0 +1,56 @@
+// Who may do what. Every member may read every show. Each `refusal` gives the reason why someone
+// may not act, or none if they may. The board asks these too, so the page offers only what the
+// server would allow.
+import calls
+import server/backend { Tx, User }
+import ../share/subject { Module }
+import ./roles
+import ./show { Show }
+import ./signers { Actor }
+import ./state { State }
+
+pub fn viewer(user: User) -> Actor { Actor { id: user.id, role: roles.with_rank(user.role) } }
+pub fn actor(tx: Tx) -> Actor { Actor { id: tx.user_id, role: roles.with_rank(tx.role) } }
+
+// Gives the ids and the shows, with the earliest first.
+pub fn shows(db: State) -> List<(Text, Show)> {
+  db.shows.all().map(row => (row.key(), row.value())).sorted_by(it => it.1.details.first_day)
+}
+
+pub fn show(db: State, id: Str) -> Show {
+  db.shows.get(id) else fail calls.not_found("There's no such show. It may have been deleted.")
+}
+
+// A show whose lineup can still change.
+pub fn open_show(db: State, id: Str, now: Moment) -> Show {
+  found = show(db, id)
+  if found.details.is_over(now) {
+    fail calls.forbidden("That show is over, so its lineup and signatures can't change.")
+  }
+
+  found
+}
+
+pub fn module(within: Show, id: Str) -> Module {
+  within.lineup.module(id) else fail calls.not_found("That module is no longer in the lineup.")
+}
+
+pub type ModuleAction = change | withdraw
+
+pub fn module_refusal(who: Actor, target: Module, action: ModuleAction) -> Str? {
+  module_rules(action, is_owner: target.owner_id == who.id, role: who.role)
+}
+
+// The first row that matches wins.
+table module_rules(action: ModuleAction, is_owner: Bool, role: roles.Role) -> Str? {
+  _         | true | _            => none
+  :withdraw | _    | :coordinator => none
+  :withdraw | _    | _            => "Only its owner or a coordinator can take a module out."
+  :change   | _    | _            => "Only the module's owner can do that."
+}
+
+pub fn module_for(within: Show, who: Actor, id: Str, action: ModuleAction) -> Module {
+  found = module(within, id)
+  if module_refusal(who, found, action) is some(reason) { fail calls.forbidden(reason) }
+  found
+}

@@ -1,0 +1,72 @@
+// Submitting a module, changing it and taking it out.
+import calls { Edit, Seen }
+import unicode
+import server/backend { Tx }
+import ../share/design { Design }
+import ../share/place { Place }
+import ../share/subject { Module }
+import ./access
+import ./lineup { Lineup }
+import ./state { State }
+
+const max_modules = 60
+
+// Gives the new module's id.
+export mutation submit(
+  edit db: State,
+  edit tx: Tx,
+  show_id: Text,
+  at: Place,
+  design: Design,
+) -> Text {
+  var show = access.open_show(db, show_id, tx.now)
+  if show.lineup.modules.size >= max_modules {
+    fail calls.invalid("The lineup is full. It holds {max_modules} modules.")
+  }
+
+  position = place.all_in(show.lineup.modules).find(at) else fail calls.invalid(
+    "The lineup has changed around that place. Check who your neighbors would be, and submit again."
+  )
+  module = Module { id: tx.new_id(), owner_id: tx.user_id, design }
+  check_name(show.lineup, module)
+
+  var modules = copy show.lineup.modules
+  modules.insert(position, module)
+  show.lineup.set_modules(modules)
+  db.shows.put(show_id, show)
+  module.id
+}
+
+export mutation change(
+  edit db: State,
+  edit tx: Tx,
+  show_id: Text,
+  id: Text,
+  design: Edit<Design>,
+) -> Design {
+  var show = access.open_show(db, show_id, tx.now)
+  var module = access.module_for(show, access.actor(tx), id, :change)
+  module.design = design.over(module.design)
+  check_name(show.lineup, module)
+
+  show.lineup.set_modules(show.lineup.modules.map(it => if it.id == id { module } else { it }))
+  db.shows.put(show_id, show)
+  module.design
+}
+
+export mutation withdraw(edit db: State, edit tx: Tx, show_id: Text, seen: Seen<Module>) {
+  var show = access.open_show(db, show_id, tx.now)
+  module = access.module_for(show, access.actor(tx), seen.value.id, :withdraw)
+  seen.check_unchanged(module)
+
+  show.lineup.signatures.retain((slot, _) => slot.module_id != module.id)
+  show.lineup.set_modules(show.lineup.modules.filter(it => it.id != module.id))
+  db.shows.put(show_id, show)
+}
+
+fn check_name(lineup: Lineup, module: Module) {
+  name = unicode.name_key(module.design.name)
+  if lineup.modules.any(it => it.id != module.id and unicode.name_key(it.design.name) == name) {
+    fail calls.invalid("Another module in this show has that name.", field: "name")
+  }
+}
