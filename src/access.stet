@@ -3,7 +3,8 @@
 // server would allow.
 import calls
 import server/backend { Tx, User }
-import ../share/subject { Module }
+import ../share/subject { Module, Slot }
+import ./lineup { Lineup, Verdict }
 import ./roles
 import ./show { Show }
 import ./signers { Actor }
@@ -53,4 +54,26 @@ pub fn module_for(within: Show, who: Actor, id: Str, action: ModuleAction) -> Mo
   found = module(within, id)
   if module_refusal(who, found, action) is some(reason) { fail calls.forbidden(reason) }
   found
+}
+
+pub fn signing_refusal(who: Actor, lineup: Lineup, slot: Slot, verdict: Verdict) -> Text? {
+  if not signers.is_signer(lineup, slot, who) { return why_not_signer(who, lineup, slot) }
+
+  // An approval can be taken back at any time.
+  if verdict is :sent_back and lineup.is_approved(slot) { return none }
+  lineup.held_by(slot).map(step => "The {step.title.lower_ascii()} has to be passed first.")
+}
+
+fn why_not_signer(who: Actor, lineup: Lineup, slot: Slot) -> Text {
+  if lineup.module(slot.module_id)?.owner_id == who.id {
+    "You can't sign for your own module."
+  } else if signers.needs_stand_in(lineup, slot) {
+    "One member owns both modules, so a track inspector or a coordinator signs for this joint."
+  } else if slot.step is :west | :east {
+    "Only the owner of the module to the {slot.step.name} can sign for this joint."
+  } else if signers.passed_other_inspection(lineup, slot, who.id) {
+    "You passed this module's other inspection, and it needs two inspectors."
+  } else {
+    "Only a {slot.step.name} inspector can sign for this."
+  }
 }

@@ -1,27 +1,33 @@
 // A show as the page sees it, with a sign-off sheet for each module.
 import server/backend { Now, User }
-import ../share/subject { Module }
+import server/http { Request }
+import ../share/subject { Module, slots_of }
 import ./access
+import ./lines { Line }
+import ./people
 import ./show { Show, ShowDetails }
 import ./signers { Actor }
-import ./state { State }
+import ./state { database, State }
 
-pub data Sheet { module: Module, owner: Text, is_mine: Bool, is_cleared: Bool, may_change: Bool, may_withdraw: Bool }
+pub data Sheet { module: Module, owner: Text, is_mine: Bool, is_cleared: Bool, lines: List<Line>, may_change: Bool, may_withdraw: Bool }
 
 // `sheets` are in the lineup's order.
 pub data Board { key id: Text, details: ShowDetails, is_over: Bool, sheets: List<Sheet> }
 
-export query one(user: User, db: State, now: Now, show_id: Text) -> Board {
-  board(db, access.viewer(user), now, show_id, access.show(db, show_id))
+export query one(user: User, request: Request, now: Now, show_id: Text) -> Board {
+  (viewer, roster) = (access.viewer(user), people.roster())
+  database.read(request, db => board(db, viewer, roster, now, show_id, access.show(db, show_id)))
 }
 
-fn board(db: State, viewer: Actor, now: Moment, id: Str, show: Show) -> Board {
+fn board(db: State, viewer: Actor, roster: [Actor], now: Moment, id: Str, show: Show) -> Board {
   is_over = show.details.is_over(now)
+  context = lines.Context { lineup: show.lineup, viewer, roster, is_over }
   sheets = show.lineup.modules.map(module => Sheet {
     module,
     owner: db.name_of(module.owner_id),
     is_mine: module.owner_id == viewer.id,
     is_cleared: show.lineup.is_cleared(module.id),
+    lines: slots_of(module.id).filter_map(slot => lines.line(db, context, slot)),
     may_change: not is_over and access.module_refusal(viewer, module, :change) is none,
     may_withdraw: not is_over and access.module_refusal(viewer, module, :withdraw) is none,
   })

@@ -1,14 +1,18 @@
 // A small club for scenes to start from. Its helpers find a module by its name.
-import calls { Edit }
+import calls { Edit, ExportCall, Seen }
 import server/scenarios { TestClient }
 import ../share/design { Design }
 import ../share/place { Place }
 import ../share/standard { usual_design }
+import ../share/subject { Step }
 import ./account { signed_in }
 import ./boards { Board, Sheet }
+import ./lines { Line }
+import ./lineup { Verdict }
 import ./modules
 import ./people { invited }
 import ./shows { show_details }
+import ./signing
 
 // Tess inspects track, and Walt inspects wiring.
 pub data Club { show_id: Text, coordinator: TestClient, tess: TestClient, walt: TestClient, ann: TestClient, bo: TestClient, cy: TestClient }
@@ -57,3 +61,29 @@ pub fn Club.change(self, owner: TestClient, name: Str, make_edit: fn(edit Design
   make_edit(edit changed)
   _ = owner.send(Server.modules.change(@show_id, module.id, Edit.of(module.design, changed)))
 }
+
+pub fn Club.line_for(self, viewer: TestClient, name: Str, step: Step) -> Line {
+  @sheet_for(viewer, name).lines.first_where(it => it.step == step) else panic("it isn't needed")
+}
+
+pub fn Club.line(self, name: Str, step: Step) -> Line { @line_for(@coordinator, name, step) }
+
+// A decision on the details as they are now, which can be sent later.
+pub fn Club.deciding(self, name: Str, step: Step, verdict: Verdict = :approved, note: Str = "") -> ExportCall<()> {
+  Server.signing.sign(@show_id, Seen.of(@line(name, step).review), verdict, note)
+}
+
+pub fn Club.inspect(self, name: Str) {
+  @tess.send(@deciding(name, :track))
+  @walt.send(@deciding(name, :wiring))
+}
+
+pub fn Club.clear_all(self) {
+  for name in @order() { @inspect(name) }
+  @bo.send(@deciding("Alder", :east))
+  @cy.send(@deciding("Birch", :east))
+  @ann.send(@deciding("Birch", :west))
+  @bo.send(@deciding("Cedar", :west))
+}
+
+pub fn Club.statuses(self, name: Str) -> Text { @sheet(name).lines.map(it => it.status.name).join(" ") }

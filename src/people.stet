@@ -9,6 +9,7 @@ import server/members
 import server/password_reset
 import ./account_mail
 import ./roles { Role }
+import ./signers { Actor }
 import ./state { database, State, UserName }
 
 // If no coordinator can sign in, a new ADMIN_EMAIL adds another, who can then disable the old ones.
@@ -20,6 +21,12 @@ pub fn add_first_coordinator() {
     Role.coordinator.rank(),
     (draft, coordinator) => { draft.state.names.insert(coordinator.id, "Coordinator") },
   )
+}
+
+// Everyone who hasn't been disabled, and so could be asked to sign.
+pub fn roster() -> List<Actor> {
+  enabled = database.members().list().items.filter(member => not member.disabled)
+  enabled.map(member => Actor { id: member.id, role: roles.with_rank(member.role) })
 }
 
 pub data Person {

@@ -1,0 +1,87 @@
+// One line of a module's sheet, as the page sees it: where it stands, and whom it's waiting on.
+import ../share/subject { Slot, Step, Subject }
+import ./access
+import ./lineup { Lineup, Standing, Verdict }
+import ./signers { Actor }
+import ./signing { Review }
+import ./state { State }
+
+// A line is `held` while an earlier step hasn't been approved.
+pub type Status = approved | sent_back | ready | held
+
+pub data ShownSignature { signer: Text, signed_at: Moment, examined: Subject, verdict: Verdict, note: Text, standing: Standing }
+
+// Any one of `waiting_on` can move the line along. If the club has nobody who can, that says who's
+// needed instead.
+pub data Line {
+  key step: Step,
+  review: Review,
+  status: Status,
+  signature: ShownSignature?,
+  waiting_on: List<Text>,
+  needs_stand_in: Bool,
+  is_my_turn: Bool,
+  may_approve: Bool,
+  may_send_back: Bool,
+}
+
+pub data Context { lineup: Lineup, viewer: Actor, roster: List<Actor>, is_over: Bool }
+
+// This is none for a slot that needs no signature.
+pub fn line(db: State, context: Context, slot: Slot) -> Line? {
+  Context { lineup, viewer, is_over, .. } = context
+  review = try signing.review_of(lineup, slot)
+  status = status_of(lineup, slot)
+  Line {
+    step: slot.step,
+    review,
+    status,
+    signature: shown_signature(db, lineup, slot),
+    waiting_on: if is_over or status is :approved { [] } else { waiting_on(db, context, slot) },
+    needs_stand_in: signers.needs_stand_in(lineup, slot),
+    is_my_turn: not is_over and is_turn_of(lineup, slot, viewer),
+    may_approve: status is not :approved and context.may_sign(slot, :approved) and review.subject.faults().is_empty(),
+    may_send_back: status is not :sent_back and context.may_sign(slot, :sent_back),
+  }
+}
+
+fn Context.may_sign(self, slot: Slot, verdict: Verdict) -> Bool {
+  not @is_over and access.signing_refusal(@viewer, @lineup, slot, verdict) is none
+}
+
+fn status_of(lineup: Lineup, slot: Slot) -> Status {
+  match lineup.current(slot)?.verdict {
+    some(:approved) => :approved
+    some(:sent_back) => :sent_back
+    none => if lineup.held_by(slot) is none { :ready } else { :held }
+  }
+}
+
+fn is_turn_of(lineup: Lineup, slot: Slot, member: Actor) -> Bool {
+  match status_of(lineup, slot) {
+    :ready => signers.is_signer(lineup, slot, member)
+    :sent_back => lineup.module(slot.module_id)?.owner_id == member.id
+    :approved | :held => false
+  }
+}
+
+fn waiting_on(db: State, context: Context, slot: Slot) -> List<Text> {
+  var next = copy slot
+  if context.lineup.current(slot) is none and context.lineup.held_by(slot) is some(step) { next.step = step }
+
+  members = context.roster.filter(member => is_turn_of(context.lineup, next, member))
+  if members.is_empty() { return [missing_person(context.lineup, next)] }
+  members.map(member => Text(db.name_of(member.id)))
+}
+
+fn missing_person(lineup: Lineup, slot: Slot) -> Text {
+  is_ready = status_of(lineup, slot) is :ready
+  if is_ready and slot.step is :wiring { return "a new wiring inspector" }
+  if is_ready and (slot.step is :track or signers.needs_stand_in(lineup, slot)) { return "a new track inspector" }
+  "an owner who has left"
+}
+
+fn shown_signature(db: State, lineup: Lineup, slot: Slot) -> ShownSignature? {
+  it = try lineup.signatures.get(slot)
+  ShownSignature { signer: db.name_of(it.signer_id), signed_at: it.signed_at, examined: it.examined, verdict: it.verdict, note: it.note, standing: it.standing }
+}

@@ -1,0 +1,99 @@
+// Approving a module or sending it back, and its owner's reply.
+import calls { Seen }
+import server/backend { Tx }
+import ../share/design { Note }
+import ../share/subject { Slot, Subject, subject_of }
+import ./access
+import ./lineup { Lineup, Signature, Verdict }
+import ./state { State }
+
+// All that a decision depends on: what there is to examine, and which signature is there already.
+// The page passes back the one that it showed, so a change to anything else doesn't get in the way.
+pub data Review { slot: Slot, subject: Subject, signature_id: Text? }
+
+pub fn review_of(lineup: Lineup, slot: Slot) -> Review? {
+  Review {
+    slot,
+    subject: try subject_of(lineup.modules, slot),
+    signature_id: lineup.signatures.get(slot)?.id,
+  }
+}
+
+export mutation sign(
+  edit db: State,
+  edit tx: Tx,
+  show_id: Text,
+  seen: Seen<Review>,
+  verdict: Verdict,
+  note: Note,
+) {
+  var show = access.open_show(db, show_id, tx.now)
+  Review { slot, subject: examined, .. } = unchanged_review(show.lineup, seen)
+  if access.signing_refusal(access.actor(tx), show.lineup, slot, verdict) is some(reason) {
+    fail calls.forbidden(reason)
+  }
+
+  check_grounds(examined, verdict, note)
+  show.lineup.signatures[slot] = Signature {
+    id: tx.new_id(),
+    signer_id: tx.user_id,
+    signed_at: tx.now,
+    examined,
+    verdict,
+    note,
+  }
+
+  db.shows.put(show_id, show)
+}
+
+// For a fault that was mended with no change to the measurements, such as a loose feeder.
+export mutation ask_again(
+  edit db: State,
+  edit tx: Tx,
+  show_id: Text,
+  seen: Seen<Review>,
+  reply: Note,
+) {
+  var show = access.open_show(db, show_id, tx.now)
+  slot = unchanged_review(show.lineup, seen).slot
+  _ = access.module_for(show, access.actor(tx), slot.module_id, :change)
+  if reply.is_blank() {
+    fail calls.invalid("Say what you've done about it.", field: "reply")
+  }
+
+  if show.lineup.current(slot) is some(signature) and signature.verdict is :sent_back {
+    show.lineup.signatures[slot] = Signature { ..signature, standing: :answered(reply) }
+    db.shows.put(show_id, show)
+  } else {
+    fail calls.invalid("That step isn't waiting on you.")
+  }
+}
+
+fn unchanged_review(lineup: Lineup, seen: Seen<Review>) -> Review {
+  claim if succeeds {
+    result == seen.value and subject_of(lineup.modules, result.slot) == result.subject
+  }
+
+  current = review_of(lineup, seen.value.slot)
+    else fail calls.invalid("The lineup has changed, and there's no longer anything to sign there.")
+  seen.check_unchanged(
+    current,
+    message: if current.subject == seen.value.subject {
+      "Someone has signed this since you looked, so nothing was saved. Read what they decided first."
+    } else {
+      "These details have changed since you looked, so nothing was saved. Check them again."
+    },
+  )
+
+  current
+}
+
+fn check_grounds(examined: Subject, verdict: Verdict, note: Str) {
+  if verdict is :approved and examined.faults().first() is some(fault) {
+    fail calls.invalid("This is outside the club's tolerances, so it can't be approved. {fault}")
+  }
+
+  if verdict is :sent_back and note.is_blank() {
+    fail calls.invalid("Tell the owner what needs to change.", field: "note")
+  }
+}
