@@ -40,3 +40,4 @@ The brief is silent on these. Each says what the app does until the owner decide
 - A signature stands if its signer later loses their role or leaves.
 - A show is over when its last day has ended in every time zone. A coordinator can reopen it by moving its dates, and can't give a show dates that have passed.
 - A lineup holds up to 60 modules, and an end up to 4 tracks, at least 30 mm apart. Two modules in a show can't share a name.
+- The sample show arrives with its members' modules and signatures already in it, which is the one exception to rules 3 and 9. Sample members are ordinary members until the sample is removed, and what they did in other shows stays.

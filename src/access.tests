@@ -32,7 +32,7 @@ test "only a coordinator can tell what a member's email address is" with scenari
 const only_for_members = """
   /_calls/* except /_calls/account/sign_in /_calls/reset/* /_calls/session /_calls/sign_out
   """
-const only_for_coordinators = "/_calls/people/* /_calls/shows/* except /_calls/shows/list"
+const only_for_coordinators = "/_calls/people/* /_calls/sample/* /_calls/shows/* except /_calls/shows/list"
 
 // This is called for each of two members, on one server.
 fn set_up_users(name: Str) -> Customer {
@@ -44,7 +44,7 @@ fn set_up_users(name: Str) -> Customer {
   Customer {
     people: [copy member, copy inspector],
     staff: [coordinator],
-    staff_only: ["/_calls/people/*", "/_calls/shows/add"],
+    staff_only: ["/_calls/people/*", "/_calls/sample/*", "/_calls/shows/add"],
     refused: [
       (signed_out, only_for_members),
       (leaver, only_for_members),

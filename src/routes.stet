@@ -7,6 +7,7 @@ import ./boards
 import ./modules
 import ./people
 import ./reset
+import ./sample
 import ./shows
 import ./signing
 import ./state { database }
@@ -25,6 +26,7 @@ pub fn add(edit router: backend.Router) {
   modules.add_routes(edit router)
   people.add_routes(edit router)
   reset.add_routes(edit router)
+  sample.add_routes(edit router)
   shows.add_routes(edit router)
   signing.add_routes(edit router)
   backend.add_sign_out(edit router, database)

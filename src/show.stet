@@ -15,3 +15,6 @@ pub data Show { details: ShowDetails, lineup: Lineup = Lineup {} }
 // The server doesn't know where a show is held, so its last day lasts until it has ended in every
 // time zone, which is at noon UTC on the day after.
 pub fn ShowDetails.is_over(self, now: Moment) -> Bool { now >= @last_day.start_of_day() + 36h }
+
+// No other show can get this id.
+pub const sample_show_id = "sample"

@@ -6,7 +6,7 @@ import server/store
 import ../share/subject { Slot }
 import ./lineup { Lineup, Signature }
 import ./roles { Role }
-import ./show { Show }
+import ./show { Show, sample_show_id }
 import ./show_rules
 import ./signers { Actor }
 
@@ -104,10 +104,13 @@ pub State is saved_state.Stored {
   }
 }
 
-// Tests the lineup of each show that has changed, as it was and as it is now.
+// Tests the lineup of each show that has changed, as it was and as it is now. The sample show
+// arrives with its members' modules and signatures already in it, and is held to the rules from
+// then on.
 fn all_lineups(before: State, after: State, is_allowed: fn(Lineup, Lineup) -> Bool) -> Bool {
-  after.shows.all_changes(before.shows, (_, old_show, new_show) => {
+  after.shows.all_changes(before.shows, (id, old_show, new_show) => {
     now = new_show else return true
+    if id == sample_show_id and old_show is none { return true }
     is_allowed(old_show?.lineup else Lineup {}, now.lineup)
   })
 }

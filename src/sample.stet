@@ -1,0 +1,55 @@
+// A coordinator loads the sample club to try the app, and removes it afterward.
+import calls
+import time
+import server/backend { After, Staff, Tx }
+import server/members { Member, Members, PasswordHash }
+import ./sample_club { SampleMember, sample_lineup }
+import ./show { Show, ShowDetails, sample_show_id }
+import ./signers { Actor }
+import ./state { database, State }
+
+fn sample_accounts(everyone: Members) -> List<Member> {
+  everyone.list().items.filter(member => SampleMember.all.any(it => it.email() == member.name))
+}
+
+export query is_loaded(_: Staff) -> Bool { not sample_accounts(database.members()).is_empty() }
+
+// The sample members all get `password`, so that the coordinator can sign in as each of them.
+export mutation load(_: Staff, password: Text) -> After<Loading, Text> {
+  After(Loading { password: members.hash_password(password, database) })
+}
+
+type Loading { password: PasswordHash }
+
+Loading is backend.Change {
+  fn save(self, staff: Staff, edit db: State, edit tx: Tx) -> Text {
+    if db.shows.has(sample_show_id) or not sample_accounts(tx.members).is_empty() {
+      fail calls.invalid("The sample club is already loaded.")
+    }
+
+    var added = List<Actor>()
+    for member in SampleMember.all {
+      id = members.add_account(edit tx, member.email(), @password, database).id
+      members.set_role(edit tx, id, member.role.rank(), members.as_staff(staff), database)
+      db.names.put(id, member.full_name)
+      added.push(Actor { id, role: member.role })
+    }
+
+    details = ShowDetails {
+      name: "Valley Train Show (sample)",
+      venue: "County Fairgrounds, Hall B",
+      first_day: time.date(tx.now + 24h * 26),
+      last_day: time.date(tx.now + 24h * 27),
+    }
+
+    db.shows.insert(sample_show_id, Show { details, lineup: sample_lineup(added, tx.now) })
+    sample_show_id
+  }
+}
+
+export mutation remove(staff: Staff, edit db: State, edit tx: Tx) {
+  db.shows.remove(sample_show_id)
+  for member in sample_accounts(tx.members) {
+    members.remove_account(edit tx, member.id, members.as_staff(staff), database)
+  }
+}
