@@ -9,7 +9,15 @@ import ./show { Show, ShowDetails }
 import ./signers { Actor }
 import ./state { database, State }
 
-pub data Sheet { module: Module, owner: Text, is_mine: Bool, is_cleared: Bool, lines: List<Line>, may_change: Bool, may_withdraw: Bool }
+pub data Sheet {
+  module: Module,
+  owner: Text,
+  is_mine: Bool,
+  is_cleared: Bool,
+  lines: List<Line>,
+  may_change: Bool,
+  may_withdraw: Bool,
+}
 
 // `sheets` are in the lineup's order.
 pub data Board { key id: Text, details: ShowDetails, is_over: Bool, sheets: List<Sheet> }

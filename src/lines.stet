@@ -71,7 +71,7 @@ fn waiting_on(db: State, context: Context, slot: Slot) -> List<Text> {
 
   members = context.roster.filter(member => is_turn_of(context.lineup, next, member))
   if members.is_empty() { return [missing_person(context.lineup, next)] }
-  members.map(member => Text(db.name_of(member.id)))
+  members.map(member => Text(db.name_of(member.id))).sorted()
 }
 
 fn missing_person(lineup: Lineup, slot: Slot) -> Text {

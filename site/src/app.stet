@@ -6,6 +6,7 @@ import ./layout { VisitorLayout }
 import ./account_screen
 import ./people_screen
 import ./reset_screens
+import ./show_screen
 import ./shows_screen
 import ./sign_in { SignInForm }
 

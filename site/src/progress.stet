@@ -1,0 +1,70 @@
+// How far a module or a joint has come, in the words and colors that every screen uses.
+import locale
+import ../../share/joint { Joint }
+import ../../share/subject { joint_between }
+import ../../src/boards { Sheet }
+import ../../src/lines { Line, Status }
+
+pub table status_words(status: Status) -> Str {
+  :approved  => "Approved"
+  :sent_back => "Sent back"
+  :ready     => "Ready to sign"
+  :held      => "Not yet"
+}
+
+pub table status_tone(status: Status) -> Literal {
+  :approved  => "success"
+  :sent_back => "danger"
+  :ready     => "warning"
+  :held      => "muted"
+}
+
+// One status for a whole module, or for both sides of a joint.
+pub fn overall_status(lines: [Line]) -> Status {
+  pressing: [Status] = [:sent_back, :ready, :held]
+  pressing.first_where(status => lines.any(line => line.status == status)) else :approved
+}
+
+pub fn either(names: [Text]) -> Text { locale.list(names, :disjunction) }
+
+// Everyone that these lines are waiting on, each named once.
+pub fn waiting_on(lines: [Line]) -> List<Text> {
+  var names = List<Text>()
+  for line in lines.filter(it => not it.waiting_on.is_empty()) {
+    name = either(line.waiting_on)
+    if not names.has(name) { names.push(name) }
+  }
+
+  names
+}
+
+pub data SignedJoint { joint: Joint, lines: List<Line> }
+
+// A joint has a line on each of its modules' sheets.
+pub fn SignedJoint.new(west: Sheet, east: Sheet) -> SignedJoint {
+  SignedJoint {
+    joint: joint_between(west.module, east.module),
+    lines: west.lines.filter(it => it.step is :east) + east.lines.filter(it => it.step is :west),
+  }
+}
+
+// The worst thing about a joint, in a word or two.
+pub fn fit_words(joint: Joint) -> Text {
+  if joint.fits() { return "Fits" }
+  if joint.west.tracks.size != joint.east.tracks.size {
+    return "Tracks: {joint.west.tracks.size} to {joint.east.tracks.size}"
+  }
+
+  misses = joint.crossings().filter(it => not it.fits()).filter_map(it => it.offset())
+  if misses.max() is some(offset) { "{offset} mm off" } else { "{joint.rail_step()} mm step" }
+}
+
+pub view ModuleBadge(sheet: Sheet) {
+  if sheet.is_cleared {
+    <span class="badge success">"Cleared"</span>
+  } else if overall_status(sheet.lines) is :sent_back {
+    <span class="badge danger">"Sent back"</span>
+  } else {
+    <span class="badge warning">"{sheet.lines.count(it => it.status is :approved)} of {sheet.lines.size} signed"</span>
+  }
+}
