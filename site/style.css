@@ -21,6 +21,10 @@
 .is-held { --signal: var(--unlit) }
 .is-sent_back, .misfit { --signal: var(--stop) }
 
+/* Two cards to a row, or one on a narrow screen. */
+.pairs { display: grid; grid-template-columns: minmax(0, 1fr); gap: 1rem }
+@media (min-width: 52rem) { .pairs { grid-template-columns: repeat(2, minmax(0, 1fr)) } }
+
 .lamps { display: inline-flex; gap: 3px }
 .lamp {
   display: inline-grid;

@@ -46,6 +46,7 @@ pub fn Club.sheet_for(self, viewer: TestClient, name: Str) -> Sheet {
 
 pub fn Club.sheet(self, name: Str) -> Sheet { @sheet_for(@coordinator, name) }
 pub fn Club.id(self, name: Str) -> Text { @sheet(name).module.id }
+pub fn Club.address(self, name: Str) -> Text { "/shows/{@show_id}/modules/{@id(name)}" }
 
 pub fn Club.east_end(self) -> Place {
   Place { west_id: @board(@coordinator).sheets.last()?.module.id, east_id: none }

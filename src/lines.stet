@@ -9,7 +9,14 @@ import ./state { State }
 // A line is `held` while an earlier step hasn't been approved.
 pub type Status = approved | sent_back | ready | held
 
-pub data ShownSignature { signer: Text, signed_at: Moment, examined: Subject, verdict: Verdict, note: Text, standing: Standing }
+pub data ShownSignature {
+  signer: Text,
+  signed_at: Moment,
+  examined: Subject,
+  verdict: Verdict,
+  note: Text,
+  standing: Standing,
+}
 
 // Any one of `waiting_on` can move the line along. If the club has nobody who can, that says who's
 // needed instead.
@@ -40,7 +47,9 @@ pub fn line(db: State, context: Context, slot: Slot) -> Line? {
     waiting_on: if is_over or status is :approved { [] } else { waiting_on(db, context, slot) },
     needs_stand_in: signers.needs_stand_in(lineup, slot),
     is_my_turn: not is_over and is_turn_of(lineup, slot, viewer),
-    may_approve: status is not :approved and context.may_sign(slot, :approved) and review.subject.faults().is_empty(),
+    may_approve: status is not :approved
+      and context.may_sign(slot, :approved)
+      and review.subject.faults().is_empty(),
     may_send_back: status is not :sent_back and context.may_sign(slot, :sent_back),
   }
 }
@@ -67,7 +76,9 @@ fn is_turn_of(lineup: Lineup, slot: Slot, member: Actor) -> Bool {
 
 fn waiting_on(db: State, context: Context, slot: Slot) -> List<Text> {
   var next = copy slot
-  if context.lineup.current(slot) is none and context.lineup.held_by(slot) is some(step) { next.step = step }
+  if context.lineup.current(slot) is none and context.lineup.held_by(slot) is some(step) {
+    next.step = step
+  }
 
   members = context.roster.filter(member => is_turn_of(context.lineup, next, member))
   if members.is_empty() { return [missing_person(context.lineup, next)] }
@@ -77,11 +88,21 @@ fn waiting_on(db: State, context: Context, slot: Slot) -> List<Text> {
 fn missing_person(lineup: Lineup, slot: Slot) -> Text {
   is_ready = status_of(lineup, slot) is :ready
   if is_ready and slot.step is :wiring { return "a new wiring inspector" }
-  if is_ready and (slot.step is :track or signers.needs_stand_in(lineup, slot)) { return "a new track inspector" }
+  if is_ready and (slot.step is :track or signers.needs_stand_in(lineup, slot)) {
+    return "a new track inspector"
+  }
+
   "an owner who has left"
 }
 
 fn shown_signature(db: State, lineup: Lineup, slot: Slot) -> ShownSignature? {
   it = try lineup.signatures.get(slot)
-  ShownSignature { signer: db.name_of(it.signer_id), signed_at: it.signed_at, examined: it.examined, verdict: it.verdict, note: it.note, standing: it.standing }
+  ShownSignature {
+    signer: db.name_of(it.signer_id),
+    signed_at: it.signed_at,
+    examined: it.examined,
+    verdict: it.verdict,
+    note: it.note,
+    standing: it.standing,
+  }
 }

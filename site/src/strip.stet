@@ -36,7 +36,7 @@ view JointTag(show_id: Str, west: Sheet, east: Sheet) {
   <a
     class="joint-tag is-{@status.name}"
     class.misfit={not @signed.joint.fits()}
-    href="/shows/{show_id}/modules/{west.module.id}#east"
+    href="/shows/{show_id}/modules/{west.module.id}#step-east"
     data-tip="{west.module.design.name} meets {east.module.design.name}"
   >
     <b>

@@ -1,0 +1,115 @@
+// One line of a module's sheet: what there is to examine, its signature, and what can be done next.
+import calls
+import widgets/relative_time { RelativeTime }
+import widgets/toasts
+import ../../share/subject { Subject, neighbor_of }
+import ../../src/boards { Board, Sheet }
+import ../../src/lines { Line, ShownSignature }
+import ../../src/signing
+import ./facts { Facts, Faults, changes_between }
+import ./joint_drawing { JointDrawing }
+import ./lamps { StepIcon }
+import ./progress { either, status_tone, status_words }
+
+pub view LineCard(board: Board, sheet: Sheet, line: Line) {
+  <article id="step-{line.step.name}" class="card stack line is-{line.status.name}" tabindex="-1">
+    <div class="row">
+      <span class="lamp is-{line.status.name}"><StepIcon step={line.step}/></span>
+      <h2>{line.step.title}</h2>
+      <span class="badge end {status_tone(line.status)}">{status_words(line.status)}</span>
+    </div>
+    <Examined board={board} sheet={sheet} line={line}/>
+    <Faults faults={line.review.subject.faults()}/>
+    if line.signature is some(signature) { <SignatureNote signature={signature} current={line.review.subject}/> }
+    if not line.waiting_on.is_empty() { <p class="muted waiting">{waiting_words(line, sheet.owner)}</p> }
+    <Decision show_id={board.id} line={line}/>
+  </article>
+}
+
+fn waiting_words(line: Line, owner: Str) -> Text {
+  who = if line.is_my_turn { "you" } else { either(line.waiting_on) }
+  match line.status {
+    :held => "An earlier inspection is waiting on {who}."
+    :ready if line.needs_stand_in => "Waiting on {who} to stand in, since {owner} owns both modules."
+    else => "Waiting on {who}."
+  }
+}
+
+view Examined(board: Board, sheet: Sheet, line: Line) {
+  live neighbor = neighbor_of(board.sheets.map(it => it.module), line.review.slot)
+
+  if line.review.subject is :meeting(meeting) and @neighbor is some(other) {
+    (west, east) = if line.step is :west { (other, sheet.module) } else { (sheet.module, other) }
+    <JointDrawing joint={meeting.joint} west_name={west.design.name} east_name={east.design.name}/>
+  } else {
+    <Facts subject={line.review.subject}/>
+  }
+}
+
+view SignatureNote(signature: ShownSignature, current: Subject) {
+  <div class="signature" class.canceled={signature.standing is :canceled}>
+    <p class="signed-by">
+      if signature.verdict is :approved { "Approved by " } else { "Sent back by " }
+      <cite>{signature.signer}</cite>
+      " "
+      <RelativeTime at={signature.signed_at} is_past={true}/>
+    </p>
+    if not signature.note.is_blank() { <blockquote>{signature.note}</blockquote> }
+    if signature.standing is :answered(reply) { <p>"The owner replied:"</p><blockquote>{reply}</blockquote> }
+    if signature.standing is :canceled {
+      <b>"Canceled by a change"</b>
+      for change in changes_between(signature.examined, current) { <p class="change">{change}</p> }
+    }
+  </div>
+}
+
+// Each call passes the details that were on the screen. If they've changed, nothing is saved.
+view Decision(show_id: Text, line: Line) {
+  live decision = calls.deciding_on(line.review)
+  live step_name = line.step.title.lower_ascii()
+  var is_explaining = false
+
+  if line.status is :sent_back and line.is_my_turn {
+    <form on.submit={await Server.signing.ask_again(show_id, @decision.seen, form)}>
+      <label>
+        "Reply about the {@step_name}"
+        <textarea name="reply" required></textarea>
+      </label>
+      <small class="muted">"If the measurements have changed, edit the module instead."</small>
+      <footer><button>"Ask for another look"</button></footer>
+    </form>
+  } else if @is_explaining and line.may_send_back {
+    <form
+      on.submit={
+        await Server.signing.sign(show_id, @decision.seen, :sent_back, form)
+        @is_explaining = false
+      }
+    >
+      <label>
+        "What needs to change?"
+        <textarea name="note" value={line.review.subject.faults().join(" ")} required autofocus></textarea>
+      </label>
+      <footer>
+        <button type="button" on.click={@is_explaining = false}>"Cancel"</button>
+        <button class="danger">"Send it back"</button>
+      </footer>
+    </form>
+  } else if line.may_approve or line.may_send_back {
+    <div class="row">
+      if line.may_approve {
+        <button
+          class="primary"
+          on.click={
+            await Server.signing.sign(show_id, @decision.seen, :approved, "")
+            toasts.show("You've signed for the {@step_name}.", kind: :success)
+          }
+        >
+          "Approve {@step_name}"
+        </button>
+      }
+      if line.may_send_back {
+        <button aria-label="Send back {@step_name}" on.click={@is_explaining = true}>"Send back"</button>
+      }
+    </div>
+  }
+}

@@ -1,0 +1,89 @@
+// These use a module's sheet, as its signers and its owner would.
+import test_tabs { css }
+import server/scenarios { becomes_true, wait }
+import ./boards { shown }
+import ./club { Club }
+import ./main { play }
+
+with scenarios
+
+test "a neighbor sees the two ends face to face, with each mismatch measured" with test_tabs {
+  play(() => {
+    club = Club()
+    club.change(club.bo, "Birch", it => it.west.tracks = [99.6, 153.5, 200])
+    club.change(club.bo, "Birch", it => it.west.rail_height = 8.9)
+    tab = club.ann.open_tab(club.address("Birch"))
+    expect shown(tab, "#step-west .names b") == ["Alder", "Birch"]
+    expect shown(tab, "#step-west .track text") == ["200.0", "150.0", "153.5", "100.0", "99.6"]
+    expect shown(tab, "#step-west .profile text") == ["8.0", "8.9"]
+    expect shown(tab, "#step-west .gap.misfit") == ["No mate", "3.5 mm", "0.9 mm"]
+    expect shown(tab, "#step-west .gap.is-approved") == ["0.4 mm"]
+
+    // The track that's further back is drawn higher.
+    expect tab.attribute(css("#step-west .track", text: "153.5"), "transform")
+      == "translate(0 -7.0)"
+    expect shown(tab, "#step-east .names b") == ["Birch", "Cedar"]
+    expect shown(tab, "#step-east .gap") == ["In line", "In line", "Level"]
+  })
+}
+
+test "an inspector sends a module back, its owner replies, and it's approved" with test_tabs {
+  play(() => {
+    club = Club()
+    club.tess.send(club.deciding("Birch", :track))
+    walt = club.walt.open_tab(club.address("Birch"))
+    expect shown(walt, "#step-wiring dd") == ["DCC", "14 AWG", "Powerpole", "None"]
+    walt.click("Send back wiring inspection")
+    walt.type("What needs to change?", "A feeder is loose.")
+    walt.click("Send it back")
+
+    bo = club.bo.open_tab(club.address("Birch"))
+    expect bo.is_visible("A feeder is loose.") and bo.is_visible("Waiting on you.")
+    bo.type("Reply about the wiring inspection", "Soldered it.")
+    bo.click("Ask for another look")
+    expect bo.is_visible("Waiting on Walt.")
+
+    expect becomes_true(5s, () => walt.is_visible("Soldered it."))
+    wait(1s)
+    walt.set_network(each(:ok, :lost_reply(1)))
+    walt.click("Approve wiring inspection")
+    expect becomes_true(45s, () => walt.is_visible("2 of 4 signed"))
+    expect not walt.has_text(css("body"), "nothing was saved")
+  })
+}
+
+test "an approval that's overtaken by an edit is refused, and the signer is told" with test_tabs {
+  play(() => {
+    club = Club()
+    tess = club.tess.open_tab(club.address("Birch"))
+    tess.set_network(:late_request(2s))
+    tess.click("Approve track inspection")
+    club.change(club.bo, "Birch", it => it.tightest_curve = 800)
+    expect becomes_true(10s, () => tess.has_text(css("body"), "These details have changed"))
+    expect club.statuses("Birch") == "ready held held held"
+  })
+}
+
+test "a canceled signature says what has changed" with test_tabs {
+  play(() => {
+    club = Club()
+    club.clear_all()
+    club.change(club.bo, "Birch", it => it.west.tracks = [100.5, 150])
+    tab = club.tess.open_tab(club.address("Birch"))
+    expect shown(tab, ".line .badge") == ["Ready to sign", "Approved", "Not yet", "Approved"]
+    expect shown(tab, "#step-track dd")
+      == ["All straight", "100.5, 150.0 mm", "8.0 mm", "100.0, 150.0 mm", "8.0 mm"]
+    expect shown(tab, "#step-track .change") == ["West tracks used to be: 100.0, 150.0 mm"]
+  })
+}
+
+test "taking a module out leaves its neighbors to sign for their new joint" with test_tabs {
+  play(() => {
+    club = Club()
+    club.clear_all()
+    tab = club.bo.open_tab(club.address("Birch"))
+    tab.click("Take out")
+    tab.click("Take it out")
+    expect shown(tab, ".joint-tag") == ["Fits Cy Ann"]
+  })
+}
