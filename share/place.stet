@@ -7,5 +7,8 @@ pub data Place { west_id: Text?, east_id: Text? }
 
 // Each place that a new module could take, from west to east.
 pub fn all_in(modules: [Module]) -> List<Place> {
-  List.filled_by(modules.size + 1, at => Place { west_id: modules.get(at - 1)?.id, east_id: modules.get(at)?.id })
+  List.filled_by(modules.size + 1, at => Place {
+    west_id: modules.get(at - 1)?.id,
+    east_id: modules.get(at)?.id,
+  })
 }

@@ -6,7 +6,7 @@ import ./standard
 pub data Module { key id: Text, owner_id: Text, design: Design }
 
 // A step can be approved once all those of an earlier stage have been.
-pub table Step | title: Str         | stage: Int {
+pub table Step | title: Str          | stage: Int {
   track        | "Track inspection"  | 1
   wiring       | "Wiring inspection" | 2
   west         | "West joint"        | 3
@@ -96,7 +96,8 @@ pub proof fn each_signer_examines_their_own_part(before: [Module], after: [Modul
   spec now = after[at].design
   claim every step: Step {
     (subject_at(before, at, step) == subject_at(after, at, step)) == match step {
-      :track => was.tightest_curve == now.tightest_curve and was.west == now.west and was.east == now.east
+      :track =>
+        was.tightest_curve == now.tightest_curve and was.west == now.west and was.east == now.east
       :wiring => was.wiring == now.wiring
       :west => at == 0 or was.west == now.west
       :east => at == before.size - 1 or was.east == now.east

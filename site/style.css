@@ -25,6 +25,11 @@
 .pairs { display: grid; grid-template-columns: minmax(0, 1fr); gap: 1rem }
 @media (min-width: 52rem) { .pairs { grid-template-columns: repeat(2, minmax(0, 1fr)) } }
 
+.pairs > .card { align-content: start }
+.fields { display: grid; grid-template-columns: repeat(auto-fill, minmax(9.5rem, 1fr)); gap: .75rem; align-items: start }
+main > form { max-width: none }
+h1 .badge { font-family: var(--font-sans); letter-spacing: 0 }
+
 .lamps { display: inline-flex; gap: 3px }
 .lamp {
   display: inline-grid;

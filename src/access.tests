@@ -32,7 +32,9 @@ test "only a coordinator can tell what a member's email address is" with scenari
 const only_for_members = """
   /_calls/* except /_calls/account/sign_in /_calls/reset/* /_calls/session /_calls/sign_out
   """
-const only_for_coordinators = "/_calls/people/* /_calls/sample/* /_calls/shows/* except /_calls/shows/list"
+
+const only_for_coordinators =
+  "/_calls/people/* /_calls/sample/* /_calls/shows/* except /_calls/shows/list"
 
 // This is called for each of two members, on one server.
 fn set_up_users(name: Str) -> Customer {

@@ -15,13 +15,23 @@ import ./shows { show_details }
 import ./signing
 
 // Tess inspects track, and Walt inspects wiring.
-pub data Club { show_id: Text, coordinator: TestClient, tess: TestClient, walt: TestClient, ann: TestClient, bo: TestClient, cy: TestClient }
+pub data Club {
+  show_id: Text,
+  coordinator: TestClient,
+  tess: TestClient,
+  walt: TestClient,
+  ann: TestClient,
+  bo: TestClient,
+  cy: TestClient,
+}
 
 // From west to east, the lineup has Ann's Alder, Bo's Birch and Cy's Cedar. Nothing is signed.
 pub fn Club.new() -> Club {
   coordinator = signed_in("admin")
   club = Club {
-    show_id: coordinator.send(Server.shows.add(show_details("Spring Meet", "2027-03-02", "2027-03-03"))),
+    show_id: coordinator.send(
+      Server.shows.add(show_details("Spring Meet", "2027-03-02", "2027-03-03"))
+    ),
     coordinator,
     tess: invited("Tess", :track_inspector).0,
     walt: invited("Walt", :wiring_inspector).0,
@@ -38,10 +48,13 @@ pub fn Club.new() -> Club {
 
 pub fn Club.board(self, viewer: TestClient) -> Board { viewer.send(Server.boards.one(@show_id)) }
 
-pub fn Club.order(self) -> List<Text> { @board(@coordinator).sheets.map(it => it.module.design.name) }
+pub fn Club.order(self) -> List<Text> {
+  @board(@coordinator).sheets.map(it => it.module.design.name)
+}
 
 pub fn Club.sheet_for(self, viewer: TestClient, name: Str) -> Sheet {
-  @board(viewer).sheets.first_where(it => it.module.design.name == name) else panic("it isn't listed")
+  @board(viewer).sheets.first_where(it => it.module.design.name == name)
+    else panic("it isn't listed")
 }
 
 pub fn Club.sheet(self, name: Str) -> Sheet { @sheet_for(@coordinator, name) }
@@ -70,7 +83,13 @@ pub fn Club.line_for(self, viewer: TestClient, name: Str, step: Step) -> Line {
 pub fn Club.line(self, name: Str, step: Step) -> Line { @line_for(@coordinator, name, step) }
 
 // A decision on the details as they are now, which can be sent later.
-pub fn Club.deciding(self, name: Str, step: Step, verdict: Verdict = :approved, note: Str = "") -> ExportCall<()> {
+pub fn Club.deciding(
+  self,
+  name: Str,
+  step: Step,
+  verdict: Verdict = :approved,
+  note: Str = "",
+) -> ExportCall<()> {
   Server.signing.sign(@show_id, Seen.of(@line(name, step).review), verdict, note)
 }
 
@@ -87,4 +106,6 @@ pub fn Club.clear_all(self) {
   @bo.send(@deciding("Cedar", :west))
 }
 
-pub fn Club.statuses(self, name: Str) -> Text { @sheet(name).lines.map(it => it.status.name).join(" ") }
+pub fn Club.statuses(self, name: Str) -> Text {
+  @sheet(name).lines.map(it => it.status.name).join(" ")
+}

@@ -1,6 +1,8 @@
 import tasks
-import server/scenarios { kill, start }
+import test_tabs { css }
+import server/scenarios { becomes_true, kill, start }
 import ../share/standard { usual_design }
+import ./boards { shown }
 import ./club { Club }
 import ./main { play }
 
@@ -71,5 +73,67 @@ test "a lineup holds 60 modules" {
     club = Club()
     for number in 4..=60 { club.submit(club.ann, "Module {number}") }
     expect club.submit(club.ann, "One more") fails e and e.message.contains("The lineup is full")
+  })
+}
+
+// ## Through the page
+
+test "a member sees their joints and what they'd cancel, and then submits" with test_tabs {
+  play(() => {
+    club = Club()
+    club.clear_all()
+    tab = club.cy.open_tab("/shows/{club.show_id}")
+    tab.click("Submit a module")
+    expect tab.count(css(".consequences")) == 0 and tab.value("Name") == ""
+    tab.type("Place in the lineup", "Between Alder and Birch")
+    tab.type("Name", "Dogwood")
+    tab.type("West track 2 (mm)", "152.5")
+    tab.click("Add east track")
+    expect shown(tab, ".names b") == ["Alder", "Your module", "Your module", "Birch"]
+    expect shown(tab, ".gap.misfit") == ["2.5 mm", "No mate"]
+    expect shown(tab, ".consequences li")
+      == ["Alder: east joint, by Bo", "Birch: west joint, by Ann"]
+
+    tab.click("Submit for sign-off")
+    expect tab.address() == club.address("Dogwood") and tab.is_visible("0 of 4 signed")
+    expect club.order() == ["Alder", "Dogwood", "Birch", "Cedar"]
+    expect club.sheet("Dogwood").module.design.east.tracks == [100, 150, 200]
+  })
+}
+
+test "a mistake in the form is explained, and what was typed stays" with test_tabs {
+  play(() => {
+    club = Club()
+    tab = club.cy.open_tab("/shows/{club.show_id}/submit")
+    tab.type("Name", "Alder")
+    for (position, message) in [
+      ("5", "from 20 to 900 mm"), ("110", "30 mm apart"), ("150", "has that name"),
+    ] {
+      tab.type("West track 2 (mm)", position)
+      tab.click("Submit for sign-off")
+      expect tab.has_text(css("body"), message) and tab.value("Name") == "Alder"
+    }
+
+    club.submit(club.ann, "Aspen")
+    expect becomes_true(5s, () => tab.value("Place in the lineup") == "-1")
+  })
+}
+
+test "an owner is warned of just the approvals that their edit cancels" with test_tabs {
+  play(() => {
+    club = Club()
+    club.clear_all()
+    tab = club.bo.open_tab(club.address("Birch"))
+    tab.click("Edit module")
+    tab.type("Length (mm)", "1500")
+    expect tab.count(css(".consequences")) == 0
+    tab.type("West track 1 (mm)", "100.4")
+    expect shown(tab, ".consequences li") == [
+      "Alder: east joint, by Bo",
+      "Birch: track inspection, by Tess",
+      "Birch: west joint, by Ann",
+    ]
+    tab.click("Save changes")
+    expect shown(tab, ".line .badge") == ["Ready to sign", "Approved", "Not yet", "Approved"]
   })
 }

@@ -6,16 +6,16 @@ import ./lineup { Lineup, Signature, Verdict }
 import ./roles { Role }
 import ./signers { Actor }
 
-pub table SampleMember | full_name: Str | role: Role {
-  tess  | "Tess Okafor"    | :track_inspector
-  ivan  | "Ivan Petrov"    | :track_inspector
-  walt  | "Walt Lindqvist" | :wiring_inspector
-  ruth  | "Ruth Delgado"   | :member
-  gus   | "Gus Tanaka"     | :member
-  priya | "Priya Nair"     | :member
-  hank  | "Hank Moreau"    | :member
-  june  | "June Whitlock"  | :member
-  omar  | "Omar Haddad"    | :member
+pub table SampleMember | full_name: Str   | role: Role {
+  tess                 | "Tess Okafor"    | :track_inspector
+  ivan                 | "Ivan Petrov"    | :track_inspector
+  walt                 | "Walt Lindqvist" | :wiring_inspector
+  ruth                 | "Ruth Delgado"   | :member
+  gus                  | "Gus Tanaka"     | :member
+  priya                | "Priya Nair"     | :member
+  hank                 | "Hank Moreau"    | :member
+  june                 | "June Whitlock"  | :member
+  omar                 | "Omar Haddad"    | :member
 }
 
 // No mail can reach this domain.
@@ -51,9 +51,23 @@ pub fn sample_lineup(members: [Actor], now: Moment) -> Lineup {
   }
 
   too_tight = "Passenger cars will derail on this. Can you ease the inner track to 750 mm?"
-  sign(edit lineup, members, Slot { module_id: modules[8].id, step: :track }, :sent_back, too_tight, now - 20h)
+  sign(
+    edit lineup,
+    members,
+    Slot { module_id: modules[8].id, step: :track },
+    :sent_back,
+    too_tight,
+    now - 20h,
+  )
   too_far_back = "Your back track is 3.5 mm behind mine, which is on the club's 150."
-  sign(edit lineup, members, Slot { module_id: modules[4].id, step: :west }, :sent_back, too_far_back, now - 3h)
+  sign(
+    edit lineup,
+    members,
+    Slot { module_id: modules[4].id, step: :west },
+    :sent_back,
+    too_far_back,
+    now - 3h,
+  )
 
   // Summit Loop's track was relaid after it had been signed for.
   modules[11].design.west.tracks = [100.5]
@@ -61,7 +75,15 @@ pub fn sample_lineup(members: [Actor], now: Moment) -> Lineup {
   lineup
 }
 
-fn module(members: [Actor], owner: SampleMember, name: Str, length: Int, tightest_curve: Radius?, west: Tracks, east: Tracks) -> Module {
+fn module(
+  members: [Actor],
+  owner: SampleMember,
+  name: Str,
+  length: Int,
+  tightest_curve: Radius?,
+  west: Tracks,
+  east: Tracks,
+) -> Module {
   design = Design {
     ..usual_design(name),
     length,
@@ -75,10 +97,24 @@ fn module(members: [Actor], owner: SampleMember, name: Str, length: Int, tightes
 }
 
 // Signs as the first member who may, if the slot needs a signature.
-fn sign(edit lineup: Lineup, members: [Actor], slot: Slot, verdict: Verdict, note: Str, signed_at: Moment) {
+fn sign(
+  edit lineup: Lineup,
+  members: [Actor],
+  slot: Slot,
+  verdict: Verdict,
+  note: Str,
+  signed_at: Moment,
+) {
   examined = subject_of(lineup.modules, slot) else return
   signer = members.first_where(member => signers.is_signer(lineup, slot, member))
     else panic("the sample club has a signer for every slot")
   id = "{slot.module_id}-{slot.step.name}"
-  lineup.signatures[slot] = Signature { id, signer_id: signer.id, signed_at, examined, verdict, note }
+  lineup.signatures[slot] = Signature {
+    id,
+    signer_id: signer.id,
+    signed_at,
+    examined,
+    verdict,
+    note,
+  }
 }

@@ -23,7 +23,9 @@ fn ids_also_in(lineup: Lineup, other: Lineup) -> List<Text> {
 // Tests each signature that the change has given, altered or brought back.
 pub fn all_given(was: Lineup, now: Lineup, is_allowed: fn(Slot, Signature) -> Bool) -> Bool {
   now.signatures.all((slot, signature) => {
-    signature.standing is not :current or was.signatures.get(slot) == signature or is_allowed(slot, signature)
+    signature.standing is not :current
+      or was.signatures.get(slot) == signature
+      or is_allowed(slot, signature)
   })
 }
 
@@ -36,6 +38,8 @@ pub fn covers_current_details(lineup: Lineup) -> Bool {
 // An approval only goes when what it examined changes, or a new signature takes its place.
 pub fn other_approvals_stand(was: Lineup, now: Lineup) -> Bool {
   was.signatures.all((slot, signature) => {
-    not was.is_approved(slot) or subject_of(now.modules, slot) != signature.examined or now.current(slot) is not none
+    not was.is_approved(slot)
+      or subject_of(now.modules, slot) != signature.examined
+      or now.current(slot) is not none
   })
 }

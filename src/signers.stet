@@ -7,7 +7,10 @@ pub data Actor { id: Text, role: Role }
 
 // Whether the slot is one for this person's signature, now or when its turn comes.
 pub fn is_signer(lineup: Lineup, slot: Slot, actor: Actor) -> Bool {
-  claim if result { lineup.module(slot.module_id) is some(it) and it.owner_id != actor.id }
+  claim if result {
+    lineup.module(slot.module_id) is some(it) and it.owner_id != actor.id
+  }
+
   claim if result and slot.step is :track { actor.role is :track_inspector }
   claim if result and slot.step is :wiring { actor.role is :wiring_inspector }
 
@@ -29,7 +32,8 @@ pub fn needs_stand_in(lineup: Lineup, slot: Slot) -> Bool {
 
 // Roles can change, so one person could otherwise pass both inspections.
 pub fn passed_other_inspection(lineup: Lineup, slot: Slot, member_id: Str) -> Bool {
-  other_inspection(slot.step) is some(step) and lineup.approver_id(Slot { ..slot, step }) == member_id
+  other_inspection(slot.step) is some(step)
+    and lineup.approver_id(Slot { ..slot, step }) == member_id
 }
 
 table other_inspection(step: Step) -> Step? {

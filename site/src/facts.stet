@@ -9,8 +9,15 @@ fn Fact.new(label: Str, value: Str) -> Fact { Fact { label, value } }
 fn facts_of(subject: Subject) -> List<Fact> {
   match subject {
     :trackwork(track) => {
-      curve = if track.tightest_curve is some(radius) { "{radius} mm radius" } else { "All straight" }
-      [Fact("Tightest curve", curve)] + end_facts("West", track.west) + end_facts("East", track.east)
+      curve = if track.tightest_curve is some(radius) {
+        "{radius} mm radius"
+      } else {
+        "All straight"
+      }
+
+      [Fact("Tightest curve", curve)]
+        + end_facts("West", track.west)
+        + end_facts("East", track.east)
     }
     :wiring(wiring) => [
       Fact("Control", wiring.control.title),
@@ -18,7 +25,8 @@ fn facts_of(subject: Subject) -> List<Fact> {
       Fact("Connectors", wiring.connector.title),
       Fact("Wiring notes", if wiring.note.is_blank() { "None" } else { wiring.note }),
     ]
-    :meeting(meeting) => end_facts("West side's", meeting.joint.west) + end_facts("East side's", meeting.joint.east)
+    :meeting(meeting) =>
+      end_facts("West side's", meeting.joint.west) + end_facts("East side's", meeting.joint.east)
   }
 }
 
@@ -31,13 +39,17 @@ fn end_facts(side: Str, end: End) -> List<Fact> {
 }
 
 pub fn changes_between(was: Subject, now: Subject) -> List<Text> {
-  if was is :meeting(before) and now is :meeting(after) and before.neighbor_id != after.neighbor_id {
+  if was is :meeting(before)
+      and now is :meeting(after)
+      and before.neighbor_id != after.neighbor_id {
     return ["A different module is on this side now."]
   }
 
   if was == now { return ["It was changed, and then changed back."] }
   current = facts_of(now)
-  facts_of(was).filter(fact => not current.has(fact)).map(fact => "{fact.label} used to be: {fact.value}")
+  facts_of(was)
+    .filter(fact => not current.has(fact))
+    .map(fact => "{fact.label} used to be: {fact.value}")
 }
 
 pub view Facts(subject: Subject) {

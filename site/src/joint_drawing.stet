@@ -15,11 +15,19 @@ pub view JointDrawing(joint: Joint, west_name: Str, east_name: Str) {
 
   <figure class="joint">
     <div class="names"><b>{west_name}</b><b>{east_name}</b></div>
-    <svg viewBox="0 24 480 {@plan_bottom + 76}" role="img" aria-label="{west_name} meets {east_name}. {fit_words(joint)}.">
+    <svg
+      viewBox="0 24 480 {@plan_bottom + 76}"
+      role="img"
+      aria-label="{west_name} meets {east_name}. {fit_words(joint)}."
+    >
       <text class="caption" x="240" y="36">"From above, in mm from the front edge"</text>
-      for x in [0, 290] { <rect class="deck" x={x} y={plan_top} width="190" height={@plan_height}/> }
+      for x in [0, 290] {
+        <rect class="deck" x={x} y={plan_top} width="190" height={@plan_height}/>
+      }
       for i, crossing in @back_to_front key i {
-        <g transform="translate(0 {plan_top + 32 + track_pitch * i})"><CrossingRow crossing={crossing}/></g>
+        <g transform="translate(0 {plan_top + 32 + track_pitch * i})">
+          <CrossingRow crossing={crossing}/>
+        </g>
       }
       <g transform="translate(0 {@plan_bottom + 24})"><RailHeights joint={joint}/></g>
     </svg>
@@ -38,7 +46,11 @@ view CrossingRow(crossing: Crossing) {
       lift = enlarged(west - east)
       <Track is_west={true} position={west} lift={lift}/>
       <Track is_west={false} position={east} lift={-lift}/>
-      <Gap lift={lift} fits={crossing.fits()} label={if west == east { "In line" } else { "{(west - east).abs()} mm" }}/>
+      <Gap
+        lift={lift}
+        fits={crossing.fits()}
+        label={if west == east { "In line" } else { "{(west - east).abs()} mm" }}
+      />
     }
     :west_only(position) | :east_only(position) => {
       <Track is_west={crossing is :west_only(_)} position={position} lift={0.0}/>
@@ -53,7 +65,9 @@ view Track(is_west: Bool, position: Millimeters, lift: F64) {
   <g class="track" transform="translate(0 {(0.0 - lift).to_fixed(1)})">
     <path class="ties" d="M{@start + 3} 0 h137"/>
     <path class="rails" d="M{@start} -7 h140 M{@start} 7 h140"/>
-    <text x={if is_west { 25 } else { 455 }} y="4">"{position}"</text>
+    <text x={if is_west { 25 } else { 455 }} y="4">
+      "{position}"
+    </text>
   </g>
 }
 
@@ -74,7 +88,11 @@ view RailHeights(joint: Joint) {
   <RailProfile end={joint.west} x={0} lift={@lift}/>
   <RailProfile end={joint.east} x={290} lift={-@lift}/>
   <g transform="translate(0 24)">
-    <Gap lift={@lift} fits={@step <= max_rail_step} label={if @step == 0 { "Level" } else { "{@step} mm" }}/>
+    <Gap
+      lift={@lift}
+      fits={@step <= max_rail_step}
+      label={if @step == 0 { "Level" } else { "{@step} mm" }}
+    />
   </g>
 }
 

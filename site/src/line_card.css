@@ -1,4 +1,5 @@
 .line { --lamp-size: 1.6rem; align-content: start; border-top: 3px solid var(--signal); scroll-margin-top: 5rem }
+.line > :global(*) { margin-block: 0 }
 
 .signature { display: grid; gap: .35rem; padding-top: .75rem; border-top: 1px dashed var(--unlit); overflow-wrap: anywhere }
 .signed-by { color: var(--muted-foreground) }

@@ -20,8 +20,12 @@ pub view LineCard(board: Board, sheet: Sheet, line: Line) {
     </div>
     <Examined board={board} sheet={sheet} line={line}/>
     <Faults faults={line.review.subject.faults()}/>
-    if line.signature is some(signature) { <SignatureNote signature={signature} current={line.review.subject}/> }
-    if not line.waiting_on.is_empty() { <p class="muted waiting">{waiting_words(line, sheet.owner)}</p> }
+    if line.signature is some(signature) {
+      <SignatureNote signature={signature} current={line.review.subject}/>
+    }
+    if not line.waiting_on.is_empty() {
+      <p class="muted waiting">{waiting_words(line, sheet.owner)}</p>
+    }
     <Decision show_id={board.id} line={line}/>
   </article>
 }
@@ -30,7 +34,8 @@ fn waiting_words(line: Line, owner: Str) -> Text {
   who = if line.is_my_turn { "you" } else { either(line.waiting_on) }
   match line.status {
     :held => "An earlier inspection is waiting on {who}."
-    :ready if line.needs_stand_in => "Waiting on {who} to stand in, since {owner} owns both modules."
+    :ready if line.needs_stand_in =>
+      "Waiting on {who} to stand in, since {owner} owns both modules."
     else => "Waiting on {who}."
   }
 }
@@ -55,7 +60,9 @@ view SignatureNote(signature: ShownSignature, current: Subject) {
       <RelativeTime at={signature.signed_at} is_past={true}/>
     </p>
     if not signature.note.is_blank() { <blockquote>{signature.note}</blockquote> }
-    if signature.standing is :answered(reply) { <p>"The owner replied:"</p><blockquote>{reply}</blockquote> }
+    if signature.standing is :answered(reply) {
+      <p>"The owner replied:"</p><blockquote>{reply}</blockquote>
+    }
     if signature.standing is :canceled {
       <b>"Canceled by a change"</b>
       for change in changes_between(signature.examined, current) { <p class="change">{change}</p> }
@@ -87,7 +94,12 @@ view Decision(show_id: Text, line: Line) {
     >
       <label>
         "What needs to change?"
-        <textarea name="note" value={line.review.subject.faults().join(" ")} required autofocus></textarea>
+        <textarea
+          name="note"
+          value={line.review.subject.faults().join(" ")}
+          required
+          autofocus
+        ></textarea>
       </label>
       <footer>
         <button type="button" on.click={@is_explaining = false}>"Cancel"</button>
@@ -108,7 +120,9 @@ view Decision(show_id: Text, line: Line) {
         </button>
       }
       if line.may_send_back {
-        <button aria-label="Send back {@step_name}" on.click={@is_explaining = true}>"Send back"</button>
+        <button aria-label="Send back {@step_name}" on.click={@is_explaining = true}>
+          "Send back"
+        </button>
       }
     </div>
   }

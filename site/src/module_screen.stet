@@ -23,6 +23,9 @@ view ModuleScreen(show_id: Text, id: Text) at "/shows/{show_id}/modules/{id}" in
             <a href="/shows/{show_id}">{@board.details.name}</a>
           </p>
         </hgroup>
+        if sheet.may_change {
+          <a class="button" href="/shows/{show_id}/modules/{id}/edit">"Edit module"</a>
+        }
         if sheet.may_withdraw { <WithdrawButton show_id={show_id} sheet={sheet}/> }
       </header>
       <div class="pairs">
@@ -43,10 +46,14 @@ pub view NoSuchModule(board: Board) {
 view NeighborLinks(board: Board, at: Int) {
   <nav class="row" aria-label="Neighbors">
     if board.sheets.get(at - 1) is some(west) {
-      <a href="/shows/{board.id}/modules/{west.module.id}">"← {west.module.design.name} ({west.owner})"</a>
+      <a href="/shows/{board.id}/modules/{west.module.id}">
+        "← {west.module.design.name} ({west.owner})"
+      </a>
     }
     if board.sheets.get(at + 1) is some(east) {
-      <a class="end" href="/shows/{board.id}/modules/{east.module.id}">"{east.module.design.name} ({east.owner}) →"</a>
+      <a class="end" href="/shows/{board.id}/modules/{east.module.id}">
+        "{east.module.design.name} ({east.owner}) →"
+      </a>
     }
   </nav>
 }
@@ -58,7 +65,12 @@ view WithdrawButton(show_id: Text, sheet: Sheet) {
     on.click={
       question = "Take {sheet.module.design.name} out of the lineup?"
       detail = "Its signatures go with it, and its neighbors will have to sign for their new joint."
-      if await dialog.confirm(question, detail: detail, accept: "Take it out", is_destructive: true) {
+      if await dialog.confirm(
+        question,
+        detail: detail,
+        accept: "Take it out",
+        is_destructive: true,
+      ) {
         await Server.modules.withdraw(show_id, @decision.seen)
         router.push("/shows/{show_id}")
       }

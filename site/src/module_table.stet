@@ -36,7 +36,9 @@ pub view ModuleTable(board: Board) {
     view cell(row, field) {
       match field {
         "name" => <a class="row-link" href="/shows/{board.id}/modules/{row.id}">{row.name}</a>
-        "unsigned" => if board.sheets.get(row.place - 1) is some(sheet) { <ModuleBadge sheet={sheet}/> }
+        "unsigned" => if board.sheets.get(row.place - 1) is some(sheet) {
+          <ModuleBadge sheet={sheet}/>
+        }
         else => "{@table.cell_text(row, field)}"
       }
     }

@@ -65,6 +65,8 @@ pub view ModuleBadge(sheet: Sheet) {
   } else if overall_status(sheet.lines) is :sent_back {
     <span class="badge danger">"Sent back"</span>
   } else {
-    <span class="badge warning">"{sheet.lines.count(it => it.status is :approved)} of {sheet.lines.size} signed"</span>
+    <span class="badge warning">
+      "{sheet.lines.count(it => it.status is :approved)} of {sheet.lines.size} signed"
+    </span>
   }
 }

@@ -15,8 +15,13 @@ view ShowScreen(show_id: Text) at "/shows/{show_id}" in MemberLayout {
   <main class="flow">
     <header>
       <hgroup><h1>{@board.details.name}</h1><p>{when_and_where(@board.details)}</p></hgroup>
+      if not @board.is_over {
+        <a class="button primary" href="/shows/{show_id}/submit">"Submit a module"</a>
+      }
     </header>
-    if @board.is_over { <p class="alert">"This show is over. Its lineup is kept as a record."</p> }
+    if @board.is_over {
+      <p class="alert">"This show is over. Its lineup is kept as a record."</p>
+    }
     if @board.sheets.is_empty() {
       <p class="empty">"There are no modules in the lineup."</p>
     } else {
@@ -36,18 +41,24 @@ view ShowScreen(show_id: Text) at "/shows/{show_id}" in MemberLayout {
 
 pub fn when_and_where(details: ShowDetails) -> Text {
   var words = locale.date(details.last_day)
-  if details.first_day != details.last_day { words = "{locale.date(details.first_day, :month_and_day)} – {words}" }
+  if details.first_day != details.last_day {
+    words = "{locale.date(details.first_day, :month_and_day)} – {words}"
+  }
+
   if details.venue.is_blank() { words } else { "{words} · {details.venue}" }
 }
 
 view Totals(board: Board) {
   live sheets = board.sheets
-  live joints = List.filled_by(max(0, @sheets.size - 1), i => SignedJoint(@sheets[i], @sheets[i + 1]))
+  live joints =
+    List.filled_by(max(0, @sheets.size - 1), i => SignedJoint(@sheets[i], @sheets[i + 1]))
   live misfits = @joints.count(it => not it.joint.fits())
   live meters = @sheets.sum(it => F64(it.module.design.length)) / 1000.0
 
   <dl class="stats">
-    <div><dt>"Modules cleared"</dt><dd>"{@sheets.count(it => it.is_cleared)} of {@sheets.size}"</dd></div>
+    <div>
+      <dt>"Modules cleared"</dt><dd>"{@sheets.count(it => it.is_cleared)} of {@sheets.size}"</dd>
+    </div>
     <div>
       <dt>"Joints agreed"</dt>
       <dd>"{@joints.count(it => overall_status(it.lines) is :approved)} of {@joints.size}"</dd>

@@ -9,7 +9,9 @@ view ShowsScreen() at "/" in MemberLayout {
   <main class="flow">
     <h1>"Shows"</h1>
     <ul class="list">
-      for show in @listed { <li><a href="/shows/{show.id}">{show.details.name}</a></li> }
+      for show in @listed {
+        <li><a href="/shows/{show.id}">{show.details.name}</a></li>
+      }
     </ul>
   </main>
 }

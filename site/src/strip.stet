@@ -12,7 +12,9 @@ pub view Strip(board: Board) {
     for i, sheet in board.sheets key sheet.module.id {
       <li>
         <Tile show_id={board.id} sheet={sheet} number={i + 1} depth={@depth}/>
-        if board.sheets.get(i + 1) is some(next) { <JointTag show_id={board.id} west={sheet} east={next}/> }
+        if board.sheets.get(i + 1) is some(next) {
+          <JointTag show_id={board.id} west={sheet} east={next}/>
+        }
       </li>
     }
   </ol>
@@ -21,7 +23,10 @@ pub view Strip(board: Board) {
 view Tile(show_id: Str, sheet: Sheet, number: Int, depth: Depth) {
   live name = sheet.module.design.name
 
-  <a class="tile is-{overall_status(sheet.lines).name}" href="/shows/{show_id}/modules/{sheet.module.id}">
+  <a
+    class="tile is-{overall_status(sheet.lines).name}"
+    href="/shows/{show_id}/modules/{sheet.module.id}"
+  >
     <strong data-tip={@name}>{@name}</strong>
     <small>{sheet.owner}</small>
     <span class="tile-signals"><Lamps lines={sheet.lines}/><small>"{number}"</small></span>
@@ -40,7 +45,13 @@ view JointTag(show_id: Str, west: Sheet, east: Sheet) {
     data-tip="{west.module.design.name} meets {east.module.design.name}"
   >
     <b>
-      if @status is :approved { "Agreed" } else if @status is :sent_back and @signed.joint.fits() { "Sent back" } else { "{fit_words(@signed.joint)}" }
+      if @status is :approved {
+        "Agreed"
+      } else if @status is :sent_back and @signed.joint.fits() {
+        "Sent back"
+      } else {
+        "{fit_words(@signed.joint)}"
+      }
     </b>
     for name in waiting_on(@signed.lines) { <div>{name}</div> }
   </a>

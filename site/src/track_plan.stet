@@ -7,7 +7,10 @@ import ../../share/joint { Crossing, Joint }
 pub data Depth { front: F64, back: F64 }
 
 pub fn Depth.around(tracks: [Millimeters]) -> Depth {
-  Depth { front: as_float(tracks.min() else 100) - 30.0, back: as_float(tracks.max() else 100) + 30.0 }
+  Depth {
+    front: as_float(tracks.min() else 100) - 30.0,
+    back: as_float(tracks.max() else 100) + 30.0,
+  }
 }
 
 pub fn tracks_of(design: Design) -> List<Millimeters> {

@@ -1,0 +1,142 @@
+// The screens where a member submits a module, and changes one.
+import editing { Draft }
+import router
+import ../../share/design { Design }
+import ../../share/place { Place }
+import ../../share/standard { usual_design }
+import ../../share/subject { Module }
+import ../../src/boards { Board }
+import ../../src/modules
+import ./consequences { Consequences }
+import ./design_fields { DesignFields }
+import ./layout { MemberLayout }
+import ./module_screen { NoSuchModule }
+
+view SubmitScreen(show_id: Text) at "/shows/{show_id}/submit" in MemberLayout {
+  live board = await Server.boards.one(show_id)
+
+  <title>"Submit a module"</title>
+  <main class="flow">
+    <hgroup>
+      <h1>"Submit a module"</h1>
+      <p>"For {@board.details.name}. West is on your left as you face the front."</p>
+    </hgroup>
+    <SubmitForm key={show_id} board={@board}/>
+  </main>
+}
+
+view SubmitForm(board: Board) {
+  live lineup = board.sheets.map(sheet => sheet.module)
+  live places = place.all_in(@lineup)
+  var chosen = Place { west_id: board.sheets.last()?.module.id, east_id: none }
+  live position = @places.find(@chosen)
+  var draft = Draft<Design>.blank().preset((edit new) => {
+    new.set(usual_design("Unnamed"))
+    new.name = Draft.blank()
+  })
+
+  <form
+    edits={edit @draft}
+    key={board.id}
+    on.submit={
+      id = await Server.modules.submit(board.id, @chosen, form)
+      router.push("/shows/{board.id}/modules/{id}")
+    }
+  >
+    <PlacePicker
+      lineup={@lineup}
+      position={@position}
+      on.pick={if @places.get(value) is some(picked) { @chosen = picked }}
+    />
+    <DesignFields
+      draft={edit @draft}
+      west_neighbor={@lineup.first_where(it => it.id == @chosen.west_id)}
+      east_neighbor={@lineup.first_where(it => it.id == @chosen.east_id)}
+    />
+    if @position is some(at) {
+      newcomer = Module { id: "", owner_id: "", design: usual_design("Unnamed") }
+      <Consequences board={board} proposed={@lineup[..at] + [newcomer] + @lineup[at..]}/>
+    }
+    <footer>
+      <button type="button" on.click={router.push("/shows/{board.id}")}>"Cancel"</button>
+      <button class="primary">"Submit for sign-off"</button>
+    </footer>
+  </form>
+}
+
+// `position` is none if the place that was chosen has gone.
+view PlacePicker(lineup: List<Module>, position: Int?, on.pick: Int) {
+  <label>
+    "Place in the lineup"
+    <select value={position else -1} on.change={on.pick(value)}>
+      if position is none {
+        <option value="-1">"The lineup has changed. Choose a place again."</option>
+      }
+      for at in 0..=lineup.size { <option value={at}>{place_words(lineup, at)}</option> }
+    </select>
+  </label>
+}
+
+fn place_words(lineup: [Module], at: Int) -> Text {
+  match (lineup.get(at - 1), lineup.get(at)) {
+    (some(west), some(east)) => "Between {west.design.name} and {east.design.name}"
+    (none, some(east)) => "At the west end, before {east.design.name}"
+    (some(west), none) => "At the east end, after {west.design.name}"
+    (none, none) => "The first module"
+  }
+}
+
+view EditScreen(show_id: Text, id: Text) at "/shows/{show_id}/modules/{id}/edit" in MemberLayout {
+  live board = await Server.boards.one(show_id)
+
+  <title>"Edit a module"</title>
+  <main class="flow">
+    match @board.sheets.find_where(it => it.module.id == id) {
+      some(at) if @board.sheets[at].may_change => {
+        <hgroup>
+          <h1>"Edit {@board.sheets[at].module.design.name}"</h1>
+          <p>"Only the signatures for what you change are canceled."</p>
+        </hgroup>
+        <EditForm board={@board} module={@board.sheets[at].module} at={at}/>
+      }
+      some(_) => <h1>"Only its owner can edit a module, and only until the show is over."</h1>
+      none => <NoSuchModule board={@board}/>
+    }
+  </main>
+}
+
+view EditForm(board: Board, module: Module, at: Int) {
+  live lineup = board.sheets.map(sheet => sheet.module)
+  var draft = Draft.of(module.design)
+
+  fn leave() { router.push("/shows/{board.id}/modules/{module.id}") }
+
+  <form
+    edits={edit @draft}
+    key={module.id}
+    on.submit={
+      await Server.modules.change(board.id, module.id, form)
+      leave()
+    }
+  >
+    <DesignFields
+      draft={edit @draft}
+      west_neighbor={@lineup.get(at - 1)}
+      east_neighbor={@lineup.get(at + 1)}
+    />
+    if @draft.value() is some(typed) {
+      <Consequences
+        board={board}
+        proposed={@lineup.map(it => if it.id == module.id {
+          Module { ..it, design: typed }
+        } else {
+          it
+        })}
+      />
+    }
+    <footer>
+      <button type="button" on.click={leave()}>"Cancel"</button>
+      <button class="primary">"Save changes"</button>
+    </footer>
+  </form>
+}
