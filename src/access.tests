@@ -46,7 +46,10 @@ fn set_up_users(name: Str) -> Customer {
   Customer {
     people: [copy member, copy inspector],
     staff: [coordinator],
-    staff_only: ["/_calls/people/*", "/_calls/sample/*", "/_calls/shows/add"],
+    staff_only: [
+      "/_calls/people/*", "/_calls/sample/*", "/_calls/shows/add", "/_calls/shows/change",
+      "/_calls/shows/delete", "/_calls/shows/reorder",
+    ],
     refused: [
       (signed_out, only_for_members),
       (leaver, only_for_members),

@@ -1,20 +1,26 @@
 // The club's shows.
-import calls
+import calls { Edit, Seen }
 import server/backend { Now, Staff, Tx, User }
+import ./access
 import ./show { Show, ShowDetails }
 import ./state { State }
 
-pub data ListedShow { key id: Text, details: ShowDetails, is_over: Bool }
+pub data ListedShow {
+  key id: Text,
+  details: ShowDetails,
+  is_over: Bool,
+  module_count: Int,
+  cleared_count: Int,
+}
 
-// Gives the earliest show first.
 export query list(_: User, db: State, now: Now) -> List<ListedShow> {
-  var listed = List<ListedShow>()
-  for row in db.shows.all() {
-    details = row.value().details
-    listed.push(ListedShow { id: row.key(), details, is_over: details.is_over(now) })
-  }
-
-  listed.sorted_by(it => it.details.first_day)
+  access.shows(db).map(((id, Show { details, lineup })) => ListedShow {
+    id,
+    details,
+    is_over: details.is_over(now),
+    module_count: lineup.modules.size,
+    cleared_count: lineup.modules.count(module => lineup.is_cleared(module.id)),
+  })
 }
 
 export mutation add(_: Staff, edit db: State, edit tx: Tx, details: ShowDetails) -> Text {
@@ -22,6 +28,49 @@ export mutation add(_: Staff, edit db: State, edit tx: Tx, details: ShowDetails)
   id = tx.new_id()
   db.shows.insert(id, Show { details })
   id
+}
+
+export mutation change(
+  _: Staff,
+  edit db: State,
+  edit tx: Tx,
+  id: Text,
+  details: Edit<ShowDetails>,
+) -> ShowDetails {
+  var saved = access.show(db, id)
+  saved.details = details.over(saved.details)
+  check_dates(saved.details, tx.now)
+  db.shows.put(id, saved)
+  saved.details
+}
+
+// Here and below, `seen` has the ids of the modules that the coordinator was shown, in order.
+export mutation delete(_: Staff, edit db: State, id: Text, seen: Seen<List<Text>>) {
+  check_same_lineup(access.show(db, id), seen)
+  db.shows.remove(id)
+}
+
+export mutation reorder(
+  _: Staff,
+  edit db: State,
+  edit tx: Tx,
+  id: Text,
+  seen: Seen<List<Text>>,
+  order: List<Text>,
+) {
+  var saved = access.open_show(db, id, tx.now)
+  check_same_lineup(saved, seen)
+  if order.sorted() != seen.value.sorted() { fail calls.invalid("List each module once.") }
+
+  saved.lineup.set_modules(order.map(module_id => access.module(saved, module_id)))
+  db.shows.put(id, saved)
+}
+
+fn check_same_lineup(saved: Show, seen: Seen<List<Text>>) {
+  seen.check_unchanged(
+    saved.lineup.modules.map(module => module.id),
+    message: "The lineup has changed since you looked, so nothing was saved.",
+  )
 }
 
 fn check_dates(details: ShowDetails, now: Moment) {

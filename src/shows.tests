@@ -1,6 +1,9 @@
+import test_tabs { css }
 import time
 import server/scenarios { wait }
 import ./account { signed_in }
+import ./boards { shown }
+import ./club { Club }
 import ./main { play }
 import ./people { invited }
 
@@ -43,5 +46,77 @@ test "a show is over once its last day has ended everywhere" {
     expect not coordinator.send(Server.shows.list())[0].is_over
     wait(1h)
     expect coordinator.send(Server.shows.list())[0].is_over
+  })
+}
+
+test "a new order has to list each module of the lineup as it is now" {
+  play(() => {
+    club = Club()
+    ids = club.order().map(name => club.id(name))
+    doubling = Server.shows.reorder(club.show_id, Seen.of(ids), [ids[0], ids[0], ids[1]])
+    expect club.coordinator.send(doubling) fails e and e.message == "List each module once."
+
+    club.submit(club.ann, "Aspen")
+    reversing = Server.shows.reorder(club.show_id, Seen.of(ids), ids.reversed())
+    for call in [reversing, Server.shows.delete(club.show_id, Seen.of(ids))] {
+      expect club.coordinator.send(call) fails e and e.message.starts_with("The lineup has changed")
+    }
+  })
+}
+
+// ## Through the page
+
+test "a coordinator adds a show, renames it and deletes it" with test_tabs {
+  play(() => {
+    tab = signed_in("admin").open_tab("/")
+    tab.click("Add a show")
+    tab.type("Name", "Spring Meet")
+    tab.type("First day", "2027-04-10")
+    tab.type("Last day", "2027-04-09")
+    tab.click("Save")
+    expect tab.is_visible("A show can't end before it begins.")
+    tab.type("Last day", "2027-04-11")
+    tab.click("Save")
+    expect tab.is_visible("Apr 10 – Apr 11, 2027")
+
+    tab.click("Manage")
+    tab.click("Edit the show")
+    tab.type("Name", "Easter Meet")
+    tab.click("Save")
+    expect shown(tab, "h1") == ["Easter Meet"]
+
+    tab.click("Manage")
+    tab.click("Delete the show")
+    tab.click("Delete it")
+    expect tab.address() == "/" and not tab.has_text(css("body"), "Easter Meet")
+  })
+}
+
+test "moving a module cancels just the joints that are broken" with test_tabs {
+  play(() => {
+    club = Club()
+    club.clear_all()
+    tab = club.coordinator.open_tab("/shows/{club.show_id}")
+    tab.click("Manage")
+    tab.click("Reorder the lineup")
+    tab.press_in(css("dialog li:first-child button"), "space")
+    for key in ["arrowdown", "arrowdown", "space"] { tab.press(key) }
+    expect shown(tab, ".consequences li")
+      == ["Alder: east joint, by Bo", "Birch: west joint, by Ann"]
+    tab.click("Save order")
+    expect shown(tab, ".tile strong") == ["Birch", "Cedar", "Alder"]
+    expect shown(tab, ".joint-tag") == ["Agreed", "Fits Ann Cy"]
+  })
+}
+
+test "a coordinator loads the sample club, and removes it" with test_tabs {
+  play(() => {
+    tab = signed_in("admin").open_tab("/")
+    tab.type("A password for the sample members", "all-aboard-now")
+    tab.click("Load the sample club")
+    expect tab.is_visible("5 of 12 cleared")
+    tab.click("Remove the sample club")
+    tab.click("Remove it")
+    expect not tab.is_visible("5 of 12 cleared")
   })
 }

@@ -44,8 +44,9 @@ view Examined(board: Board, sheet: Sheet, line: Line) {
   live neighbor = neighbor_of(board.sheets.map(it => it.module), line.review.slot)
 
   if line.review.subject is :meeting(meeting) and @neighbor is some(other) {
-    (west, east) = if line.step is :west { (other, sheet.module) } else { (sheet.module, other) }
-    <JointDrawing joint={meeting.joint} west_name={west.design.name} east_name={east.design.name}/>
+    (ours, theirs) = (sheet.module.design.name[..], other.design.name[..])
+    (west, east) = if line.step is :west { (theirs, ours) } else { (ours, theirs) }
+    <JointDrawing joint={meeting.joint} west_name={west} east_name={east}/>
   } else {
     <Facts subject={line.review.subject}/>
   }

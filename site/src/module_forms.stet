@@ -78,12 +78,10 @@ view PlacePicker(lineup: List<Module>, position: Int?, on.pick: Int) {
 }
 
 fn place_words(lineup: [Module], at: Int) -> Text {
-  match (lineup.get(at - 1), lineup.get(at)) {
-    (some(west), some(east)) => "Between {west.design.name} and {east.design.name}"
-    (none, some(east)) => "At the west end, before {east.design.name}"
-    (some(west), none) => "At the east end, after {west.design.name}"
-    (none, none) => "The first module"
-  }
+  if lineup.is_empty() { return "The first module" }
+  if at == 0 { return "At the west end, before {lineup[at].design.name}" }
+  if at == lineup.size { return "At the east end, after {lineup[at - 1].design.name}" }
+  "Between {lineup[at - 1].design.name} and {lineup[at].design.name}"
 }
 
 view EditScreen(show_id: Text, id: Text) at "/shows/{show_id}/modules/{id}/edit" in MemberLayout {

@@ -1,20 +1,24 @@
 // One show: how ready it is, its layout, and its modules.
 import locale
+import ../../src/account
 import ../../src/boards { Board }
 import ../../src/show { ShowDetails }
 import ./lamps { LampKey }
 import ./layout { MemberLayout }
 import ./module_table { ModuleTable }
 import ./progress { SignedJoint, overall_status }
+import ./show_forms { ShowMenu }
 import ./strip { Strip }
 
 view ShowScreen(show_id: Text) at "/shows/{show_id}" in MemberLayout {
   live board = await Server.boards.one(show_id)
+  live me = await Server.account.me()
 
   <title>{@board.details.name}</title>
   <main class="flow">
     <header>
       <hgroup><h1>{@board.details.name}</h1><p>{when_and_where(@board.details)}</p></hgroup>
+      if @me.role is :coordinator { <ShowMenu board={@board}/> }
       if not @board.is_over {
         <a class="button primary" href="/shows/{show_id}/submit">"Submit a module"</a>
       }

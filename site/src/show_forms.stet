@@ -1,0 +1,136 @@
+// What a coordinator can do to a show.
+import calls { Seen }
+import editing { Draft }
+import router
+import extra/sortable { Sortable }
+import widgets/dialog
+import widgets/menus
+import ../../src/boards { Board }
+import ../../src/show { ShowDetails }
+import ../../src/shows
+import ./consequences { Consequences }
+import ./layout { Field }
+
+pub view NewShowDialog(on.close) {
+  var draft = Draft<ShowDetails>.blank()
+
+  <dialog.Dialog aria-label="New show" on.close={on.close()}>
+    <form
+      edits={edit @draft}
+      key={1}
+      on.submit={
+        id = await Server.shows.add(form)
+        router.push("/shows/{id}")
+      }
+    >
+      <h2>"New show"</h2>
+      <ShowFields details={edit @draft} on.cancel={on.close()}/>
+    </form>
+  </dialog.Dialog>
+}
+
+view ShowFields(edit details: Draft<ShowDetails>, on.cancel) {
+  <Field label="Name" value={edit @details.name} required/>
+  <Field label="Venue" value={edit @details.venue}/>
+  <Field label="First day" type="date" value={edit @details.first_day} required/>
+  <Field label="Last day" type="date" value={edit @details.last_day} required/>
+  <footer>
+    <button type="button" on.click={on.cancel()}>"Cancel"</button>
+    <button class="primary">"Save"</button>
+  </footer>
+}
+
+pub view ShowMenu(board: Board) {
+  live module_ids = board.sheets.map(sheet => sheet.module.id)
+  live decision = calls.deciding_on(@module_ids)
+  var is_editing = false
+  var is_reordering = false
+
+  action delete() {
+    skip if running
+
+    detail = "Its lineup and all its signatures will be lost."
+    if await dialog.confirm(
+      "Delete {board.details.name}?",
+      detail: detail,
+      accept: "Delete it",
+      is_destructive: true,
+    ) {
+      await Server.shows.delete(board.id, @decision.seen)
+      router.push("/")
+    }
+  }
+
+  <menus.Menu>
+    view label() { "Manage" }
+    if not board.is_over and board.sheets.size > 1 {
+      <menus.MenuItem on.click={@is_reordering = true}>"Reorder the lineup"</menus.MenuItem>
+    }
+    <menus.MenuItem on.click={@is_editing = true}>"Edit the show"</menus.MenuItem>
+    <menus.MenuItem on.click={delete()}>"Delete the show"</menus.MenuItem>
+  </menus.Menu>
+  if @is_editing {
+    <EditShowDialog board={board} on.close={@is_editing = false}/>
+  }
+
+  // The key makes the dialog start over if a module comes or goes while it's open.
+  if @is_reordering {
+    <ReorderDialog
+      key={@module_ids.join(" ")}
+      board={board}
+      seen={@module_ids}
+      on.close={@is_reordering = false}
+    />
+  }
+}
+
+view EditShowDialog(board: Board, on.close) {
+  var draft = Draft.of(board.details)
+
+  <dialog.Dialog aria-label="Show details" on.close={on.close()}>
+    <form
+      edits={edit @draft}
+      key={board.id}
+      on.submit={
+        await Server.shows.change(board.id, form)
+        on.close()
+      }
+    >
+      <h2>"Show details"</h2>
+      <ShowFields details={edit @draft} on.cancel={on.close()}/>
+    </form>
+  </dialog.Dialog>
+}
+
+view ReorderDialog(board: Board, seen: List<Text>, on.close) {
+  var order = copy seen
+  live proposed =
+    @order.filter_map(id => board.sheets.first_where(it => it.module.id == id)?.module)
+
+  <dialog.Dialog aria-label="The lineup's order" on.close={on.close()}>
+    <form
+      on.submit={
+        await Server.shows.reorder(board.id, Seen.of(seen), @order)
+        await on.close()
+      }
+    >
+      <hgroup>
+        <h2>"The lineup's order"</h2><p>"Drag the modules into place. West is at the top."</p>
+      </hgroup>
+      <Sortable
+        items={@proposed}
+        id={module => module.id}
+        name={module => Text(module.design.name)}
+        label="Lineup"
+        on.move={value.apply(edit @order, id => id)}
+      >
+        view row(module) { {module.design.name} }
+      </Sortable>
+      <Consequences board={board} proposed={@proposed}/>
+      <footer>
+        <button type="button" on.click={on.close()}>"Cancel"</button>
+        <button class="primary">"Save order"</button>
+      </footer>
+    </form>
+  </dialog.Dialog>
+}
