@@ -27,6 +27,15 @@ export query one(user: User, request: Request, now: Now, show_id: Text) -> Board
   database.read(request, db => board(db, viewer, roster, now, show_id, access.show(db, show_id)))
 }
 
+// The shows that aren't over, with the earliest first.
+export query coming(user: User, request: Request, now: Now) -> List<Board> {
+  (viewer, roster) = (access.viewer(user), people.roster())
+  database.read(request, db => {
+    open = access.shows(db).filter(((_, show)) => not show.details.is_over(now))
+    open.map(((id, show)) => board(db, viewer, roster, now, id, show))
+  })
+}
+
 fn board(db: State, viewer: Actor, roster: [Actor], now: Moment, id: Str, show: Show) -> Board {
   is_over = show.details.is_over(now)
   context = lines.Context { lineup: show.lineup, viewer, roster, is_over }

@@ -1,9 +1,9 @@
 // These read back a show's screen. The answers were worked out by hand from sample_club.stet.
 import test_tabs { BrowserTab, css }
-import server/scenarios { becomes_true }
+import server/scenarios { becomes_true, wait }
 import ./club { Club }
 import ./main { play }
-import ./sample { with_sample }
+import ./sample { sample_member, with_sample }
 
 with scenarios
 
@@ -45,5 +45,30 @@ test "the strip follows other people's changes" with test_tabs {
     club.change(club.bo, "Birch", it => it.west.rail_height = 8.7)
     expect becomes_true(5s, () => shown(tab, ".joint-tag") == ["0.7 mm step Bo Tess", "Agreed"])
     expect shown(tab, ".stats dd") == ["1 of 3", "1 of 2", "1", "3.6 m"]
+  })
+}
+
+test "a member's desk lists what's waiting on them, and their own modules" with test_tabs {
+  play(() => {
+    _ = with_sample()
+    tab = sample_member("hank").open_tab("/")
+    expect tab.is_visible("2 things are waiting on you.")
+    expect shown(tab, ".turns a") == ["Dry Gulch", "Copper Junction"]
+    expect shown(tab, ".turns small")
+      == ["Sign the east joint for Priya Nair", "Sent back at its west joint"]
+    expect shown(tab, ".mine a") == ["Copper Junction"]
+    expect shown(tab, ".mine small") == ["Waiting on Hank Moreau; June Whitlock"]
+  })
+}
+
+test "a show leaves the desk once it's over" with test_tabs {
+  play(() => {
+    club = Club()
+    wait(76h)
+    tab = club.tess.open_tab("/")
+    expect tab.is_visible("Nothing is waiting on you.")
+      and tab.is_visible("No show is planned yet.")
+    tab.click("Shows")
+    expect tab.is_visible("Past shows") and tab.is_visible("0 of 3 cleared")
   })
 }

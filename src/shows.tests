@@ -68,7 +68,7 @@ test "a new order has to list each module of the lineup as it is now" {
 
 test "a coordinator adds a show, renames it and deletes it" with test_tabs {
   play(() => {
-    tab = signed_in("admin").open_tab("/")
+    tab = signed_in("admin").open_tab("/shows")
     tab.click("Add a show")
     tab.type("Name", "Spring Meet")
     tab.type("First day", "2027-04-10")
@@ -88,7 +88,7 @@ test "a coordinator adds a show, renames it and deletes it" with test_tabs {
     tab.click("Manage")
     tab.click("Delete the show")
     tab.click("Delete it")
-    expect tab.address() == "/" and not tab.has_text(css("body"), "Easter Meet")
+    expect tab.address() == "/shows" and not tab.has_text(css("body"), "Easter Meet")
   })
 }
 
@@ -111,7 +111,7 @@ test "moving a module cancels just the joints that are broken" with test_tabs {
 
 test "a coordinator loads the sample club, and removes it" with test_tabs {
   play(() => {
-    tab = signed_in("admin").open_tab("/")
+    tab = signed_in("admin").open_tab("/shows")
     tab.type("A password for the sample members", "all-aboard-now")
     tab.click("Load the sample club")
     expect tab.is_visible("5 of 12 cleared")

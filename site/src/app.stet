@@ -4,6 +4,7 @@ import calls { CallError }
 import site
 import ./layout { VisitorLayout }
 import ./account_screen
+import ./desk_screen
 import ./module_forms
 import ./module_screen
 import ./people_screen
@@ -23,6 +24,6 @@ view ErrorPage(error: CallError) at else in VisitorLayout {
     <SignInForm/>
   } else {
     <h1>{error.message}</h1>
-    <a href="/">"Back to the start"</a>
+    <a href="/">"Back to your desk"</a>
   }
 }

@@ -37,6 +37,9 @@ pub view MemberLayout(children: view()) in Layout {
       <a class="brand" href="/"><Icon name={icons.train_track}/>"Module Sign-Off"</a>
       <nav>
         <a href="/" aria-current={if @section == "" { "page" }}>
+          <Icon name={icons.clipboard_check}/>"Desk"
+        </a>
+        <a href="/shows" aria-current={if @section == "shows" { "page" }}>
           <Icon name={icons.calendar_days}/>"Shows"
         </a>
         if @me.role is :coordinator {

@@ -1,5 +1,5 @@
 // What a coordinator can do to a show.
-import calls { Seen }
+import calls
 import editing { Draft }
 import router
 import extra/sortable { Sortable }
@@ -57,7 +57,7 @@ pub view ShowMenu(board: Board) {
       is_destructive: true,
     ) {
       await Server.shows.delete(board.id, @decision.seen)
-      router.push("/")
+      router.push("/shows")
     }
   }
 
@@ -103,6 +103,7 @@ view EditShowDialog(board: Board, on.close) {
 }
 
 view ReorderDialog(board: Board, seen: List<Text>, on.close) {
+  live decision = calls.deciding_on(seen)
   var order = copy seen
   live proposed =
     @order.filter_map(id => board.sheets.first_where(it => it.module.id == id)?.module)
@@ -110,7 +111,7 @@ view ReorderDialog(board: Board, seen: List<Text>, on.close) {
   <dialog.Dialog aria-label="The lineup's order" on.close={on.close()}>
     <form
       on.submit={
-        await Server.shows.reorder(board.id, Seen.of(seen), @order)
+        await Server.shows.reorder(board.id, @decision.seen, @order)
         await on.close()
       }
     >

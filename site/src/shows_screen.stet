@@ -6,7 +6,7 @@ import ./sample_panel { SamplePanel }
 import ./show_forms { NewShowDialog }
 import ./show_screen { when_and_where }
 
-view ShowsScreen() at "/" in MemberLayout {
+view ShowsScreen() at "/shows" in MemberLayout {
   live listed = await Server.shows.list()
   live me = await Server.account.me()
   live coming = @listed.filter(show => not show.is_over)
