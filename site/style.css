@@ -27,6 +27,7 @@
 
 .pairs > .card { align-content: start }
 .fields { display: grid; grid-template-columns: repeat(auto-fill, minmax(9.5rem, 1fr)); gap: .75rem; align-items: start }
+.list li small { white-space: normal }
 main > form { max-width: none }
 h1 .badge { font-family: var(--font-sans); letter-spacing: 0 }
 

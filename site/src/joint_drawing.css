@@ -14,3 +14,9 @@ text { fill: var(--foreground); font-size: 13px; text-anchor: middle }
 .gap path { fill: none; stroke: var(--signal); stroke-width: 1.5; stroke-dasharray: 3 2 }
 .gap rect { fill: var(--signal) }
 .gap text { fill: var(--background); font-weight: 600 }
+
+/* The drawing shrinks on a phone, so its lettering grows to stay legible. */
+@media (max-width: 30rem) {
+  text, .caption { font-size: 16px }
+  .gap text { font-size: 15px }
+}
