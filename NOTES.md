@@ -11,7 +11,7 @@ The brief is silent on these. Each says what the app does until the owner decide
 
 ## Who may do what
 - **A visitor** can only sign in or reset a password. Members are invited by a coordinator.
-- **Every member** sees every show, module, signature and history. They submit modules, change and withdraw their own, and sign for the modules next to theirs.
+- **Every member** sees every show, module and signature. They submit modules, change and withdraw their own, and sign for the modules next to theirs.
 - **A track inspector** also signs for curves, track positions and rail heights. **A wiring inspector** signs for wiring.
 - **A coordinator** adds, edits and deletes shows, reorders a lineup, takes any module out, manages people and loads the sample club. Only they see email addresses. They can't change anyone else's measurements, or sign as an inspector.
 
@@ -33,6 +33,8 @@ The brief is silent on these. Each says what the app does until the owner decide
 
 ## Other rules
 - A joint has two signatures, one for each module. Moving one of its ends cancels both.
+- Two ends that have no tracks at all count as a joint that fits, if their heights match.
+- A sheet keeps only the latest signature for each step. A module that's taken out loses them all.
 - Nobody signs for a module's name or length, so changing those cancels nothing.
 - Sending a module back takes a written reason. It then waits on its owner, until they change what was examined or reply and ask for another look.
 - A signer can change their mind: they may send back what they approved, or approve what they sent back. So may another inspector of the same kind.
