@@ -21,6 +21,14 @@ Open http://127.0.0.1:8080 and sign in with those two settings, which make you t
 They're set in share/standard.stet and share/joint.stet. Changing one doesn't cancel earlier approvals.
 
 ## What's proved, and what's tested
+These are proved of every change that the server can save, in `State.rules`. Loading the sample show is exempt from those about signatures, since it arrives already signed.
+
+- Nobody signs for their own module.
+- A signature is in the name of whoever gave it, and `is_signer` allows them to give it.
+- No change leaves a signature standing for details that it has changed, or adds one for details that aren't the current ones. An approval whose details are the same stands, unless a new signature takes its place.
+- Nothing is approved while an earlier step is found to be missing, or a fault is found in it. Finding those is only tested.
+- Only a coordinator adds, edits or deletes a show, and one that's over keeps its lineup. Just when it's over is only tested.
+
 These are proved for every input, of the function that's named. That the server calls it with the right values is only tested.
 
 - A module is cleared exactly when it has a current approval for its track, its wiring, and each side that has a neighbor (`Lineup.is_cleared`).
@@ -30,7 +38,7 @@ These are proved for every input, of the function that's named. That the server 
 - A decision only goes ahead if the details are the ones that its signer saw (`unchanged_review`).
 - At a joint that's said to fit, every track has a mate within 1.0 mm, and the rails are level to 0.5 mm (`Joint.fits`). That the mismatches which are listed, and which block an approval, agree with it is only tested.
 
-`State.rules` checks every save against the rules about who may sign or change what, in what order and within what tolerances, and saves nothing if one is broken. Those checks run each time and aren't proved, and src/state.tests breaks each on purpose.
+Two rules are checked on every save, but aren't proved: only its owner submits or changes a module, and only a coordinator moves modules or takes out someone else's.
 
 Everything else is only tested, including the whole page. The tests cover screens that are out of date, people acting at once, lost replies, crashes, strangers, and shows that are over. Run them with `stet test`, which needs Node 22.15 or later and Chromium.
 

@@ -29,9 +29,13 @@ pub fn all_given(was: Lineup, now: Lineup, is_allowed: fn(Slot, Signature) -> Bo
   })
 }
 
-pub fn covers_current_details(lineup: Lineup) -> Bool {
-  lineup.signatures.all((slot, signature) => {
-    signature.standing is not :current or subject_of(lineup.modules, slot) == signature.examined
+// Tests each signature that's new, or whose details have changed.
+pub fn covers_current_details(was: Lineup, now: Lineup) -> Bool {
+  now.signatures.all((slot, signature) => {
+    details = subject_of(now.modules, slot)
+    is_untouched =
+      was.signatures.get(slot) == signature and subject_of(was.modules, slot) == details
+    signature.standing is not :current or is_untouched or details == signature.examined
   })
 }
 

@@ -41,24 +41,29 @@ pub State is saved_state.Stored {
   staff_role = Role.coordinator.rank()  // The lowest rank for an export that takes `Staff`.
 
   // This runs after every change, whichever mutation, job or sign-in made it. If a rule is broken,
-  // nothing is saved.
+  // nothing is saved. A `proved require` also shows that no change can break it.
   fn rules(before: State, after: State, edit tx: saved_state.Tx) {
     State { names, shows } = after
     is_coordinator = tx.role >= Role.coordinator.rank()
 
     only_own_name = names.all_changes(before.names, (member_id, _, _) => member_id == tx.user_id)
-    tx.guard_rule("only a coordinator sets someone else's name", is_coordinator or only_own_name)
+    kept_names =
+      tx.keeps_rule("only a coordinator sets someone else's name", is_coordinator or only_own_name)
+    proved require kept_names
 
     same_shows = shows.all_changes(before.shows, (_, was, now) => was?.details == now?.details)
-    tx.guard_rule("only a coordinator manages shows", is_coordinator or same_shows)
+    kept_shows = tx.keeps_rule("only a coordinator manages shows", is_coordinator or same_shows)
+    proved require kept_shows
 
     past_is_kept = shows.all_changes(before.shows, (_, old_show, new_show) => {
       (some(was), some(now)) = (old_show, new_show) else return true
       not was.details.is_over(tx.now) or was.lineup == now.lineup
     })
 
-    tx.guard_rule("a show that's over keeps its lineup", past_is_kept)
+    kept_past = tx.keeps_rule("a show that's over keeps its lineup", past_is_kept)
+    proved require kept_past
 
+    // These two aren't proved, since the prover doesn't know that modules' ids are distinct.
     actor = Actor { id: tx.user_id, role: roles.with_rank(tx.role) }
     by_owners =
       all_lineups(before, after, (was, now) => show_rules.only_owners_write(was, now, actor))
@@ -75,32 +80,38 @@ pub State is saved_state.Stored {
       lineup.module(slot.module_id) is some(module) and module.owner_id != signature.signer_id
     })
 
-    tx.guard_rule("nobody signs for their own module", not_own)
+    kept_not_own = tx.keeps_rule("nobody signs for their own module", not_own)
+    proved require kept_not_own
 
     by_signer = all_given(before, after, (lineup, slot, signature) => {
       signature.signer_id == actor.id and signers.is_signer(lineup, slot, actor)
     })
 
-    tx.guard_rule("only the right person signs, in their own name", by_signer)
+    kept_by_signer = tx.keeps_rule("only the right person signs, in their own name", by_signer)
+    proved require kept_by_signer
 
     in_order = all_given(before, after, (lineup, slot, signature) => {
       signature.verdict is :sent_back or lineup.held_by(slot) is none
     })
 
-    tx.guard_rule("approvals come in order", in_order)
+    kept_order = tx.keeps_rule("approvals come in order", in_order)
+    proved require kept_order
 
     in_tolerance = all_given(before, after, (_, _, signature) => {
       signature.verdict is :sent_back or signature.examined.faults().is_empty()
     })
 
-    tx.guard_rule("nothing out of tolerance is approved", in_tolerance)
+    kept_tolerances = tx.keeps_rule("nothing out of tolerance is approved", in_tolerance)
+    proved require kept_tolerances
 
-    are_current =
-      all_lineups(before, after, (was, now) => was == now or show_rules.covers_current_details(now))
-    tx.guard_rule("a signature is canceled when what it examined changes", are_current)
+    are_current = all_lineups(before, after, show_rules.covers_current_details)
+    kept_current =
+      tx.keeps_rule("a signature is canceled when what it examined changes", are_current)
+    proved require kept_current
 
     others_stand = all_lineups(before, after, show_rules.other_approvals_stand)
-    tx.guard_rule("the other approvals stand", others_stand)
+    kept_others = tx.keeps_rule("the other approvals stand", others_stand)
+    proved require kept_others
   }
 }
 
