@@ -5,9 +5,11 @@ A modular railroad club's approval desk. A member submits a module for a place i
 ## Starting it
 
     stet build
-    ADMIN_EMAIL=you@example.com ADMIN_PASSWORD=choose-a-long-one tmp/main
+    SMTP=log ADMIN_EMAIL=you@example.com ADMIN_PASSWORD=choose-a-long-one tmp/main
 
-Open http://127.0.0.1:8080 and sign in with those two settings, which make you the coordinator. Under Shows, add a show or load the sample club, whose members you can sign in as. Under People, invite members and appoint inspectors. With no mail settings, each invitation's link is printed in the server's log. Any coordinator can demote or disable another.
+Open http://127.0.0.1:8080 and sign in with that address and password, which make you the coordinator. Under Shows, add a show or load the sample club, whose members you can sign in as. Under People, invite members and appoint inspectors. Any coordinator can demote or disable another.
+
+`SMTP=log` prints each invitation's link in the server's log, and sends no mail. Whoever reads that log can use the link, so keep it for your own machine, and see "Putting it online" for real mail. With no mail settings at all, nobody can be invited.
 
 ## The club's tolerances
 
