@@ -15,18 +15,20 @@ pub data Crossing =
 
 pub fn Joint.rail_step(self) -> Millimeters { (@west.rail_height - @east.rail_height).abs() }
 
-pub fn Joint.fits(self) -> Bool {
-  // No train runs off a joint that fits, whichever way it's going.
-  claim if result {
-    (every here in @west.tracks {
-      any there in @east.tracks { -1.0 <= here - there <= 1.0 }
+// No train runs off this joint, whichever way it's going. The figures are written out again, so
+// that a slip in the constants above is caught.
+pub spec fn Joint.is_safe(self) -> Bool {
+  (every here in @west.tracks {
+    any there in @east.tracks { -1.0 <= here - there <= 1.0 }
+  })
+    and (every here in @east.tracks {
+      any there in @west.tracks { -1.0 <= here - there <= 1.0 }
     })
-      and (every here in @east.tracks {
-        any there in @west.tracks { -1.0 <= here - there <= 1.0 }
-      })
-      and -0.5 <= @west.rail_height - @east.rail_height <= 0.5
-  }
+    and -0.5 <= @west.rail_height - @east.rail_height <= 0.5
+}
 
+pub fn Joint.fits(self) -> Bool {
+  claim result == @is_safe()
   claim if @west == @east { result }
 
   @rail_step() <= max_rail_step
@@ -38,11 +40,20 @@ pub fn Joint.fits(self) -> Bool {
 
 // Pairs the tracks from front to back. If one end has more, those that are left over are chosen so
 // that the rest line up best.
-pub fn Joint.crossings(self) -> List<Crossing> { pair_up(@west.tracks, @east.tracks) }
+pub fn Joint.crossings(self) -> List<Crossing> {
+  claim result.all(crossing => crossing.fits()) == line_up(@west.tracks, @east.tracks)
+
+  pair_up(@west.tracks, @east.tracks)
+}
+
+spec fn line_up(west: [TrackPosition], east: [TrackPosition]) -> Bool {
+  west.size == east.size and every i in 0..west.size { -1.0 <= west[i] - east[i] <= 1.0 }
+}
 
 // allow(deep-input): an end has at most four tracks.
 fn pair_up(west: [TrackPosition], east: [TrackPosition]) -> List<Crossing> {
   claim terminates
+  claim result.all(crossing => crossing.fits()) == line_up(west, east)
 
   if east.is_empty() { return west.map(track => Crossing.west_only(track)) }
   if west.is_empty() { return east.map(track => Crossing.east_only(track)) }
@@ -70,6 +81,9 @@ pub fn Crossing.fits(self) -> Bool { @offset() is some(offset) and offset <= max
 
 // A sentence for each mismatch that's out of tolerance.
 pub fn Joint.faults(self) -> List<Text> {
+  claim result.is_empty() == @fits()
+
+  prove @fits() == (line_up(@west.tracks, @east.tracks) and @rail_step() <= max_rail_step)
   var found = @crossings().filter(it => not it.fits()).map(it => it.description())
   if @rail_step() > max_rail_step { found.push("The rail heights differ by {@rail_step()} mm.") }
   found

@@ -67,8 +67,23 @@ fn neighbor_at(modules: [Module], at: Size, step: Step) -> Module? {
 
 pub fn slots_of(module_id: Str) -> List<Slot> { Step.all.map(step => Slot { module_id, step }) }
 
+// README.md's table of tolerances, with its figures written out again.
+pub spec fn Subject.is_within_tolerances(self) -> Bool {
+  match self {
+    :trackwork(track) => (if track.tightest_curve is some(radius) { radius >= 750 })
+      and 7.0 <= track.west.rail_height <= 9.0
+      and 7.0 <= track.east.rail_height <= 9.0
+    :wiring(wiring) => wiring.control is :dcc | :switchable
+      and wiring.bus_gauge <= 14
+      and wiring.connector is :powerpole
+    :meeting(meeting) => meeting.joint.is_safe()
+  }
+}
+
 // A sentence for each thing that's outside the club's tolerances.
 pub fn Subject.faults(self) -> List<Text> {
+  claim result.is_empty() == @is_within_tolerances()
+
   match self {
     :trackwork(track) => found([
       standard.curve_fault(track.tightest_curve),
