@@ -23,12 +23,13 @@ Open http://127.0.0.1:8080 and sign in with that address and password, which mak
 They're set in share/standard.stet and share/joint.stet, and the claims repeat the figures, so changing one means changing its claim too. That doesn't cancel earlier approvals.
 
 ## What's proved, and what's tested
-These are proved of every change that the server can save, in `State.rules`. Loading the sample show is exempt from those about signatures, since it arrives already signed.
+These are proved of every change that the server can save, in `State.rules`. Loading the sample show is exempt from those about modules and signatures, since it arrives already signed.
 
 - Nobody signs for their own module.
 - A signature is in the name of whoever gave it, and `is_signer` allows them to give it.
 - No change leaves a signature standing for details that it has changed, or adds one for details that aren't the current ones. An approval whose details are the same stands, unless a new signature takes its place.
 - Nothing is approved while an earlier step is found to be missing, or a fault is found in it. Finding a missing step is only tested.
+- Only its owner submits or changes a module, and only they or a coordinator take it out. Only a coordinator changes the order of those that stay.
 - Only a coordinator adds, edits or deletes a show, and one that's over keeps its lineup. Just when it's over is only tested.
 
 These are proved for every input, of the function that's named. That the server calls it with the right values is only tested.
@@ -40,8 +41,6 @@ These are proved for every input, of the function that's named. That the server 
 - A decision only goes ahead if the details are the ones that its signer saw (`unchanged_review`).
 - A joint is said to fit exactly when every track has a mate within 1.0 mm, and the rails are level to 0.5 mm (`Joint.fits`).
 - A fault is found, and so blocks an approval, exactly when something is outside the table above (`Subject.faults`).
-
-Two rules are checked on every save, but aren't proved: only its owner submits or changes a module, and only a coordinator moves modules or takes out someone else's.
 
 Everything else is only tested, including the whole page. The tests cover screens that are out of date, people acting at once, lost replies, crashes, strangers, and shows that are over. Run them with `stet test`, which needs Node 22.15 or later and Chromium.
 

@@ -1,4 +1,5 @@
 // A show's modules from west to east, and the latest signature in each of their slots.
+import server/store
 import ../share/design { Note }
 import ../share/subject { Module, Slot, Step, Subject, position_of, subject_of }
 
@@ -18,7 +19,22 @@ pub data Signature {
   standing: Standing = :current,
 }
 
-pub data Lineup { modules: List<Module> = [], signatures: Map<Slot, Signature> = Map() }
+pub type Lineup {
+  pub readonly modules: List<Module> = [],
+  pub signatures: Map<Slot, Signature> = Map(),
+}
+  // A module is found by its id, so a second one with the same id would escape every rule.
+  claim have_distinct_ids(@modules)
+
+pub Lineup is store.Row
+
+pub fn Lineup.new() -> Lineup { Lineup {} }
+
+pub fn have_distinct_ids(modules: [Module]) -> Bool {
+  every i in 0..modules.size {
+    every j in 0..i { modules[i].id != modules[j].id }
+  }
+}
 
 pub fn Lineup.module(self, id: Str) -> Module? { @modules[try position_of(@modules, id)] }
 
@@ -68,6 +84,7 @@ pub fn Lineup.held_by(self, slot: Slot) -> Step? {
 
 // Every change to the modules goes through here, whether one is added, edited, moved or taken out.
 pub fn Lineup.set_modules(edit self, modules: List<Module>) {
+  proved require have_distinct_ids(modules)
   claim identical(@modules, modules)
   claim every slot: Slot {
     identical(

@@ -5,6 +5,11 @@ import ../share/subject { slots_of }
 // Its owner has the same id as it does.
 pub fn plain_module(id: Str) -> Module { Module { id, owner_id: id, design: usual_design(id) } }
 
+// Edits the modules and leaves the signatures as they were, which the program itself can't do.
+pub fn tamper(edit lineup: Lineup, make_edit: fn(edit List<Module>)) {
+  make_edit(edit lineup.modules)
+}
+
 pub fn approval(lineup: Lineup, slot: Slot, signer_id: Str) -> Signature {
   examined = subject_of(lineup.modules, slot) else panic("there's nothing to sign")
   Signature {

@@ -7,6 +7,7 @@ import ../share/place { Place }
 import ../share/subject { Module }
 import ./access
 import ./lineup { Lineup }
+import ./show_rules
 import ./state { State }
 
 const max_modules = 60
@@ -28,11 +29,14 @@ export mutation submit(
     "The lineup has changed around that place. Check who your neighbors would be, and submit again."
   )
   module = Module { id: tx.new_id(), owner_id: tx.user_id, design }
+  if show.lineup.module(module.id) is not none { panic("a new id has never been used") }
   check_name(show.lineup, module)
 
   var modules = copy show.lineup.modules
   modules.insert(position, module)
+  spec was = show.lineup
   show.lineup.set_modules(modules)
+  proof show_rules.adding_keeps_places(was, show.lineup, position, module, tx.user_id)
   db.shows.put(show_id, show)
   module.id
 }
@@ -59,8 +63,10 @@ export mutation withdraw(edit db: State, edit tx: Tx, show_id: Text, seen: Seen<
   module = access.module_for(show, access.actor(tx), seen.value.id, :withdraw)
   seen.check_unchanged(module)
 
+  spec was = show.lineup
   show.lineup.signatures.retain((slot, _) => slot.module_id != module.id)
   show.lineup.set_modules(show.lineup.modules.filter(it => it.id != module.id))
+  proof show_rules.removing_keeps_places(was, show.lineup, module)
   db.shows.put(show_id, show)
 }
 

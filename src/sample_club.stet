@@ -2,7 +2,7 @@
 import ../share/design { Design, End, Radius, Tracks }
 import ../share/standard { usual_design }
 import ../share/subject { Module, Slot, slots_of, subject_of }
-import ./lineup { Lineup, Signature, Verdict }
+import ./lineup { Lineup, Signature, Verdict, have_distinct_ids }
 import ./roles { Role }
 import ./signers { Actor }
 
@@ -43,7 +43,10 @@ pub fn sample_lineup(members: [Actor], now: Moment) -> Lineup {
   modules[7].design.west.rail_height = 8.9
   modules[10].design.wiring.note = "The mill's lights run off the accessory bus."
 
-  var lineup = Lineup { modules }
+  if not have_distinct_ids(modules) { panic("the sample's modules have different names") }
+
+  var lineup = Lineup()
+  lineup.set_modules(modules)
   for at, steps_passed in [4, 4, 4, 3, 2, 4, 2, 2, 0, 4, 1, 4] {
     for i, slot in slots_of(modules[at].id)[..steps_passed] {
       sign(edit lineup, members, slot, :approved, "", now - 30h * (5 - i) + 1h * at)

@@ -10,7 +10,7 @@ pub type Venue = Text where it.char_count() <= 100, "Keep the venue to 100 chara
 
 pub data ShowDetails { name: ShowName, venue: Venue, first_day: time.Date, last_day: time.Date }
 
-pub data Show { details: ShowDetails, lineup: Lineup = Lineup {} }
+pub data Show { details: ShowDetails, lineup: Lineup = Lineup() }
 
 // The server doesn't know where a show is held, so its last day lasts until it has ended in every
 // time zone, which is at noon UTC on the day after.

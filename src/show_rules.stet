@@ -1,5 +1,5 @@
 // The rules about one change to a lineup. `State.rules` holds every change to them.
-import ../share/subject { Slot, subject_of }
+import ../share/subject { Module, Slot, subject_of }
 import ./lineup { Lineup, Signature }
 import ./signers { Actor }
 
@@ -10,14 +10,52 @@ pub fn only_owners_write(was: Lineup, now: Lineup, actor: Actor) -> Bool {
   })
 }
 
-pub fn only_coordinators_arrange(was: Lineup, now: Lineup, actor: Actor) -> Bool {
-  if actor.role is :coordinator { return true }
-  was.modules.all(module => module.owner_id == actor.id or now.module(module.id) is not none)
+// All that a member may do to the order is add a module, or take out their own.
+pub fn keeps_places(was: Lineup, now: Lineup, member_id: Str) -> Bool {
+  was.modules.all(module => module.owner_id == member_id or now.module(module.id) is not none)
     and ids_also_in(was, now) == ids_also_in(now, was)
 }
 
 fn ids_also_in(lineup: Lineup, other: Lineup) -> List<Text> {
-  lineup.modules.map(module => module.id).filter(id => other.module(id) is not none)
+  lineup.modules.filter(module => other.module(module.id) is not none).map(module => module.id)
+}
+
+pub proof fn adding_keeps_places(
+  was: Lineup,
+  now: Lineup,
+  at: Size,
+  added: Module,
+  member_id: Str,
+) {
+  require at <= was.modules.size and was.module(added.id) is none
+  require identical(now.modules, was.modules[..at] + [added] + was.modules[at..])
+  claim keeps_places(was, now, member_id)
+
+  prove every module in was.modules { now.module(module.id) is not none }
+
+  filter_all(was.modules, module => now.module(module.id) is not none)
+  filter_all(was.modules[..at], module => was.module(module.id) is not none)
+  filter_all(was.modules[at..], module => was.module(module.id) is not none)
+  filter_join(
+    was.modules[..at] + [added],
+    was.modules[at..],
+    module => was.module(module.id) is not none,
+  )
+  filter_join(was.modules[..at], [added], module => was.module(module.id) is not none)
+  prove identical(now.modules.filter(module => was.module(module.id) is not none), was.modules)
+}
+
+pub proof fn removing_keeps_places(was: Lineup, now: Lineup, removed: Module) {
+  require was.module(removed.id) == removed
+  require identical(now.modules, was.modules.filter(module => module.id != removed.id))
+  claim keeps_places(was, now, removed.owner_id)
+
+  filter_all(now.modules, module => was.module(module.id) is not none)
+  filter_same(
+    was.modules,
+    module => now.module(module.id) is not none,
+    module => module.id != removed.id,
+  )
 }
 
 // Tests each signature that the change has given, altered or brought back.

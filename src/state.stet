@@ -63,18 +63,17 @@ pub State is saved_state.Stored {
     kept_past = tx.keeps_rule("a show that's over keeps its lineup", past_is_kept)
     proved require kept_past
 
-    // These two aren't proved, since the prover doesn't know that modules' ids are distinct.
     actor = Actor { id: tx.user_id, role: roles.with_rank(tx.role) }
     by_owners =
       all_lineups(before, after, (was, now) => show_rules.only_owners_write(was, now, actor))
-    tx.guard_rule("only its owner submits or changes a module", by_owners)
+    kept_owners = tx.keeps_rule("only its owner submits or changes a module", by_owners)
+    proved require kept_owners
 
-    arranged = all_lineups(
-      before,
-      after,
-      (was, now) => show_rules.only_coordinators_arrange(was, now, actor),
-    )
-    tx.guard_rule("only a coordinator moves modules, or takes out another's", arranged)
+    arranged = is_coordinator
+      or all_lineups(before, after, (was, now) => show_rules.keeps_places(was, now, actor.id))
+    kept_places =
+      tx.keeps_rule("only a coordinator moves modules, or takes out another's", arranged)
+    proved require kept_places
 
     not_own = all_given(before, after, (lineup, slot, signature) => {
       lineup.module(slot.module_id) is some(module) and module.owner_id != signature.signer_id
@@ -122,7 +121,7 @@ fn all_lineups(before: State, after: State, is_allowed: fn(Lineup, Lineup) -> Bo
   after.shows.all_changes(before.shows, (id, old_show, new_show) => {
     now = new_show else return true
     if id == sample_show_id and old_show is none { return true }
-    is_allowed(old_show?.lineup else Lineup {}, now.lineup)
+    is_allowed(old_show?.lineup else Lineup(), now.lineup)
   })
 }
 

@@ -1,13 +1,14 @@
 // These tests break each rule in `State.rules` on purpose. The mutations never do, so nothing else
 // would notice if a rule were weakened or removed.
-import ../share/subject { Step }
-import ./lineup { approval, plain_module }
+import ../share/subject { Module, Step }
+import ./lineup { approval, plain_module, tamper }
 import ./shows { show_details }
 
 // Ann's module has passed both inspections. Bo's has passed none, and Cy's has too tight a curve.
 fn sample_state() -> State {
-  var lineup = Lineup { modules: ["ann", "bo", "cy"].map(id => plain_module(id)) }
-  lineup.modules[2].design.tightest_curve = 600
+  var modules = ["ann", "bo", "cy"].map(id => plain_module(id)), lineup = Lineup()
+  modules[2].design.tightest_curve = 600
+  lineup.set_modules(modules)
   approve(edit lineup, "ann", :track, "tess")
   approve(edit lineup, "ann", :wiring, "walt")
   var db = State {}
@@ -44,6 +45,10 @@ fn breaks(
   })
 }
 
+fn tampering_breaks(user_id: Str, role: Role, make_edit: fn(edit List<Module>)) -> Text? {
+  breaks(user_id, role, lineup => tamper(edit lineup, make_edit))
+}
+
 test "only a coordinator sets someone else's name" {
   expect is_allowed("ann", :member, db => db.names.put("ann", "Ann"))
   expect not is_allowed("bo", :track_inspector, db => db.names.put("ann", "Ann"))
@@ -65,18 +70,18 @@ test "a show that's over keeps its lineup" {
 
 test "only its owner submits or changes a module" {
   rule = "only its owner submits or changes a module"
-  expect breaks("bo", :member, it => it.modules[1].design.length = 900) is none
-  expect breaks("di", :coordinator, it => it.modules[1].design.length = 900) == rule
-  expect breaks(each("bo", "di"), :member, it => it.modules[1].owner_id = "di") == rule
-  expect breaks("bo", :member, it => it.modules.push(plain_module("di"))) == rule
+  expect tampering_breaks("bo", :member, it => it[1].design.length = 900) is none
+  expect tampering_breaks("di", :coordinator, it => it[1].design.length = 900) == rule
+  expect tampering_breaks(each("bo", "di"), :member, it => it[1].owner_id = "di") == rule
+  expect tampering_breaks("bo", :member, it => it.push(plain_module("di"))) == rule
 }
 
 test "only a coordinator moves modules, or takes out another's" {
   rule = "only a coordinator moves modules, or takes out another's"
-  expect breaks("di", :coordinator, it => it.modules.swap(1, 2)) is none
-  expect breaks("bo", :member, it => it.modules.swap(1, 2)) == rule
-  expect breaks("cy", :member, it => it.modules.truncate(2)) is none
-  expect breaks("bo", :member, it => it.modules.truncate(2)) == rule
+  expect tampering_breaks("di", :coordinator, it => it.swap(1, 2)) is none
+  expect tampering_breaks("bo", :member, it => it.swap(1, 2)) == rule
+  expect tampering_breaks("cy", :member, it => it.truncate(2)) is none
+  expect tampering_breaks("bo", :member, it => it.truncate(2)) == rule
 }
 
 test "nobody signs for their own module" {
@@ -105,7 +110,7 @@ test "approvals come in order, and within the tolerances" {
 }
 
 test "a signature is canceled when what it examined changes, and only then" {
-  expect breaks("ann", :member, it => it.modules[0].design.west.tracks = [104])
+  expect tampering_breaks("ann", :member, it => it[0].design.west.tracks = [104])
     == "a signature is canceled when what it examined changes"
   expect breaks("di", :coordinator, it => it.signatures = Map()) == "the other approvals stand"
 }
