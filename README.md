@@ -28,6 +28,8 @@ These are proved of every change that the server can save, in `State.rules`. Loa
 - Nobody signs for their own module.
 - A signature is in the name of whoever gave it, and `is_signer` allows them to give it.
 - No change leaves a signature standing for details that it has changed, or adds one for details that aren't the current ones. An approval whose details are the same stands, unless a new signature takes its place.
+- No signature is dropped while its module stays, and none is canceled unless its details change. One that's canceled or answered keeps its signer, verdict and note.
+- Sending a module back takes a reason, and only its owner can answer that.
 - Nothing is approved while an earlier step is found to be missing, or a fault is found in it. Finding a missing step is only tested.
 - Only its owner submits or changes a module, and only they or a coordinator take it out. Only a coordinator changes the order of those that stay.
 - Only a coordinator adds, edits or deletes a show, and one that's over keeps its lineup. Just when it's over is only tested.

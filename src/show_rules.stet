@@ -85,3 +85,33 @@ pub fn other_approvals_stand(was: Lineup, now: Lineup) -> Bool {
       or now.current(slot) is not none
   })
 }
+
+// A signature only goes with its module. Until then, a new one may take its place.
+pub fn drops_no_signature(was: Lineup, now: Lineup) -> Bool {
+  was.signatures.all((slot, _) => now.signatures.has(slot) or now.module(slot.module_id) is none)
+}
+
+// A signature is only canceled because what it examined has changed, and the rest of it is kept.
+pub fn cancels_only_what_changed(was: Lineup, now: Lineup) -> Bool {
+  now.signatures.all((slot, signature) => {
+    if signature.standing is not :canceled { return true }
+    earlier = was.signatures.get(slot) else return false
+    signature == earlier
+      or (signature == Signature { ..earlier, standing: :canceled }
+        and subject_of(now.modules, slot) != earlier.examined)
+  })
+}
+
+// An answer adds the owner's reply to a signature that sent their module back, and nothing else.
+pub fn only_owners_answer(was: Lineup, now: Lineup, member_id: Str) -> Bool {
+  now.signatures.all((slot, signature) => {
+    :answered(reply) = signature.standing else return true
+    earlier = was.signatures.get(slot) else return false
+    signature == earlier
+      or (signature == Signature { ..earlier, standing: :answered(reply) }
+        and earlier.standing is :current
+        and earlier.verdict is :sent_back
+        and was.module(slot.module_id)?.owner_id == member_id
+        and not reply.is_blank())
+  })
+}

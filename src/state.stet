@@ -103,6 +103,13 @@ pub State is saved_state.Stored {
     kept_tolerances = tx.keeps_rule("nothing out of tolerance is approved", in_tolerance)
     proved require kept_tolerances
 
+    has_reason = all_given(before, after, (_, _, signature) => {
+      signature.verdict is :approved or not signature.note.is_blank()
+    })
+
+    kept_reasons = tx.keeps_rule("sending a module back takes a reason", has_reason)
+    proved require kept_reasons
+
     are_current = all_lineups(before, after, show_rules.covers_current_details)
     kept_current =
       tx.keeps_rule("a signature is canceled when what it examined changes", are_current)
@@ -111,6 +118,20 @@ pub State is saved_state.Stored {
     others_stand = all_lineups(before, after, show_rules.other_approvals_stand)
     kept_others = tx.keeps_rule("the other approvals stand", others_stand)
     proved require kept_others
+
+    none_dropped = all_lineups(before, after, show_rules.drops_no_signature)
+    kept_signatures = tx.keeps_rule("a signature only goes with its module", none_dropped)
+    proved require kept_signatures
+
+    by_change = all_lineups(before, after, show_rules.cancels_only_what_changed)
+    kept_canceled =
+      tx.keeps_rule("only a change cancels a signature, and it isn't rewritten", by_change)
+    proved require kept_canceled
+
+    by_owner =
+      all_lineups(before, after, (was, now) => show_rules.only_owners_answer(was, now, actor.id))
+    kept_answers = tx.keeps_rule("only its owner answers for a module that was sent back", by_owner)
+    proved require kept_answers
   }
 }
 

@@ -1,24 +1,40 @@
 // These tests break each rule in `State.rules` on purpose. The mutations never do, so nothing else
 // would notice if a rule were weakened or removed.
 import ../share/subject { Module, Step }
-import ./lineup { approval, plain_module, tamper }
+import ./lineup { Standing, approval, plain_module, tamper }
 import ./shows { show_details }
 
-// Ann's module has passed both inspections. Bo's has passed none, and Cy's has too tight a curve.
+// Ann's module has passed both inspections. Bo's has passed none, and its approval for the west
+// joint has been canceled. Cy's was sent back for too tight a curve.
 fn sample_state() -> State {
   var modules = ["ann", "bo", "cy"].map(id => plain_module(id)), lineup = Lineup()
   modules[2].design.tightest_curve = 600
   lineup.set_modules(modules)
   approve(edit lineup, "ann", :track, "tess")
   approve(edit lineup, "ann", :wiring, "walt")
+  approve(edit lineup, "bo", :west, "ann")
+  lineup.signatures[canceled_slot].standing = :canceled
+  send_back(edit lineup, "cy", :track, "tess", "Ease the curve.")
   var db = State {}
   db.shows.insert("spring", Show { details: show_details("Spring Meet"), lineup })
   db
 }
 
+const canceled_slot = Slot { module_id: "bo", step: :west }
+const sent_back_slot = Slot { module_id: "cy", step: :track }
+
 fn approve(edit lineup: Lineup, module_id: Str, step: Step, signer_id: Str) {
   slot = Slot { module_id, step }
   lineup.signatures[slot] = approval(lineup, slot, signer_id)
+}
+
+fn send_back(edit lineup: Lineup, module_id: Str, step: Step, signer_id: Str, note: Str) {
+  slot = Slot { module_id, step }
+  lineup.signatures[slot] = Signature {
+    ..approval(lineup, slot, signer_id),
+    verdict: :sent_back,
+    note,
+  }
 }
 
 // Gives the name of the first rule that the edit breaks.
@@ -80,8 +96,13 @@ test "only a coordinator moves modules, or takes out another's" {
   rule = "only a coordinator moves modules, or takes out another's"
   expect tampering_breaks("di", :coordinator, it => it.swap(1, 2)) is none
   expect tampering_breaks("bo", :member, it => it.swap(1, 2)) == rule
-  expect tampering_breaks("cy", :member, it => it.truncate(2)) is none
-  expect tampering_breaks("bo", :member, it => it.truncate(2)) == rule
+  expect breaks("cy", :member, it => take_out_cys(edit it)) is none
+  expect breaks("bo", :member, it => take_out_cys(edit it)) == rule
+}
+
+fn take_out_cys(edit lineup: Lineup) {
+  tamper(edit lineup, modules => modules.truncate(2))
+  _ = lineup.signatures.swap_remove(sent_back_slot)
 }
 
 test "nobody signs for their own module" {
@@ -113,4 +134,61 @@ test "a signature is canceled when what it examined changes, and only then" {
   expect tampering_breaks("ann", :member, it => it[0].design.west.tracks = [104])
     == "a signature is canceled when what it examined changes"
   expect breaks("di", :coordinator, it => it.signatures = Map()) == "the other approvals stand"
+}
+
+test "sending a module back takes a reason" {
+  expect breaks("tess", :track_inspector, it => send_back(edit it, "bo", :track, "tess", "Loose"))
+    is none
+  expect breaks("tess", :track_inspector, it => send_back(edit it, "bo", :track, "tess", " "))
+    == "sending a module back takes a reason"
+}
+
+test "nobody drops a signature that sent a module back, or one that's canceled" {
+  (who, role) = (each("bo", "cy", "tess"), each(Role.all))
+  expect breaks(who, role, it => _ = it.signatures.swap_remove(each(sent_back_slot, canceled_slot)))
+    == "a signature only goes with its module"
+}
+
+test "only a change cancels a signature, and it isn't rewritten" {
+  rule = "only a change cancels a signature, and it isn't rewritten"
+  role = each(Role.all)
+  expect breaks("cy", role, it => it.signatures[sent_back_slot].standing = :canceled) == rule
+  expect breaks("di", role, it => it.signatures[canceled_slot].signer_id = "di") == rule
+  expect breaks("ann", role, it => it.signatures[canceled_slot].note = "I never liked it.") == rule
+
+  made_up = Slot { module_id: "bo", step: :east }
+  expect breaks("di", role, it => it.signatures[made_up] = it.signatures[canceled_slot]) == rule
+
+  expect breaks("cy", role, it => ease_the_curve(edit it)) is none
+  expect breaks("cy", role, it => {
+    ease_the_curve(edit it)
+    it.signatures[sent_back_slot].verdict = :approved
+  }) == rule
+}
+
+fn ease_the_curve(edit lineup: Lineup) {
+  var modules = copy lineup.modules
+  modules[2].design.tightest_curve = 800
+  lineup.set_modules(modules)
+}
+
+test "bringing a canceled signature back counts as signing again" {
+  expect breaks("bo", :member, it => it.signatures[canceled_slot].standing = :current)
+    == "only the right person signs, in their own name"
+  expect breaks("ann", :member, it => it.signatures[canceled_slot].standing = :current)
+    == "approvals come in order"
+}
+
+test "only its owner answers for a module that was sent back" {
+  rule = "only its owner answers for a module that was sent back"
+  (role, answered) = (each(Role.all), Standing.answered("It's been relaid."))
+  expect breaks("cy", role, it => it.signatures[sent_back_slot].standing = answered) is none
+  expect breaks(each("bo", "tess"), role, it => it.signatures[sent_back_slot].standing = answered)
+    == rule
+  expect breaks("cy", role, it => it.signatures[sent_back_slot].standing = :answered(" ")) == rule
+  expect breaks("bo", role, it => it.signatures[canceled_slot].standing = answered) == rule
+  expect breaks("cy", role, it => {
+    it.signatures[sent_back_slot].standing = answered
+    it.signatures[sent_back_slot].note = "A fine curve."
+  }) == rule
 }
