@@ -26,11 +26,12 @@ They're set in share/standard.stet and share/joint.stet, and the claims repeat t
 These are proved of every change that the server can save, in `State.rules`. Loading the sample show is exempt from those about modules and signatures, since it arrives already signed.
 
 - Nobody signs for their own module.
-- A signature is in the name of whoever gave it, and `is_signer` allows them to give it.
+- A signature is in the name of whoever gave it. They're the right kind of inspector, or for a joint, the owner of the module across it. If one member owns both sides, they're a track inspector or a coordinator.
+- A module's two inspections are passed by two different people.
 - No change leaves a signature standing for details that it has changed, or adds one for details that aren't the current ones. An approval whose details are the same stands, unless a new signature takes its place.
 - No signature is dropped while its module stays, and none is canceled unless its details change. One that's canceled or answered keeps its signer, verdict and note.
 - Sending a module back takes a reason, and only its owner can answer that.
-- Nothing is approved while an earlier step is found to be missing, or a fault is found in it. Finding a missing step is only tested.
+- Nothing is approved while an earlier step is missing, or while it's outside the table above.
 - Only its owner submits or changes a module, and only they or a coordinator take it out. Only a coordinator changes the order of those that stay.
 - Only a coordinator adds, edits or deletes a show, and one that's over keeps its lineup. Just when it's over is only tested.
 
@@ -39,7 +40,7 @@ These are proved for every input, of the function that's named. That the server 
 - A module is cleared exactly when it has a current approval for its track, its wiring, and each side that has a neighbor (`Lineup.is_cleared`).
 - Editing a module changes what one of its signers examines exactly when it touches their part of it (`each_signer_examines_their_own_part`). What an edit does to the neighbors' sheets, and what a move does, is only tested.
 - A change to the lineup cancels each signature whose details it changes, and leaves every other as it was (`Lineup.set_modules`).
-- An owner is never a signer for their own module, and only the right kind of inspector is one for an inspection (`is_signer`). Who signs for a joint, and that the right people can sign, is only tested.
+- Someone counts as a signer exactly when they're one of the people above (`is_signer`).
 - A decision only goes ahead if the details are the ones that its signer saw (`unchanged_review`).
 - A joint is said to fit exactly when every track has a mate within 1.0 mm, and the rails are level to 0.5 mm (`Joint.fits`).
 - A fault is found, and so blocks an approval, exactly when something is outside the table above (`Subject.faults`).

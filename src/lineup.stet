@@ -52,7 +52,11 @@ pub fn Lineup.approver_id(self, slot: Slot) -> Text? {
   if signature.verdict is :approved { signature.signer_id } else { none }
 }
 
-pub fn Lineup.is_approved(self, slot: Slot) -> Bool { @approver_id(slot) is not none }
+pub fn Lineup.is_approved(self, slot: Slot) -> Bool {
+  claim result == @has_current_approval(slot.module_id, slot.step)
+
+  @approver_id(slot) is not none
+}
 
 pub fn Lineup.is_cleared(self, module_id: Str) -> Bool {
   claim result
@@ -68,15 +72,29 @@ pub fn Lineup.is_cleared(self, module_id: Str) -> Bool {
   })
 }
 
-spec fn Lineup.has_current_approval(self, module_id: Str, step: Step) -> Bool {
+pub spec fn Lineup.has_current_approval(self, module_id: Str, step: Step) -> Bool {
   @signatures.get(Slot { module_id, step }) is some(signature)
     and signature.verdict is :approved
     and signature.standing is :current
     and subject_of(@modules, Slot { module_id, step }) == signature.examined
 }
 
+pub spec fn Lineup.is_approved_by(self, module_id: Str, step: Step, member_id: Str) -> Bool {
+  @has_current_approval(module_id, step)
+    and @signatures.get(Slot { module_id, step })?.signer_id == member_id
+}
+
 // The first of the module's earlier steps that hasn't been approved.
 pub fn Lineup.held_by(self, slot: Slot) -> Step? {
+  claim result
+    == if slot.step is not :track and not @has_current_approval(slot.module_id, :track) {
+      some(Step.track)
+    } else if slot.step is :west | :east and not @has_current_approval(slot.module_id, :wiring) {
+      some(Step.wiring)
+    } else {
+      none
+    }
+
   Step.all.first_where(
     step => step.stage < slot.step.stage and not @is_approved(Slot { ..slot, step })
   )

@@ -1,5 +1,5 @@
 // Who may sign in a slot. The mutations and `State.rules` both go by this.
-import ../share/subject { Slot, Step, neighbor_of }
+import ../share/subject { Module, Slot, Step, neighbor_of }
 import ./lineup { Lineup }
 import ./roles { Role }
 
@@ -13,6 +13,9 @@ pub fn is_signer(lineup: Lineup, slot: Slot, actor: Actor) -> Bool {
 
   claim if result and slot.step is :track { actor.role is :track_inspector }
   claim if result and slot.step is :wiring { actor.role is :wiring_inspector }
+  claim every at, module in lineup.modules {
+    if module.id == slot.module_id { result == may_sign(lineup, at, slot.step, actor) }
+  }
 
   module = lineup.module(slot.module_id) else return false
   if module.owner_id == actor.id or passed_other_inspection(lineup, slot, actor.id) { return false }
@@ -21,6 +24,30 @@ pub fn is_signer(lineup: Lineup, slot: Slot, actor: Actor) -> Bool {
     :track => actor.role is :track_inspector
     :wiring => actor.role is :wiring_inspector
     :west | :east => neighbor_of(lineup.modules, slot)?.owner_id == actor.id
+  }
+}
+
+// Who signs, as NOTES.md has it. This goes by position, and so shares no search with the code.
+spec fn may_sign(lineup: Lineup, at: Int, step: Step, actor: Actor) -> Bool {
+  require 0 <= at < lineup.modules.size
+
+  modules = lineup.modules
+  module = modules[at]
+  module.owner_id != actor.id and match step {
+    :track =>
+      actor.role is :track_inspector and not lineup.is_approved_by(module.id, :wiring, actor.id)
+    :wiring =>
+      actor.role is :wiring_inspector and not lineup.is_approved_by(module.id, :track, actor.id)
+    :west => at > 0 and speaks_for(modules[at - 1], module, actor)
+    :east => at < modules.size - 1 and speaks_for(modules[at + 1], module, actor)
+  }
+}
+
+spec fn speaks_for(neighbor: Module, module: Module, actor: Actor) -> Bool {
+  if neighbor.owner_id == module.owner_id {
+    actor.role is :track_inspector | :coordinator
+  } else {
+    actor.id == neighbor.owner_id
   }
 }
 

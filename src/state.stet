@@ -82,6 +82,16 @@ pub State is saved_state.Stored {
     kept_not_own = tx.keeps_rule("nobody signs for their own module", not_own)
     proved require kept_not_own
 
+    by_two = all_given(before, after, (lineup, slot, _) => {
+      track = lineup.approver_id(Slot { ..slot, step: :track })
+      slot.step is :west | :east
+        or track is none
+        or track != lineup.approver_id(Slot { ..slot, step: :wiring })
+    })
+
+    kept_two = tx.keeps_rule("two people pass a module's two inspections", by_two)
+    proved require kept_two
+
     by_signer = all_given(before, after, (lineup, slot, signature) => {
       signature.signer_id == actor.id and signers.is_signer(lineup, slot, actor)
     })

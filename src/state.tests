@@ -110,6 +110,13 @@ test "nobody signs for their own module" {
     == "nobody signs for their own module"
 }
 
+test "two people pass a module's two inspections" {
+  rule = "two people pass a module's two inspections"
+  expect breaks("tess", :wiring_inspector, it => approve(edit it, "ann", :wiring, "tess")) == rule
+  expect breaks("walt", :track_inspector, it => approve(edit it, "ann", :track, "walt")) == rule
+  expect breaks("wes", :wiring_inspector, it => approve(edit it, "ann", :wiring, "wes")) is none
+}
+
 test "only the right person signs, in their own name" {
   rule = "only the right person signs, in their own name"
   expect breaks("tess", :track_inspector, it => approve(edit it, "bo", :track, "tess")) is none
