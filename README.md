@@ -35,6 +35,8 @@ These are proved of every change that the server can save, in `State.rules`. Loa
 - Only its owner submits or changes a module, and only they or a coordinator take it out. Only a coordinator changes the order of those that stay.
 - Only a coordinator adds, edits or deletes a show, and one that's over keeps its lineup. Just when it's over is only tested.
 
+Added up, they say what "Cleared" means after any number of changes (src/readiness.stet). A cleared module, as it's described today, is within the table above and meets both of its neighbors. Two different people inspected it, the owners of the modules that are now beside it agreed to it, and its owner signed none of it. That doesn't cover an approval from before a tolerance was tightened, and for the sample show it's only tested.
+
 These are proved for every input, of the function that's named. That the server calls it with the right values is only tested.
 
 - A module is cleared exactly when it has a current approval for its track, its wiring, and each side that has a neighbor (`Lineup.is_cleared`).

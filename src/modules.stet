@@ -7,6 +7,7 @@ import ../share/place { Place }
 import ../share/subject { Module }
 import ./access
 import ./lineup { Lineup }
+import ./readiness
 import ./show_rules
 import ./state { State }
 
@@ -67,6 +68,7 @@ export mutation withdraw(edit db: State, edit tx: Tx, show_id: Text, seen: Seen<
   show.lineup.signatures.retain((slot, _) => slot.module_id != module.id)
   show.lineup.set_modules(show.lineup.modules.filter(it => it.id != module.id))
   proof show_rules.removing_keeps_places(was, show.lineup, module)
+  proof readiness.removing_keeps_it_sound(was, show.lineup)
   db.shows.put(show_id, show)
 }
 

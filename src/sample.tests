@@ -41,3 +41,28 @@ test "nothing in the sample is approved out of tolerance, or by its owner" {
     }
   })
 }
+
+// Loading the sample is exempt from `State.rules`, so this does for it what readiness.stet proves.
+test "each of the sample's approvals was given by the right person" {
+  play(() => {
+    sheets = with_sample().send(Server.boards.one(sample_show_id)).sheets
+    track_inspectors: List<Text> = ["Tess Okafor", "Ivan Petrov"]
+    for at, sheet in sheets {
+      for line in sheet.lines.filter(it => it.status is :approved) {
+        signer = line.signature?.signer else panic("an approval has a signature")
+        match line.step {
+          :track => expect track_inspectors.has(signer)
+          :wiring => expect signer == "Walt Lindqvist"
+          :west | :east => {
+            neighbor = sheets[if line.step is :west { at - 1 } else { at + 1 }].owner
+            expect if neighbor == sheet.owner {
+              track_inspectors.has(signer)
+            } else {
+              signer == neighbor
+            }
+          }
+        }
+      }
+    }
+  })
+}

@@ -5,6 +5,7 @@ import server/saved_state
 import server/store
 import ../share/subject { Slot }
 import ./lineup { Lineup, Signature }
+import ./readiness { is_sound }
 import ./roles { Role }
 import ./show { Show, sample_show_id }
 import ./show_rules
@@ -142,6 +143,18 @@ pub State is saved_state.Stored {
       all_lineups(before, after, (was, now) => show_rules.only_owners_answer(was, now, actor.id))
     kept_answers = tx.keeps_rule("only its owner answers for a module that was sent back", by_owner)
     proved require kept_answers
+
+    // This follows from the rules above, so it needs no guard of its own.
+    if not tx.skips_proof {
+      proved require every id: Text {
+        if after.shows.row(id) is some(now) {
+          match before.shows.row(id) {
+            some(was) => if is_sound(was.lineup) { is_sound(now.lineup) }
+            none => id == sample_show_id or is_sound(now.lineup)
+          }
+        }
+      }
+    }
   }
 }
 
