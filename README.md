@@ -40,7 +40,10 @@ Added up, they say what "Cleared" means after any number of changes (src/readine
 These are proved for every input, of the function that's named. That the server calls it with the right values is only tested.
 
 - A module is cleared exactly when it has a current approval for its track, its wiring, and each side that has a neighbor (`Lineup.is_cleared`).
-- Editing a module changes what one of its signers examines exactly when it touches their part of it (`each_signer_examines_their_own_part`). What an edit does to the neighbors' sheets, and what a move does, is only tested.
+- Editing a module cancels just the signatures that examined the part that changed, on its own sheet and on its neighbors'. So moving the west tracks cancels the track inspection and both signatures for the west joint, and all the others stand (`redesign`, in src/lineup_changes.stet).
+- A new module goes where it was asked for, if that place is still there, and cancels just the joint that it comes between (`add`).
+- A module that's taken out loses its signatures, and cancels just its neighbors' for their joints with it (`take_out`).
+- A new order is taken exactly when it lists each module once. It cancels no inspection, and just the joints of the modules that it parts (`reorder`).
 - A change to the lineup cancels each signature whose details it changes, and leaves every other as it was (`Lineup.set_modules`).
 - Someone counts as a signer exactly when they're one of the people above (`is_signer`).
 - A decision only goes ahead if the details are the ones that its signer saw (`unchanged_review`).

@@ -7,8 +7,7 @@ import ../share/place { Place }
 import ../share/subject { Module }
 import ./access
 import ./lineup { Lineup }
-import ./readiness
-import ./show_rules
+import ./lineup_changes
 import ./state { State }
 
 const max_modules = 60
@@ -26,18 +25,14 @@ export mutation submit(
     fail calls.invalid("The lineup is full. It holds {max_modules} modules.")
   }
 
-  position = place.all_in(show.lineup.modules).find(at) else fail calls.invalid(
-    "The lineup has changed around that place. Check who your neighbors would be, and submit again."
-  )
   module = Module { id: tx.new_id(), owner_id: tx.user_id, design }
-  if show.lineup.module(module.id) is not none { panic("a new id has never been used") }
-  check_name(show.lineup, module)
+  if not lineup_changes.add(edit show.lineup, at, module) {
+    fail calls.invalid(
+      "The lineup has changed around that place. Check who your neighbors would be, and submit again."
+    )
+  }
 
-  var modules = copy show.lineup.modules
-  modules.insert(position, module)
-  spec was = show.lineup
-  show.lineup.set_modules(modules)
-  proof show_rules.adding_keeps_places(was, show.lineup, position, module, tx.user_id)
+  check_name(show.lineup, module)
   db.shows.put(show_id, show)
   module.id
 }
@@ -54,7 +49,7 @@ export mutation change(
   module.design = design.over(module.design)
   check_name(show.lineup, module)
 
-  show.lineup.set_modules(show.lineup.modules.map(it => if it.id == id { module } else { it }))
+  lineup_changes.redesign(edit show.lineup, id, module.design)
   db.shows.put(show_id, show)
   module.design
 }
@@ -64,11 +59,7 @@ export mutation withdraw(edit db: State, edit tx: Tx, show_id: Text, seen: Seen<
   module = access.module_for(show, access.actor(tx), seen.value.id, :withdraw)
   seen.check_unchanged(module)
 
-  spec was = show.lineup
-  show.lineup.signatures.retain((slot, _) => slot.module_id != module.id)
-  show.lineup.set_modules(show.lineup.modules.filter(it => it.id != module.id))
-  proof show_rules.removing_keeps_places(was, show.lineup, module)
-  proof readiness.removing_keeps_it_sound(was, show.lineup)
+  lineup_changes.take_out(edit show.lineup, module)
   db.shows.put(show_id, show)
 }
 

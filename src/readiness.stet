@@ -29,8 +29,12 @@ spec fn is_deserved(lineup: Lineup, slot: Slot, approval: Signature) -> Bool {
 
 pub proof fn a_new_lineup_is_sound() { claim is_sound(Lineup()) }
 
-pub proof fn removing_keeps_it_sound(was: Lineup, now: Lineup) {
-  require every module in now.modules { was.module(module.id) == module }
+// This is for a change that gives no signature, and no module a new owner.
+pub proof fn stays_sound(was: Lineup, now: Lineup) {
+  require every module in now.modules {
+    if was.module(module.id) is some(earlier) { earlier.owner_id == module.owner_id }
+  }
+
   require every slot, signature in now.signatures {
     if signature.standing is :current {
       was.signatures.get(slot) == signature and subject_of(now.modules, slot) == signature.examined

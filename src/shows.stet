@@ -1,9 +1,8 @@
 // The club's shows.
 import calls { Edit, Seen }
 import server/backend { Now, Staff, Tx, User }
-import ../share/subject { Module }
 import ./access
-import ./lineup { Lineup, have_distinct_ids }
+import ./lineup_changes
 import ./show { Show, ShowDetails }
 import ./state { State }
 
@@ -62,32 +61,11 @@ export mutation reorder(
 ) {
   var saved = access.open_show(db, id, tx.now)
   check_same_lineup(saved, seen)
-  saved.lineup.set_modules(in_order(saved.lineup, order))
-  db.shows.put(id, saved)
-}
-
-fn in_order(lineup: Lineup, order: [Text]) -> List<Module> {
-  claim if succeeds { have_distinct_ids(result) }
-  claim if succeeds { result.size == order.size == lineup.modules.size }
-  claim if succeeds {
-    every i in 0..order.size { identical(lineup.module(order[i]), some(result[i])) }
-  }
-
-  if order.sorted() != lineup.modules.map(module => module.id).sorted() {
+  if not lineup_changes.reorder(edit saved.lineup, order) {
     fail calls.invalid("List each module once.")
   }
 
-  spec ids = lineup.modules.map(module => module.id)
-  prove is_permutation(order, ids)
-  proof permutation_distinct(order, ids, id => id)
-  prove ids.all_distinct(id => id)
-  prove every i in 0..order.size {
-    every j in 0..i { order[i] != order[j] }
-  }
-
-  modules = order.map(id => lineup.module(id) else panic("each id is one of the lineup's"))
-  prove every i in 0..order.size { modules[i].id == order[i] }
-  modules
+  db.shows.put(id, saved)
 }
 
 fn check_same_lineup(saved: Show, seen: Seen<List<Text>>) {

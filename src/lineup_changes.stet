@@ -1,0 +1,117 @@
+// The four things that can happen to a lineup's modules. The mutations decide who may do each one,
+// and outcomes.stet says what it cancels.
+import ../share/design { Design }
+import ../share/place { Place }
+import ../share/subject { Module }
+import ./lineup { Lineup, have_distinct_ids }
+import ./outcomes
+import ./readiness { is_sound }
+import ./show_rules
+
+// Returns false if the modules on either side of that place are no longer next to each other.
+pub fn add(edit lineup: Lineup, at: Place, added: Module) -> Bool {
+  require lineup.module(added.id) is none
+  claim every i in 0..=(old lineup).modules.size {
+    if outcomes.is_place((old lineup).modules, i, at) { result }
+  }
+
+  claim if result {
+    outcomes.is_submission(old lineup, lineup, at, added)
+  } else {
+    identical(lineup, old lineup)
+  }
+
+  claim if result { outcomes.only_cancels(old lineup, lineup) }
+  claim every kept in lineup.modules { kept == added or (old lineup).module(kept.id) == kept }
+  claim show_rules.keeps_places(old lineup, lineup, added.owner_id)
+  claim if is_sound(old lineup) { is_sound(lineup) }
+
+  position = place.all_in(lineup.modules).find(at) else return false
+  var modules = copy lineup.modules
+  modules.insert(position, added)
+
+  spec was = lineup
+  lineup.set_modules(modules)
+  proof outcomes.submitting(was, lineup, at, position, added)
+  proof show_rules.adding_keeps_places(was, lineup, position, added, added.owner_id)
+  proof readiness.stays_sound(was, lineup)
+  true
+}
+
+pub fn redesign(edit lineup: Lineup, id: Str, design: Design) {
+  require lineup.module(id) is not none
+  claim outcomes.is_edit(old lineup, lineup, id, design)
+  claim outcomes.only_cancels(old lineup, lineup)
+  claim every member_id: Text { show_rules.keeps_places(old lineup, lineup, member_id) }
+  claim if is_sound(old lineup) { is_sound(lineup) }
+
+  spec was = lineup
+  lineup.set_modules(lineup.modules.map(it => if it.id == id {
+    Module { ..it, design }
+  } else {
+    it
+  }))
+
+  proof readiness.stays_sound(was, lineup)
+}
+
+pub fn take_out(edit lineup: Lineup, module: Module) {
+  require lineup.module(module.id) == module
+  claim outcomes.is_withdrawal(old lineup, lineup, module.id)
+  claim outcomes.only_cancels(old lineup, lineup)
+  claim show_rules.keeps_places(old lineup, lineup, module.owner_id)
+  claim every kept in lineup.modules { (old lineup).module(kept.id) == kept }
+  claim if is_sound(old lineup) { is_sound(lineup) }
+
+  spec was = lineup
+  lineup.signatures.retain((slot, _) => slot.module_id != module.id)
+  lineup.set_modules(lineup.modules.filter(it => it.id != module.id))
+  proof outcomes.withdrawing(was, lineup, module.id)
+  proof show_rules.removing_keeps_places(was, lineup, module)
+  proof readiness.stays_sound(was, lineup)
+}
+
+// Returns false unless `order` has the id of each module once.
+pub fn reorder(edit lineup: Lineup, order: [Text]) -> Bool {
+  claim result == is_permutation(order, (old lineup).modules.map(module => module.id))
+  claim if result {
+    outcomes.is_move(old lineup, lineup, order)
+  } else {
+    identical(lineup, old lineup)
+  }
+
+  claim if result { outcomes.only_cancels(old lineup, lineup) }
+  claim every kept in lineup.modules { (old lineup).module(kept.id) == kept }
+  claim if is_sound(old lineup) { is_sound(lineup) }
+
+  modules = in_order(lineup, order) else return false
+  spec was = lineup
+  lineup.set_modules(modules)
+  proof outcomes.moving(was, lineup, order)
+  proof readiness.stays_sound(was, lineup)
+  true
+}
+
+fn in_order(lineup: Lineup, order: [Text]) -> List<Module>? {
+  claim (result is not none) == is_permutation(order, lineup.modules.map(module => module.id))
+  claim if result is some(modules) {
+    have_distinct_ids(modules)
+      and modules.size == order.size == lineup.modules.size
+      and (every module in lineup.modules { order.has(module.id) })
+      and every i in 0..order.size { identical(lineup.module(order[i]), some(modules[i])) }
+  }
+
+  if order.sorted() != lineup.modules.map(module => module.id).sorted() { return none }
+
+  spec ids = lineup.modules.map(module => module.id)
+  prove is_permutation(order, ids)
+  proof permutation_distinct(order, ids, id => id)
+  prove ids.all_distinct(id => id)
+  prove every i in 0..order.size {
+    every j in 0..i { order[i] != order[j] }
+  }
+
+  modules = order.map(id => lineup.module(id) else panic("each id is one of the lineup's"))
+  prove every i in 0..order.size { modules[i].id == order[i] }
+  modules
+}
