@@ -1,9 +1,14 @@
+import calls { Seen }
 import server/access_test { Customer }
-import server/scenarios { anonymous }
+import server/scenarios { TestClient, anonymous, checkpoint }
 import server/two_worlds
-import ./account { signed_in }
+import ../share/standard { usual_design }
+import ./account { mailed_code, signed_in }
+import ./club { Club }
 import ./main { play }
 import ./people { invited }
+import ./reset
+import ./modules
 
 // All the members work on the same shows, so everything is shared among them. This finds each
 // export by itself, and fails if a visitor, someone who has left or a lower role can use one that
@@ -17,7 +22,7 @@ test "each route is only for those who may use it" with scenarios {
 // a secret, and fails if any route then sends an outsider something different.
 test "only a coordinator can tell what a member's email address is" with scenarios {
   set_time_limit(5m)
-  two_worlds.run(play, worlds => {
+  two_worlds.run(play, except: lineup_mutations, worlds => {
     (admin, (bo, _)) = (signed_in("admin"), invited("bo"))
     _ = worlds.secretly_either(
       owner: admin,
@@ -26,6 +31,78 @@ test "only a coordinator can tell what a member's email address is" with scenari
       () => admin.post_call(Server.people.invite("Ann", "amy@example.com", :member)),
     )
   })
+}
+
+// These take arguments that have to agree, which two_worlds can't make up. The next test sends
+// them.
+const lineup_mutations: [Str] = [
+  "POST /_calls/modules/submit", "POST /_calls/modules/change", "POST /_calls/modules/withdraw",
+  "POST /_calls/signing/sign", "POST /_calls/signing/ask_again",
+]
+
+// The test above tries these, which would take minutes after a scene as long as the next one.
+const other_mutations: [Str] = [
+  "POST /_calls/account/rename", "POST /_calls/account/sign_in",
+  "POST /_calls/account/change_password",
+  "POST /_calls/people/invite", "POST /_calls/people/withdraw", "POST /_calls/people/set_role",
+  "POST /_calls/people/set_disabled",
+  "POST /_calls/reset/send_link", "POST /_calls/reset/set_password",
+  "POST /_calls/sample/load", "POST /_calls/sample/remove",
+  "POST /_calls/shows/add", "POST /_calls/shows/change", "POST /_calls/shows/delete",
+  "POST /_calls/shows/reorder",
+]
+
+test "working on a lineup with someone doesn't give away their email address" with scenarios {
+  set_time_limit(5m)
+  two_worlds.run(play, except: other_mutations, worlds => {
+    (club, since) = (Club(), checkpoint())
+    _ = worlds.secretly_either(
+      owner: club.coordinator,
+      outsiders: [club.cy, club.tess],
+      () => club.coordinator.post_call(
+        Server.people.invite("Di", "di@example.com", :track_inspector)
+      ),
+      () => club.coordinator.post_call(
+        Server.people.invite("Di", "dee@example.com", :track_inspector)
+      ),
+    )
+
+    listed = club.coordinator.send(Server.people.list()).first_where(it => it.name == "Di")
+    mailbox = (listed?.email else "").cut('@').0
+    anonymous().send(Server.reset.set_password(mailed_code(mailbox, since), "a-password"))
+
+    // A client's name seeds the ids that its calls get, so it has to be the same in both worlds.
+    deal_with_di(club, TestClient { ..signed_in(mailbox), name: "di" })
+  })
+}
+
+// The outsiders meet Di as an owner, a neighbor and a signer. Each of the lineup's mutations is
+// both refused and accepted.
+fn deal_with_di(club: Club, di: TestClient) {
+  (show_id, cy, taken_place) = (club.show_id, club.cy, club.east_end())
+  club.submit(di, "Dogwood")
+  expect cy.send(Server.modules.submit(show_id, taken_place, usual_design("Elm"))) fails _
+  expect club.submit(cy, "Dogwood") fails _
+  club.submit(cy, "Elm")
+
+  expect club.change(cy, "Dogwood", it => it.length = 900) fails _
+  expect club.change(cy, "Elm", it => it.name = "Dogwood") fails _
+
+  overtaken = club.deciding("Cedar", :track)
+  di.send(club.deciding("Cedar", :track, :sent_back, "A rail is loose."))
+  expect club.tess.send(overtaken) fails _
+  expect cy.send(club.deciding("Cedar", :east)) fails _
+  expect cy.send(club.deciding("Dogwood", :west)) fails _
+  club.inspect("Dogwood")
+  cy.send(club.deciding("Dogwood", :west, :sent_back, "The end plate is warped."))
+
+  expect cy.send(club.asking_again("Dogwood", :west, "It's flat now.")) fails _
+  cy.send(club.asking_again("Cedar", :track, "I've spiked it down."))
+
+  di.send(club.deciding("Elm", :track))
+  club.change(cy, "Elm", it => it.west.rail_height = 8.2)
+  expect cy.send(Server.modules.withdraw(show_id, Seen.of(club.sheet("Dogwood").module))) fails _
+  cy.send(Server.modules.withdraw(show_id, Seen.of(club.sheet("Elm").module)))
 }
 
 // These list what may be used after `except`, so that a route that's added later is refused too.

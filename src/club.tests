@@ -93,6 +93,10 @@ pub fn Club.deciding(
   Server.signing.sign(@show_id, Seen.of(@line(name, step).review), verdict, note)
 }
 
+pub fn Club.asking_again(self, name: Str, step: Step, reply: Str) -> ExportCall<()> {
+  Server.signing.ask_again(@show_id, Seen.of(@line(name, step).review), reply)
+}
+
 pub fn Club.inspect(self, name: Str) {
   @tess.send(@deciding(name, :track))
   @walt.send(@deciding(name, :wiring))
