@@ -1,0 +1,129 @@
+// These check where things are drawn, so most of them run in Chromium. No two ends in the lineup
+// are alike, so a joint that's drawn from the wrong end, or the wrong way round, reads differently.
+import test_tabs { BrowserTab, css }
+import server/scenarios { TestClient }
+import ../share/design { End }
+import ./boards { shown }
+import ./club { Club }
+import ./main { play }
+
+with scenarios
+
+fn uneven_club() -> Club {
+  club = Club()
+  set_ends(
+    club,
+    club.ann,
+    "Alder",
+    End { tracks: [70], rail_height: 7.2 },
+    End { tracks: [100, 150], rail_height: 8 },
+  )
+  set_ends(
+    club,
+    club.bo,
+    "Birch",
+    End { tracks: [99.6, 153.5, 200], rail_height: 8.9 },
+    End { tracks: [103, 151.5], rail_height: 8.2 },
+  )
+  set_ends(
+    club,
+    club.cy,
+    "Cedar",
+    End { tracks: [101, 149], rail_height: 7.7 },
+    End { tracks: [230], rail_height: 7.5 },
+  )
+  club
+}
+
+fn set_ends(club: Club, owner: TestClient, name: Str, west: End, east: End) {
+  club.change(owner, name, design => {
+    design.west = west
+    design.east = east
+  })
+}
+
+// The name, the tracks and the rail height that are drawn on each side, from top to bottom.
+fn sides(tab: BrowserTab, within: Str) -> List<Text> {
+  drawing = tab.bounding_box(css("{within} .joint svg"))
+  middle = drawing.x + drawing.width / 2.0
+  parts = "{within} .names b, {within} .track, {within} .profile"
+  (texts, boxes) = (shown(tab, parts), tab.bounding_boxes(css(parts)))
+  downward =
+    List.filled_by(boxes.size, i => i).sorted_by(i => boxes[i].y.to_int_clamped(-9999, 9999))
+  left = downward.filter(i => boxes[i].x + boxes[i].width <= middle)
+  right = downward.filter(i => boxes[i].x >= middle)
+  [left.map(i => texts[i]).join(" "), right.map(i => texts[i]).join(" ")]
+}
+
+test "a joint has its west module on the left, on both of its sheets" with test_tabs {
+  play(() => {
+    club = uneven_club()
+    for (name, within) in [("Alder", "#step-east"), ("Birch", "#step-west")] {
+      tab = club.ann.open_tab(club.address(name))
+      expect sides(tab, within) == ["Alder 150.0 100.0 8.0", "Birch 200.0 153.5 99.6 8.9"]
+      expect tab.attribute(css("{within} svg[role=img]"), "aria-label")
+        == "Alder meets Birch. Tracks: 2 to 3."
+
+      // Birch's rails are the higher ones.
+      rails = tab.bounding_boxes(css("{within} .profile .rail"))
+        .sorted_by(it => it.x.to_int_clamped(0, 9999))
+      expect rails[1].y < rails[0].y
+
+      // The measurement's lines lead down to the west track, and up to the east one.
+      expect tab.attribute(css("{within} svg > g:nth-of-type(2) .gap path"), "d")
+        == "M190 7 H240 V-7 H290"
+    }
+  })
+}
+
+test "a mismatch is marked once it's past its own tolerance" with test_tabs {
+  play(() => {
+    club = uneven_club()
+    tab = club.cy.open_tab(club.address("Birch"))
+    expect shown(tab, "#step-east .gap.misfit") == ["2.5 mm", "2.0 mm"]
+    expect shown(tab, "#step-east .gap.is-approved") == ["0.5 mm"]
+    expect shown(tab, "#step-east .faults p") == [
+      "The tracks at 103.0 and 101.0 mm miss by 2.0 mm.",
+      "The tracks at 151.5 and 149.0 mm miss by 2.5 mm.",
+    ]
+    expect tab.has_text(css("#step-east figcaption"), "miss by 1.0 mm, and rail heights by 0.5 mm")
+
+    club.change(club.bo, "Birch", it => it.east = End { tracks: [102, 150.1], rail_height: 8.3 })
+    tab.reload()
+    expect shown(tab, "#step-east .gap.misfit") == ["1.1 mm", "0.6 mm"]
+    expect shown(tab, "#step-east .gap.is-approved") == ["1.0 mm"]
+  })
+}
+
+const west_fields = ".pairs > .card:nth-child(3)"
+const east_fields = ".pairs > .card:nth-child(4)"
+
+test "a form draws each end against the neighbor's end that it would meet" with test_tabs {
+  play(() => {
+    club = uneven_club()
+    tab = club.bo.open_tab("{club.address("Birch")}/edit")
+    expect sides(tab, west_fields) == ["Alder 150.0 100.0 8.0", "Your module 200.0 153.5 99.6 8.9"]
+    expect sides(tab, east_fields) == ["Your module 151.5 103.0 8.2", "Cedar 149.0 101.0 7.7"]
+
+    tab.visit("/shows/{club.show_id}/submit")
+    tab.type("Place in the lineup", "Between Birch and Cedar")
+    expect sides(tab, west_fields) == ["Birch 151.5 103.0 8.2", "Your module 150.0 100.0 8.0"]
+    expect sides(tab, east_fields) == ["Your module 150.0 100.0 8.0", "Cedar 149.0 101.0 7.7"]
+  })
+}
+
+test "the strip draws each module's tracks from its west end to its east" with test_tabs {
+  play(() => {
+    club = uneven_club()
+    tab = club.coordinator.open_tab("/shows/{club.show_id}")
+
+    // The plans span 40 to 260 mm in 44 units, with the front at the bottom, so y is (260 - mm)
+    // / 5.
+    alder = ".strip > li:first-child .track-plan"
+    expect tab.attribute(css("{alder} path:nth-of-type(2)"), "d") == "M0 38 C70 38 70 32 140 32"
+    expect tab.attribute(css("{alder} path:nth-of-type(4)"), "d") == "M140 22 H45 m0 -3 v6"
+
+    // A tag gives the worst mismatch.
+    expect shown(tab, ".joint-tag.misfit b") == ["Tracks: 2 to 3", "2.5 mm off"]
+  })
+}
