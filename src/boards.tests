@@ -4,6 +4,7 @@ import server/scenarios { becomes_true, wait }
 import ./club { Club }
 import ./main { play }
 import ./sample { sample_member, with_sample }
+import ./shows { show_details }
 
 with scenarios
 
@@ -70,5 +71,85 @@ test "a show leaves the desk once it's over" with test_tabs {
       and tab.is_visible("No show is planned yet.")
     tab.click("Shows")
     expect tab.is_visible("Past shows") and tab.is_visible("0 of 3 cleared")
+  })
+}
+
+test "each tile and tag is for its own module, and has its own color" with test_tabs {
+  play(() => {
+    club = Club()
+    club.inspect("Birch")
+    club.cy.send(club.deciding("Birch", :east, :sent_back, "The end plate is warped."))
+    tab = club.ann.open_tab("/shows/{club.show_id}")
+    expect shown(tab, ".tile small") == ["Ann", "1", "Bo", "2", "Cy", "3"]
+    expect shown(tab, ".tile.is-ready strong") == ["Alder", "Cedar"]
+    expect shown(tab, ".tile.is-sent_back strong") == ["Birch"]
+    expect shown(tab, ".joint-tag.is-ready") == ["Fits Tess Ann"]
+    expect shown(tab, ".joint-tag.is-sent_back") == ["Sent back Bo Tess"]
+    expect tab.count(css(".joint-tag.misfit")) == 0
+    expect tab.attribute(css(".joint-tag.is-ready"), "href") == "{club.address("Alder")}#step-east"
+  })
+}
+
+test "the table says how far each module has come, and can be sorted by that" with test_tabs {
+  play(() => {
+    club = Club()
+    club.inspect("Birch")
+    club.tess.send(club.deciding("Cedar", :track))
+    club.cy.send(club.deciding("Birch", :east))
+    tab = club.ann.open_tab("/shows/{club.show_id}")
+    expect shown(tab, "tbody td") == [
+      "1", "Alder", "Ann", "0 of 3 signed", "Tess",
+      "2", "Birch", "Bo", "3 of 4 signed", "Ann",
+      "3", "Cedar", "Cy", "1 of 3 signed", "Walt",
+    ]
+    tab.click(css("th button", text: "Status"))
+    expect shown(tab, "tbody .row-link") == ["Birch", "Cedar", "Alder"]
+  })
+}
+
+test "a desk adds up all the coming shows, and marks what's out of tolerance" with test_tabs {
+  play(() => {
+    spring = Club()
+    fall = Club {
+      ..spring,
+      show_id: spring.coordinator.send(Server.shows.add(show_details("Fall Meet"))),
+    }
+
+    fall.submit(fall.ann, "Aspen")
+    spring.change(spring.bo, "Birch", it => it.tightest_curve = 600)
+    tab = spring.tess.open_tab("/")
+    expect tab.is_visible("4 things are waiting on you.")
+    expect shown(tab, ".turns li") == [
+      "Alder Sign the track inspection for Ann",
+      "Birch Sign the track inspection for Bo Out of tolerance",
+      "Cedar Sign the track inspection for Cy",
+      "Aspen Sign the track inspection for Ann",
+    ]
+  })
+}
+
+test "a show is marked as ready only once all its modules are cleared" with test_tabs {
+  play(() => {
+    club = Club()
+    club.clear_all()
+    tab = club.ann.open_tab("/shows")
+    expect shown(tab, ".badge.success") == ["3 of 3 cleared"]
+    club.change(club.cy, "Cedar", it => it.tightest_curve = 900)
+    expect becomes_true(5s, () => tab.is_visible("2 of 3 cleared"))
+    expect tab.count(css(".badge.success")) == 0
+  })
+}
+
+test "only a coordinator is offered a show's menu, and nobody a place once it's over"
+    with test_tabs {
+  play(() => {
+    club = Club()
+    address: Text = "/shows/{club.show_id}"
+    tess = club.tess.open_tab(address)
+    expect tess.is_visible("Submit a module") and not tess.is_visible("Manage")
+    tess.close()
+    wait(76h)
+    coordinator = club.coordinator.open_tab(address)
+    expect coordinator.is_visible("Manage") and not coordinator.is_visible("Submit a module")
   })
 }

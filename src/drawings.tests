@@ -127,3 +127,14 @@ test "the strip draws each module's tracks from its west end to its east" with t
     expect shown(tab, ".joint-tag.misfit b") == ["Tracks: 2 to 3", "2.5 mm off"]
   })
 }
+
+test "a joint's lamp points toward that joint" with test_tabs {
+  play(() => {
+    club = Club()
+    tab = club.bo.open_tab(club.address("Birch"))
+
+    // The arrowhead's tip is at x = 5 in the first, and at 19 in the second.
+    expect tab.attribute(css("#step-west .lamp path"), "d") == "M12 19l-7-7 7-7M19 12H5"
+    expect tab.attribute(css("#step-east .lamp path"), "d") == "M5 12h14M12 5l7 7-7 7"
+  })
+}

@@ -1,9 +1,12 @@
 // These use a module's sheet, as its signers and its owner would.
 import test_tabs { css }
 import server/scenarios { becomes_true, wait }
+import ../share/place { Place }
+import ../share/standard { usual_design }
 import ./boards { shown }
 import ./club { Club }
 import ./main { play }
+import ./modules
 
 with scenarios
 
@@ -85,5 +88,80 @@ test "taking a module out leaves its neighbors to sign for their new joint" with
     tab.click("Take out")
     tab.click("Take it out")
     expect shown(tab, ".joint-tag") == ["Fits Cy Ann"]
+  })
+}
+
+test "a sheet says who signed each step, and whom the rest are waiting on" with test_tabs {
+  play(() => {
+    club = Club()
+    club.change(club.cy, "Cedar", it => {
+      it.tightest_curve = 800
+      it.wiring.note = "The lights have their own bus."
+    })
+
+    club.submit(club.cy, "Cypress")
+    club.tess.send(club.deciding("Cedar", :track))
+    tab = club.ann.open_tab(club.address("Cedar"))
+    expect shown(tab, "hgroup p") == ["Cy · 1200 mm long · No. 3 in Spring Meet"]
+    expect shown(tab, "#step-track dd")[0] == "800 mm radius"
+    expect shown(tab, "#step-wiring dd")[3] == "The lights have their own bus."
+    expect shown(tab, ".waiting") == [
+      "Waiting on Walt.",
+      "An earlier inspection is waiting on Walt.",
+      "An earlier inspection is waiting on Walt.",
+    ]
+
+    club.walt.send(club.deciding("Cedar", :wiring))
+    club.bo.send(club.deciding("Cedar", :west, :sent_back, "The end plate is warped."))
+    tab.reload()
+    expect shown(tab, ".signed-by").map(it => Text(it.cut_text(" by ").0))
+      == ["Approved", "Approved", "Sent back"]
+    expect shown(tab, ".signed-by cite") == ["Tess", "Walt", "Bo"]
+    expect shown(tab, ".waiting") == [
+      "Waiting on Cy.",
+      "Waiting on Coordinator or Tess to stand in, since Cy owns both modules.",
+    ]
+
+    tab.click("← Birch (Bo)")
+    expect tab.address() == club.address("Birch")
+    tab.click("Cedar (Cy) →")
+    expect tab.address() == club.address("Cedar")
+  })
+}
+
+test "a sheet offers each member just what they may do" with test_tabs {
+  play(() => {
+    club = Club()
+    club.change(club.bo, "Birch", it => it.west.tracks = [100, 153])
+    club.inspect("Birch")
+    offered = "main > header .button, main button"
+    expect shown(club.bo.open_tab(club.address("Birch")), offered) == ["Edit module", "Take out"]
+    expect shown(club.coordinator.open_tab(club.address("Birch")), offered) == ["Take out"]
+    expect shown(club.cy.open_tab(club.address("Birch")), offered)
+      == ["Approve east joint", "Send back"]
+
+    // Ann's joint is out of tolerance, and her reason for sending it back starts with that.
+    ann = club.ann.open_tab(club.address("Birch"))
+    expect shown(ann, offered) == ["Send back"]
+    ann.click("Send back west joint")
+    expect ann.value("What needs to change?") == "The tracks at 150.0 and 153.0 mm miss by 3.0 mm."
+  })
+}
+
+test "a canceled joint says which side has changed, or that it's a new neighbor" with test_tabs {
+  play(() => {
+    club = Club()
+    club.clear_all()
+    club.change(club.ann, "Alder", it => it.east.rail_height = 8.2)
+    tab = club.bo.open_tab(club.address("Birch"))
+    expect shown(tab, ".signature.canceled .change")
+      == ["West side's rail height used to be: 8.0 mm"]
+
+    club.change(club.ann, "Alder", it => it.east.rail_height = 8)
+    between = Place { west_id: club.id("Birch"), east_id: club.id("Cedar") }
+    _ = club.ann.send(Server.modules.submit(club.show_id, between, usual_design("Aspen")))
+    tab.reload()
+    expect shown(tab, ".signature.canceled .change")
+      == ["It was changed, and then changed back.", "A different module is on this side now."]
   })
 }

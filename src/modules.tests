@@ -133,7 +133,40 @@ test "an owner is warned of just the approvals that their edit cancels" with tes
       "Birch: track inspection, by Tess",
       "Birch: west joint, by Ann",
     ]
+    expect shown(tab, ".consequences b") == ["This will cancel 3 approvals"]
     tab.click("Save changes")
     expect shown(tab, ".line .badge") == ["Ready to sign", "Approved", "Not yet", "Approved"]
+  })
+}
+
+test "an approval that's already canceled isn't warned of again" with test_tabs {
+  play(() => {
+    club = Club()
+    club.clear_all()
+    club.change(club.bo, "Birch", it => it.tightest_curve = 900)
+    tab = club.bo.open_tab("{club.address("Birch")}/edit")
+    tab.type("Track bus (AWG)", "12")
+    expect shown(tab, ".consequences li") == ["Birch: wiring inspection, by Walt"]
+  })
+}
+
+test "the form names each place, and points out what's out of tolerance as it's typed"
+    with test_tabs {
+  play(() => {
+    club = Club()
+    tab = club.cy.open_tab("/shows/{club.show_id}/submit")
+    tab.type("Place in the lineup", "At the west end, before Alder")
+    expect shown(tab, ".names b") == ["Your module", "Alder"]
+    tab.type("Place in the lineup", "At the east end, after Cedar")
+    expect shown(tab, ".names b") == ["Cedar", "Your module"] and tab.count(css(".faults")) == 0
+
+    tab.type("Tightest curve's radius (mm)", "749")
+    tab.type("Track bus (AWG)", "16")
+    tab.type("East rail height (mm)", "9.1")
+    expect shown(tab, ".faults p") == [
+      "The 749 mm curve is tighter than the club's 750 mm.",
+      "The 16 AWG bus is thinner than the club's 14 AWG.",
+      "The east rails are 9.1 mm high, outside 7.0 to 9.0 mm.",
+    ]
   })
 }
