@@ -1,0 +1,323 @@
+// Runs generated actions on the server and on a plain model of NOTES.md, and compares them after
+// each one. The proofs show that nothing wrong is saved. This also shows that what's allowed goes
+// through, that it's saved as it was asked for, and that the page is told the truth about it.
+import calls { Edit, Seen }
+import server/scenarios { TestClient, kill, start }
+import ../share/design { Design, Millimeters }
+import ../share/place { Place }
+import ../share/standard { usual_design }
+import ../share/subject { Step }
+import ./club { Club }
+import ./lineup { Verdict }
+import ./main { play }
+import ./modules
+import ./people { id_of }
+import ./roles { Role }
+import ./shows
+
+// ## The model, which calls none of the server's code
+
+// These are in alphabetical order.
+table Person  | title: Str {
+  ann         | "Ann"
+  bo          | "Bo"
+  coordinator | "Coordinator"
+  cy          | "Cy"
+  tess        | "Tess"
+  walt        | "Walt"
+}
+
+data Entry { owner: Person, design: Design }
+
+// A mark is only kept while it stands. `examined` is what its signer was looking at.
+data Mark { name: Text, step: Step, signer: Person, verdict: Verdict, examined: Text }
+
+data Model { roles: List<Role>, entries: List<Entry> = [], marks: List<Mark> = [] }
+
+fn Model.across(self, at: Int, step: Step) -> Entry? {
+  if step is :west {
+    @entries.get(at - 1)
+  } else if step is :east {
+    @entries.get(at + 1)
+  } else {
+    none
+  }
+}
+
+fn Model.steps(self, at: Int) -> List<Step> {
+  Step.all.filter(step => step is :track | :wiring or @across(at, step) is not none)
+}
+
+// Every end has two tracks, and the edits only move the front one.
+fn Model.examined(self, at: Int, step: Step) -> Text {
+  it = @entries[at].design
+  other = @across(at, step)?.design else usual_design("nothing")
+  match step {
+    :track => "{it.tightest_curve else 0} {it.west.tracks[0]} {it.east.tracks[0]}"
+    :wiring => "{it.wiring.bus_gauge}"
+    :west => "{other.name} {other.east.tracks[0]} {it.west.tracks[0]}"
+    :east => "{other.name} {other.west.tracks[0]} {it.east.tracks[0]}"
+  }
+}
+
+fn Model.is_in_tolerance(self, at: Int, step: Step) -> Bool {
+  it = @entries[at].design
+  match step {
+    :track => (it.tightest_curve else 750) >= 750
+    :wiring => it.wiring.bus_gauge <= 14
+    :west => (it.west.tracks[0] - @entries[at - 1].design.east.tracks[0]).abs() <= 1
+    :east => (it.east.tracks[0] - @entries[at + 1].design.west.tracks[0]).abs() <= 1
+  }
+}
+
+fn Model.mark(self, at: Int, step: Step) -> Mark? {
+  @marks.first_where(it => it.name == @entries[at].design.name and it.step == step)
+}
+
+fn Model.approver(self, at: Int, step: Step) -> Person? {
+  mark = try @mark(at, step)
+  if mark.verdict is :approved { mark.signer } else { none }
+}
+
+fn Model.is_held(self, at: Int, step: Step) -> Bool {
+  (step is not :track and @approver(at, :track) is none)
+    or (step is :west | :east and @approver(at, :wiring) is none)
+}
+
+fn Model.is_signer(self, who: Person, at: Int, step: Step) -> Bool {
+  (owner, role) = (@entries[at].owner, @roles[Int(who)])
+  who != owner and match step {
+    :track => role is :track_inspector and @approver(at, :wiring) != who
+    :wiring => role is :wiring_inspector and @approver(at, :track) != who
+    _ if @across(at, step)?.owner == owner => role is :track_inspector | :coordinator
+    else => @across(at, step)?.owner == who
+  }
+}
+
+fn Model.may_sign(self, who: Person, at: Int, step: Step, verdict: Verdict) -> Bool {
+  @is_signer(who, at, step) and match verdict {
+    :approved => not @is_held(at, step) and @is_in_tolerance(at, step)
+    :sent_back => not @is_held(at, step) or @approver(at, step) is not none
+  }
+}
+
+fn Model.status(self, at: Int, step: Step) -> Str {
+  if @mark(at, step) is some(mark) {
+    mark.verdict.name
+  } else if @is_held(at, step) {
+    "held"
+  } else {
+    "ready"
+  }
+}
+
+fn Model.is_turn_of(self, who: Person, at: Int, step: Step) -> Bool {
+  (@status(at, step) == "ready" and @is_signer(who, at, step))
+    or (@status(at, step) == "sent_back" and who == @entries[at].owner)
+}
+
+fn Model.waiting_on(self, at: Int, step: Step) -> List<Text> {
+  if @status(at, step) == "approved" { return [] }
+  var next = step
+  if @status(at, step) == "held" {
+    next = if @approver(at, :track) is none { :track } else { :wiring }
+  }
+
+  Person.all.filter(who => @is_turn_of(who, at, next)).map(who => Text(who.title))
+}
+
+fn Model.erase(edit self, at: Int, step: Step) {
+  name = copy @entries[at].design.name
+  @marks.retain(it => it.name != name or it.step != step)
+}
+
+fn Model.sign(edit self, signer: Person, at: Int, step: Step, verdict: Verdict) {
+  @erase(at, step)
+  @marks.push(Mark {
+    name: @entries[at].design.name,
+    step,
+    signer,
+    verdict,
+    examined: @examined(at, step),
+  })
+}
+
+fn Model.cancel_what_changed(edit self) {
+  @marks = @marks.filter(mark => {
+    @entries.find_where(it => it.design.name == mark.name) is some(at)
+      and @examined(at, mark.step) == mark.examined
+  })
+}
+
+// ## Driving the server beside it
+
+// An action's numbers are taken modulo the number of modules, or of steps.
+type Pick = Int where 0 <= it <= 11
+type Change = curve(Bool) | bus(Bool) | west_track(Pick) | east_track(Pick) | length(Bool)
+
+// Most actions are by whoever may take them, so that a run gets somewhere. `stranger` sends someone
+// else.
+type Action =
+  | approve_all
+  | sign(module: Pick, step: Pick, verdict: Verdict, stranger: Person?)
+  | answer(module: Pick, step: Pick, stranger: Person?)
+  | change(module: Pick, change: Change, stranger: Person?)
+  | submit(owner: Person, place: Pick)
+  | withdraw(module: Pick, stranger: Person?)
+  | swap(first: Pick, second: Pick, stranger: Person?)
+  | appoint(who: Person, role: Role)
+  | restart
+
+type Actions = List<Action> where it.size <= 24
+
+fn changed(design: Design, change: Change) -> Design {
+  var edited = copy design
+  fronts: [Int] = [1000, 1005, 1010, 1016]
+  match change {
+    :curve(is_tight) => edited.tightest_curve = if is_tight { 749 } else { 750 }
+    :bus(is_thin) => edited.wiring.bus_gauge = if is_thin { 15 } else { 12 }
+    :west_track(pick) => edited.west.tracks = [Millimeters.units(fronts[pick % 4]), 150]
+    :east_track(pick) => edited.east.tracks = [Millimeters.units(fronts[pick % 4]), 150]
+    :length(is_long) => edited.length = if is_long { 2400 } else { 600 }
+  }
+
+  edited
+}
+
+fn client(club: Club, who: Person) -> TestClient {
+  [club.ann, club.bo, club.coordinator, club.cy, club.tess, club.walt][Int(who)]
+}
+
+fn goes_through<E>(request: fn() fails E) -> Bool {
+  request() catch _ { return false }
+  true
+}
+
+fn try_signing(club: Club, edit model: Model, who: Person, at: Int, step: Step, verdict: Verdict) {
+  call = club.deciding(model.entries[at].design.name, step, verdict, "I've looked.")
+  is_allowed = model.may_sign(who, at, step, verdict)
+  expect goes_through(() => client(club, who).send(call)) == is_allowed
+  if is_allowed { model.sign(who, at, step, verdict) }
+}
+
+fn take_action(club: Club, edit model: Model, action: Action, new_name: Str) {
+  size = model.entries.size
+  ids = club.board(club.coordinator).sheets.map(it => it.module.id)
+  match action {
+    :approve_all => for at in 0..size {
+      for step in model.steps(at) {
+        who = Person.all.first_where(it => model.is_turn_of(it, at, step)) else continue
+        try_signing(club, edit model, who, at, step, :approved)
+      }
+    }
+    :sign(module, pick, verdict, stranger) if size > 0 => {
+      at = module % size
+      step = model.steps(at)[pick % model.steps(at).size]
+      signer = Person.all.last_where(it => model.is_signer(it, at, step)) else :ann
+      try_signing(club, edit model, stranger else signer, at, step, verdict)
+    }
+    :answer(module, pick, stranger) if size > 0 => {
+      at = module % size
+      (entry, steps) = (copy model.entries[at], model.steps(at))
+      step =
+        steps.first_where(it => model.status(at, it) == "sent_back") else steps[pick % steps.size]
+      who = stranger else entry.owner
+      is_allowed = who == entry.owner and model.status(at, step) == "sent_back"
+      call = club.asking_again(entry.design.name, step, "It's mended.")
+      expect goes_through(() => client(club, who).send(call)) == is_allowed
+      if is_allowed { model.erase(at, step) }
+    }
+    :change(module, change, stranger) if size > 0 => {
+      entry = copy model.entries[module % size]
+      (who, design) = (stranger else entry.owner, changed(entry.design, change))
+      call = Server.modules.change(club.show_id, ids[module % size], Edit.of(entry.design, design))
+      expect goes_through(() => _ = client(club, who).send(call)) == (who == entry.owner)
+      if who == entry.owner { model.entries[module % size].design = design }
+    }
+    :submit(owner, pick) => {
+      at = pick % (size + 1)
+      place = Place { west_id: ids.get(at - 1), east_id: ids.get(at) }
+      _ = client(club, owner)
+        .send(Server.modules.submit(club.show_id, place, usual_design(new_name)))
+      model.entries.insert(at, Entry { owner, design: usual_design(new_name) })
+    }
+    :withdraw(module, stranger) if size > 0 => {
+      entry = copy model.entries[module % size]
+      who = stranger else entry.owner
+      is_allowed = who == entry.owner or model.roles[Int(who)] is :coordinator
+      call = Server.modules.withdraw(club.show_id, Seen.of(club.sheet(entry.design.name).module))
+      expect goes_through(() => client(club, who).send(call)) == is_allowed
+      if is_allowed { _ = model.entries.remove(module % size) }
+    }
+    :swap(first, second, stranger) if size > 0 => {
+      var order = copy ids
+      order.swap(first % size, second % size)
+      who = stranger else :coordinator
+      is_allowed = model.roles[Int(who)] is :coordinator
+      call = Server.shows.reorder(club.show_id, Seen.of(ids), order)
+      expect goes_through(() => client(club, who).send(call)) == is_allowed
+      if is_allowed { model.entries.swap(first % size, second % size) }
+    }
+    :appoint(who, role) if who is not :coordinator => {
+      club.coordinator.send(Server.people.set_role(id_of(club.coordinator, who.title), role))
+      model.roles[Int(who)] = role
+    }
+    :restart => {
+      kill()
+      start([])
+    }
+    else => {}
+  }
+
+  model.cancel_what_changed()
+}
+
+fn compare(club: Club, model: Model, viewer: Person) {
+  sheets = club.board(client(club, viewer)).sheets
+  expect sheets.map(it => it.module.design) == model.entries.map(it => it.design)
+  for at, sheet in sheets {
+    owner = model.entries[at].owner
+    expect sheet.owner == owner.title
+    expect sheet.is_cleared == model.steps(at).all(step => model.approver(at, step) is not none)
+    expect sheet.is_mine == (viewer == owner) and sheet.may_change == (viewer == owner)
+    expect sheet.may_withdraw == (viewer == owner or model.roles[Int(viewer)] is :coordinator)
+    expect sheet.lines.map(it => it.step) == model.steps(at)
+    for line in sheet.lines {
+      (step, verdict) = (line.step, model.mark(at, line.step)?.verdict)
+      expect line.status.name == model.status(at, step)
+      if model.mark(at, step) is some(mark) {
+        expect line.signature?.signer == Text(mark.signer.title)
+      }
+
+      expect line.is_my_turn == model.is_turn_of(viewer, at, step)
+      expect line.may_approve
+        == (verdict != :approved and model.may_sign(viewer, at, step, :approved))
+      expect line.may_send_back
+        == (verdict != :sent_back and model.may_sign(viewer, at, step, :sent_back))
+
+      // If nobody can act, the line says what kind of person is needed.
+      expect line.waiting_on.filter(it => not it.starts_with("a new "))
+        == model.waiting_on(at, step)
+      expect line.waiting_on.is_empty() == (verdict == :approved)
+    }
+  }
+}
+
+test "the server agrees with a plain model of the rules" (actions: Actions) with scenarios {
+  set_time_limit(5m)
+  play(() => {
+    club = Club()
+    var model = Model {
+      roles: [:member, :member, :coordinator, :member, :track_inspector, :wiring_inspector],
+      entries: [(Person.ann, "Alder"), (:bo, "Birch"), (:cy, "Cedar")].map(
+        ((owner, name)) => Entry { owner, design: usual_design(name) }
+      ),
+    }
+
+    take_action(club, edit model, :approve_all, "")
+    for i, action in actions {
+      take_action(club, edit model, action, "Module {i}")
+      for viewer in Person.all { compare(club, model, viewer) }
+    }
+  })
+}
