@@ -161,6 +161,7 @@ type Action =
   | approve_all
   | sign(module: Pick, step: Pick, verdict: Verdict, stranger: Person?)
   | answer(module: Pick, step: Pick, stranger: Person?)
+  | dispute(module: Pick, step: Pick, ending: Verdict)
   | change(module: Pick, change: Change, stranger: Person?)
   | submit(owner: Person, place: Pick)
   | withdraw(module: Pick, stranger: Person?)
@@ -226,6 +227,11 @@ fn take_action(club: Club, edit model: Model, action: Action, new_name: Str) {
       call = club.asking_again(entry.design.name, step, "It's mended.")
       expect goes_through(() => client(club, who).send(call)) == is_allowed
       if is_allowed { model.erase(at, step) }
+    }
+    :dispute(module, step, ending) => {
+      take_action(club, edit model, :sign(module, step, :sent_back, none), new_name)
+      take_action(club, edit model, :answer(module, step, none), new_name)
+      take_action(club, edit model, :sign(module, step, ending, none), new_name)
     }
     :change(module, change, stranger) if size > 0 => {
       entry = copy model.entries[module % size]
