@@ -46,7 +46,7 @@ These are proved for every input, of the function that's named. That the server 
 - A new order is taken exactly when it lists each module once. It cancels no inspection, and just the joints of the modules that it parts (`reorder`).
 - A change to the lineup cancels each signature whose details it changes, and leaves every other as it was (`Lineup.set_modules`).
 - Someone counts as a signer exactly when they're one of the people above (`is_signer`).
-- A decision only goes ahead if the details are the ones that its signer saw (`unchanged_review`).
+- A decision is only saved for the details that its signer saw, with the verdict that they gave. One that's refused alters nothing (`signing.sign`).
 - A joint is said to fit exactly when every track has a mate within 1.0 mm, and the rails are level to 0.5 mm (`Joint.fits`).
 - A fault is found, and so blocks an approval, exactly when something is outside the table above (`Subject.faults`).
 

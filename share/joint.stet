@@ -1,5 +1,5 @@
 // Two ends that meet, and how far they are from matching.
-import ./design { End, Millimeters, TrackPosition }
+import ./design { End, Millimeters, TrackPosition, max_tracks }
 
 pub const max_track_offset: Millimeters = 1.0
 pub const max_rail_step: Millimeters = 0.5
@@ -52,6 +52,7 @@ spec fn line_up(west: [TrackPosition], east: [TrackPosition]) -> Bool {
 
 // allow(deep-input): an end has at most four tracks.
 fn pair_up(west: [TrackPosition], east: [TrackPosition]) -> List<Crossing> {
+  require west.size <= max_tracks and east.size <= max_tracks
   claim terminates
   claim result.all(crossing => crossing.fits()) == line_up(west, east)
 

@@ -27,6 +27,15 @@ export mutation sign(
   verdict: Verdict,
   note: Note,
 ) {
+  // A signature is only saved for the details that its signer saw, and it says what they decided.
+  claim if succeeds {
+    db.shows.row(show_id)?.lineup.current(seen.value.slot) is some(signature)
+      and signature.examined == seen.value.subject
+      and signature.verdict == verdict
+  }
+
+  claim if fails { identical(db, old db) }
+
   var show = access.open_show(db, show_id, tx.now)
   Review { slot, subject: examined, .. } = unchanged_review(show.lineup, seen)
   if access.signing_refusal(access.actor(tx), show.lineup, slot, verdict) is some(reason) {
