@@ -1,8 +1,11 @@
+import calls { Edit }
 import tasks
 import server/scenarios { anonymous, wait }
 import ./club { Club }
 import ./main { play }
 import ./people { id_of, invited }
+import ./shows { show_details }
+import ./modules
 
 with scenarios
 
@@ -171,6 +174,8 @@ test "an approval can be taken back, and only the owner can then ask for another
       "Soldered.",
     )
     expect club.ann.send(asking) fails e and e.kind is :forbidden
+    expect club.bo.send(club.asking_again("Birch", :wiring, " ")) fails e
+      and e.message == "Say what you've done about it."
     club.bo.send(asking)
     expect club.statuses("Birch") == "approved ready approved approved"
   })
@@ -185,6 +190,40 @@ test "nothing is signed, changed or submitted once the show is over" {
       and e.message.starts_with("That show is over")
     expect club.change(club.bo, "Birch", it => it.length = 900) fails e and e.kind is :forbidden
     expect club.submit(club.bo, "Late") fails e and e.kind is :forbidden
+  })
+}
+
+test "a show that's over can't be answered, cut or reordered, until it's reopened" {
+  play(() => {
+    club = Club()
+    club.tess.send(club.deciding("Birch", :track, :sent_back, "A rail is loose."))
+    ids = club.order().map(name => club.id(name))
+    attempts = [
+      (club.bo, club.asking_again("Birch", :track, "It's spiked down.")),
+      (club.coordinator, Server.shows.reorder(club.show_id, Seen.of(ids), ids.reversed())),
+      (club.ann, Server.modules.withdraw(club.show_id, Seen.of(club.sheet("Alder").module))),
+    ]
+    wait(76h)
+    for (member, call) in attempts {
+      expect member.send(call) fails e and e.message.starts_with("That show is over")
+    }
+
+    postponing = Edit.of(club.board(club.coordinator).details, show_details("Spring Meet"))
+    _ = club.coordinator.send(Server.shows.change(club.show_id, postponing))
+    for (member, call) in attempts { member.send(call) }
+    expect club.order() == ["Cedar", "Birch"]
+  })
+}
+
+test "a signature stands when its signer leaves, and the club is told whom it now lacks" {
+  play(() => {
+    club = Club()
+    club.clear_all()
+    club.coordinator.send(Server.people.set_disabled(id_of(club.coordinator, "Walt"), true))
+    expect club.sheet("Birch").is_cleared
+      and club.line("Birch", :wiring).signature?.signer == "Walt"
+    club.change(club.bo, "Birch", it => it.wiring.bus_gauge = 12)
+    expect club.line("Birch", :wiring).waiting_on == ["a new wiring inspector"]
   })
 }
 

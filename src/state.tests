@@ -194,8 +194,29 @@ test "only its owner answers for a module that was sent back" {
     == rule
   expect breaks("cy", role, it => it.signatures[sent_back_slot].standing = :answered(" ")) == rule
   expect breaks("bo", role, it => it.signatures[canceled_slot].standing = answered) == rule
+  expect breaks("bo", role, it => {
+    it.signatures[Slot { module_id: "bo", step: :track }] = Signature {
+      ..it.signatures[sent_back_slot],
+      standing: answered,
+    }
+  }) == rule
+
   expect breaks("cy", role, it => {
     it.signatures[sent_back_slot].standing = answered
     it.signatures[sent_back_slot].note = "A fine curve."
   }) == rule
+}
+
+test "only a show that's new, and has the sample's id, may arrive with others' modules in it" {
+  signed = sample_state().shows.get("spring") else panic("it's listed")
+  expect is_allowed("di", :coordinator, db => db.shows.put(sample_show_id, signed))
+  expect not is_allowed("di", :coordinator, db => db.shows.put("fall", signed))
+  expect not is_allowed("di", :track_inspector, db => db.shows.put(sample_show_id, signed))
+
+  var before = State {}, tx = saved_state.fake_tx("di", Moment.epoch(), Role.coordinator.rank())
+  before.shows.put(sample_show_id, Show { details: signed.details })
+  var after = copy before
+  after.shows.put(sample_show_id, signed)
+  saved_state.run_rules(before, after, edit tx)
+  expect tx.broken_rule is not none
 }
