@@ -23,7 +23,7 @@ Open http://127.0.0.1:8080 and sign in with that address and password, which mak
 They're set in share/standard.stet and share/joint.stet, and the claims repeat the figures, so changing one means changing its claim too. That doesn't cancel earlier approvals.
 
 ## What's proved, and what's tested
-These are proved of every change that the server can save, in `State.rules`. Loading the sample show is exempt from those about modules and signatures, since it arrives already signed.
+These are proved of every change that the server can save, in `State.rules`. Loading the sample show is exempt from those about modules and signatures, since it arrives already signed. They take the sign-in's word for who someone is and what role they have.
 
 - Nobody signs for their own module.
 - A signature is in the name of whoever gave it. They're the right kind of inspector, or for a joint, the owner of the module across it. If one member owns both sides, they're a track inspector or a coordinator.
@@ -35,7 +35,7 @@ These are proved of every change that the server can save, in `State.rules`. Loa
 - Only its owner submits or changes a module, and only they or a coordinator take it out. Only a coordinator changes the order of those that stay.
 - Only a coordinator adds, edits or deletes a show, and one that's over keeps its lineup. Just when it's over is only tested.
 
-Added up, they say what "Cleared" means after any number of changes (src/readiness.stet). A cleared module, as it's described today, is within the table above and meets both of its neighbors. Two different people inspected it, the owners of the modules that are now beside it agreed to it, and its owner signed none of it. That doesn't cover an approval from before a tolerance was tightened, and for the sample show it's only tested.
+Added up, they say what "Cleared" means after any number of changes (src/readiness.stet). A cleared module, as it's described today, is within the table above and meets both of its neighbors. Two different people inspected it, and its owner signed none of it. Each neighbor that's someone else's has agreed to it. That's proved of a show that began empty, under today's rules and tolerances. For the sample show it's only tested.
 
 These are proved for every input, of the function that's named. That the server calls it with the right values is only tested.
 
@@ -45,15 +45,19 @@ These are proved for every input, of the function that's named. That the server 
 - A module that's taken out loses its signatures, and cancels just its neighbors' for their joints with it (`take_out`).
 - A new order is taken exactly when it lists each module once. It cancels no inspection, and just the joints of the modules that it parts (`reorder`).
 - A change to the lineup cancels each signature whose details it changes, and leaves every other as it was (`Lineup.set_modules`).
-- Someone counts as a signer exactly when they're one of the people above (`is_signer`).
+- Someone counts as a signer exactly when they're the person named above, the module isn't theirs, and for an inspection, they haven't passed the other one (`is_signer`).
 - A decision is only saved for the details that its signer saw, with the verdict that they gave. One that's refused alters nothing (`signing.sign`).
 - A joint is said to fit exactly when every track has a mate within 1.0 mm, and the rails are level to 0.5 mm (`Joint.fits`).
 - A fault is found, and so blocks an approval, exactly when something is outside the table above (`Subject.faults`).
 
-Everything else is only tested, including the whole page. The tests cover screens that are out of date, people acting at once, lost replies, crashes, strangers, and shows that are over. Run them with `stet test`, which needs Node 22.15 or later and Chromium.
+No two modules in a lineup share an id. That's proved, except that a new module's id, and the sample's, are checked at run time.
+
+That only coordinators see email addresses is tested, and isn't proved. Scenes are played twice with different addresses, and nobody else's replies may differ. The compiler also refuses a lookup of an account outside src/people.stet and src/sample.stet.
+
+Everything else is only tested, including accounts and roles, the whole page, and that a valid request is accepted. src/model.tests compares the server with a plain model of the rules, on generated actions. Other tests cover where each end of a joint is drawn, screens that are out of date, people acting at once, lost replies, crashes, strangers, and shows that are over. test/starting_it.sh follows "Starting it" as far as a new member signing in. Run them with `stet test --scripts`, which needs Node 22.15 or later, Chromium and curl.
 
 ## Reading the code
-Start at share/subject.stet, which says what each signer examines, and then read src/lineup.stet, src/signers.stet and src/state.stet. src/access.stet says who may do what. No table is private, since every member may see every row. The page starts at site/src/app.stet.
+Start at share/subject.stet, which says what each signer examines, and then read src/lineup.stet, src/lineup_changes.stet, src/signers.stet and src/state.stet. src/outcomes.stet and src/readiness.stet have only claims and their proofs. src/access.stet says who may do what. No table is private, since every member may see every row. The page starts at site/src/app.stet.
 
 The page uses Stet's look, data_table, sortable, dialog, menus, toasts and tooltips. It leaves out zoomable, since the strip wraps so that all of it can be read at once; diff_view, since a canceled signature lists a few measurements and not a document; tabs and panes, since a sheet shows its four steps together; and combobox, since a place is picked from the lineup in order.
 

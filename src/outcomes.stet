@@ -1,7 +1,6 @@
 // What each change to a lineup cancels, and what it leaves standing, on every module's sheet. The
-// functions in lineup_changes.stet claim these. They go by positions and measurements, as a member
-// would, and not by `subject_of`, so a slip in what a signer is said to examine breaks them.
-// Nothing here runs.
+// functions in lineup_changes.stet claim these. Which signatures each one cancels goes by positions
+// and measurements, so a slip in `subject_of` breaks its claim. Nothing here runs.
 import ../share/design { Design }
 import ../share/place { Place }
 import ../share/subject { Module, Slot, Step, position_of, subject_of }
@@ -137,7 +136,7 @@ proof fn ids_lead_to_positions(lineup: Lineup) {
   claim every i, module in lineup.modules { position_of(lineup.modules, module.id) == i }
 }
 
-// All four proofs come down to this one, about a module that was at `i` and is now at `j`.
+// The three proofs below come down to this one, about a module that was at `i` and is now at `j`.
 proof fn fate(was: Lineup, now: Lineup, i: Int, j: Int, step: Step) {
   require 0 <= i < was.modules.size and 0 <= j < now.modules.size
   require was.modules[i].id == now.modules[j].id

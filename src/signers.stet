@@ -27,7 +27,7 @@ pub fn is_signer(lineup: Lineup, slot: Slot, actor: Actor) -> Bool {
   }
 }
 
-// Who signs, as NOTES.md has it. This goes by position, and so shares no search with the code.
+// Who signs, as NOTES.md has it. This goes by position, so that a slip in `neighbor_of` is caught.
 spec fn may_sign(lineup: Lineup, at: Int, step: Step, actor: Actor) -> Bool {
   require 0 <= at < lineup.modules.size
 
