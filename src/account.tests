@@ -3,6 +3,7 @@ import test_tabs { BrowserTab, open_tab }
 import server/scenarios {
   Checkpoint, Reply, TestClient, anonymous, as_user, becomes_true, checkpoint, last_as_reply,
 }
+import ./club { Club }
 import ./main { play }
 import ./people { invited }
 
@@ -48,3 +49,21 @@ test "a member changes the name that others see" with scenarios, test_tabs {
     expect signed_in("admin").send(Server.people.list()).any(it => it.name == "Ann Archer")
   })
 }
+
+test "nobody can sign under another member's name" with scenarios {
+  play(() => {
+    club = Club()
+    club.clear_all()
+    for name in ["Tess", " tess", "Te\u{ad}ss", "Ｔｅｓｓ"] {
+      expect club.walt.send(Server.account.rename(Edit.of("Walt", name))) fails e
+        and e.message == taken_message
+    }
+
+    inviting = Server.people.invite("Tess", "another@example.com", :member)
+    expect club.coordinator.send(inviting) fails e and e.message == taken_message
+    expect club.line("Birch", :wiring).signature?.signer == "Walt"
+    expect club.walt.send(Server.account.rename(Edit.of("Walt", "WALT"))) == "WALT"
+  })
+}
+
+const taken_message = "Another member has that name. Add an initial, or a nickname."

@@ -19,6 +19,15 @@ test "a module takes the place that was asked for, under a name of its own" {
   })
 }
 
+test "two modules can't have names that read the same" {
+  play(() => {
+    club = Club()
+    club.submit(club.ann, "Dry Gulch")
+    expect club.submit(club.bo, "Dry  Gulch") fails e
+      and e.message == "Another module in this show has that name."
+  })
+}
+
 test "of three members who ask for one place at once, just one gets it" {
   play(() => {
     club = Club()
