@@ -5,6 +5,7 @@ import server/saved_state
 import server/store
 import ../share/subject { Slot }
 import ./lineup { Lineup, Signature }
+import ./naming
 import ./readiness { is_sound }
 import ./roles { Role }
 import ./show { Show, sample_show_id }
@@ -51,6 +52,14 @@ pub State is saved_state.Stored {
     kept_names =
       tx.keeps_rule("only a coordinator sets someone else's name", is_coordinator or only_own_name)
     proved require kept_names
+
+    // A signature is shown under its signer's name, so that has to say who they are.
+    are_distinct = names.all_changes(before.names, (member_id, _, new_name) => {
+      name = new_name else return true
+      after.is_name_free(name, member_id)
+    })
+
+    tx.guard_rule("nobody is given another member's name", are_distinct)
 
     same_shows = shows.all_changes(before.shows, (_, was, now) => was?.details == now?.details)
     kept_shows = tx.keeps_rule("only a coordinator manages shows", is_coordinator or same_shows)
@@ -177,4 +186,13 @@ fn all_given(before: State, after: State, is_allowed: fn(Lineup, Slot, Signature
 
 pub fn State.name_of(self, member_id: Str) -> UserName {
   @names.get(member_id) else "A former member"
+}
+
+// Someone who has left keeps their name, since their signatures stand.
+pub fn State.is_name_free(self, name: Str, member_id: Str) -> Bool {
+  for row in @names.all() {
+    if row.key() != member_id and naming.read_alike(row.value(), name) { return false }
+  }
+
+  true
 }

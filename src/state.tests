@@ -16,6 +16,7 @@ fn sample_state() -> State {
   lineup.signatures[canceled_slot].standing = :canceled
   send_back(edit lineup, "cy", :track, "tess", "Ease the curve.")
   var db = State {}
+  db.names.insert("tess", "Tess")
   db.shows.insert("spring", Show { details: show_details("Spring Meet"), lineup })
   db
 }
@@ -69,6 +70,14 @@ test "only a coordinator sets someone else's name" {
   expect is_allowed("ann", :member, db => db.names.put("ann", "Ann"))
   expect not is_allowed("bo", :track_inspector, db => db.names.put("ann", "Ann"))
   expect is_allowed("bo", :coordinator, db => db.names.put("ann", "Ann"))
+}
+
+test "nobody is given another member's name" {
+  expect not is_allowed("ann", each(Role.all), db => db.names.put("ann", "tess"))
+  expect is_allowed("tess", :member, db => db.names.put("tess", "TESS"))
+  expect not is_allowed("di", :coordinator, db => {
+    for id in ["ann", "bo"] { db.names.put(id, "Sam") }
+  })
 }
 
 test "only a coordinator manages shows" {
