@@ -31,6 +31,7 @@ The brief is silent on these. Each says what the app does until the owner decide
 10. Only a coordinator manages shows or reorders a lineup.
 11. Once a show is over, its lineup and signatures don't change.
 12. A signature is only ever replaced by a new one, canceled by a change, or answered by the module's owner if it sent the module back. It goes when its module does, and is never rewritten.
+13. Nobody is given a name that another member has, even one who has left.
 
 ## Other rules
 - A joint has two signatures, one for each module. Moving one of its ends cancels both.
@@ -43,4 +44,5 @@ The brief is silent on these. Each says what the app does until the owner decide
 - A signature stands if its signer later loses their role or leaves.
 - A show is over when its last day has ended in every time zone. A coordinator can reopen it by moving its dates, and can't give a show dates that have passed.
 - A lineup holds up to 60 modules, and an end up to 4 tracks, at least 30 mm apart. Two modules in a show can't share a name.
+- Names that differ only in case, spacing or invisible characters count as the same. A first coordinator or a sample member whose name is taken gets a number after it.
 - The sample show arrives with its members' modules and signatures already in it, which is the one exception to rules 3, 9 and 12. Sample members are ordinary members until the sample is removed, and what they did in other shows stays.

@@ -12,7 +12,7 @@ export query me(user: User, db: State) -> Me {
 
 export mutation rename(user: User, edit db: State, name: Edit<UserName>) -> UserName {
   new_name = name.over(db.name_of(user.id))
-  db.names.put(user.id, new_name)
+  db.choose_name(user.id, new_name)
   new_name
 }
 

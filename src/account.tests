@@ -1,4 +1,5 @@
 // Scenes get their users from `signed_in`, and from `invited` in people.tests.
+import tasks
 import test_tabs { BrowserTab, open_tab }
 import server/scenarios {
   Checkpoint, Reply, TestClient, anonymous, as_user, becomes_true, checkpoint, last_as_reply,
@@ -63,6 +64,25 @@ test "nobody can sign under another member's name" with scenarios {
     expect club.coordinator.send(inviting) fails e and e.message == taken_message
     expect club.line("Birch", :wiring).signature?.signer == "Walt"
     expect club.walt.send(Server.account.rename(Edit.of("Walt", "WALT"))) == "WALT"
+  })
+}
+
+test "of two members who ask for one name at once, just one gets it" with scenarios {
+  play(() => {
+    members = ["ann", "bo"].map(name => (invited(name).0, Edit<UserName>.of(name, "Sam")))
+    simulate(only: [], () => {
+      replies = tasks.map_index(2, i => members[i].0.post_call(Server.account.rename(members[i].1)))
+      expect replies.count(reply => reply.contains(taken_message)) == 1
+    })
+  })
+}
+
+test "the account screen says when a name is taken" with scenarios, test_tabs {
+  play(() => {
+    tab = invited("ann").0.open_tab("/account")
+    tab.type("Your name", "Coordinator")
+    tab.click("Save name")
+    expect tab.is_visible(taken_message)
   })
 }
 

@@ -38,6 +38,11 @@ pub fn have_distinct_ids(modules: [Module]) -> Bool {
 
 pub fn Lineup.module(self, id: Str) -> Module? { @modules[try position_of(@modules, id)] }
 
+pub fn Lineup.mentions(self, member_id: Str) -> Bool {
+  @modules.any(module => module.owner_id == member_id)
+    or @signatures.any((_, signature) => signature.signer_id == member_id)
+}
+
 pub fn Lineup.needs(self, slot: Slot) -> Bool { subject_of(@modules, slot) is not none }
 
 // The slot's signature, if it still stands for the details as they are now.

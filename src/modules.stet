@@ -1,6 +1,5 @@
 // Submitting a module, changing it and taking it out.
 import calls { Edit, Seen }
-import unicode
 import server/backend { Tx }
 import ../share/design { Design }
 import ../share/place { Place }
@@ -8,6 +7,7 @@ import ../share/subject { Module }
 import ./access
 import ./lineup { Lineup }
 import ./lineup_changes
+import ./naming
 import ./state { State }
 
 const max_modules = 60
@@ -64,8 +64,8 @@ export mutation withdraw(edit db: State, edit tx: Tx, show_id: Text, seen: Seen<
 }
 
 fn check_name(lineup: Lineup, module: Module) {
-  name = unicode.name_key(module.design.name)
-  if lineup.modules.any(it => it.id != module.id and unicode.name_key(it.design.name) == name) {
+  name = module.design.name
+  if lineup.modules.any(it => it.id != module.id and naming.read_alike(it.design.name, name)) {
     fail calls.invalid("Another module in this show has that name.", field: "name")
   }
 }

@@ -19,7 +19,7 @@ pub fn add_first_coordinator() {
     "ADMIN_PASSWORD",
     database,
     Role.coordinator.rank(),
-    (draft, coordinator) => { draft.state.names.insert(coordinator.id, "Coordinator") },
+    (draft, coordinator) => { draft.state.assign_name(coordinator.id, "Coordinator") },
   )
 }
 
@@ -67,7 +67,7 @@ Invitation is backend.Change {
   fn save(self, staff: Staff, edit db: State, edit tx: Tx) {
     member = password_reset.invite(edit tx, @email, members.as_staff(staff), database)
     members.set_role(edit tx, member.id, @role.rank(), members.as_staff(staff), database)
-    db.names.put(member.id, @name)
+    db.choose_name(member.id, @name)
   }
 }
 

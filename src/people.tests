@@ -1,5 +1,5 @@
 import test_tabs { open_tab }
-import server/scenarios { TestClient, anonymous, checkpoint }
+import server/scenarios { TestClient, anonymous, checkpoint, kill, start }
 import ./account { mailed_code, signed_in }
 import ./main { play }
 import ./people
@@ -61,5 +61,14 @@ test "a coordinator can disable another, even the first, but not themselves" wit
     ann.send(Server.people.set_disabled(id_of(ann, "admin"), true))
     expect first.send(Server.people.list()) fails e and e.kind is :signed_out
     expect ann.send(Server.people.set_disabled(ann_id, true)) fails e and e.kind is :forbidden
+  })
+}
+
+test "a coordinator who's added by a new ADMIN_EMAIL can be told from the first" with scenarios {
+  play(() => {
+    kill()
+    start(["ADMIN_EMAIL=next@example.com"])
+    expect signed_in("next").send(Server.people.list()).map(it => it.name)
+      == ["Coordinator", "Coordinator 2"]
   })
 }

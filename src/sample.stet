@@ -3,6 +3,7 @@ import calls
 import time
 import server/backend { After, Staff, Tx }
 import server/members { Member, Members, PasswordHash }
+import ./access
 import ./sample_club { SampleMember, sample_lineup }
 import ./show { Show, ShowDetails, sample_show_id }
 import ./signers { Actor }
@@ -31,7 +32,7 @@ Loading is backend.Change {
     for member in SampleMember.all {
       id = members.add_account(edit tx, member.email(), @password, database).id
       members.set_role(edit tx, id, member.role.rank(), members.as_staff(staff), database)
-      db.names.put(id, member.full_name)
+      db.assign_name(id, member.full_name)
       added.push(Actor { id, role: member.role })
     }
 
@@ -47,9 +48,13 @@ Loading is backend.Change {
   }
 }
 
+// A sample member's name is only kept if another show still has their module or their signature.
 export mutation remove(staff: Staff, edit db: State, edit tx: Tx) {
   db.shows.remove(sample_show_id)
   for member in sample_accounts(tx.members) {
     members.remove_account(edit tx, member.id, members.as_staff(staff), database)
+    if not access.shows(db).any(((_, show)) => show.lineup.mentions(member.id)) {
+      db.names.remove(member.id)
+    }
   }
 }

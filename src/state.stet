@@ -1,5 +1,6 @@
 // What the server saves, and the rules that it follows. Rows are held in memory, and each change is
 // synced to a log on disk before the reply is sent.
+import calls
 import server/members
 import server/saved_state
 import server/store
@@ -189,10 +190,32 @@ pub fn State.name_of(self, member_id: Str) -> UserName {
 }
 
 // Someone who has left keeps their name, since their signatures stand.
-pub fn State.is_name_free(self, name: Str, member_id: Str) -> Bool {
+fn State.is_name_free(self, name: Str, member_id: Str) -> Bool {
   for row in @names.all() {
     if row.key() != member_id and naming.read_alike(row.value(), name) { return false }
   }
 
   true
+}
+
+pub fn State.choose_name(edit self, member_id: Str, name: UserName) {
+  if not @is_name_free(name, member_id) {
+    fail calls.invalid(
+      "Another member has that name. Add an initial, or a nickname.",
+      field: "name",
+    )
+  }
+
+  @names.put(member_id, name)
+}
+
+// For an account that the program names. If the name is taken, a number goes after it.
+pub fn State.assign_name(edit self, member_id: Str, wanted: Str) {
+  var name = Text(wanted), number = 1
+  while not @is_name_free(name, member_id) {
+    number += 1
+    name = "{wanted} {number}"
+  }
+
+  @names.put(member_id, name)
 }
