@@ -55,6 +55,22 @@ test "an inspector sends a module back, its owner replies, and it's approved" wi
   })
 }
 
+test "an owner's reply can still be read after the joint changes" with test_tabs {
+  play(() => {
+    club = Club()
+    club.inspect("Birch")
+    club.ann.send(club.deciding("Birch", :west, :sent_back, "The end plate is warped."))
+    club.bo.send(club.asking_again("Birch", :west, "I've planed it."))
+    tab = club.ann.open_tab(club.address("Birch"))
+    expect shown(tab, "#step-west .change").is_empty()
+
+    club.change(club.ann, "Alder", it => it.east.rail_height = 8.1)
+    tab.reload()
+    expect shown(tab, "#step-west blockquote") == ["The end plate is warped.", "I've planed it."]
+    expect shown(tab, "#step-west .change") == ["West side's rail height used to be: 8.0 mm"]
+  })
+}
+
 test "an approval that's overtaken by an edit is refused, and the signer is told" with test_tabs {
   play(() => {
     club = Club()
