@@ -115,3 +115,12 @@ pub fn only_owners_answer(was: Lineup, now: Lineup, member_id: Str) -> Bool {
         and not reply.is_blank())
   })
 }
+
+// An owner's reply stays until a new signature takes its place, or it goes with its module.
+pub fn keeps_replies(was: Lineup, now: Lineup) -> Bool {
+  was.signatures.all((slot, earlier) => {
+    if earlier.standing is not :answered(_) { return true }
+    signature = now.signatures.get(slot) else return true
+    signature == earlier or signature.standing is :current
+  })
+}

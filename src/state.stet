@@ -154,6 +154,10 @@ pub State is saved_state.Stored {
     kept_answers = tx.keeps_rule("only its owner answers for a module that was sent back", by_owner)
     proved require kept_answers
 
+    replies_stay = all_lineups(before, after, show_rules.keeps_replies)
+    kept_replies = tx.keeps_rule("an owner's reply stays until the next signature", replies_stay)
+    proved require kept_replies
+
     // This follows from the rules above, so it needs no guard of its own.
     if not tx.skips_proof {
       proved require every id: Text {

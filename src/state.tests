@@ -216,6 +216,23 @@ test "only its owner answers for a module that was sent back" {
   }) == rule
 }
 
+test "an owner's reply stays until the next signature" {
+  var before = sample_state(), tx = saved_state.fake_tx("cy", Moment.epoch(), Role.member.rank())
+  _ = before.shows.update("spring", show => {
+    show.lineup.signatures[sent_back_slot].standing = :answered("It's been relaid.")
+  })
+
+  var after = copy before
+  _ = after.shows.update("spring", show => {
+    ease_the_curve(edit show.lineup)
+    show.lineup.signatures[sent_back_slot].standing = :canceled
+  })
+
+  saved_state.run_rules(before, after, edit tx)
+  expect tx.broken_rule.map(rule => "{rule.text()}")
+    == "an owner's reply stays until the next signature"
+}
+
 test "only a show that's new, and has the sample's id, may arrive with others' modules in it" {
   signed = sample_state().shows.get("spring") else panic("it's listed")
   expect is_allowed("di", :coordinator, db => db.shows.put(sample_show_id, signed))
