@@ -30,7 +30,7 @@ The brief is silent on these. Each says what the app does until the owner decide
 9. Only its owner submits or changes a module, and only they or a coordinator take it out.
 10. Only a coordinator manages shows or reorders a lineup.
 11. Once a show is over, its lineup and signatures don't change.
-12. A signature is only ever replaced by a new one, canceled by a change, or answered by the module's owner if it sent the module back. It goes when its module does, and is never rewritten.
+12. A signature is only ever replaced by a new one, canceled by a change, or answered by the module's owner if it sent the module back. It goes when its module does, and is never rewritten. An owner's reply stays with it through any change.
 13. Nobody is given a name that another member has, even one who has left.
 
 ## Other rules

@@ -30,7 +30,7 @@ These are proved of every change that the server can save, in `State.rules`. Loa
 - A module's two inspections are passed by two different people.
 - No change leaves a signature standing for details that it has changed, or adds one for details that aren't the current ones. An approval whose details are the same stands, unless a new signature takes its place.
 - No signature is dropped while its module stays, and none is canceled unless its details change. One that's canceled or answered keeps its signer, verdict and note.
-- Sending a module back takes a reason, and only its owner can answer that.
+- Sending a module back takes a reason, and only its owner can answer that. Their reply stays until a new signature takes its place.
 - Nothing is approved while an earlier step is missing, or while it's outside the table above.
 - Only its owner submits or changes a module, and only they or a coordinator take it out. Only a coordinator changes the order of those that stay.
 - Only a coordinator adds, edits or deletes a show, and one that's over keeps its lineup. Just when it's over is only tested.
@@ -44,7 +44,7 @@ These are proved for every input, of the function that's named. That the server 
 - A new module goes where it was asked for, if that place is still there, and cancels just the joint that it comes between (`add`).
 - A module that's taken out loses its signatures, and cancels just its neighbors' for their joints with it (`take_out`).
 - A new order is taken exactly when it lists each module once. It cancels no inspection, and just the joints of the modules that it parts (`reorder`).
-- A change to the lineup cancels each signature whose details it changes, and leaves every other as it was (`Lineup.set_modules`).
+- A change to the lineup cancels each standing signature whose details it changes, and leaves every other as it was (`Lineup.set_modules`).
 - Someone counts as a signer exactly when they're the person named above, the module isn't theirs, and for an inspection, they haven't passed the other one (`is_signer`).
 - A decision is only saved for the details that its signer saw, with the verdict that they gave. One that's refused alters nothing (`signing.sign`).
 - A joint is said to fit exactly when every track has a mate within 1.0 mm, and the rails are level to 0.5 mm (`Joint.fits`).

@@ -124,8 +124,13 @@ pub fn Lineup.set_modules(edit self, modules: List<Module>) {
 
   @modules = modules
   for slot, edit signature in @signatures {
-    if subject_of(modules, slot) != signature.examined { signature.standing = :canceled }
+    if signature.standing is :current and subject_of(modules, slot) != signature.examined {
+      signature.standing = :canceled
+    }
   }
 }
 
-pub fn Signature.as_canceled(self) -> Signature { Signature { ..self, standing: :canceled } }
+// One that's been answered no longer stands, so there's nothing to cancel, and it keeps its reply.
+pub spec fn Signature.as_canceled(self) -> Signature {
+  if @standing is :answered(_) { self } else { Signature { ..self, standing: :canceled } }
+}

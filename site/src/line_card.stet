@@ -66,8 +66,10 @@ view SignatureNote(signature: ShownSignature, current: Subject) {
     if signature.standing is :answered(reply) {
       <p>"The owner replied:"</p><blockquote>{reply}</blockquote>
     }
-    if signature.standing is :canceled {
-      <b>"Canceled by a change"</b>
+    if signature.standing is :canceled or signature.examined != current {
+      <b>
+        if signature.standing is :canceled { "Canceled by a change" } else { "Changed since" }
+      </b>
       for change in changes_between(signature.examined, current) { <p class="change">{change}</p> }
     }
   </div>
