@@ -1,4 +1,4 @@
-import test_tabs { css }
+import test_tabs { BrowserTab, css }
 import time
 import server/scenarios { wait }
 import ./account { signed_in }
@@ -92,20 +92,44 @@ test "a coordinator adds a show, renames it and deletes it" with test_tabs {
   })
 }
 
+// Leaves the dialog open, with Birch, Cedar and Alder in it.
+fn dragging_alder_east(club: Club) -> BrowserTab {
+  tab = club.coordinator.open_tab("/shows/{club.show_id}")
+  tab.click("Manage")
+  tab.click("Reorder the lineup")
+  tab.press_in(css("dialog li:first-child button"), "space")
+  for key in ["arrowdown", "arrowdown", "space"] { tab.press(key) }
+  tab
+}
+
 test "moving a module cancels just the joints that are broken" with test_tabs {
   play(() => {
     club = Club()
     club.clear_all()
-    tab = club.coordinator.open_tab("/shows/{club.show_id}")
-    tab.click("Manage")
-    tab.click("Reorder the lineup")
-    tab.press_in(css("dialog li:first-child button"), "space")
-    for key in ["arrowdown", "arrowdown", "space"] { tab.press(key) }
+    tab = dragging_alder_east(club)
     expect shown(tab, ".consequences li")
       == ["Alder: east joint, by Bo", "Birch: west joint, by Ann"]
     tab.click("Save order")
     expect shown(tab, ".tile strong") == ["Birch", "Cedar", "Alder"]
     expect shown(tab, ".joint-tag") == ["Agreed", "Fits Ann Cy"]
+  })
+}
+
+test "a coordinator's new order outlasts a module that arrives while they're working"
+    with test_tabs {
+  play(() => {
+    club = Club()
+    tab = dragging_alder_east(club)
+    club.submit(club.ann, "Dogwood")
+    wait(5s)
+    expect shown(tab, "dialog li") == ["Birch", "Cedar", "Dogwood", "Alder"]
+
+    // The first press only tells them that the lineup has changed.
+    tab.click("Save order")
+    expect club.order() == ["Alder", "Birch", "Cedar", "Dogwood"]
+    wait(1s)
+    tab.click("Save order")
+    expect club.order() == ["Birch", "Cedar", "Dogwood", "Alder"]
   })
 }
 
