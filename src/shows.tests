@@ -1,10 +1,13 @@
 import test_tabs { BrowserTab, css }
 import time
 import server/scenarios { wait }
+import ../share/place { Place }
+import ../share/standard { usual_design }
 import ./account { signed_in }
 import ./boards { shown }
 import ./club { Club }
 import ./main { play }
+import ./modules
 import ./people { invited }
 
 with scenarios
@@ -130,6 +133,44 @@ test "a coordinator's new order outlasts a module that arrives while they're wor
     wait(1s)
     tab.click("Save order")
     expect club.order() == ["Birch", "Cedar", "Dogwood", "Alder"]
+  })
+}
+
+type Interruption = submission(at: Int) | withdrawal(name: Text) | move | signatures
+
+fn interrupt(club: Club, interruption: Interruption) {
+  ids = club.order().map(name => club.id(name))
+  match interruption {
+    :submission(at) => {
+      between = Place { west_id: ids.get(at - 1), east_id: ids.get(at) }
+      _ = club.ann.send(Server.modules.submit(club.show_id, between, usual_design("Dogwood")))
+    }
+    :withdrawal(name) =>
+      club.coordinator.send(Server.modules.withdraw(club.show_id, Seen.of(club.sheet(name).module)))
+    :move => club.coordinator.send(Server.shows.reorder(club.show_id, Seen.of(ids), ids.reversed()))
+    :signatures => club.clear_all()
+  }
+}
+
+test "whatever others do meanwhile, the dialog has each module once, in the order it was dragged to"
+    with test_tabs {
+  set_time_limit(3m)
+  interruption = each(
+    Interruption.submission(each(0..=3)),
+    :withdrawal(each("Alder", "Birch", "Cedar")),
+    :move,
+    :signatures,
+  )
+
+  play(() => {
+    club = Club()
+    tab = dragging_alder_east(club)
+    interrupt(club, interruption)
+    wait(5s)
+    (listed, saved) = (shown(tab, "dialog li"), club.order())
+    dragged: List<Text> = ["Birch", "Cedar", "Alder"]
+    expect listed.sorted() == saved.sorted()
+    expect listed.filter(name => dragged.has(name)) == dragged.filter(name => saved.has(name))
   })
 }
 
