@@ -133,6 +133,7 @@ test "a coordinator's new order outlasts a module that arrives while they're wor
     wait(1s)
     tab.click("Save order")
     expect club.order() == ["Birch", "Cedar", "Dogwood", "Alder"]
+      and not tab.is_visible("Save order")
   })
 }
 
@@ -167,7 +168,7 @@ test "whatever others do meanwhile, the dialog has each module once, in the orde
     tab = dragging_alder_east(club)
     interrupt(club, interruption)
     wait(5s)
-    (listed, saved) = (shown(tab, "dialog li"), club.order())
+    (listed, saved) = (shown(tab, "dialog li:not(.consequences li)"), club.order())
     dragged: List<Text> = ["Birch", "Cedar", "Alder"]
     expect listed.sorted() == saved.sorted()
     expect listed.filter(name => dragged.has(name)) == dragged.filter(name => saved.has(name))

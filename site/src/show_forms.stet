@@ -5,6 +5,7 @@ import router
 import extra/sortable { Sortable }
 import widgets/dialog
 import widgets/menus
+import ../../share/subject { Module }
 import ../../src/boards { Board }
 import ../../src/show { ShowDetails }
 import ../../src/shows
@@ -72,15 +73,8 @@ pub view ShowMenu(board: Board) {
   if @is_editing {
     <EditShowDialog board={board} on.close={@is_editing = false}/>
   }
-
-  // The key makes the dialog start over if a module comes or goes while it's open.
   if @is_reordering {
-    <ReorderDialog
-      key={@module_ids.join(" ")}
-      board={board}
-      seen={@module_ids}
-      on.close={@is_reordering = false}
-    />
+    <ReorderDialog board={board} on.close={@is_reordering = false}/>
   }
 }
 
@@ -102,11 +96,25 @@ view EditShowDialog(board: Board, on.close) {
   </dialog.Dialog>
 }
 
-view ReorderDialog(board: Board, seen: List<Text>, on.close) {
-  live decision = calls.deciding_on(seen)
-  var order = copy seen
-  live proposed =
-    @order.filter_map(id => board.sheets.first_where(it => it.module.id == id)?.module)
+// Puts the modules in `order`. One that isn't listed there follows its west neighbor.
+fn arranged(lineup: [Module], order: [Text]) -> List<Module> {
+  var modules = order.filter_map(id => lineup.first_where(it => it.id == id))
+  for at, module in lineup {
+    if order.has(module.id) { continue }
+    neighbor_at = modules.find_where(it => it.id == lineup.get(at - 1)?.id)
+    modules.insert((neighbor_at else -1) + 1, module)
+  }
+
+  modules
+}
+
+// Modules may come and go while this is open, and what has been dragged stays as it is.
+view ReorderDialog(board: Board, on.close) {
+  live lineup = board.sheets.map(sheet => sheet.module)
+  live decision = calls.deciding_on(@lineup.map(module => module.id))
+  var dragged: List<Text> = []
+  live proposed = arranged(@lineup, @dragged)
+  live order = @proposed.map(module => module.id)
 
   <dialog.Dialog aria-label="The lineup's order" on.close={on.close()}>
     <form
@@ -123,7 +131,10 @@ view ReorderDialog(board: Board, seen: List<Text>, on.close) {
         id={module => module.id}
         name={module => Text(module.design.name)}
         label="Lineup"
-        on.move={value.apply(edit @order, id => id)}
+        on.move={
+          @dragged = @order
+          value.apply(edit @dragged, id => id)
+        }
       >
         view row(module) { {module.design.name} }
       </Sortable>
