@@ -1,6 +1,6 @@
 import tasks
 import test_tabs { css }
-import server/scenarios { becomes_true, kill, start }
+import server/scenarios { becomes_true, kill, start, wait }
 import ../share/standard { usual_design }
 import ./boards { shown }
 import ./club { Club }
@@ -125,6 +125,58 @@ test "a mistake in the form is explained, and what was typed stays" with test_ta
 
     club.submit(club.ann, "Aspen")
     expect becomes_true(5s, () => tab.value("Place in the lineup") == "-1")
+  })
+}
+
+test "a half-filled submission comes back after a reload, with its place" with test_tabs {
+  play(() => {
+    club = Club()
+    tab = club.cy.open_tab("/shows/{club.show_id}/submit")
+    tab.type("Place in the lineup", "Between Alder and Birch")
+    tab.type("Name", "Dogwood")
+    tab.type("West track 2 (mm)", "152.5")
+    tab.click("Add east track")
+    wait(2s)
+    tab.reload()
+    expect tab.value("Name") == "Dogwood"
+
+    tab.click("Submit for sign-off")
+    expect club.order() == ["Alder", "Dogwood", "Birch", "Cedar"]
+    saved = club.sheet("Dogwood").module.design
+    expect saved.west.tracks == [100, 152.5] and saved.east.tracks == [100, 150, 200]
+  })
+}
+
+test "a half-made edit comes back after a reload" with test_tabs {
+  play(() => {
+    club = Club()
+    tab = club.bo.open_tab("{club.address("Birch")}/edit")
+    tab.click("Add west track")
+    tab.type("West track 3 (mm)", "210")
+    wait(2s)
+    tab.reload()
+    tab.click("Save changes")
+    expect club.sheet("Birch").module.design.west.tracks == [100, 150, 210]
+  })
+}
+
+test "a form starts afresh once it's been saved or canceled" with test_tabs {
+  play(() => {
+    club = Club()
+    (address, length, ending) = each(
+      ("/shows/{club.show_id}/submit", "1200", "Submit for sign-off"),
+      ("/shows/{club.show_id}/submit", "1200", "Cancel"),
+      ("{club.address("Birch")}/edit", "900", "Save changes"),
+      ("{club.address("Birch")}/edit", "1200", "Cancel"),
+    )
+
+    tab = club.bo.open_tab(address)
+    tab.type("Name", "Dogwood")
+    tab.type("Length (mm)", "900")
+    wait(2s)
+    tab.click(ending)
+    tab.visit(address)
+    expect tab.value("Length (mm)") == length and not tab.has_text(css("body"), "draft")
   })
 }
 
