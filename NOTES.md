@@ -41,6 +41,7 @@ The brief is silent on these. Each says what the app does until the owner decide
 - Sending a module back takes a written reason. It then waits on its owner, until they change what was examined or reply and ask for another look.
 - A signer can change their mind: they may send back what they approved, or approve what they sent back. So may another inspector of the same kind.
 - A decision is also refused if someone else has decided the same step since it was shown.
+- A module's form is kept on the member's device, even after they sign out, until they save it or press Cancel.
 - If a module arrives while a coordinator is reordering, their dialog keeps its order and puts the newcomer after its west neighbor.
 - A signature stands if its signer later loses their role or leaves.
 - A show is over when its last day has ended in every time zone. A coordinator can reopen it by moving its dates, and can't give a show dates that have passed.

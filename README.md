@@ -59,7 +59,7 @@ Everything else is only tested, including accounts and roles, the whole page, an
 ## Reading the code
 Start at share/subject.stet, which says what each signer examines, and then read src/lineup.stet, src/lineup_changes.stet, src/signers.stet and src/state.stet. src/outcomes.stet and src/readiness.stet have only claims and their proofs. src/access.stet says who may do what. No table is private, since every member may see every row. The page starts at site/src/app.stet.
 
-The page uses Stet's look, data_table, sortable, dialog, menus, toasts and tooltips. It leaves out zoomable, since the strip wraps so that all of it can be read at once; diff_view, since a canceled signature lists a few measurements and not a document; tabs and panes, since a sheet shows its four steps together; and combobox, since a place is picked from the lineup in order.
+The page uses Stet's look, data_table, sortable, dialog, drafts, menus, toasts and tooltips. It leaves out zoomable, since the strip wraps so that all of it can be read at once; diff_view, since a canceled signature lists a few measurements and not a document; tabs and panes, since a sheet shows its four steps together; and combobox, since a place is picked from the lineup in order.
 
 ## Putting it online
 Stet's pages are experimental, and `stet doc KNOWN.pages` lists their known bugs.

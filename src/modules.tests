@@ -160,6 +160,19 @@ test "a half-made edit comes back after a reload" with test_tabs {
   })
 }
 
+test "an edit can still be read if its module is taken out" with test_tabs {
+  play(() => {
+    club = Club()
+    tab = club.bo.open_tab("{club.address("Birch")}/edit")
+    tab.type("West track 2 (mm)", "152.5")
+    club.coordinator.send(
+      Server.modules.withdraw(club.show_id, Seen.of(club.sheet("Birch").module))
+    )
+    wait(5s)
+    expect tab.is_visible("That module is no longer in the lineup.") and tab.is_visible("152.5")
+  })
+}
+
 test "a form starts afresh once it's been saved or canceled" with test_tabs {
   play(() => {
     club = Club()
@@ -176,7 +189,7 @@ test "a form starts afresh once it's been saved or canceled" with test_tabs {
     wait(2s)
     tab.click(ending)
     tab.visit(address)
-    expect tab.value("Length (mm)") == length and not tab.has_text(css("body"), "draft")
+    expect tab.value("Length (mm)") == length and not tab.is_visible("Continue here")
   })
 }
 

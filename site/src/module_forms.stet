@@ -1,4 +1,5 @@
 // The screens where a member submits a module, and changes one.
+import drafts
 import editing { Draft }
 import router
 import ../../share/design { Design }
@@ -25,31 +26,42 @@ view SubmitScreen(show_id: Text) at "/shows/{show_id}/submit" in MemberLayout {
   </main>
 }
 
+// The place is part of the draft, so that it's kept with the measurements.
+data Submission { at: Place, design: Design }
+
 view SubmitForm(board: Board) {
   live lineup = board.sheets.map(sheet => sheet.module)
   live places = place.all_in(@lineup)
-  var chosen = Place { west_id: board.sheets.last()?.module.id, east_id: none }
-  live position = @places.find(@chosen)
-  var draft = Draft<Design>.blank().preset((edit new) => {
-    new.set(usual_design("Unnamed"))
-    new.name = Draft.blank()
+  var draft = Draft<Submission>.blank().preset((edit new) => {
+    new.at.set(Place { west_id: board.sheets.last()?.module.id, east_id: none })
+    new.design.set(usual_design("Unnamed"))
+    new.design.name = Draft.blank()
   })
+
+  live chosen = Place { west_id: @draft.at.west_id.value(), east_id: @draft.at.east_id.value() }
+  live position = @places.find(@chosen)
+
+  fn submit(submission: Submission) -> Text {
+    await Server.modules.submit(board.id, submission.at, submission.design)
+  }
 
   <form
     edits={edit @draft}
     key={board.id}
     on.submit={
-      id = await Server.modules.submit(board.id, @chosen, form)
+      id = await submit(form)
+      form.reset()
       router.push("/shows/{board.id}/modules/{id}")
     }
   >
+    <drafts.Autosave name="submission"/>
     <PlacePicker
       lineup={@lineup}
       position={@position}
-      on.pick={if @places.get(value) is some(picked) { @chosen = picked }}
+      on.pick={if @places.get(value) is some(picked) { @draft.at.set(picked) }}
     />
     <DesignFields
-      draft={edit @draft}
+      draft={edit @draft.design}
       west_neighbor={@lineup.first_where(it => it.id == @chosen.west_id)}
       east_neighbor={@lineup.first_where(it => it.id == @chosen.east_id)}
     />
@@ -58,7 +70,15 @@ view SubmitForm(board: Board) {
       <Consequences board={board} proposed={@lineup[..at] + [newcomer] + @lineup[at..]}/>
     }
     <footer>
-      <button type="button" on.click={router.push("/shows/{board.id}")}>"Cancel"</button>
+      <button
+        type="button"
+        on.click={
+          form.reset()
+          router.push("/shows/{board.id}")
+        }
+      >
+        "Cancel"
+      </button>
       <button class="primary">"Submit for sign-off"</button>
     </footer>
   </form>
@@ -100,6 +120,7 @@ view EditScreen(show_id: Text, id: Text) at "/shows/{show_id}/modules/{id}/edit"
       some(_) => <h1>"Only its owner can edit a module, and only until the show is over."</h1>
       none => <NoSuchModule board={@board}/>
     }
+    <drafts.UnsavedDrafts/>
   </main>
 }
 
@@ -117,6 +138,7 @@ view EditForm(board: Board, module: Module, at: Int) {
       leave()
     }
   >
+    <drafts.Autosave name="design"/>
     <DesignFields
       draft={edit @draft}
       west_neighbor={@lineup.get(at - 1)}
@@ -133,7 +155,15 @@ view EditForm(board: Board, module: Module, at: Int) {
       />
     }
     <footer>
-      <button type="button" on.click={leave()}>"Cancel"</button>
+      <button
+        type="button"
+        on.click={
+          form.reset()
+          leave()
+        }
+      >
+        "Cancel"
+      </button>
       <button class="primary">"Save changes"</button>
     </footer>
   </form>
