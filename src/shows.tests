@@ -95,6 +95,15 @@ test "a coordinator adds a show, renames it and deletes it" with test_tabs {
   })
 }
 
+test "a first day that's in another year says so" with test_tabs {
+  play(() => {
+    coordinator = signed_in("admin")
+    _ = coordinator.send(Server.shows.add(show_details("Mistyped", "2026-04-10", "2027-04-11")))
+    expect shown(coordinator.open_tab("/shows"), ".list small")
+      == ["Apr 10, 2026 – Apr 11, 2027 · Grange Hall"]
+  })
+}
+
 // Leaves the dialog open, with Birch, Cedar and Alder in it.
 fn dragging_alder_east(club: Club) -> BrowserTab {
   tab = club.coordinator.open_tab("/shows/{club.show_id}")
