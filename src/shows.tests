@@ -104,6 +104,20 @@ test "a first day that's in another year says so" with test_tabs {
   })
 }
 
+test "shows with different dates never read the same" with test_tabs {
+  play(() => {
+    coordinator = signed_in("admin")
+    days = ["2027-04-10", "2027-04-11", "2027-05-10", "2028-04-10", "2028-04-11", "2029-04-10"]
+    for i, last in days {
+      for first in days[..i + 1] {
+        _ = coordinator.send(Server.shows.add(show_details("Meet", first, last)))
+      }
+    }
+
+    expect Set.of(shown(coordinator.open_tab("/shows"), ".list small")).size == 21
+  })
+}
+
 // Leaves the dialog open, with Birch, Cedar and Alder in it.
 fn dragging_alder_east(club: Club) -> BrowserTab {
   tab = club.coordinator.open_tab("/shows/{club.show_id}")
