@@ -45,7 +45,9 @@ view ShowScreen(show_id: Text) at "/shows/{show_id}" in MemberLayout {
 
 pub fn when_and_where(details: ShowDetails) -> Text {
   var words = locale.date(details.last_day)
-  if details.first_day != details.last_day {
+  if details.first_day.year != details.last_day.year {
+    words = "{locale.date(details.first_day)} – {words}"
+  } else if details.first_day != details.last_day {
     words = "{locale.date(details.first_day, :month_and_day)} – {words}"
   }
 
