@@ -52,6 +52,17 @@ test "a show is over once its last day has ended everywhere" {
   })
 }
 
+test "a show that's over can be renamed, and stays over" {
+  play(() => {
+    club = Club()
+    wait(76h)
+    saved = club.board(club.coordinator).details
+    renaming = Edit.of(saved, ShowDetails { ..saved, name: "Spring Meet 2027" })
+    _ = club.coordinator.send(Server.shows.change(club.show_id, renaming))
+    expect club.board(club.ann).details.name == "Spring Meet 2027" and club.board(club.ann).is_over
+  })
+}
+
 test "a new order has to list each module of the lineup as it is now" {
   play(() => {
     club = Club()
