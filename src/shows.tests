@@ -63,6 +63,25 @@ test "a show that's over can be renamed, and stays over" {
   })
 }
 
+test "an edit is refused just when it moves a show's dates into the past" {
+  play(() => {
+    coordinator = signed_in("admin")
+    saved = show_details("Spring Meet", "2027-03-02", "2027-03-03")
+    id = coordinator.send(Server.shows.add(saved))
+    wait(each(0h, 76h))
+
+    (first, last) =
+      each(("2027-03-02", "2027-03-03"), ("2027-02-20", "2027-02-21"), ("2027-02-20", "2027-04-11"))
+
+    edited = ShowDetails { ..show_details(each("Spring Meet", "Renamed"), first, last), venue: "" }
+    reply = coordinator.post_call(Server.shows.change(id, Edit.of(saved, edited)))
+    is_refused = last == "2027-02-21"
+    expect reply.contains("That day has already passed.") == is_refused
+    expect coordinator.send(Server.shows.list())[0].details
+      == if is_refused { saved } else { edited }
+  })
+}
+
 test "a new order has to list each module of the lineup as it is now" {
   play(() => {
     club = Club()
