@@ -44,7 +44,7 @@ The brief is silent on these. Each says what the app does until the owner decide
 - A module's form is kept on the member's device, even after they sign out, until they save it or press Cancel.
 - If a module arrives while a coordinator is reordering, their dialog keeps its order and puts the newcomer after its west neighbor.
 - A signature stands if its signer later loses their role or leaves.
-- A show is over when its last day has ended in every time zone. A coordinator can reopen it by moving its dates, and can't give a show dates that have passed.
+- A show is over when its last day has ended in every time zone. A coordinator can still rename or delete it, or reopen it by moving its dates. New dates can't end on a day that has passed.
 - A lineup holds up to 60 modules, and an end up to 4 tracks, at least 30 mm apart. Two modules in a show can't share a name.
 - Names that differ only in case, spacing or invisible characters count as the same. A first coordinator or a sample member whose name is taken gets a number after it.
 - The sample show arrives with its members' modules and signatures already in it, which is the one exception to rules 3, 9 and 12. Sample members are ordinary members until the sample is removed, and what they did in other shows stays.

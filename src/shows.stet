@@ -39,8 +39,12 @@ export mutation change(
   details: Edit<ShowDetails>,
 ) -> ShowDetails {
   var saved = access.show(db, id)
-  saved.details = details.over(saved.details)
-  check_dates(saved.details, tx.now)
+  edited = details.over(saved.details)
+  if edited.first_day != saved.details.first_day or edited.last_day != saved.details.last_day {
+    check_dates(edited, tx.now)
+  }
+
+  saved.details = edited
   db.shows.put(id, saved)
   saved.details
 }
