@@ -125,6 +125,21 @@ test "a coordinator adds a show, renames it and deletes it" with test_tabs {
   })
 }
 
+test "a show isn't deleted if it's made into another while the question is up" with test_tabs {
+  play(() => {
+    (club, (other, _)) = (Club(), invited("Di", :coordinator))
+    tab = club.coordinator.open_tab("/shows/{club.show_id}")
+    tab.click("Manage")
+    tab.click("Delete the show")
+    reusing = Edit.of(club.board(other).details, show_details("Easter Meet"))
+    _ = other.send(Server.shows.change(club.show_id, reusing))
+    wait(5s)
+    expect tab.is_visible("Delete Spring Meet?")
+    tab.click("Delete it")
+    expect other.send(Server.shows.list()).map(it => it.details.name) == ["Easter Meet"]
+  })
+}
+
 test "a first day that's in another year says so" with test_tabs {
   play(() => {
     coordinator = signed_in("admin")
