@@ -205,7 +205,12 @@ test "a coordinator's new order outlasts a module that arrives while they're wor
   })
 }
 
-type Interruption = submission(at: Int) | withdrawal(name: Text) | move | signatures
+type Interruption =
+  | submission(at: Int)
+  | withdrawal(name: Text)
+  | move
+  | signatures
+  | new_details(ShowDetails)
 
 fn interrupt(club: Club, interruption: Interruption) {
   ids = club.order().map(name => club.id(name))
@@ -218,6 +223,10 @@ fn interrupt(club: Club, interruption: Interruption) {
       club.coordinator.send(Server.modules.withdraw(club.show_id, Seen.of(club.sheet(name).module)))
     :move => club.coordinator.send(Server.shows.reorder(club.show_id, Seen.of(ids), ids.reversed()))
     :signatures => club.clear_all()
+    :new_details(details) => {
+      editing = Edit.of(club.board(club.coordinator).details, details)
+      _ = club.coordinator.send(Server.shows.change(club.show_id, editing))
+    }
   }
 }
 
@@ -240,6 +249,33 @@ test "whatever others do meanwhile, the dialog has each module once, in the orde
     dragged: List<Text> = ["Birch", "Cedar", "Alder"]
     expect listed.sorted() == saved.sorted()
     expect listed.filter(name => dragged.has(name)) == dragged.filter(name => saved.has(name))
+  })
+}
+
+test "a deletion that arrives late only goes through if the show and its modules are the same"
+    with test_tabs {
+  saved = show_details("Spring Meet", "2027-03-02", "2027-03-03")
+  interruption = each(
+    Interruption.new_details(ShowDetails { ..saved, name: "Easter Meet" }),
+    :new_details(ShowDetails { ..saved, venue: "The Armory" }),
+    :new_details(ShowDetails { ..saved, first_day: day("2027-03-03") }),
+    :new_details(ShowDetails { ..saved, last_day: day("2027-03-04") }),
+    :submission(0),
+    :withdrawal("Birch"),
+    :move,
+    :signatures,
+  )
+
+  play(() => {
+    club = Club()
+    tab = club.coordinator.open_tab("/shows/{club.show_id}")
+    tab.click("Manage")
+    tab.click("Delete the show")
+    tab.set_network(:late_request(5s))
+    tab.click("Delete it")
+    interrupt(club, interruption)
+    wait(10s)
+    expect club.ann.send(Server.shows.list()).is_empty() == (interruption is :signatures)
   })
 }
 
