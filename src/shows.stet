@@ -49,12 +49,20 @@ export mutation change(
   saved.details
 }
 
-// Here and below, `seen` has the ids of the modules that the coordinator was shown, in order.
-export mutation delete(_: Staff, edit db: State, id: Text, seen: Seen<List<Text>>) {
-  check_same_lineup(access.show(db, id), seen)
+// What a coordinator knows a show by, when they delete it.
+pub data ShowOutline { details: ShowDetails, module_ids: List<Text> }
+
+export mutation delete(_: Staff, edit db: State, id: Text, seen: Seen<ShowOutline>) {
+  Show { details, lineup } = access.show(db, id)
+  seen.check_unchanged(
+    ShowOutline { details, module_ids: lineup.modules.map(module => module.id) },
+    message: "The show has changed since you looked, so it wasn't deleted.",
+  )
+
   db.shows.remove(id)
 }
 
+// `seen` has the ids of the modules that the coordinator was shown, in order.
 export mutation reorder(
   _: Staff,
   edit db: State,
@@ -64,19 +72,16 @@ export mutation reorder(
   order: List<Text>,
 ) {
   var saved = access.open_show(db, id, tx.now)
-  check_same_lineup(saved, seen)
+  seen.check_unchanged(
+    saved.lineup.modules.map(module => module.id),
+    message: "The lineup has changed since you looked, so nothing was saved.",
+  )
+
   if not lineup_changes.reorder(edit saved.lineup, order) {
     fail calls.invalid("List each module once.")
   }
 
   db.shows.put(id, saved)
-}
-
-fn check_same_lineup(saved: Show, seen: Seen<List<Text>>) {
-  seen.check_unchanged(
-    saved.lineup.modules.map(module => module.id),
-    message: "The lineup has changed since you looked, so nothing was saved.",
-  )
 }
 
 fn check_dates(details: ShowDetails, now: Moment) {

@@ -91,9 +91,11 @@ test "a new order has to list each module of the lineup as it is now" {
 
     club.submit(club.ann, "Aspen")
     reversing = Server.shows.reorder(club.show_id, Seen.of(ids), ids.reversed())
-    for call in [reversing, Server.shows.delete(club.show_id, Seen.of(ids))] {
-      expect club.coordinator.send(call) fails e and e.message.starts_with("The lineup has changed")
-    }
+    expect club.coordinator.send(reversing) fails e
+      and e.message.starts_with("The lineup has changed")
+    outline = ShowOutline { details: club.board(club.ann).details, module_ids: ids }
+    expect club.coordinator.send(Server.shows.delete(club.show_id, Seen.of(outline))) fails e
+      and e.message.starts_with("The show has changed")
   })
 }
 

@@ -8,7 +8,7 @@ import widgets/menus
 import ../../share/subject { Module }
 import ../../src/boards { Board }
 import ../../src/show { ShowDetails }
-import ../../src/shows
+import ../../src/shows { ShowOutline }
 import ./consequences { Consequences }
 import ./layout { Field }
 
@@ -43,7 +43,7 @@ view ShowFields(edit details: Draft<ShowDetails>, on.cancel) {
 
 pub view ShowMenu(board: Board) {
   live module_ids = board.sheets.map(sheet => sheet.module.id)
-  live decision = calls.deciding_on(@module_ids)
+  live decision = calls.deciding_on(ShowOutline { details: board.details, module_ids: @module_ids })
   var is_editing = false
   var is_reordering = false
 
