@@ -46,7 +46,7 @@ These are proved for every input, of the function that's named. That the server 
 - A new order is taken exactly when it lists each module once. It cancels no inspection, and just the joints of the modules that it parts (`reorder`).
 - A change to the lineup cancels each standing signature whose details it changes, and leaves every other as it was (`Lineup.set_modules`).
 - Someone counts as a signer exactly when they're the person named above, the module isn't theirs, and for an inspection, they haven't passed the other one (`is_signer`).
-- A decision is only saved for the details that its signer saw, with the verdict that they gave. One that's refused alters nothing (`signing.sign`).
+- A decision is only saved for the details that its signer saw, with the verdict that they gave. It signs nothing else, and replaces no signature that they hadn't seen. One that's refused alters nothing (`signing.sign`).
 - A joint is said to fit exactly when every track has a mate within 1.0 mm, and the rails are level to 0.5 mm (`Joint.fits`).
 - A fault is found, and so blocks an approval, exactly when something is outside the table above (`Subject.faults`).
 

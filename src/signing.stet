@@ -34,6 +34,18 @@ export mutation sign(
       and signature.verdict == verdict
   }
 
+  // It doesn't overrule a decision that they hadn't seen, and it signs nothing else.
+  claim if succeeds {
+    (old db).shows.row(show_id) is some(was)
+      and db.shows.row(show_id) is some(now)
+      and was.lineup.signatures.get(seen.value.slot)?.id == seen.value.signature_id
+      and now.lineup.modules == was.lineup.modules
+      and every other: Slot {
+        other == seen.value.slot or now.lineup.signatures.get(other) == was.lineup.signatures.get(other)
+      }
+  }
+
+  claim every id: Text { id == show_id or db.shows.row(id) == (old db).shows.row(id) }
   claim if fails { identical(db, old db) }
 
   var show = access.open_show(db, show_id, tx.now)
@@ -80,7 +92,9 @@ export mutation ask_again(
 
 fn unchanged_review(lineup: Lineup, seen: Seen<Review>) -> Review {
   claim if succeeds {
-    result == seen.value and subject_of(lineup.modules, result.slot) == result.subject
+    result == seen.value
+      and subject_of(lineup.modules, result.slot) == result.subject
+      and lineup.signatures.get(result.slot)?.id == result.signature_id
   }
 
   current = review_of(lineup, seen.value.slot)
