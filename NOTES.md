@@ -3,11 +3,16 @@
 ## Open questions
 The brief is silent on these. Each says what the app does until the owner decides otherwise.
 
+- **May the sample's members sign in a real show?** Yes, and their signatures stand after the sample is removed. The coordinator knows their password, and so could pass both inspections of any module, even their own. The alternative is to keep them to the sample show.
+- **If the club tightens a tolerance, do earlier approvals stand?** Yes, so a module that's now outside it still says "Cleared". The alternative is to cancel those approvals in shows that aren't over.
 - **Who signs a joint when one member owns both modules?** Nobody approves their own, so a track inspector or a coordinator stands in for the neighbor.
 - **Who inspects an inspector's own module?** Another inspector of the same kind. If the club has none, the layout says so, and the coordinator appoints one.
 - **May a signer wave through something that's out of tolerance?** No. They can only send it back.
 - **If a measurement is changed and then changed back, does the signature return?** No, it stays canceled. But someone who was looking at the first values all along may still sign, since those are the values that they examined.
-- **Should the coordinator have to accept a place first?** No. A module takes its place when it's submitted, even between two cleared modules, and the form warns what that cancels.
+- **Should the coordinator have to accept a place first?** No. A module takes its place when it's submitted, even between two cleared modules, and the form warns what that cancels. So any member can cancel any joint's signatures, by submitting a module there and taking it out again, and no sheet says who did it.
+- **Does an end with no tracks need a rail height?** Yes, like any other: it has to be within tolerance, and match its neighbor's. So entering 0 for a terminal's blank end blocks its track inspection.
+- **May members choose their own names?** Yes, and all their signatures show the new name, even in past shows. They can't take another's, but can come close, as with a Cyrillic "а" for an "a". The alternative is that only a coordinator sets names.
+- **Can a step wait on someone who hasn't accepted their invitation?** Yes. They're named like any other inspector, and only People shows that they can't sign in yet.
 
 ## Who may do what
 - **A visitor** can only sign in or reset a password. Members are invited by a coordinator.

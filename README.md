@@ -23,17 +23,17 @@ Open http://127.0.0.1:8080 and sign in with that address and password, which mak
 They're set in share/standard.stet and share/joint.stet, and the claims repeat the figures, so changing one means changing its claim too. That doesn't cancel earlier approvals.
 
 ## What's proved, and what's tested
-These are proved of every change that the server can save, in `State.rules`. Loading the sample show is exempt from those about modules and signatures, since it arrives already signed. They take the sign-in's word for who someone is and what role they have.
+These are proved of every change that the server can save, in `State.rules`. Loading the sample show is exempt from those about modules and signatures, since it arrives already signed. They take the sign-in's word for who someone is and what role they have, so someone with two accounts counts as two people.
 
 - Nobody signs for their own module.
-- A signature is in the name of whoever gave it. They're the right kind of inspector, or for a joint, the owner of the module across it. If one member owns both sides, they're a track inspector or a coordinator.
+- A signature is saved under the account that gave it. That's the right kind of inspector, or for a joint, the owner of the module across it. If one member owns both sides, it's a track inspector or a coordinator.
 - A module's two inspections are passed by two different people.
 - No change leaves a signature standing for details that it has changed, or adds one for details that aren't the current ones. An approval whose details are the same stands, unless a new signature takes its place.
 - No signature is dropped while its module stays, and none is canceled unless its details change. One that's canceled or answered keeps its signer, verdict and note.
 - Sending a module back takes a reason, and only its owner can answer that. Their reply stays until a new signature takes its place.
 - Nothing is approved while an earlier step is missing, or while it's outside the table above.
 - Only its owner submits or changes a module, and only they or a coordinator take it out. Only a coordinator changes the order of those that stay.
-- Only a coordinator adds, edits or deletes a show, and one that's over keeps its lineup. Just when it's over is only tested.
+- Only a coordinator adds, edits or deletes a show, and a lineup doesn't change while its show is over. A coordinator can still delete that show, or reopen it. Just when it's over is only tested.
 
 Added up, they say what "Cleared" means after any number of changes (src/readiness.stet). A cleared module, as it's described today, is within the table above and meets both of its neighbors. Two different people inspected it, and its owner signed none of it. Each neighbor that's someone else's has agreed to it. That's proved of a show that began empty, under today's rules and tolerances. For the sample show it's only tested.
 
@@ -52,9 +52,11 @@ These are proved for every input, of the function that's named. That the server 
 
 No two modules in a lineup share an id. That's proved, except that a new module's id, and the sample's, are checked at run time.
 
+A sheet shows each signer by name. That nobody is given another member's name is checked on every change, and isn't proved.
+
 That only coordinators see email addresses is tested, and isn't proved. Scenes are played twice with different addresses, and nobody else's replies may differ. The compiler also refuses a lookup of an account outside src/people.stet and src/sample.stet.
 
-Everything else is only tested, including accounts and roles, the whole page, and that a valid request is accepted. src/model.tests compares the server with a plain model of the rules, on generated actions. Other tests cover where each end of a joint is drawn, screens that are out of date, people acting at once, lost replies, crashes, strangers, and shows that are over. test/starting_it.sh follows "Starting it" as far as a new member signing in. Run them with `stet test --scripts`, which needs Node 22.15 or later, Chromium and curl.
+Everything else is only tested, including accounts and roles, the whole page, and that a valid request is accepted. src/model.tests compares the server with a plain model of the rules, on generated actions. Other tests cover where each end of a joint is drawn, screens that are out of date, forms that are reloaded, people acting at once, lost replies, crashes, strangers, and shows that are over. test/starting_it.sh follows "Starting it" as far as a new member signing in. Run them with `stet test --scripts`, which needs Node 22.15 or later, Chromium and curl.
 
 ## Reading the code
 Start at share/subject.stet, which says what each signer examines, and then read src/lineup.stet, src/lineup_changes.stet, src/signers.stet and src/state.stet. src/outcomes.stet and src/readiness.stet have only claims and their proofs. src/access.stet says who may do what. No table is private, since every member may see every row. The page starts at site/src/app.stet.
