@@ -5,6 +5,7 @@ import ../share/standard { usual_design }
 import ./boards { shown }
 import ./club { Club }
 import ./main { play }
+import ./shows { show_details }
 
 with scenarios
 
@@ -144,6 +145,32 @@ test "a half-filled submission comes back after a reload, with its place" with t
     expect club.order() == ["Alder", "Dogwood", "Birch", "Cedar"]
     saved = club.sheet("Dogwood").module.design
     expect saved.west.tracks == [100, 152.5] and saved.east.tracks == [100, 150, 200]
+  })
+}
+
+test "a reloaded form keeps a place that has no neighbor on one side, or on either" with test_tabs {
+  play(() => {
+    spring = Club()
+    club = Club {
+      ..spring,
+      show_id: spring.coordinator.send(Server.shows.add(show_details("Fall Meet"))),
+    }
+
+    for (name, words) in [
+      ("Elm", "The first module"),
+      ("Fir", "At the west end, before Elm"),
+      ("Gum", "At the east end, after Elm"),
+    ] {
+      tab = club.cy.open_tab("/shows/{club.show_id}/submit")
+      tab.type("Place in the lineup", words)
+      tab.type("Name", name)
+      wait(2s)
+      tab.reload()
+      tab.click("Submit for sign-off")
+      tab.close()
+    }
+
+    expect club.order() == ["Fir", "Elm", "Gum"]
   })
 }
 

@@ -41,7 +41,8 @@ export mutation sign(
       and was.lineup.signatures.get(seen.value.slot)?.id == seen.value.signature_id
       and now.lineup.modules == was.lineup.modules
       and every other: Slot {
-        other == seen.value.slot or now.lineup.signatures.get(other) == was.lineup.signatures.get(other)
+        other == seen.value.slot
+          or now.lineup.signatures.get(other) == was.lineup.signatures.get(other)
       }
   }
 
