@@ -1,24 +1,14 @@
 # Notes
 
 ## Open questions
-The brief is silent on these. Each says what the app does until the owner decides otherwise.
-
-- **May the sample's members sign in a real show?** Yes, and their signatures stand after the sample is removed. The coordinator knows their password, and so could pass both inspections of any module, even their own. The alternative is to keep them to the sample show.
-- **If the club tightens a tolerance, do earlier approvals stand?** Yes, so a module that's now outside it still says "Cleared". The alternative is to cancel those approvals in shows that aren't over.
-- **Who signs a joint when one member owns both modules?** Nobody approves their own, so a track inspector or a coordinator stands in for the neighbor.
-- **Who inspects an inspector's own module?** Another inspector of the same kind. If the club has none, the layout says so, and the coordinator appoints one.
-- **May a signer wave through something that's out of tolerance?** No. They can only send it back.
-- **If a measurement is changed and then changed back, does the signature return?** No, it stays canceled. But someone who was looking at the first values all along may still sign, since those are the values that they examined.
-- **Should the coordinator have to accept a place first?** No. A module takes its place when it's submitted, even between two cleared modules, and the form warns what that cancels. So any member can cancel any joint's signatures, by submitting a module there and taking it out again, and no sheet says who did it.
-- **Does an end with no tracks need a rail height?** Yes, like any other: it has to be within tolerance, and match its neighbor's. So entering 0 for a terminal's blank end blocks its track inspection.
-- **May members choose their own names?** Yes, and all their signatures show the new name, even in past shows. They can't take another's, but can come close, as with a Cyrillic "а" for an "a". The alternative is that only a coordinator sets names.
-- **Can a step wait on someone who hasn't accepted their invitation?** Yes. They're named like any other inspector, and only People shows that they can't sign in yet.
+There are none.
 
 ## Who may do what
 - **A visitor** can only sign in or reset a password. Members are invited by a coordinator.
 - **Every member** sees every show, module and signature. They submit modules, change and withdraw their own, and sign for the modules next to theirs.
 - **A track inspector** also signs for curves, track positions and rail heights. **A wiring inspector** signs for wiring.
 - **A coordinator** adds, edits and deletes shows, reorders a lineup, takes any module out, manages people and loads the sample club. Only they see email addresses. They can't change anyone else's measurements, or sign as an inspector.
+- **A sample member** has their role in the sample show alone. They can read other shows, which offer them nothing to do and never wait on them. Real members can act in the sample show.
 
 ## Rules that always hold
 1. A module is cleared exactly when all its signatures are current approvals: track, wiring, and one from the neighbor on each side that has one.
@@ -30,17 +20,26 @@ The brief is silent on these. Each says what the app does until the owner decide
    - A neighbor examines the two ends that meet, and so a different neighbor has to sign afresh.
 5. Signing for details that have since changed is refused, and alters nothing.
 6. Approvals come in order: track, then wiring, then the two neighbors in either order.
-7. Nothing outside the club's tolerances is approved.
+7. Nothing outside the club's tolerances is approved. So an end that has tracks is never approved with its rails out of tolerance.
 8. A module's two inspections are passed by two different people.
 9. Only its owner submits or changes a module, and only they or a coordinator take it out.
 10. Only a coordinator manages shows or reorders a lineup.
 11. Once a show is over, its lineup and signatures don't change.
 12. A signature is only ever replaced by a new one, canceled by a change, or answered by the module's owner if it sent the module back. It goes when its module does, and is never rewritten. An owner's reply stays with it through any change.
 13. Nobody is given a name that another member has, even one who has left.
+14. A sample member never changes any show but the sample, whatever their role.
+15. A signature that's canceled names the person whose change canceled it, and nothing rewrites that. Those that were canceled before this was recorded name nobody.
 
 ## Other rules
 - A joint has two signatures, one for each module. Moving one of its ends cancels both.
-- Two ends that have no tracks at all count as a joint that fits, if their heights match.
+- If one member owns both sides of a joint, a track inspector or a coordinator stands in for the neighbor.
+- An inspector's own module needs another inspector of the same kind. If the club has none, the layout says so.
+- Nothing out of tolerance is waved through. A signer can only send it back.
+- Approvals stand when a tolerance is tightened, so a module that's now outside it still says "Cleared".
+- An end with no tracks has no rail height, and one that was saved for it earlier counts for nothing. Two blank ends always fit, and still take both signatures. A blank end against tracks doesn't fit, and the only faults are the tracks with nothing to meet.
+- A module takes its place when it's submitted, without the coordinator's acceptance, even between two cleared modules. The form warns what that cancels.
+- A canceled signature says who made the change, when, and whether they edited a module, submitted one, took one out or reordered the lineup. The module is named as that change left it, or as it was when taken out. Later changes don't alter this, and it goes when the signature is replaced.
+- Changing a measurement back doesn't restore a signature. But someone who was looking at the first values all along may still sign, since those are the values that they examined.
 - A sheet keeps only the latest signature for each step. A module that's taken out loses them all.
 - Nobody signs for a module's name or length, so changing those cancels nothing.
 - Sending a module back takes a written reason. It then waits on its owner, until they change what was examined or reply and ask for another look.
@@ -49,7 +48,10 @@ The brief is silent on these. Each says what the app does until the owner decide
 - A module's form is kept on the member's device, even after they sign out, until they save it or press Cancel.
 - If a module arrives while a coordinator is reordering, their dialog keeps its order and puts the newcomer after its west neighbor.
 - A signature stands if its signer later loses their role or leaves.
+- A step can wait on someone who hasn't accepted their invitation. Only People shows that they can't sign in yet.
 - A show is over when its last day has ended in every time zone. A coordinator can still rename or delete it, or reopen it by moving its dates. New dates can't end on a day that has passed.
 - A lineup holds up to 60 modules, and an end up to 4 tracks, at least 30 mm apart. Two modules in a show can't share a name.
+- Members choose their own names. All that they've signed or canceled shows the new name, even in past shows.
 - Names that differ only in case, spacing or invisible characters count as the same. A first coordinator or a sample member whose name is taken gets a number after it.
-- The sample show arrives with its members' modules and signatures already in it, which is the one exception to rules 3, 9 and 12. Sample members are ordinary members until the sample is removed, and what they did in other shows stays.
+- The sample show arrives with its members' modules and signatures already in it, which is the one exception to rules 3, 9 and 12.
+- What sample members did in other shows before rule 14 stays, and a coordinator can take their modules out.

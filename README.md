@@ -52,7 +52,7 @@ These are proved for every input, of the function that's named. That the server 
 
 No two modules in a lineup share an id. That's proved, except that a new module's id, and the sample's, are checked at run time.
 
-A sheet shows each signer by name. That nobody is given another member's name is checked on every change, and isn't proved.
+A sheet shows each signer by name. That nobody is given another member's name is checked on every change, and isn't proved. Members choose their own names, and look-alike letters get through, such as a Cyrillic "а" for an "a".
 
 That only coordinators see email addresses is tested, and isn't proved. Scenes are played twice with different addresses, and nobody else's replies may differ. The compiler also refuses a lookup of an account outside src/people.stet and src/sample.stet.
 
