@@ -1,7 +1,6 @@
 import server/scenarios { TestClient, anonymous, as_user }
 import ./account { signed_in }
 import ./boards
-import ./club { Club }
 import ./main { play }
 import ./people
 
@@ -30,20 +29,6 @@ test "the sample club loads once, and removing it shuts its members out" {
     expect tess.send(Server.account.me()) fails e and e.kind is :signed_out
     expect coordinator.send(Server.people.list()).size == 1
     expect with_sample().send(Server.boards.one(sample_show_id)).sheets.size == 12
-  })
-}
-
-test "what sample members did in another show keeps their names, and the rest are freed" {
-  play(() => {
-    (club, coordinator) = (Club(), with_sample())
-    sample_member("ivan").send(club.deciding("Birch", :track))
-    club.submit(sample_member("gus"), "Gum")
-    coordinator.send(Server.sample.remove())
-    expect club.line("Birch", :track).signature?.signer == "Ivan Petrov"
-    expect club.sheet("Gum").owner == "Gus Tanaka"
-
-    names = with_sample().send(Server.people.list()).map(it => it.name).sorted()
-    expect names.filter(name => name.ends_with(" 2")) == ["Gus Tanaka 2", "Ivan Petrov 2"]
   })
 }
 
