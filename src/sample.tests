@@ -1,8 +1,10 @@
 import server/scenarios { TestClient, anonymous, as_user }
 import ./account { signed_in }
 import ./boards
+import ./club { Club }
 import ./main { play }
 import ./people
+import ./shows { show_details }
 
 with scenarios
 
@@ -64,5 +66,43 @@ test "each of the sample's approvals was given by the right person" {
         }
       }
     }
+  })
+}
+
+// ## Outside the sample show
+
+const kept_to_sample = "A sample member can't change any show but the sample."
+
+// The coordinator is the only real member, and has submitted Alder to Spring Meet. The club's other
+// clients are sample members.
+fn lone_coordinator() -> Club {
+  (coordinator, gus) = (with_sample(), sample_member("gus"))
+  club = Club {
+    show_id: coordinator.send(Server.shows.add(show_details("Spring Meet"))),
+    coordinator,
+    tess: sample_member("tess"),
+    walt: sample_member("walt"),
+    ann: gus,
+    bo: gus,
+    cy: gus,
+  }
+
+  club.submit(club.coordinator, "Alder")
+  club
+}
+
+test "a coordinator can't clear their own module by signing in as the sample's inspectors" {
+  play(() => {
+    club = lone_coordinator()
+    expect club.tess.send(club.deciding("Alder", :track)) fails e and e.message == kept_to_sample
+    expect club.line("Alder", :track).signature is none
+    expect club.line("Alder", :track).waiting_on == ["a new track inspector"]
+    expect club.submit(sample_member("gus"), "Gum") fails e and e.message == kept_to_sample
+
+    in_sample = Club { ..club, show_id: sample_show_id }
+    club.tess.send(in_sample.deciding("Summit Loop", :track))
+    in_sample.submit(sample_member("gus"), "Gum")
+    in_sample.submit(club.coordinator, "Alder")
+    expect in_sample.order()[12..] == ["Gum", "Alder"]
   })
 }
