@@ -8,15 +8,23 @@
 //   saved with heights of 8.0 and 8.3.
 // - Fall Meet has Ann's Aspen, passed by the sample's Ivan and by Walt, and the sample's Gus's Gum,
 //   which Tess sent back.
-import test_tabs
-import server/scenarios { TestClient }
+import calls { Edit, Seen }
+import test_tabs { css }
+import server/scenarios { Reply, TestClient }
+import ../share/design { Design }
+import ../share/standard { usual_design }
 import ./account { signed_in }
 import ./boards { shown }
 import ./club { Club }
+import ./lineup { Verdict }
 import ./main { play_on }
-import ./sample
+import ./sample { kept_to_sample, sample_member }
+import ./modules
 import ./people
-import ./shows
+import ./roles { Role }
+import ./show { sample_show_id }
+import ./shows { ShowOutline, show_details }
+import ./signing
 
 with scenarios
 
@@ -66,5 +74,94 @@ test "what sample members did in another show keeps their names, and the rest ar
     _ = club.coordinator.send(Server.sample.load("all-aboard-now"))
     names = club.coordinator.send(Server.people.list()).map(it => it.name).sorted()
     expect names.filter(name => name.ends_with(" 2")) == ["Gus Tanaka 2", "Ivan Petrov 2"]
+  })
+}
+
+// Gus has a module here, which has been sent back, and Aspen's east joint is ready for his
+// signature.
+fn gus_as(club: Club, role: Role) -> TestClient {
+  club.coordinator.send(Server.people.set_role(club.sheet("Gum").module.owner_id, role))
+  TestClient { ..sample_member("gus"), name: "gus again" }
+}
+
+test "whatever their role, a sample member is refused each change to a real show" {
+  role = each(Role.all)
+  play_old("Fall Meet", club => {
+    (gus, before) = (gus_as(club, role), club.board(club.ann))
+    (id, ids, details) = (club.show_id, before.sheets.map(it => it.module.id), before.details)
+    var replies: List<Reply> = [
+      gus.post_call(Server.modules.submit(id, club.east_end(), usual_design("Hazel"))),
+      gus.post_call(club.asking_again("Gum", :track, "It's spiked down.")),
+    ]
+
+    for sheet in before.sheets {
+      module = sheet.module
+      longer = Edit.of(module.design, Design { ..module.design, length: 2400 })
+      replies.push(gus.post_call(Server.modules.change(id, module.id, longer)))
+      replies.push(gus.post_call(Server.modules.withdraw(id, Seen.of(module))))
+      for line in sheet.lines {
+        for verdict in Verdict.all {
+          replies.push(
+            gus.post_call(Server.signing.sign(id, Seen.of(line.review), verdict, "Seen"))
+          )
+        }
+      }
+    }
+
+    // The other roles can't call these at all.
+    if role is :coordinator {
+      renaming = Edit.of(details, show_details("Gus's Meet"))
+      replies.push(gus.post_call(Server.shows.add(details)))
+      replies.push(gus.post_call(Server.shows.change(id, renaming)))
+      replies.push(gus.post_call(Server.shows.reorder(id, Seen.of(ids), ids.reversed())))
+      replies.push(gus.post_call(Server.shows.delete(id, Seen.of(ShowOutline {
+        details,
+        module_ids: ids,
+      }))))
+    }
+
+    for reply in replies { expect reply.text_at("message") == kept_to_sample }
+    expect club.board(club.ann) == before and gus.send(Server.shows.list()).size == 4
+  })
+}
+
+test "whatever their role, a real show offers a sample member nothing, and never waits on them"
+    with test_tabs {
+  set_time_limit(3m)
+  role = each(Role.all)
+  play_old("Fall Meet", club => {
+    tab = gus_as(club, role).open_tab("/")
+    for path in [
+      "",
+      "/submit",
+      "/modules/{club.id("Aspen")}",
+      "/modules/{club.id("Gum")}",
+      "/modules/{club.id("Gum")}/edit",
+    ] {
+      tab.visit("/shows/{club.show_id}{path}")
+      expect tab.has_text(
+        css("main"),
+        if path.ends_with("/edit") { kept_to_sample } else { "Fall Meet" },
+      )
+      expect shown(tab, "main header button, main .button, main form, main article button")
+        .is_empty()
+    }
+
+    tab.visit("/")
+    expect shown(tab, "section:has(.button, .turns) h2") == ["Valley Train Show (sample)"]
+    tab.visit("/shows")
+    expect tab.is_visible("Fall Meet") and not tab.is_visible("Add a show")
+
+    waited_on = club.board(club.ann).sheets.flat_map(it => it.lines).flat_map(it => it.waiting_on)
+    expect waited_on == ["an owner who has left"; 4]
+    expect Club { ..club, show_id: sample_show_id }.line("Horseshoe Bend", :track).waiting_on
+      == ["Gus Tanaka"]
+  })
+}
+
+test "a coordinator can take a sample member's module out of a real show" {
+  play_old("Fall Meet", club => {
+    club.coordinator.send(Server.modules.withdraw(club.show_id, Seen.of(club.sheet("Gum").module)))
+    expect club.order() == ["Aspen"] and club.sheet("Aspen").is_cleared
   })
 }

@@ -9,8 +9,17 @@ import ./show { Show, ShowDetails, sample_show_id }
 import ./signers { Actor }
 import ./state { database, State }
 
+// An account's address never changes, so this holds whatever name or role it's given.
+pub fn is_sample_account(member: Member) -> Bool {
+  SampleMember.all.any(it => it.email() == member.name)
+}
+
+pub fn is_sample_member(everyone: Members, id: Str) -> Bool {
+  everyone.get(id) is some(member) and is_sample_account(member)
+}
+
 fn sample_accounts(everyone: Members) -> List<Member> {
-  everyone.list().items.filter(member => SampleMember.all.any(it => it.email() == member.name))
+  everyone.list().items.filter(is_sample_account)
 }
 
 export query is_loaded(_: Staff) -> Bool { not sample_accounts(database.members()).is_empty() }

@@ -71,7 +71,7 @@ test "each of the sample's approvals was given by the right person" {
 
 // ## Outside the sample show
 
-const kept_to_sample = "A sample member can't change any show but the sample."
+pub const kept_to_sample = "A sample member can't change any show but the sample."
 
 // The coordinator is the only real member, and has submitted Alder to Spring Meet. The club's other
 // clients are sample members.

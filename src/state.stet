@@ -9,6 +9,7 @@ import ./lineup { Lineup, Signature }
 import ./naming
 import ./readiness { is_sound }
 import ./roles { Role }
+import ./sample { is_sample_member }
 import ./show { Show, sample_show_id }
 import ./show_rules
 import ./signers { Actor }
@@ -65,6 +66,12 @@ pub State is saved_state.Stored {
     same_shows = shows.all_changes(before.shows, (_, was, now) => was?.details == now?.details)
     kept_shows = tx.keeps_rule("only a coordinator manages shows", is_coordinator or same_shows)
     proved require kept_shows
+
+    // The coordinator knows the sample members' password, so they don't count as other people.
+    in_bounds = not is_sample_member(tx.members, tx.user_id)
+      or shows.all_changes(before.shows, (id, _, _) => id == sample_show_id)
+    kept_bounds = tx.keeps_rule("a sample member changes no show but the sample", in_bounds)
+    proved require kept_bounds
 
     past_is_kept = shows.all_changes(before.shows, (_, old_show, new_show) => {
       (some(was), some(now)) = (old_show, new_show) else return true

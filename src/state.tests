@@ -87,6 +87,32 @@ test "only a coordinator manages shows" {
   expect is_allowed("ann", role, db => db.shows.remove("spring")) == may_manage
 }
 
+test "a sample member changes no show but the sample" {
+  var accounts = saved_state.fake_tx("", Moment.epoch())
+  email = each("gus@sample.example", "gus@example.com")
+  gus = members.add_account(edit accounts, email, members.no_password(), database)
+  var tx = saved_state.fake_tx(gus.id, Moment.epoch(), Role.coordinator.rank())
+  tx.members = copy accounts.members
+
+  var before = sample_state()
+  before.shows.insert(sample_show_id, Show { details: show_details("Sample") })
+  var after = copy before
+  (id, is_deleted) = each((each("spring", sample_show_id), each(true, false)), ("fall", false))
+
+  if is_deleted {
+    after.shows.remove(id)
+  } else {
+    after.shows.put(id, Show { details: show_details("Fall Meet") })
+  }
+
+  saved_state.run_rules(before, after, edit tx)
+  is_barred = email == "gus@sample.example" and id != sample_show_id
+  expect (tx.broken_rule.map(rule => "{rule.text()}")
+      == "a sample member changes no show but the sample")
+    == is_barred
+  expect (tx.broken_rule is not none) == is_barred
+}
+
 test "a show that's over keeps its lineup" {
   later = show_details("Spring Meet").last_day.start_of_day() + 48h
   expect breaks("tess", :track_inspector, now: later, it => approve(edit it, "bo", :track, "tess"))
