@@ -54,4 +54,5 @@ There are none.
 - Members choose their own names. All that they've signed or canceled shows the new name, even in past shows.
 - Names that differ only in case, spacing or invisible characters count as the same. A first coordinator or a sample member whose name is taken gets a number after it.
 - The sample show arrives with its members' modules and signatures already in it, which is the one exception to rules 3, 9 and 12.
-- What sample members did in other shows before rule 14 stays, and a coordinator can take their modules out.
+- What sample members did in other shows before rule 14 stays, and a coordinator can take their modules out. Until then, a step that needs such a module's owner waits on "an owner who has left".
+- A sample member who's made a coordinator can't add a show, but can still manage people.

@@ -7,7 +7,7 @@ A modular railroad club's approval desk. A member submits a module for a place i
     stet build
     SMTP=log ADMIN_EMAIL=you@example.com ADMIN_PASSWORD=choose-a-long-one tmp/main
 
-Open http://127.0.0.1:8080 and sign in with that address and password, which make you the coordinator. Under Shows, add a show or load the sample club, whose members you can sign in as. Under People, invite members and appoint inspectors. Any coordinator can demote or disable another.
+Open http://127.0.0.1:8080 and sign in with that address and password, which make you the coordinator. Under Shows, add a show or load the sample club, whose members you can sign in as. They can only change the sample show. Under People, invite members and appoint inspectors. Any coordinator can demote or disable another.
 
 `SMTP=log` prints each invitation's link in the server's log, and sends no mail. Whoever reads that log can use the link, so keep it for your own machine, and see "Putting it online" for real mail. With no mail settings at all, nobody can be invited.
 
@@ -26,6 +26,7 @@ They're set in share/standard.stet and share/joint.stet, and the claims repeat t
 These are proved of every change that the server can save, in `State.rules`. Loading the sample show is exempt from those about modules and signatures, since it arrives already signed. They take the sign-in's word for who someone is and what role they have, so someone with two accounts counts as two people.
 
 - Nobody signs for their own module.
+- A sample member changes no show but the sample, whatever their role. Telling who is one, by their account's address, is only tested. So is that other shows offer them nothing, and never wait on them.
 - A signature is saved under the account that gave it. That's the right kind of inspector, or for a joint, the owner of the module across it. If one member owns both sides, it's a track inspector or a coordinator.
 - A module's two inspections are passed by two different people.
 - No change leaves a signature standing for details that it has changed, or adds one for details that aren't the current ones. An approval whose details are the same stands, unless a new signature takes its place.

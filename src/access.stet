@@ -6,12 +6,32 @@ import server/backend { Tx, User }
 import ../share/subject { Module, Slot }
 import ./lineup { Lineup, Verdict }
 import ./roles
-import ./show { Show }
+import ./sample { is_sample_member }
+import ./show { Show, sample_show_id }
 import ./signers { Actor }
-import ./state { State }
+import ./state { database, State }
 
-pub fn viewer(user: User) -> Actor { Actor { id: user.id, role: roles.with_rank(user.role) } }
-pub fn actor(tx: Tx) -> Actor { Actor { id: tx.user_id, role: roles.with_rank(tx.role) } }
+pub fn viewer(user: User) -> Actor {
+  is_sample = is_sample_member(database.members(), user.id)
+  Actor { id: user.id, role: roles.with_rank(user.role), is_sample }
+}
+
+pub fn actor(tx: Tx) -> Actor {
+  is_sample = is_sample_member(tx.members, tx.user_id)
+  Actor { id: tx.user_id, role: roles.with_rank(tx.role), is_sample }
+}
+
+// This comes before the other refusals, whatever the change to the show would be.
+pub fn show_refusal(who: Actor, show_id: Str) -> Str? {
+  if not who.is_sample or show_id == sample_show_id { return none }
+  "A sample member can't change any show but the sample."
+}
+
+pub fn check_may_change(who: Actor, show_id: Str) {
+  if show_refusal(who, show_id) is some(reason) { fail calls.forbidden(reason) }
+}
+
+pub fn may_add_shows(who: Actor) -> Bool { who.role is :coordinator and not who.is_sample }
 
 // Gives the ids and the shows, with the earliest first.
 pub fn shows(db: State) -> List<(Text, Show)> {
@@ -22,10 +42,15 @@ pub fn show(db: State, id: Str) -> Show {
   db.shows.get(id) else fail calls.not_found("There's no such show. It may have been deleted.")
 }
 
+pub fn show_to_change(db: State, tx: Tx, id: Str) -> Show {
+  check_may_change(actor(tx), id)
+  show(db, id)
+}
+
 // A show whose lineup can still change.
-pub fn open_show(db: State, id: Str, now: Moment) -> Show {
-  found = show(db, id)
-  if found.details.is_over(now) {
+pub fn open_show(db: State, tx: Tx, id: Str) -> Show {
+  found = show_to_change(db, tx, id)
+  if found.details.is_over(tx.now) {
     fail calls.forbidden("That show is over, so its lineup and signatures can't change.")
   }
 

@@ -1,13 +1,19 @@
 // Signing in, and a member's own account.
 import calls { Edit }
 import server/backend { Password, Session, User }
+import ./access
 import ./roles { Role }
 import ./state { database, State, UserName }
 
-pub data Me { name: UserName, role: Role }
+pub data Me { name: UserName, role: Role, may_add_shows: Bool }
 
-export query me(user: User, db: State) -> Me {
-  Me { name: db.name_of(user.id), role: roles.with_rank(user.role) }
+export query me(user: User) -> Me {
+  viewer = access.viewer(user)
+  Me {
+    name: database.state().name_of(user.id),
+    role: viewer.role,
+    may_add_shows: access.may_add_shows(viewer),
+  }
 }
 
 export mutation rename(user: User, edit db: State, name: Edit<UserName>) -> UserName {

@@ -19,8 +19,14 @@ pub data Sheet {
   may_withdraw: Bool,
 }
 
-// `sheets` are in the lineup's order.
-pub data Board { key id: Text, details: ShowDetails, is_over: Bool, sheets: List<Sheet> }
+// `sheets` are in the lineup's order. If there's a `refusal`, the viewer may only look.
+pub data Board {
+  key id: Text,
+  details: ShowDetails,
+  is_over: Bool,
+  refusal: Text?,
+  sheets: List<Sheet>,
+}
 
 export query one(user: User, request: Request, now: Now, show_id: Text) -> Board {
   (viewer, roster) = (access.viewer(user), people.roster())
@@ -38,16 +44,25 @@ export query coming(user: User, request: Request, now: Now) -> List<Board> {
 
 fn board(db: State, viewer: Actor, roster: [Actor], now: Moment, id: Str, show: Show) -> Board {
   is_over = show.details.is_over(now)
-  context = lines.Context { lineup: show.lineup, viewer, roster, is_over }
+  refusal = access.show_refusal(viewer, id)
+  may_act = not is_over and refusal is none
+  context = lines.Context {
+    lineup: show.lineup,
+    viewer,
+    roster: roster.filter(member => access.show_refusal(member, id) is none),
+    is_over,
+    may_act,
+  }
+
   sheets = show.lineup.modules.map(module => Sheet {
     module,
     owner: db.name_of(module.owner_id),
     is_mine: module.owner_id == viewer.id,
     is_cleared: show.lineup.is_cleared(module.id),
     lines: slots_of(module.id).filter_map(slot => lines.line(db, context, slot)),
-    may_change: not is_over and access.module_refusal(viewer, module, :change) is none,
-    may_withdraw: not is_over and access.module_refusal(viewer, module, :withdraw) is none,
+    may_change: may_act and access.module_refusal(viewer, module, :change) is none,
+    may_withdraw: may_act and access.module_refusal(viewer, module, :withdraw) is none,
   })
 
-  Board { id, details: show.details, is_over, sheets }
+  Board { id, details: show.details, is_over, refusal, sheets }
 }

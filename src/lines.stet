@@ -32,11 +32,19 @@ pub data Line {
   may_send_back: Bool,
 }
 
-pub data Context { lineup: Lineup, viewer: Actor, roster: List<Actor>, is_over: Bool }
+// `roster` has those who could be asked to act in this show. `may_act` is false if the viewer
+// can't, or if it's over.
+pub data Context {
+  lineup: Lineup,
+  viewer: Actor,
+  roster: List<Actor>,
+  is_over: Bool,
+  may_act: Bool,
+}
 
 // This is none for a slot that needs no signature.
 pub fn line(db: State, context: Context, slot: Slot) -> Line? {
-  Context { lineup, viewer, is_over, .. } = context
+  Context { lineup, viewer, is_over, may_act, .. } = context
   review = try signing.review_of(lineup, slot)
   status = status_of(lineup, slot)
   Line {
@@ -46,7 +54,7 @@ pub fn line(db: State, context: Context, slot: Slot) -> Line? {
     signature: shown_signature(db, lineup, slot),
     waiting_on: if is_over or status is :approved { [] } else { waiting_on(db, context, slot) },
     needs_stand_in: signers.needs_stand_in(lineup, slot),
-    is_my_turn: not is_over and is_turn_of(lineup, slot, viewer),
+    is_my_turn: may_act and is_turn_of(lineup, slot, viewer),
     may_approve: status is not :approved
       and context.may_sign(slot, :approved)
       and review.subject.faults().is_empty(),
@@ -55,7 +63,7 @@ pub fn line(db: State, context: Context, slot: Slot) -> Line? {
 }
 
 fn Context.may_sign(self, slot: Slot, verdict: Verdict) -> Bool {
-  not @is_over and access.signing_refusal(@viewer, @lineup, slot, verdict) is none
+  @may_act and access.signing_refusal(@viewer, @lineup, slot, verdict) is none
 }
 
 fn status_of(lineup: Lineup, slot: Slot) -> Status {

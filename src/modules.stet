@@ -20,7 +20,7 @@ export mutation submit(
   at: Place,
   design: Design,
 ) -> Text {
-  var show = access.open_show(db, show_id, tx.now)
+  var show = access.open_show(db, tx, show_id)
   if show.lineup.modules.size >= max_modules {
     fail calls.invalid("The lineup is full. It holds {max_modules} modules.")
   }
@@ -44,7 +44,7 @@ export mutation change(
   id: Text,
   design: Edit<Design>,
 ) -> Design {
-  var show = access.open_show(db, show_id, tx.now)
+  var show = access.open_show(db, tx, show_id)
   var module = access.module_for(show, access.actor(tx), id, :change)
   module.design = design.over(module.design)
   check_name(show.lineup, module)
@@ -55,7 +55,7 @@ export mutation change(
 }
 
 export mutation withdraw(edit db: State, edit tx: Tx, show_id: Text, seen: Seen<Module>) {
-  var show = access.open_show(db, show_id, tx.now)
+  var show = access.open_show(db, tx, show_id)
   module = access.module_for(show, access.actor(tx), seen.value.id, :withdraw)
   seen.check_unchanged(module)
 

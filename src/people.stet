@@ -9,6 +9,7 @@ import server/members
 import server/password_reset
 import ./account_mail
 import ./roles { Role }
+import ./sample { is_sample_account }
 import ./signers { Actor }
 import ./state { database, State, UserName }
 
@@ -26,7 +27,11 @@ pub fn add_first_coordinator() {
 // Everyone who hasn't been disabled, and so could be asked to sign.
 pub fn roster() -> List<Actor> {
   enabled = database.members().list().items.filter(member => not member.disabled)
-  enabled.map(member => Actor { id: member.id, role: roles.with_rank(member.role) })
+  enabled.map(member => Actor {
+    id: member.id,
+    role: roles.with_rank(member.role),
+    is_sample: is_sample_account(member),
+  })
 }
 
 pub data Person {

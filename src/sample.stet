@@ -42,7 +42,7 @@ Loading is backend.Change {
       id = members.add_account(edit tx, member.email(), @password, database).id
       members.set_role(edit tx, id, member.role.rank(), members.as_staff(staff), database)
       db.assign_name(id, member.full_name)
-      added.push(Actor { id, role: member.role })
+      added.push(Actor { id, role: member.role, is_sample: true })
     }
 
     details = ShowDetails {

@@ -1,6 +1,9 @@
+import calls { Seen }
+import tasks
+import test_tabs
 import server/scenarios { TestClient, anonymous, as_user }
 import ./account { signed_in }
-import ./boards
+import ./boards { shown }
 import ./club { Club }
 import ./main { play }
 import ./people
@@ -104,5 +107,48 @@ test "a coordinator can't clear their own module by signing in as the sample's i
     in_sample.submit(sample_member("gus"), "Gum")
     in_sample.submit(club.coordinator, "Alder")
     expect in_sample.order()[12..] == ["Gum", "Alder"]
+  })
+}
+
+test "a sample inspector can read a real module's sheet, and has nothing to do about it"
+    with test_tabs {
+  play(() => {
+    club = lone_coordinator()
+    tab = club.tess.open_tab(club.address("Alder"))
+    expect shown(tab, "#step-track .waiting") == ["Waiting on a new track inspector."]
+    expect shown(tab, "main button").is_empty()
+    tab.visit("/")
+    expect shown(tab, ".turns a") == ["Elkhorn Yard East", "Summit Loop"]
+  })
+}
+
+test "a sample member who's made a coordinator manages the sample show" with test_tabs {
+  play(() => {
+    club = Club { ..lone_coordinator(), show_id: sample_show_id }
+    club.coordinator.send(
+      Server.people.set_role(club.sheet("Cannery Row").module.owner_id, :coordinator)
+    )
+    (gus, ids) = (sample_member("gus"), club.board(club.coordinator).sheets.map(it => it.module.id))
+    expect gus.open_tab("/shows/sample").is_visible("Manage")
+    gus.send(Server.shows.reorder(sample_show_id, Seen.of(ids), ids.reversed()))
+    expect club.order()[0] == "Summit Loop"
+  })
+}
+
+test "a sample member's approval doesn't get in while the sample is being removed" {
+  play(() => {
+    club = lone_coordinator()
+    approving = club.deciding("Alder", :track)
+    simulate(only: [], () => {
+      _ = tasks.map_index(2, i => {
+        if i == 0 {
+          club.coordinator.send(Server.sample.remove())
+        } else {
+          expect club.tess.send(approving) fails e and e.kind is :forbidden | :signed_out
+        }
+      })
+    })
+
+    expect club.line("Alder", :track).signature is none
   })
 }

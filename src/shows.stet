@@ -25,8 +25,9 @@ export query list(_: User, db: State, now: Now) -> List<ListedShow> {
 }
 
 export mutation add(_: Staff, edit db: State, edit tx: Tx, details: ShowDetails) -> Text {
-  check_dates(details, tx.now)
   id = tx.new_id()
+  access.check_may_change(access.actor(tx), id)
+  check_dates(details, tx.now)
   db.shows.insert(id, Show { details })
   id
 }
@@ -38,7 +39,7 @@ export mutation change(
   id: Text,
   details: Edit<ShowDetails>,
 ) -> ShowDetails {
-  var saved = access.show(db, id)
+  var saved = access.show_to_change(db, tx, id)
   edited = details.over(saved.details)
   if edited.first_day != saved.details.first_day or edited.last_day != saved.details.last_day {
     check_dates(edited, tx.now)
@@ -52,8 +53,8 @@ export mutation change(
 // What a coordinator knows a show by, when they delete it.
 pub data ShowOutline { details: ShowDetails, module_ids: List<Text> }
 
-export mutation delete(_: Staff, edit db: State, id: Text, seen: Seen<ShowOutline>) {
-  Show { details, lineup } = access.show(db, id)
+export mutation delete(_: Staff, edit db: State, edit tx: Tx, id: Text, seen: Seen<ShowOutline>) {
+  Show { details, lineup } = access.show_to_change(db, tx, id)
   seen.check_unchanged(
     ShowOutline { details, module_ids: lineup.modules.map(module => module.id) },
     message: "The show has changed since you looked, so it wasn't deleted.",
@@ -71,7 +72,7 @@ export mutation reorder(
   seen: Seen<List<Text>>,
   order: List<Text>,
 ) {
-  var saved = access.open_show(db, id, tx.now)
+  var saved = access.open_show(db, tx, id)
   seen.check_unchanged(
     saved.lineup.modules.map(module => module.id),
     message: "The lineup has changed since you looked, so nothing was saved.",

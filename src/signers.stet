@@ -3,7 +3,7 @@ import ../share/subject { Module, Slot, Step, neighbor_of }
 import ./lineup { Lineup }
 import ./roles { Role }
 
-pub data Actor { id: Text, role: Role }
+pub data Actor { id: Text, role: Role, is_sample: Bool }
 
 // Whether the slot is one for this person's signature, now or when its turn comes.
 pub fn is_signer(lineup: Lineup, slot: Slot, actor: Actor) -> Bool {

@@ -49,7 +49,7 @@ export mutation sign(
   claim every id: Text { id == show_id or db.shows.row(id) == (old db).shows.row(id) }
   claim if fails { identical(db, old db) }
 
-  var show = access.open_show(db, show_id, tx.now)
+  var show = access.open_show(db, tx, show_id)
   Review { slot, subject: examined, .. } = unchanged_review(show.lineup, seen)
   if access.signing_refusal(access.actor(tx), show.lineup, slot, verdict) is some(reason) {
     fail calls.forbidden(reason)
@@ -76,7 +76,7 @@ export mutation ask_again(
   seen: Seen<Review>,
   reply: Note,
 ) {
-  var show = access.open_show(db, show_id, tx.now)
+  var show = access.open_show(db, tx, show_id)
   slot = unchanged_review(show.lineup, seen).slot
   _ = access.module_for(show, access.actor(tx), slot.module_id, :change)
   if reply.is_blank() {

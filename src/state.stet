@@ -49,6 +49,8 @@ pub State is saved_state.Stored {
   fn rules(before: State, after: State, edit tx: saved_state.Tx) {
     State { names, shows } = after
     is_coordinator = tx.role >= Role.coordinator.rank()
+    is_sample = is_sample_member(tx.members, tx.user_id)
+    actor = Actor { id: tx.user_id, role: roles.with_rank(tx.role), is_sample }
 
     only_own_name = names.all_changes(before.names, (member_id, _, _) => member_id == tx.user_id)
     kept_names =
@@ -68,8 +70,7 @@ pub State is saved_state.Stored {
     proved require kept_shows
 
     // The coordinator knows the sample members' password, so they don't count as other people.
-    in_bounds = not is_sample_member(tx.members, tx.user_id)
-      or shows.all_changes(before.shows, (id, _, _) => id == sample_show_id)
+    in_bounds = not is_sample or shows.all_changes(before.shows, (id, _, _) => id == sample_show_id)
     kept_bounds = tx.keeps_rule("a sample member changes no show but the sample", in_bounds)
     proved require kept_bounds
 
@@ -81,7 +82,6 @@ pub State is saved_state.Stored {
     kept_past = tx.keeps_rule("a show that's over keeps its lineup", past_is_kept)
     proved require kept_past
 
-    actor = Actor { id: tx.user_id, role: roles.with_rank(tx.role) }
     by_owners =
       all_lineups(before, after, (was, now) => show_rules.only_owners_write(was, now, actor))
     kept_owners = tx.keeps_rule("only its owner submits or changes a module", by_owners)

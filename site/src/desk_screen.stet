@@ -31,7 +31,7 @@ view DeskScreen() at "/" in MemberLayout {
     } else {
       <div class="empty">
         <p>"No show is planned yet."</p>
-        if @me.role is :coordinator { <a href="/shows">"Add a show, or load the sample club"</a> }
+        if @me.may_add_shows { <a href="/shows">"Add a show, or load the sample club"</a> }
       </div>
     }
   </main>
@@ -50,7 +50,9 @@ view ComingShow(board: Board) {
         <h2><a href="/shows/{board.id}">{board.details.name}</a></h2>
         <p>{when_and_where(board.details)}</p>
       </hgroup>
-      <a class="button" href="/shows/{board.id}/submit">"Submit a module"</a>
+      if board.refusal is none {
+        <a class="button" href="/shows/{board.id}/submit">"Submit a module"</a>
+      }
     </header>
     <div class="pairs">
       if count_my_turns(board) > 0 { <MyTurns board={board}/> }

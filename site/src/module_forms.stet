@@ -22,7 +22,11 @@ view SubmitScreen(show_id: Text) at "/shows/{show_id}/submit" in MemberLayout {
       <h1>"Submit a module"</h1>
       <p>"For {@board.details.name}. West is on your left as you face the front."</p>
     </hgroup>
-    <SubmitForm key={show_id} board={@board}/>
+    if @board.refusal is some(reason) {
+      <p class="alert">{reason}</p>
+    } else {
+      <SubmitForm key={show_id} board={@board}/>
+    }
   </main>
 }
 
@@ -117,7 +121,9 @@ view EditScreen(show_id: Text, id: Text) at "/shows/{show_id}/modules/{id}/edit"
         </hgroup>
         <EditForm board={@board} module={@board.sheets[at].module} at={at}/>
       }
-      some(_) => <h1>"Only its owner can edit a module, and only until the show is over."</h1>
+      some(_) => <h1>
+        {@board.refusal else "Only its owner can edit a module, and only until the show is over."}
+      </h1>
       none => <NoSuchModule board={@board}/>
     }
     <drafts.UnsavedDrafts/>

@@ -9,7 +9,7 @@ pub view SamplePanel() {
   action remove() {
     skip if running
 
-    detail = "Its show and its members' accounts will be deleted. Anything that they did in your own shows stays."
+    detail = "Its show and its members' accounts will be deleted. Your own shows stay as they are."
     if await dialog.confirm(
       "Remove the sample club?",
       detail: detail,
@@ -24,7 +24,7 @@ pub view SamplePanel() {
     <h2>"The sample club"</h2>
     if @is_loaded == true {
       <p class="muted">
-        "To see it as others do, sign in with the password that you chose, as tess@sample.example (track), walt@sample.example (wiring) or hank@sample.example (an owner). The rest are under People. Remove them before a real show."
+        "To see it as others do, sign in with the password that you chose, as tess@sample.example (track), walt@sample.example (wiring) or hank@sample.example (an owner). The rest are under People. They can't change any show but the sample."
       </p>
       <div><button on.click={remove()}>"Remove the sample club"</button></div>
     } else if @is_loaded == false {

@@ -18,13 +18,15 @@ view ShowScreen(show_id: Text) at "/shows/{show_id}" in MemberLayout {
   <main class="flow">
     <header>
       <hgroup><h1>{@board.details.name}</h1><p>{when_and_where(@board.details)}</p></hgroup>
-      if @me.role is :coordinator { <ShowMenu board={@board}/> }
-      if not @board.is_over {
+      if @me.role is :coordinator and @board.refusal is none { <ShowMenu board={@board}/> }
+      if not @board.is_over and @board.refusal is none {
         <a class="button primary" href="/shows/{show_id}/submit">"Submit a module"</a>
       }
     </header>
     if @board.is_over {
       <p class="alert">"This show is over. Its lineup is kept as a record."</p>
+    } else if @board.refusal is some(reason) {
+      <p class="alert">{reason}</p>
     }
     if @board.sheets.is_empty() {
       <p class="empty">"There are no modules in the lineup."</p>

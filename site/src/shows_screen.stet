@@ -17,7 +17,7 @@ view ShowsScreen() at "/shows" in MemberLayout {
   <main class="flow">
     <header>
       <h1>"Shows"</h1>
-      if @me.role is :coordinator {
+      if @me.may_add_shows {
         <button class="primary" on.click={@is_adding = true}>"Add a show"</button>
       }
     </header>
