@@ -165,3 +165,10 @@ test "a coordinator can take a sample member's module out of a real show" {
     expect club.order() == ["Aspen"] and club.sheet("Aspen").is_cleared
   })
 }
+
+test "a terminal that was saved with a height of 0 at its blank end can be approved" {
+  play_old("Spring Meet", club => {
+    club.tess.send(club.deciding("Terminal", :track))
+    expect club.statuses("Terminal") == "approved ready held"
+  })
+}
