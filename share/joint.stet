@@ -24,12 +24,13 @@ pub spec fn Joint.is_safe(self) -> Bool {
     and (every here in @east.tracks {
       any there in @west.tracks { -1.0 <= here - there <= 1.0 }
     })
-    and -0.5 <= @west.rail_height - @east.rail_height <= 0.5
+    and (@west.tracks.is_empty() or -0.5 <= @west.rail_height - @east.rail_height <= 0.5)
 }
 
 pub fn Joint.fits(self) -> Bool {
   claim result == @is_safe()
   claim if @west == @east { result }
+  claim if @west.tracks.is_empty() or @east.tracks.is_empty() { result == (@west.tracks == @east.tracks) }
 
   @rail_step() <= max_rail_step
     and @west.tracks.size == @east.tracks.size

@@ -71,8 +71,8 @@ pub fn slots_of(module_id: Str) -> List<Slot> { Step.all.map(step => Slot { modu
 pub spec fn Subject.is_within_tolerances(self) -> Bool {
   match self {
     :trackwork(track) => (if track.tightest_curve is some(radius) { radius >= 750 })
-      and 7.0 <= track.west.rail_height <= 9.0
-      and 7.0 <= track.east.rail_height <= 9.0
+      and (track.west.tracks.is_empty() or 7.0 <= track.west.rail_height <= 9.0)
+      and (track.east.tracks.is_empty() or 7.0 <= track.east.rail_height <= 9.0)
     :wiring(wiring) => wiring.control is :dcc | :switchable
       and wiring.bus_gauge <= 14
       and wiring.connector is :powerpole

@@ -1,5 +1,5 @@
 import tasks
-import test_tabs { css }
+import test_tabs { BrowserTab, css }
 import server/scenarios { becomes_true, kill, start, wait }
 import ../share/standard { usual_design }
 import ./boards { shown }
@@ -269,5 +269,87 @@ test "the form names each place, and points out what's out of tolerance as it's 
       "The 16 AWG bus is thinner than the club's 14 AWG.",
       "The east rails are 9.1 mm high, outside 7.0 to 9.0 mm.",
     ]
+  })
+}
+
+// ## Ends that have no tracks
+
+fn remove_both_tracks(tab: BrowserTab, side: Str) {
+  for _ in 0..2 { tab.click("Remove last {side} track") }
+}
+
+// Ann adds Terminal at the east end, with no east tracks. This gives her tab, on its sheet.
+fn submit_terminal(club: Club) -> BrowserTab {
+  tab = club.ann.open_tab("/shows/{club.show_id}/submit")
+  tab.type("Name", "Terminal")
+  tab.type("East rail height (mm)", "0")
+  remove_both_tracks(tab, "east")
+  expect not tab.is_visible("East rail height (mm)") and tab.count(css(".faults")) == 0
+  tab.click("Submit for sign-off")
+  tab
+}
+
+test "an end has no rail height until a track is added, and is then held to it" with test_tabs {
+  play(() => {
+    club = Club()
+    tab = submit_terminal(club)
+    expect shown(tab, "#step-track dd") == ["All straight", "100.0, 150.0 mm", "8.0 mm", "None"]
+    club.tess.send(club.deciding("Terminal", :track))
+
+    tab.click("Edit module")
+    tab.click("Add east track")
+    expect tab.value("East rail height (mm)") == "8.0"
+    tab.type("East rail height (mm)", "")
+    tab.click("Save changes")
+    expect club.sheet("Terminal").module.design.east.tracks.is_empty()
+
+    tab.type("East rail height (mm)", "0")
+    tab.click("Save changes")
+    expect shown(tab, "#step-track .change") == ["East tracks used to be: None"]
+    expect club.tess.send(club.deciding("Terminal", :track)) fails e
+      and e.message.ends_with("The east rails are 0.0 mm high, outside 7.0 to 9.0 mm.")
+  })
+}
+
+test "a blank end doesn't fit tracks, and fits another blank end once both are signed for"
+    with test_tabs {
+  play(() => {
+    club = Club()
+    club.clear_all()
+    submit_terminal(club).close()
+    club.submit(club.bo, "Yard")
+    club.inspect("Yard")
+    tab = club.bo.open_tab(club.address("Yard"))
+    expect shown(tab, ".faults p") == [
+      "The track at 100.0 mm has nothing to meet.",
+      "The track at 150.0 mm has nothing to meet.",
+    ]
+    expect shown(tab, ".gap") == ["No mate", "No mate"] and shown(tab, ".profile text") == ["8.0"]
+
+    tab.click("Edit module")
+    remove_both_tracks(tab, "west")
+    tab.click("Save changes")
+    expect tab.count(css(".faults, .gap, .profile")) == 0
+    expect shown(tab, ".change") == ["West tracks used to be: 100.0, 150.0 mm"]
+
+    for name in ["Terminal", "Yard"] { club.inspect(name) }
+    club.ann.send(club.deciding("Yard", :west))
+    tab.visit("/shows/{club.show_id}")
+    expect shown(tab, ".joint-tag")[3] == "Fits Bo"
+    club.bo.send(club.deciding("Terminal", :east))
+    expect becomes_true(5s, () => shown(tab, ".joint-tag")[3] == "Agreed")
+  })
+}
+
+test "an end that's been made blank is still blank after a reload" with test_tabs {
+  play(() => {
+    club = Club()
+    tab = club.bo.open_tab("{club.address("Birch")}/edit")
+    remove_both_tracks(tab, "west")
+    wait(2s)
+    tab.reload()
+    expect not tab.is_visible("West rail height (mm)")
+    tab.click("Save changes")
+    expect club.sheet("Birch").module.design.west.tracks.is_empty()
   })
 }

@@ -172,3 +172,30 @@ test "a terminal that was saved with a height of 0 at its blank end can be appro
     expect club.statuses("Terminal") == "approved ready held"
   })
 }
+
+test "no screen shows a height that was saved for a blank end, or compares it" with test_tabs {
+  (name, blank, other) = each(("Pier", "east", "west"), ("Quay", "west", "east"))
+  play_old("Harbor Meet", club => {
+    tab = (if name == "Pier" { club.ann } else { club.bo }).open_tab(club.address(name))
+    expect shown(tab, "#step-track dt")
+        .filter(it => it.contains("height"))
+        .map(it => it.lower_ascii())
+      == ["{other} rail height"]
+    expect not tab.has_text(css("#step-{blank}"), "8.") and tab.count(css(".gap, .faults")) == 0
+
+    // Nor does a track that's added and then removed again leave a height behind.
+    tab.click("Edit module")
+    expect shown(tab, "label").count(it => it.contains("rail height")) == 1
+    tab.click("Add {blank} track")
+    tab.type(
+      if blank == "east" { "East rail height (mm)" } else { "West rail height (mm)" },
+      each("7.5", "", "high"),
+    )
+    tab.click("Remove last {blank} track")
+    tab.type("Length (mm)", "900")
+    expect tab.count(css(".consequences, .faults")) == 0
+    tab.click("Save changes")
+    expect club.sheet(name).module.design.length == 900
+    expect club.board(club.cy).sheets.all(it => it.is_cleared)
+  })
+}

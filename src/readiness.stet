@@ -53,7 +53,8 @@ pub proof fn a_cleared_module_is_ready(lineup: Lineup, at: Size) {
 
   // As it's described today, it's within the club's figures, and meets both of its neighbors.
   claim if design.tightest_curve is some(radius) { radius >= 750 }
-  claim 7.0 <= design.west.rail_height <= 9.0 and 7.0 <= design.east.rail_height <= 9.0
+  claim design.west.tracks.is_empty() or 7.0 <= design.west.rail_height <= 9.0
+  claim design.east.tracks.is_empty() or 7.0 <= design.east.rail_height <= 9.0
   claim design.wiring.control is not :dc
     and design.wiring.bus_gauge <= 14
     and design.wiring.connector is :powerpole
