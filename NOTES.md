@@ -37,6 +37,7 @@ There are none.
 - Nothing out of tolerance is waved through. A signer can only send it back.
 - Approvals stand when a tolerance is tightened, so a module that's now outside it still says "Cleared".
 - An end with no tracks has no rail height, and one that was saved for it earlier counts for nothing. Two blank ends always fit, and still take both signatures. A blank end against tracks doesn't fit, and the only faults are the tracks with nothing to meet.
+- When a blank end gets its first track, the form suggests a rail height of 8.0 mm, unless one was typed there before.
 - A module takes its place when it's submitted, without the coordinator's acceptance, even between two cleared modules. The form warns what that cancels.
 - A canceled signature says who made the change, when, and whether they edited a module, submitted one, took one out or reordered the lineup. The module is named as that change left it, or as it was when taken out. Later changes don't alter this, and it goes when the signature is replaced.
 - Changing a measurement back doesn't restore a signature. But someone who was looking at the first values all along may still sign, since those are the values that they examined.

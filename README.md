@@ -16,9 +16,9 @@ Open http://127.0.0.1:8080 and sign in with that address and password, which mak
 | What | Accepted |
 |-|-|
 | Tightest curve | A radius of 750 mm or more |
-| Rail height | 7.0 to 9.0 mm above the end plate |
+| Rail height | 7.0 to 9.0 mm above the end plate. An end with no tracks has none |
 | Wiring | DCC, a bus of 14 AWG or thicker, and Powerpole connectors |
-| A joint | Every track has a mate within 1.0 mm, and the rail heights are within 0.5 mm |
+| A joint | Every track has a mate within 1.0 mm, and the rail heights are within 0.5 mm. Two blank ends always fit |
 
 They're set in share/standard.stet and share/joint.stet, and the claims repeat the figures, so changing one means changing its claim too. That doesn't cancel earlier approvals.
 
@@ -48,8 +48,10 @@ These are proved for every input, of the function that's named. That the server 
 - A change to the lineup cancels each standing signature whose details it changes, and leaves every other as it was (`Lineup.set_modules`).
 - Someone counts as a signer exactly when they're the person named above, the module isn't theirs, and for an inspection, they haven't passed the other one (`is_signer`).
 - A decision is only saved for the details that its signer saw, with the verdict that they gave. It signs nothing else, and replaces no signature that they hadn't seen. One that's refused alters nothing (`signing.sign`).
-- A joint is said to fit exactly when every track has a mate within 1.0 mm, and the rails are level to 0.5 mm (`Joint.fits`).
+- A joint is said to fit exactly when every track has a mate within 1.0 mm, and the rails, if there are any, are level to 0.5 mm (`Joint.fits`).
 - A fault is found, and so blocks an approval, exactly when something is outside the table above (`Subject.faults`).
+
+An end has a rail height exactly when it has tracks. That's part of its type, which is checked whenever an end is made or read. Dropping the heights that were once saved for blank ends is only tested, on old data (src/old_data.tests).
 
 No two modules in a lineup share an id. That's proved, except that a new module's id, and the sample's, are checked at run time.
 
@@ -70,6 +72,6 @@ Stet's pages are experimental, and `stet doc KNOWN.pages` lists their known bugs
 For a hosting service, run `stet release --verify --target x86_64-linux-gnu` and then `stet deploy docker`, which adds a Dockerfile and out/backup. Ship everything in out/, and give it these settings. `stet doc DEPLOY BACKUPS` has the rest.
 - HOST=0.0.0.0 serves other machines, and PORT is 8080 by default. HOSTS lists the names that people call it by, separated by commas, such as notes.example.com or a router's nas.lan or nas.fritz.box. The server refuses any other, apart from an address or a local name such as localhost.
 - STET_BEHIND_PROXY=https says that a proxy in front of it handles TLS. With no proxy, as on a local network, set it to `none`. Passwords and cookies then travel unencrypted.
-- DATA is the folder that it saves in, which has to be on a disk that lasts. After the first start, set DATA_THERE=1, so that it won't start empty if that disk is missing. Back it up with `out/backup --from FOLDER --to NEW_FOLDER`, and never with cp.
+- DATA is the folder that it saves in, which has to be on a disk that lasts. After the first start, set DATA_THERE=1, so that it won't start empty if that disk is missing. Back it up with `out/backup --from FOLDER --to NEW_FOLDER`, and never with cp. Do that before an upgrade too, since an earlier build may not open what a later one has saved.
 - ADMIN_EMAIL and ADMIN_PASSWORD add a coordinator. Use an address that's yours, since its mail can reset the password. If no coordinator can sign in, a new address adds another.
 - SMTP is the mail relay's HOST:PORT, and SMTP_LOGIN is user:password@HOST if it needs a login. MAIL_FROM is the sender's address, and SITE_URL is where a mail's links lead.

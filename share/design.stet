@@ -1,5 +1,6 @@
 // What an owner says about their module. These types take whatever could be built, and
 // standard.stet says what the club accepts. A form shows the message that follows each `where`.
+import bytes { Bytes }
 
 pub type Millimeters = Decimal(1)
 
@@ -22,7 +23,24 @@ fn are_spaced(tracks: [TrackPosition]) -> Bool {
   every i in 1..tracks.size { tracks[i] - tracks[i - 1] >= 30 }
 }
 
-pub data End { tracks: Tracks, rail_height: RailHeight }
+pub data End { tracks: Tracks, rail_height: RailHeight? }
+  where tracks.is_empty() == (rail_height is none),
+    "Give a rail height for an end that has tracks, and none for one that hasn't."
+
+// This converts the ends in modules and in signatures alike, so a signature that stood still does.
+pub End is Bytes {
+  version = 2
+  fn upgrade(take old: EndV1) -> End {
+    End {
+      tracks: old.tracks,
+      rail_height: if old.tracks.is_empty() { none } else { old.rail_height },
+    }
+  }
+}
+
+// Every end used to be saved with a height.
+data EndV1 { tracks: Tracks, rail_height: RailHeight }
+pub EndV1 is Bytes
 
 pub table Control | title: Str {
   dcc             | "DCC"

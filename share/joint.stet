@@ -13,7 +13,12 @@ pub data Crossing =
   | west_only(TrackPosition)
   | east_only(TrackPosition)
 
-pub fn Joint.rail_step(self) -> Millimeters { (@west.rail_height - @east.rail_height).abs() }
+// This is none if either end is blank.
+pub fn Joint.rail_step(self) -> Millimeters? {
+  (try @west.rail_height - try @east.rail_height).abs()
+}
+
+pub fn Joint.is_uneven(self) -> Bool { @rail_step() is some(step) and step > max_rail_step }
 
 // No train runs off this joint, whichever way it's going. The figures are written out again, so
 // that a slip in the constants above is caught.
@@ -24,19 +29,22 @@ pub spec fn Joint.is_safe(self) -> Bool {
     and (every here in @east.tracks {
       any there in @west.tracks { -1.0 <= here - there <= 1.0 }
     })
-    and (@west.tracks.is_empty() or -0.5 <= @west.rail_height - @east.rail_height <= 0.5)
+    and (@west.tracks.is_empty()
+      or (@west.rail_height is some(here)
+        and @east.rail_height is some(there)
+        and -0.5 <= here - there <= 0.5))
 }
 
 pub fn Joint.fits(self) -> Bool {
   claim result == @is_safe()
   claim if @west == @east { result }
-  claim if @west.tracks.is_empty() or @east.tracks.is_empty() { result == (@west.tracks == @east.tracks) }
+  claim if @west.tracks.is_empty() or @east.tracks.is_empty() {
+    result == (@west.tracks == @east.tracks)
+  }
 
-  @rail_step() <= max_rail_step
-    and @west.tracks.size == @east.tracks.size
-    and every i in 0..@west.tracks.size {
-      (@west.tracks[i] - @east.tracks[i]).abs() <= max_track_offset
-    }
+  not @is_uneven() and @west.tracks.size == @east.tracks.size and every i in 0..@west.tracks.size {
+    (@west.tracks[i] - @east.tracks[i]).abs() <= max_track_offset
+  }
 }
 
 // Pairs the tracks from front to back. If one end has more, those that are left over are chosen so
@@ -85,9 +93,12 @@ pub fn Crossing.fits(self) -> Bool { @offset() is some(offset) and offset <= max
 pub fn Joint.faults(self) -> List<Text> {
   claim result.is_empty() == @fits()
 
-  prove @fits() == (line_up(@west.tracks, @east.tracks) and @rail_step() <= max_rail_step)
+  prove @fits() == (line_up(@west.tracks, @east.tracks) and not @is_uneven())
   var found = @crossings().filter(it => not it.fits()).map(it => it.description())
-  if @rail_step() > max_rail_step { found.push("The rail heights differ by {@rail_step()} mm.") }
+  if @is_uneven() and @rail_step() is some(step) {
+    found.push("The rail heights differ by {step} mm.")
+  }
+
   found
 }
 

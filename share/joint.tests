@@ -2,8 +2,8 @@ import ./design { Tracks }
 
 fn joint(west: Tracks, east: Tracks, east_height: Millimeters = 8) -> Joint {
   Joint {
-    west: End { tracks: west, rail_height: 8 },
-    east: End { tracks: east, rail_height: east_height },
+    west: End { tracks: west, rail_height: if west.is_empty() { none } else { 8 } },
+    east: End { tracks: east, rail_height: if east.is_empty() { none } else { east_height } },
   }
 }
 

@@ -4,11 +4,12 @@ import ./design { Design, End, Millimeters, Radius, Wiring }
 pub const min_radius = 750
 pub const lowest_rail: Millimeters = 7.0
 pub const highest_rail: Millimeters = 9.0
+pub const usual_rail: Millimeters = 8.0
 pub const thinnest_bus = 14
 
 // A plain double-track module, which a new form starts from.
 pub fn usual_design(name: Str) -> Design {
-  end = End { tracks: [100, 150], rail_height: 8 }
+  end = End { tracks: [100, 150], rail_height: usual_rail }
   wiring = Wiring { control: :dcc, bus_gauge: 14, connector: :powerpole, note: "" }
   Design { name, length: 1200, tightest_curve: none, wiring, west: end, east: end }
 }
@@ -22,8 +23,9 @@ pub fn curve_fault(tightest_curve: Radius?) -> Text? {
 }
 
 pub fn rail_fault(side: Str, end: End) -> Text? {
-  if lowest_rail <= end.rail_height <= highest_rail { return none }
-  "The {side} rails are {end.rail_height} mm high, outside {lowest_rail} to {highest_rail} mm."
+  height = try end.rail_height
+  if lowest_rail <= height <= highest_rail { return none }
+  "The {side} rails are {height} mm high, outside {lowest_rail} to {highest_rail} mm."
 }
 
 pub fn control_fault(wiring: Wiring) -> Text? {

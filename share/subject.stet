@@ -71,13 +71,17 @@ pub fn slots_of(module_id: Str) -> List<Slot> { Step.all.map(step => Slot { modu
 pub spec fn Subject.is_within_tolerances(self) -> Bool {
   match self {
     :trackwork(track) => (if track.tightest_curve is some(radius) { radius >= 750 })
-      and (track.west.tracks.is_empty() or 7.0 <= track.west.rail_height <= 9.0)
-      and (track.east.tracks.is_empty() or 7.0 <= track.east.rail_height <= 9.0)
+      and has_good_rails(track.west)
+      and has_good_rails(track.east)
     :wiring(wiring) => wiring.control is :dcc | :switchable
       and wiring.bus_gauge <= 14
       and wiring.connector is :powerpole
     :meeting(meeting) => meeting.joint.is_safe()
   }
+}
+
+spec fn has_good_rails(end: End) -> Bool {
+  end.tracks.is_empty() or (end.rail_height is some(height) and 7.0 <= height <= 9.0)
 }
 
 // A sentence for each thing that's outside the club's tolerances.

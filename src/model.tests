@@ -3,7 +3,7 @@
 // through, that it's saved as it was asked for, and that the page is told the truth about it.
 import calls { Edit, Seen }
 import server/scenarios { TestClient, kill, start }
-import ../share/design { Design, Millimeters }
+import ../share/design { Design, End, Millimeters }
 import ../share/place { Place }
 import ../share/standard { usual_design }
 import ../share/subject { Step }
@@ -48,15 +48,27 @@ fn Model.steps(self, at: Int) -> List<Step> {
   Step.all.filter(step => step is :track | :wiring or @across(at, step) is not none)
 }
 
-// Every end has two tracks, and the edits only move the front one.
+// An end is either blank, or has two tracks, of which the edits only move the front one.
+fn front(end: End) -> Text {
+  if end.tracks.first() is some(track) { "{track}" } else { "blank" }
+}
+
+fn meet(ours: End, theirs: End) -> Bool {
+  match (ours.tracks.first(), theirs.tracks.first()) {
+    (some(here), some(there)) => (here - there).abs() <= 1
+    (none, none) => true
+    else => false
+  }
+}
+
 fn Model.examined(self, at: Int, step: Step) -> Text {
   it = @entries[at].design
   other = @across(at, step)?.design else usual_design("nothing")
   match step {
-    :track => "{it.tightest_curve else 0} {it.west.tracks[0]} {it.east.tracks[0]}"
+    :track => "{it.tightest_curve else 0} {front(it.west)} {front(it.east)}"
     :wiring => "{it.wiring.bus_gauge}"
-    :west => "{other.name} {other.east.tracks[0]} {it.west.tracks[0]}"
-    :east => "{other.name} {other.west.tracks[0]} {it.east.tracks[0]}"
+    :west => "{other.name} {front(other.east)} {front(it.west)}"
+    :east => "{other.name} {front(other.west)} {front(it.east)}"
   }
 }
 
@@ -65,8 +77,8 @@ fn Model.is_in_tolerance(self, at: Int, step: Step) -> Bool {
   match step {
     :track => (it.tightest_curve else 750) >= 750
     :wiring => it.wiring.bus_gauge <= 14
-    :west => (it.west.tracks[0] - @entries[at - 1].design.east.tracks[0]).abs() <= 1
-    :east => (it.east.tracks[0] - @entries[at + 1].design.west.tracks[0]).abs() <= 1
+    :west => meet(it.west, @entries[at - 1].design.east)
+    :east => meet(it.east, @entries[at + 1].design.west)
   }
 }
 
@@ -171,14 +183,20 @@ type Action =
 
 type Actions = List<Action> where it.size <= 24
 
+// A third of the picks are blank.
+fn picked_end(pick: Pick) -> End {
+  fronts: [Int] = [1000, 1005, 1010, 1016]
+  tenths = fronts.get(pick % 6) else return End { tracks: [], rail_height: none }
+  End { tracks: [Millimeters.units(tenths), 150], rail_height: 8 }
+}
+
 fn changed(design: Design, change: Change) -> Design {
   var edited = copy design
-  fronts: [Int] = [1000, 1005, 1010, 1016]
   match change {
     :curve(is_tight) => edited.tightest_curve = if is_tight { 749 } else { 750 }
     :bus(is_thin) => edited.wiring.bus_gauge = if is_thin { 15 } else { 12 }
-    :west_track(pick) => edited.west.tracks = [Millimeters.units(fronts[pick % 4]), 150]
-    :east_track(pick) => edited.east.tracks = [Millimeters.units(fronts[pick % 4]), 150]
+    :west_track(pick) => edited.west = picked_end(pick)
+    :east_track(pick) => edited.east = picked_end(pick)
     :length(is_long) => edited.length = if is_long { 2400 } else { 600 }
   }
 

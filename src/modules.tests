@@ -1,6 +1,7 @@
 import tasks
 import test_tabs { BrowserTab, css }
 import server/scenarios { becomes_true, kill, start, wait }
+import ../share/design { End }
 import ../share/standard { usual_design }
 import ./boards { shown }
 import ./club { Club }
@@ -351,5 +352,48 @@ test "an end that's been made blank is still blank after a reload" with test_tab
     expect not tab.is_visible("West rail height (mm)")
     tab.click("Save changes")
     expect club.sheet("Birch").module.design.west.tracks.is_empty()
+  })
+}
+
+test "a height that's being typed goes if the end's tracks are removed elsewhere" with test_tabs {
+  play(() => {
+    club = Club()
+    tab = club.bo.open_tab("{club.address("Birch")}/edit")
+    tab.type("West rail height (mm)", "8.4")
+    tab.type("Length (mm)", "900")
+    club.change(club.bo, "Birch", it => it.west = End { tracks: [], rail_height: none })
+    wait(5s)
+
+    // The first press only tells them that the module has changed.
+    tab.click("Save changes")
+    wait(1s)
+    tab.click("Save changes")
+    saved = club.sheet("Birch").module.design
+    expect saved.length == 900 and saved.west == End { tracks: [], rail_height: none }
+  })
+}
+
+test "a height is kept while an end's tracks are removed and added again" with test_tabs {
+  play(() => {
+    club = Club()
+    tab = club.bo.open_tab("{club.address("Birch")}/edit")
+    tab.type("West rail height (mm)", "8.4")
+    remove_both_tracks(tab, "west")
+    tab.click("Add west track")
+    tab.click("Save changes")
+    expect club.sheet("Birch").module.design.west == End { tracks: [100], rail_height: 8.4 }
+  })
+}
+
+test "a request can't leave out the height of an end that has tracks" {
+  play(() => {
+    club = Club()
+    call =
+      club.ann.new_call(Server.modules.submit(club.show_id, club.east_end(), usual_design("Elm")))
+    reply = club.ann.post(
+      "/_calls/modules/submit",
+      call.body.replace(`"rail_height":8.0`, `"rail_height":null`),
+    )
+    expect reply.contains("Give a rail height") and club.order().size == 3
   })
 }

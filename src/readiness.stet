@@ -53,8 +53,10 @@ pub proof fn a_cleared_module_is_ready(lineup: Lineup, at: Size) {
 
   // As it's described today, it's within the club's figures, and meets both of its neighbors.
   claim if design.tightest_curve is some(radius) { radius >= 750 }
-  claim design.west.tracks.is_empty() or 7.0 <= design.west.rail_height <= 9.0
-  claim design.east.tracks.is_empty() or 7.0 <= design.east.rail_height <= 9.0
+  claim every end in [design.west, design.east] {
+    end.tracks.is_empty() or (end.rail_height is some(height) and 7.0 <= height <= 9.0)
+  }
+
   claim design.wiring.control is not :dc
     and design.wiring.bus_gauge <= 14
     and design.wiring.connector is :powerpole

@@ -1,6 +1,6 @@
 // The sample club: nine members, and a lineup that has every kind of joint and hold-up in it.
 import ../share/design { Design, End, Radius, Tracks }
-import ../share/standard { usual_design }
+import ../share/standard { usual_design, usual_rail }
 import ../share/subject { Module, Slot, slots_of, subject_of }
 import ./lineup { Lineup, Signature, Verdict, have_distinct_ids }
 import ./roles { Role }
@@ -91,12 +91,16 @@ fn module(
     ..usual_design(name),
     length,
     tightest_curve,
-    west: End { tracks: west, rail_height: 8 },
-    east: End { tracks: east, rail_height: 8 },
+    west: end_with(west),
+    east: end_with(east),
   }
 
   id = name.lower_ascii().replace(" ", "-").replace("'", "").replace(".", "")
   Module { id, owner_id: members[Int(owner)].id, design }
+}
+
+fn end_with(tracks: Tracks) -> End {
+  End { tracks, rail_height: if tracks.is_empty() { none } else { usual_rail } }
 }
 
 // Signs as the first member who may, if the slot needs a signature.

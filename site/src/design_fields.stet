@@ -2,7 +2,7 @@
 import editing { Draft }
 import ../../share/design { Connector, Control, Design, End, Wiring, max_tracks }
 import ../../share/joint { Joint }
-import ../../share/standard { highest_rail, lowest_rail, min_radius, thinnest_bus }
+import ../../share/standard { highest_rail, lowest_rail, min_radius, thinnest_bus, usual_rail }
 import ../../share/subject { Module, Subject }
 import ./facts { Faults }
 import ./joint_drawing { JointDrawing }
@@ -65,7 +65,19 @@ view EndFields(edit end: Draft<End>, is_west: Bool, neighbor: Module?) {
   live side = if is_west { "West" } else { "East" }
   live side_name = @side.lower_ascii()
 
+  // The last track can go by the button, by a restored draft or by an edit that's saved elsewhere.
+  task drop_height_with_last_track {
+    restart on @end.tracks.is_empty(), @end.rail_height.is_on()
+
+    if @end.tracks.is_empty() and @end.rail_height.is_on() { @end.rail_height.switch(false) }
+  }
+
   fn add_track() {
+    if @end.tracks.is_empty() {
+      @end.rail_height.switch(true)
+      if @end.rail_height.text().is_empty() { @end.rail_height.set(usual_rail) }
+    }
+
     behind_last = min(900, (@end.tracks.last()?.value() else 50) + 50)
     @end.tracks.add().set(behind_last)
   }
@@ -84,12 +96,14 @@ view EndFields(edit end: Draft<End>, is_west: Bool, neighbor: Module?) {
           required
         />
       }
-      <Field
-        label="{@side} rail height (mm)"
-        inputmode="decimal"
-        value={edit @end.rail_height}
-        required
-      />
+      if not @end.tracks.is_empty() {
+        <Field
+          label="{@side} rail height (mm)"
+          inputmode="decimal"
+          value={edit @end.rail_height}
+          required
+        />
+      }
     </div>
     <div class="row">
       <button

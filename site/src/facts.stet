@@ -31,11 +31,9 @@ fn facts_of(subject: Subject) -> List<Fact> {
 }
 
 fn end_facts(side: Str, end: End) -> List<Fact> {
+  height = end.rail_height else return [Fact("{side} tracks", "None")]
   positions = end.tracks.map(track => "{track}").join(", ")
-  [
-    Fact("{side} tracks", if end.tracks.is_empty() { "None" } else { "{positions} mm" }),
-    Fact("{side} rail height", "{end.rail_height} mm"),
-  ]
+  [Fact("{side} tracks", "{positions} mm"), Fact("{side} rail height", "{height} mm")]
 }
 
 pub fn changes_between(was: Subject, now: Subject) -> List<Text> {
@@ -48,7 +46,7 @@ pub fn changes_between(was: Subject, now: Subject) -> List<Text> {
   if was == now { return ["It was changed, and then changed back."] }
   current = facts_of(now)
   facts_of(was)
-    .filter(fact => not current.has(fact))
+    .filter(fact => current.any(it => it.label == fact.label and it.value != fact.value))
     .map(fact => "{fact.label} used to be: {fact.value}")
 }
 

@@ -12,11 +12,12 @@ pub view JointDrawing(joint: Joint, west_name: Str, east_name: Str) {
   live back_to_front = joint.crossings().reversed()
   live plan_height = track_pitch * max(1, @back_to_front.size) + 16
   live plan_bottom = plan_top + @plan_height
+  live has_tracks = not @back_to_front.is_empty()
 
   <figure class="joint">
     <div class="names"><b>{west_name}</b><b>{east_name}</b></div>
     <svg
-      viewBox="0 24 480 {@plan_bottom + 76}"
+      viewBox="0 24 480 {@plan_bottom + if @has_tracks { 76 } else { -20 }}"
       role="img"
       aria-label="{west_name} meets {east_name}. {fit_words(joint)}."
     >
@@ -29,7 +30,11 @@ pub view JointDrawing(joint: Joint, west_name: Str, east_name: Str) {
           <CrossingRow crossing={crossing}/>
         </g>
       }
-      <g transform="translate(0 {@plan_bottom + 24})"><RailHeights joint={joint}/></g>
+      if @has_tracks {
+        <g transform="translate(0 {@plan_bottom + 24})"><RailHeights joint={joint}/></g>
+      } else {
+        <text class="caption" x="240" y={plan_top + 36}>"No tracks"</text>
+      }
     </svg>
     <figcaption>
       "Tracks may miss by {max_track_offset} mm, and rail heights by {max_rail_step} mm. Mismatches are enlarged."
@@ -81,26 +86,32 @@ view Gap(lift: F64, fits: Bool, label: Str) {
 }
 
 view RailHeights(joint: Joint) {
-  live lift = enlarged((joint.west.rail_height - joint.east.rail_height) * 3)
-  live step = joint.rail_step()
+  live lift = match (joint.west.rail_height, joint.east.rail_height) {
+    (some(west), some(east)) => enlarged((west - east) * 3)
+    else => 0.0
+  }
 
   <text class="caption" x="240" y="0">"From the front: rail height above the end plate"</text>
   <RailProfile end={joint.west} x={0} lift={@lift}/>
   <RailProfile end={joint.east} x={290} lift={-@lift}/>
-  <g transform="translate(0 24)">
-    <Gap
-      lift={@lift}
-      fits={@step <= max_rail_step}
-      label={if @step == 0 { "Level" } else { "{@step} mm" }}
-    />
-  </g>
+  if joint.rail_step() is some(step) {
+    <g transform="translate(0 24)">
+      <Gap
+        lift={@lift}
+        fits={step <= max_rail_step}
+        label={if step == 0 { "Level" } else { "{step} mm" }}
+      />
+    </g>
+  }
 }
 
 view RailProfile(end: End, x: Int, lift: F64) {
+  height = end.rail_height else return
+
   <g class="profile" transform="translate({x} 0)">
     <rect class="roadbed" y={28.0 - lift} width="190" height={16.0 + lift}/>
     <rect class="rail" y={24.0 - lift} width="190" height="4"/>
     <rect class="deck" y="44" width="190" height="28"/>
-    <text x="95" y="62">"{end.rail_height}"</text>
+    <text x="95" y="62">"{height}"</text>
   </g>
 }

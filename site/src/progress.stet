@@ -56,7 +56,9 @@ pub fn fit_words(joint: Joint) -> Text {
   }
 
   misses = joint.crossings().filter(it => not it.fits()).filter_map(it => it.offset())
-  if misses.max() is some(offset) { "{offset} mm off" } else { "{joint.rail_step()} mm step" }
+  if misses.max() is some(offset) { return "{offset} mm off" }
+  step = joint.rail_step() else panic("the tracks line up, so it's the rails that don't fit")
+  "{step} mm step"
 }
 
 pub view ModuleBadge(sheet: Sheet) {
