@@ -138,3 +138,17 @@ test "a joint's lamp points toward that joint" with test_tabs {
     expect tab.attribute(css("#step-east .lamp path"), "d") == "M5 12h14M12 5l7 7-7 7"
   })
 }
+
+// ## Long names on a phone
+
+test "a sheet's heading shows the whole of a long name on a phone" with test_tabs {
+  play(() => {
+    (club, name) = (Club(), "ChesapeakeAndOhioThurmondCoalingTowerNo2")
+    club.submit(club.ann, name)
+    tab = club.ann.open_tab(club.address(name))
+    tab.resize(390, 800)
+    heading = tab.bounding_box(css("h1"))
+    expect tab.has_text(css("h1"), name) and heading.x + heading.width <= 390.0
+    expect not tab.overflows_horizontally(css("html, h1"))
+  })
+}
