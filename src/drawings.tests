@@ -1,11 +1,16 @@
 // These check where things are drawn, so most of them run in Chromium. No two ends in the lineup
 // are alike, so a joint that's drawn from the wrong end, or the wrong way round, reads differently.
+import calls { Edit }
 import test_tabs { BrowserTab, css }
 import server/scenarios { TestClient }
 import ../share/design { End }
+import ./account
 import ./boards { shown }
 import ./club { Club }
 import ./main { play }
+import ./people { id_of }
+import ./show { ShowDetails }
+import ./shows
 
 with scenarios
 
@@ -150,5 +155,64 @@ test "a sheet's heading shows the whole of a long name on a phone" with test_tab
     heading = tab.bounding_box(css("h1"))
     expect tab.has_text(css("h1"), name) and heading.x + heading.width <= 390.0
     expect not tab.overflows_horizontally(css("html, h1"))
+  })
+}
+
+// Each name is as long as it may be, in the widest letter, with nowhere to break a line.
+fn club_with_widest_names() -> (Club, Text) {
+  (club, name) = (Club(), "W".repeat(40))
+  club.clear_all()
+  club.change(club.bo, "Birch", it => {
+    it.name = name
+    it.west.rail_height = 8.2
+  })
+
+  _ = club.bo.send(Server.account.rename(Edit.of("Bo", name)))
+  club.coordinator.send(Server.people.set_role(id_of(club.coordinator, "Bo"), :coordinator))
+  details = club.board(club.bo).details
+  widest = ShowDetails { ..details, name: "W".repeat(60), venue: "W".repeat(100) }
+  _ = club.bo.send(Server.shows.change(club.show_id, Edit.of(details, widest)))
+  (club, name)
+}
+
+fn expect_fits_a_phone(tab: BrowserTab) {
+  headings = css("h1, h2, h3")
+  expect tab.bounding_boxes(headings).all(it => it.x >= 0.0 and it.x + it.width <= 390.0)
+  expect not tab.overflows_horizontally(headings)
+  expect not tab.overflows_horizontally(css("html, dialog"))
+}
+
+test "no name cuts a heading off, or makes a screen scroll sideways on a phone" with test_tabs {
+  set_time_limit(3m)
+  play(() => {
+    (club, name) = club_with_widest_names()
+    (show, sheet) = ("/shows/{club.show_id}", club.address(name))
+    tab = club.bo.open_tab("/")
+    tab.resize(390, 800)
+    for address in [
+      "/",
+      "/shows",
+      show,
+      "{show}/submit",
+      "{show}/modules/gone",
+      sheet,
+      "{sheet}/edit",
+      club.address("Alder"),
+      "/people",
+      "/account",
+    ] {
+      tab.visit(address)
+      expect_fits_a_phone(tab)
+    }
+
+    tab.visit(sheet)
+    tab.click("Take out")
+    expect_fits_a_phone(tab)
+    for item in ["Reorder the lineup", "Delete the show"] {
+      tab.visit(show)
+      tab.click("Manage")
+      tab.click(item)
+      expect_fits_a_phone(tab)
+    }
   })
 }
