@@ -29,6 +29,10 @@
 .fields { display: grid; grid-template-columns: repeat(auto-fill, minmax(9.5rem, 1fr)); gap: .75rem; align-items: start }
 .list li small { white-space: normal }
 main > form { max-width: none }
+
+/* A name may have no spaces, so whatever can hold one breaks it rather than run off a phone. */
+h1, h2, h3, hgroup, main > a, main > nav, dialog, .waiting, .consequences { overflow-wrap: anywhere }
+
 h1 .badge { font-family: var(--font-sans); letter-spacing: 0 }
 
 .lamps { display: inline-flex; gap: 3px }
