@@ -4,7 +4,7 @@
 import calls
 import server/backend { Tx, User }
 import ../share/subject { Module, Slot }
-import ./lineup { Lineup, Verdict }
+import ./lineup { Cause, Lineup, LineupChange, Verdict }
 import ./roles
 import ./sample { is_sample_member }
 import ./show { Show, sample_show_id }
@@ -19,6 +19,10 @@ pub fn viewer(user: User) -> Actor {
 pub fn actor(tx: Tx) -> Actor {
   is_sample = is_sample_member(tx.members, tx.user_id)
   Actor { id: tx.user_id, role: roles.with_rank(tx.role), is_sample }
+}
+
+pub fn cause(tx: Tx, change: LineupChange) -> Cause {
+  Cause { member_id: tx.user_id, at: tx.now, change }
 }
 
 // This comes before the other refusals, whatever the change to the show would be.

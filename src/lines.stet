@@ -1,13 +1,15 @@
 // One line of a module's sheet, as the page sees it: where it stands, and whom it's waiting on.
 import ../share/subject { Slot, Step, Subject }
 import ./access
-import ./lineup { Lineup, Standing, Verdict }
+import ./lineup { Lineup, LineupChange, Standing, Verdict }
 import ./signers { Actor }
 import ./signing { Review }
 import ./state { State }
 
 // A line is `held` while an earlier step hasn't been approved.
 pub type Status = approved | sent_back | ready | held
+
+pub data ShownCause { member: Text, at: Moment, change: LineupChange }
 
 pub data ShownSignature {
   signer: Text,
@@ -16,6 +18,7 @@ pub data ShownSignature {
   verdict: Verdict,
   note: Text,
   standing: Standing,
+  cause: ShownCause?,
 }
 
 // Any one of `waiting_on` can move the line along. If the club has nobody who can, that says who's
@@ -112,5 +115,10 @@ fn shown_signature(db: State, lineup: Lineup, slot: Slot) -> ShownSignature? {
     verdict: it.verdict,
     note: it.note,
     standing: it.standing,
+    cause: it.cause.map(cause => ShownCause {
+      member: db.name_of(cause.member_id),
+      at: cause.at,
+      change: cause.change,
+    }),
   }
 }

@@ -1,9 +1,19 @@
 // A show's modules from west to east, and the latest signature in each of their slots.
 import server/store
-import ../share/design { Note }
+import ../share/design { ModuleName, Note }
 import ../share/subject { Module, Slot, Step, Subject, position_of, subject_of }
 
 pub type Verdict = approved | sent_back
+
+// The module's name is as the change left it, or as it was when it was taken out.
+pub data LineupChange =
+  | edited(name: ModuleName)
+  | submitted(name: ModuleName)
+  | taken_out(name: ModuleName)
+  | reordered
+
+// Who changed a lineup, when, and how.
+pub data Cause { member_id: Text, at: Moment, change: LineupChange }
 
 // A signature is `canceled` when what it examined changes. One that sent a module back is
 // `answered` when the owner replies, and asks for another look.
@@ -17,7 +27,8 @@ pub data Signature {
   verdict: Verdict,
   note: Note,
   standing: Standing = :current,
-}
+  cause: Cause? = none,  // What canceled it, unless that was before causes were saved.
+} where cause is none or standing is :canceled
 
 pub type Lineup {
   pub readonly modules: List<Module> = [],
@@ -29,6 +40,13 @@ pub type Lineup {
 pub Lineup is store.Row
 
 pub fn Lineup.new() -> Lineup { Lineup {} }
+
+// Nothing is signed yet.
+pub fn Lineup.of(modules: List<Module>) -> Lineup {
+  proved require have_distinct_ids(modules)
+
+  Lineup { modules }
+}
 
 pub fn have_distinct_ids(modules: [Module]) -> Bool {
   every i in 0..modules.size {
@@ -106,7 +124,7 @@ pub fn Lineup.held_by(self, slot: Slot) -> Step? {
 }
 
 // Every change to the modules goes through here, whether one is added, edited, moved or taken out.
-pub fn Lineup.set_modules(edit self, modules: List<Module>) {
+pub fn Lineup.set_modules(edit self, modules: List<Module>, cause: Cause) {
   proved require have_distinct_ids(modules)
   claim identical(@modules, modules)
   claim every slot: Slot {
@@ -116,7 +134,7 @@ pub fn Lineup.set_modules(edit self, modules: List<Module>) {
         if subject_of(modules, slot) == signature.examined {
           signature
         } else {
-          signature.as_canceled()
+          signature.as_canceled(cause)
         }
       }),
     )
@@ -125,12 +143,12 @@ pub fn Lineup.set_modules(edit self, modules: List<Module>) {
   @modules = modules
   for slot, edit signature in @signatures {
     if signature.standing is :current and subject_of(modules, slot) != signature.examined {
-      signature.standing = :canceled
+      signature = Signature { ..signature, standing: :canceled, cause }
     }
   }
 }
 
-// One that's been answered no longer stands, so there's nothing to cancel, and it keeps its reply.
-pub spec fn Signature.as_canceled(self) -> Signature {
-  if @standing is :answered(_) { self } else { Signature { ..self, standing: :canceled } }
+// One that no longer stands has nothing to cancel, so it keeps its first cause, or its reply.
+pub spec fn Signature.as_canceled(self, cause: Cause) -> Signature {
+  if @standing is :current { Signature { ..self, standing: :canceled, cause } } else { self }
 }

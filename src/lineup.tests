@@ -22,6 +22,8 @@ pub fn approval(lineup: Lineup, slot: Slot, signer_id: Str) -> Signature {
   }
 }
 
+pub const any_cause = Cause { member_id: "b", at: Moment.epoch(), change: :reordered }
+
 // The modules a, b and c, with all their approvals.
 fn all_approved() -> Lineup {
   var lineup = Lineup { modules: ["a", "b", "c"].map(id => plain_module(id)) }
@@ -42,13 +44,13 @@ fn after_editing_b(change: fn(edit Design)) -> Lineup {
   var lineup = all_approved()
   var modules = copy lineup.modules
   change(edit modules[1].design)
-  lineup.set_modules(modules)
+  lineup.set_modules(modules, any_cause)
   lineup
 }
 
 fn after_arranging(ids: Str) -> Lineup {
   var lineup = all_approved()
-  lineup.set_modules(ids.split(' ').list().map(id => plain_module(id)))
+  lineup.set_modules(ids.split(' ').list().map(id => plain_module(id)), any_cause)
   lineup
 }
 
@@ -74,7 +76,7 @@ test "a new neighbor has to sign afresh, even if its end is just like the old on
 
 test "a canceled signature doesn't return when the change is undone" {
   var lineup = after_editing_b(b => b.west.tracks = [104, 154])
-  lineup.set_modules(all_approved().modules)
+  lineup.set_modules(all_approved().modules, any_cause)
   expect missing(lineup) == "a.east b.track b.west"
 }
 

@@ -1,27 +1,29 @@
 // The four things that can happen to a lineup's modules. The mutations decide who may do each one,
-// and outcomes.stet says what it cancels.
+// and outcomes.stet says what it cancels. Each takes the cause to give those signatures, which has
+// to say what it does.
 import ../share/design { Design }
 import ../share/place { Place }
 import ../share/subject { Module }
-import ./lineup { Lineup, have_distinct_ids }
+import ./lineup { Cause, Lineup, have_distinct_ids }
 import ./outcomes
 import ./readiness { is_sound }
 import ./show_rules
 
 // Returns false if the modules on either side of that place are no longer next to each other.
-pub fn add(edit lineup: Lineup, at: Place, added: Module) -> Bool {
+pub fn add(edit lineup: Lineup, at: Place, added: Module, cause: Cause) -> Bool {
+  proved require cause.change == :submitted(added.design.name)
   require lineup.module(added.id) is none
   claim every i in 0..=(old lineup).modules.size {
     if outcomes.is_place((old lineup).modules, i, at) { result }
   }
 
   claim if result {
-    outcomes.is_submission(old lineup, lineup, at, added)
+    outcomes.is_submission(old lineup, lineup, cause, at, added)
   } else {
     identical(lineup, old lineup)
   }
 
-  claim if result { outcomes.only_cancels(old lineup, lineup) }
+  claim if result { outcomes.only_cancels(old lineup, lineup, cause) }
   claim every kept in lineup.modules { kept == added or (old lineup).module(kept.id) == kept }
   claim show_rules.keeps_places(old lineup, lineup, added.owner_id)
   claim if is_sound(old lineup) { is_sound(lineup) }
@@ -31,63 +33,62 @@ pub fn add(edit lineup: Lineup, at: Place, added: Module) -> Bool {
   modules.insert(position, added)
 
   spec was = lineup
-  lineup.set_modules(modules)
-  proof outcomes.submitting(was, lineup, at, position, added)
+  lineup.set_modules(modules, cause)
+  proof outcomes.submitting(was, lineup, cause, at, position, added)
   proof show_rules.adding_keeps_places(was, lineup, position, added, added.owner_id)
   proof readiness.stays_sound(was, lineup)
   true
 }
 
-pub fn redesign(edit lineup: Lineup, id: Str, design: Design) {
+pub fn redesign(edit lineup: Lineup, id: Str, design: Design, cause: Cause) {
+  proved require cause.change == :edited(design.name)
   require lineup.module(id) is not none
-  claim outcomes.is_edit(old lineup, lineup, id, design)
-  claim outcomes.only_cancels(old lineup, lineup)
+  claim outcomes.is_edit(old lineup, lineup, cause, id, design)
+  claim outcomes.only_cancels(old lineup, lineup, cause)
   claim every member_id: Text { show_rules.keeps_places(old lineup, lineup, member_id) }
   claim if is_sound(old lineup) { is_sound(lineup) }
 
   spec was = lineup
-  lineup.set_modules(lineup.modules.map(it => if it.id == id {
-    Module { ..it, design }
-  } else {
-    it
-  }))
-
+  modules = lineup.modules.map(it => if it.id == id { Module { ..it, design } } else { it })
+  lineup.set_modules(modules, cause)
   proof readiness.stays_sound(was, lineup)
 }
 
-pub fn take_out(edit lineup: Lineup, module: Module) {
+pub fn take_out(edit lineup: Lineup, module: Module, cause: Cause) {
+  proved require cause.change == :taken_out(module.design.name)
   require lineup.module(module.id) == module
-  claim outcomes.is_withdrawal(old lineup, lineup, module.id)
-  claim outcomes.only_cancels(old lineup, lineup)
+  claim outcomes.is_withdrawal(old lineup, lineup, cause, module.id)
+  claim outcomes.only_cancels(old lineup, lineup, cause)
   claim show_rules.keeps_places(old lineup, lineup, module.owner_id)
   claim every kept in lineup.modules { (old lineup).module(kept.id) == kept }
   claim if is_sound(old lineup) { is_sound(lineup) }
 
   spec was = lineup
   lineup.signatures.retain((slot, _) => slot.module_id != module.id)
-  lineup.set_modules(lineup.modules.filter(it => it.id != module.id))
-  proof outcomes.withdrawing(was, lineup, module.id)
+  lineup.set_modules(lineup.modules.filter(it => it.id != module.id), cause)
+  proof outcomes.withdrawing(was, lineup, cause, module.id)
   proof show_rules.removing_keeps_places(was, lineup, module)
   proof readiness.stays_sound(was, lineup)
 }
 
 // Returns false unless `order` has the id of each module once.
-pub fn reorder(edit lineup: Lineup, order: [Text]) -> Bool {
+pub fn reorder(edit lineup: Lineup, order: [Text], cause: Cause) -> Bool {
+  proved require cause.change is :reordered
   claim result == is_permutation(order, (old lineup).modules.map(module => module.id))
   claim if result {
-    outcomes.is_move(old lineup, lineup, order)
+    outcomes.is_move(old lineup, lineup, cause, order)
   } else {
     identical(lineup, old lineup)
   }
 
-  claim if result { outcomes.only_cancels(old lineup, lineup) }
+  claim if result { outcomes.only_cancels(old lineup, lineup, cause) }
   claim every kept in lineup.modules { (old lineup).module(kept.id) == kept }
   claim if is_sound(old lineup) { is_sound(lineup) }
 
   modules = in_order(lineup, order) else return false
   spec was = lineup
-  lineup.set_modules(modules)
-  proof outcomes.moving(was, lineup, order)
+  lineup.set_modules(modules, cause)
+  proof outcomes.moving(was, lineup, cause, order)
   proof readiness.stays_sound(was, lineup)
   true
 }

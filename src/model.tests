@@ -8,7 +8,7 @@ import ../share/place { Place }
 import ../share/standard { usual_design }
 import ../share/subject { Step }
 import ./club { Club }
-import ./lineup { Verdict }
+import ./lineup { LineupChange, Verdict }
 import ./main { play }
 import ./modules
 import ./people { id_of }
@@ -32,7 +32,15 @@ data Entry { owner: Person, design: Design }
 // A mark is only kept while it stands. `examined` is what its signer was looking at.
 data Mark { name: Text, step: Step, signer: Person, verdict: Verdict, examined: Text }
 
-data Model { roles: List<Role>, entries: List<Entry> = [], marks: List<Mark> = [] }
+// Who canceled a mark, and how. This is kept until the step is signed again.
+data Lapse { name: Text, step: Step, who: Person, change: LineupChange }
+
+data Model {
+  roles: List<Role>,
+  entries: List<Entry> = [],
+  marks: List<Mark> = [],
+  lapses: List<Lapse> = [],
+}
 
 fn Model.across(self, at: Int, step: Step) -> Entry? {
   if step is :west {
@@ -141,6 +149,7 @@ fn Model.waiting_on(self, at: Int, step: Step) -> List<Text> {
 fn Model.erase(edit self, at: Int, step: Step) {
   name = copy @entries[at].design.name
   @marks.retain(it => it.name != name or it.step != step)
+  @lapses.retain(it => it.name != name or it.step != step)
 }
 
 fn Model.sign(edit self, signer: Person, at: Int, step: Step, verdict: Verdict) {
@@ -154,11 +163,15 @@ fn Model.sign(edit self, signer: Person, at: Int, step: Step, verdict: Verdict) 
   })
 }
 
-fn Model.cancel_what_changed(edit self) {
-  @marks = @marks.filter(mark => {
-    @entries.find_where(it => it.design.name == mark.name) is some(at)
-      and @examined(at, mark.step) == mark.examined
-  })
+fn Model.cancel_what_changed(edit self, who: Person, change: LineupChange) {
+  for mark in replace(edit @marks, []) {
+    at = @entries.find_where(it => it.design.name == mark.name) else continue
+    if @examined(at, mark.step) == mark.examined {
+      @marks.push(mark)
+    } else {
+      @lapses.push(Lapse { name: mark.name, step: mark.step, who, change })
+    }
+  }
 }
 
 // ## Driving the server beside it
@@ -257,6 +270,7 @@ fn take_action(club: Club, edit model: Model, action: Action, new_name: Str) {
       call = Server.modules.change(club.show_id, ids[module % size], Edit.of(entry.design, design))
       expect goes_through(() => _ = client(club, who).send(call)) == (who == entry.owner)
       if who == entry.owner { model.entries[module % size].design = design }
+      model.cancel_what_changed(who, :edited(design.name))
     }
     :submit(owner, pick) => {
       at = pick % (size + 1)
@@ -264,6 +278,7 @@ fn take_action(club: Club, edit model: Model, action: Action, new_name: Str) {
       _ = client(club, owner)
         .send(Server.modules.submit(club.show_id, place, usual_design(new_name)))
       model.entries.insert(at, Entry { owner, design: usual_design(new_name) })
+      model.cancel_what_changed(owner, :submitted(new_name))
     }
     :withdraw(module, stranger) if size > 0 => {
       entry = copy model.entries[module % size]
@@ -272,6 +287,7 @@ fn take_action(club: Club, edit model: Model, action: Action, new_name: Str) {
       call = Server.modules.withdraw(club.show_id, Seen.of(club.sheet(entry.design.name).module))
       expect goes_through(() => client(club, who).send(call)) == is_allowed
       if is_allowed { _ = model.entries.remove(module % size) }
+      model.cancel_what_changed(who, :taken_out(entry.design.name))
     }
     :swap(first, second, stranger) if size > 0 => {
       var order = copy ids
@@ -281,6 +297,7 @@ fn take_action(club: Club, edit model: Model, action: Action, new_name: Str) {
       call = Server.shows.reorder(club.show_id, Seen.of(ids), order)
       expect goes_through(() => client(club, who).send(call)) == is_allowed
       if is_allowed { model.entries.swap(first % size, second % size) }
+      model.cancel_what_changed(who, :reordered)
     }
     :appoint(who, role) if who is not :coordinator => {
       club.coordinator.send(Server.people.set_role(id_of(club.coordinator, who.title), role))
@@ -292,8 +309,6 @@ fn take_action(club: Club, edit model: Model, action: Action, new_name: Str) {
     }
     else => {}
   }
-
-  model.cancel_what_changed()
 }
 
 fn compare(club: Club, model: Model, viewer: Person) {
@@ -312,6 +327,11 @@ fn compare(club: Club, model: Model, viewer: Person) {
       if model.mark(at, step) is some(mark) {
         expect line.signature?.signer == Text(mark.signer.title)
       }
+
+      lapse =
+        model.lapses.first_where(it => it.name == sheet.module.design.name and it.step == step)
+      expect line.signature?.cause.map(it => (it.member, it.change))
+        == lapse.map(it => (Text(it.who.title), it.change))
 
       expect line.is_my_turn == model.is_turn_of(viewer, at, step)
       expect line.may_approve

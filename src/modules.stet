@@ -26,7 +26,8 @@ export mutation submit(
   }
 
   module = Module { id: tx.new_id(), owner_id: tx.user_id, design }
-  if not lineup_changes.add(edit show.lineup, at, module) {
+  cause = access.cause(tx, :submitted(design.name))
+  if not lineup_changes.add(edit show.lineup, at, module, cause) {
     fail calls.invalid(
       "The lineup has changed around that place. Check who your neighbors would be, and submit again."
     )
@@ -49,7 +50,8 @@ export mutation change(
   module.design = design.over(module.design)
   check_name(show.lineup, module)
 
-  lineup_changes.redesign(edit show.lineup, id, module.design)
+  cause = access.cause(tx, :edited(module.design.name))
+  lineup_changes.redesign(edit show.lineup, id, module.design, cause)
   db.shows.put(show_id, show)
   module.design
 }
@@ -59,7 +61,8 @@ export mutation withdraw(edit db: State, edit tx: Tx, show_id: Text, seen: Seen<
   module = access.module_for(show, access.actor(tx), seen.value.id, :withdraw)
   seen.check_unchanged(module)
 
-  lineup_changes.take_out(edit show.lineup, module)
+  cause = access.cause(tx, :taken_out(module.design.name))
+  lineup_changes.take_out(edit show.lineup, module, cause)
   db.shows.put(show_id, show)
 }
 

@@ -2,7 +2,7 @@
 import ../share/design { Design, End, Radius, Tracks }
 import ../share/standard { usual_design, usual_rail }
 import ../share/subject { Module, Slot, slots_of, subject_of }
-import ./lineup { Lineup, Signature, Verdict, have_distinct_ids }
+import ./lineup { Cause, Lineup, Signature, Verdict, have_distinct_ids }
 import ./roles { Role }
 import ./signers { Actor }
 
@@ -45,8 +45,7 @@ pub fn sample_lineup(members: [Actor], now: Moment) -> Lineup {
 
   if not have_distinct_ids(modules) { panic("the sample's modules have different names") }
 
-  var lineup = Lineup()
-  lineup.set_modules(modules)
+  var lineup = Lineup.of(modules)
   for at, steps_passed in [4, 4, 4, 3, 2, 4, 2, 2, 0, 4, 1, 4] {
     for i, slot in slots_of(modules[at].id)[..steps_passed] {
       sign(edit lineup, members, slot, :approved, "", now - 30h * (5 - i) + 1h * at)
@@ -74,7 +73,13 @@ pub fn sample_lineup(members: [Actor], now: Moment) -> Lineup {
 
   // Summit Loop's track was relaid after it had been signed for.
   modules[11].design.west.tracks = [100.5]
-  lineup.set_modules(modules)
+  relaying = Cause {
+    member_id: modules[11].owner_id,
+    at: now - 10h,
+    change: :edited(modules[11].design.name),
+  }
+
+  lineup.set_modules(modules, relaying)
   lineup
 }
 

@@ -97,8 +97,19 @@ pub fn cancels_only_what_changed(was: Lineup, now: Lineup) -> Bool {
     if signature.standing is not :canceled { return true }
     earlier = was.signatures.get(slot) else return false
     signature == earlier
-      or (signature == Signature { ..earlier, standing: :canceled }
+      or (signature == Signature { ..earlier, standing: :canceled, cause: signature.cause }
         and subject_of(now.modules, slot) != earlier.examined)
+  })
+}
+
+// A signature that's canceled says who made the change, and when. It then stays as it is, until a
+// new one takes its place.
+pub fn names_who_canceled(was: Lineup, now: Lineup, member_id: Str, at: Moment) -> Bool {
+  now.signatures.all((slot, signature) => {
+    earlier = was.signatures.get(slot) else return true
+    if signature.standing is not :canceled { return true }
+    if earlier.standing is :canceled { return signature == earlier }
+    signature.cause is some(cause) and cause.member_id == member_id and cause.at == at
   })
 }
 

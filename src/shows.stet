@@ -78,7 +78,7 @@ export mutation reorder(
     message: "The lineup has changed since you looked, so nothing was saved.",
   )
 
-  if not lineup_changes.reorder(edit saved.lineup, order) {
+  if not lineup_changes.reorder(edit saved.lineup, order, access.cause(tx, :reordered)) {
     fail calls.invalid("List each module once.")
   }
 

@@ -238,3 +238,26 @@ test "a signature is saved, even if the server crashes or its disk fails" {
     expect club.statuses("Birch") == "approved ready held held"
   })
 }
+
+test "of two edits at once to a joint's ends, both its signatures name the same one" {
+  play(() => {
+    club = Club()
+    club.clear_all()
+    simulate(only: [], () => {
+      _ = tasks.map_index(2, i => {
+        if i == 0 {
+          club.change(club.ann, "Alder", it => it.east.rail_height = 8.1)
+        } else {
+          club.change(club.bo, "Birch", it => it.west.rail_height = 8.2)
+        }
+      })
+    })
+
+    (alders, birchs) =
+      (club.line("Alder", :track).signature?.cause, club.line("Birch", :track).signature?.cause)
+    expect alders?.member == "Ann" and birchs?.member == "Bo"
+    joint = club.line("Alder", :east).signature?.cause
+    expect (joint == alders or joint == birchs)
+      and club.line("Birch", :west).signature?.cause == joint
+  })
+}

@@ -165,6 +165,15 @@ pub State is saved_state.Stored {
     kept_replies = tx.keeps_rule("an owner's reply stays until the next signature", replies_stay)
     proved require kept_replies
 
+    says_who = all_lineups(
+      before,
+      after,
+      (was, now) => show_rules.names_who_canceled(was, now, actor.id, tx.now),
+    )
+    kept_causes =
+      tx.keeps_rule("a canceled signature names whoever canceled it, for good", says_who)
+    proved require kept_causes
+
     // This follows from the rules above, so it needs no guard of its own.
     if not tx.skips_proof {
       proved require every id: Text {

@@ -1,7 +1,7 @@
 // These tests break each rule in `State.rules` on purpose. The mutations never do, so nothing else
 // would notice if a rule were weakened or removed.
 import ../share/subject { Module, Step }
-import ./lineup { Standing, approval, plain_module, tamper }
+import ./lineup { Cause, Standing, approval, plain_module, tamper }
 import ./shows { show_details }
 
 // Ann's module has passed both inspections. Bo's has passed none, and its approval for the west
@@ -9,7 +9,7 @@ import ./shows { show_details }
 fn sample_state() -> State {
   var modules = ["ann", "bo", "cy"].map(id => plain_module(id)), lineup = Lineup()
   modules[2].design.tightest_curve = 600
-  lineup.set_modules(modules)
+  lineup.set_modules(modules, cause_by("cy"))
   approve(edit lineup, "ann", :track, "tess")
   approve(edit lineup, "ann", :wiring, "walt")
   approve(edit lineup, "bo", :west, "ann")
@@ -23,6 +23,10 @@ fn sample_state() -> State {
 
 const canceled_slot = Slot { module_id: "bo", step: :west }
 const sent_back_slot = Slot { module_id: "cy", step: :track }
+
+fn cause_by(member_id: Str) -> Cause {
+  Cause { member_id, at: Moment.epoch(), change: :edited(member_id) }
+}
 
 fn approve(edit lineup: Lineup, module_id: Str, step: Step, signer_id: Str) {
   slot = Slot { module_id, step }
@@ -211,7 +215,24 @@ test "only a change cancels a signature, and it isn't rewritten" {
 fn ease_the_curve(edit lineup: Lineup) {
   var modules = copy lineup.modules
   modules[2].design.tightest_curve = 800
-  lineup.set_modules(modules)
+  lineup.set_modules(modules, cause_by("cy"))
+}
+
+test "a canceled signature names whoever canceled it, for good" {
+  (rule, role) = ("a canceled signature names whoever canceled it, for good", each(Role.all))
+  later = Cause { ..cause_by("cy"), at: Moment.epoch() + 1h }
+  expect breaks("cy", role, it => {
+    ease_the_curve(edit it)
+    it.signatures[sent_back_slot].cause = each(none, some(cause_by("bo")), some(later))
+  }) == rule
+
+  // The joint changes again, which doesn't make Ann the one who canceled it.
+  expect breaks("ann", role, it => {
+    var modules = copy it.modules
+    modules[0].design.east.rail_height = 8.1
+    it.set_modules(modules, cause_by("ann"))
+    it.signatures[canceled_slot].cause = cause_by("ann")
+  }) == rule
 }
 
 test "bringing a canceled signature back counts as signing again" {
