@@ -40,6 +40,7 @@ There are none.
 - When a blank end gets its first track, the form suggests a rail height of 8.0 mm, unless one was typed there before.
 - A module takes its place when it's submitted, without the coordinator's acceptance, even between two cleared modules. The form warns what that cancels.
 - A canceled signature says who made the change, when, and whether they edited a module, submitted one, took one out or reordered the lineup. The module is named as that change left it, or as it was when taken out. Later changes don't alter this, and it goes when the signature is replaced.
+- A signature that was once canceled only for a blank end's height now reads "It was changed, and then changed back", since no screen may show that height.
 - Changing a measurement back doesn't restore a signature. But someone who was looking at the first values all along may still sign, since those are the values that they examined.
 - A sheet keeps only the latest signature for each step. A module that's taken out loses them all.
 - Nobody signs for a module's name or length, so changing those cancels nothing.

@@ -31,6 +31,7 @@ These are proved of every change that the server can save, in `State.rules`. Loa
 - A module's two inspections are passed by two different people.
 - No change leaves a signature standing for details that it has changed, or adds one for details that aren't the current ones. An approval whose details are the same stands, unless a new signature takes its place.
 - No signature is dropped while its module stays, and none is canceled unless its details change. One that's canceled or answered keeps its signer, verdict and note.
+- A signature that's canceled is saved with the account that made the change, and the time. After that it doesn't change at all, until a new signature takes its place or its module goes.
 - Sending a module back takes a reason, and only its owner can answer that. Their reply stays until a new signature takes its place.
 - Nothing is approved while an earlier step is missing, or while it's outside the table above.
 - Only its owner submits or changes a module, and only they or a coordinator take it out. Only a coordinator changes the order of those that stay.
@@ -45,6 +46,7 @@ These are proved for every input, of the function that's named. That the server 
 - A new module goes where it was asked for, if that place is still there, and cancels just the joint that it comes between (`add`).
 - A module that's taken out loses its signatures, and cancels just its neighbors' for their joints with it (`take_out`).
 - A new order is taken exactly when it lists each module once. It cancels no inspection, and just the joints of the modules that it parts (`reorder`).
+- Each of those four marks what it cancels with its own kind of change, and the first three with the module's name, as they left it or as it was taken out. Putting that into words on a sheet is only tested.
 - A change to the lineup cancels each standing signature whose details it changes, and leaves every other as it was (`Lineup.set_modules`).
 - Someone counts as a signer exactly when they're the person named above, the module isn't theirs, and for an inspection, they haven't passed the other one (`is_signer`).
 - A decision is only saved for the details that its signer saw, with the verdict that they gave. It signs nothing else, and replaces no signature that they hadn't seen. One that's refused alters nothing (`signing.sign`).
@@ -59,7 +61,7 @@ A sheet shows each signer by name. That nobody is given another member's name is
 
 That only coordinators see email addresses is tested, and isn't proved. Scenes are played twice with different addresses, and nobody else's replies may differ. The compiler also refuses a lookup of an account outside src/people.stet and src/sample.stet.
 
-Everything else is only tested, including accounts and roles, the whole page, and that a valid request is accepted. src/model.tests compares the server with a plain model of the rules, on generated actions. Other tests cover where each end of a joint is drawn, screens that are out of date, forms that are reloaded, people acting at once, lost replies, crashes, strangers, and shows that are over. test/starting_it.sh follows "Starting it" as far as a new member signing in. Run them with `stet test --scripts`, which needs Node 22.15 or later, Chromium and curl.
+Everything else is only tested, including accounts and roles, the whole page, and that a valid request is accepted. src/model.tests compares the server with a plain model of the rules, on generated actions. Other tests cover where each end of a joint is drawn, screens that are out of date, forms that are reloaded, long names on a phone, data that an earlier build saved, people acting at once, lost replies, crashes, strangers, and shows that are over. test/starting_it.sh follows "Starting it" as far as a new member signing in. Run them with `stet test --scripts`, which needs Node 22.15 or later, Chromium and curl.
 
 ## Reading the code
 Start at share/subject.stet, which says what each signer examines, and then read src/lineup.stet, src/lineup_changes.stet, src/signers.stet and src/state.stet. src/outcomes.stet and src/readiness.stet have only claims and their proofs. src/access.stet says who may do what. No table is private, since every member may see every row. The page starts at site/src/app.stet.

@@ -1,12 +1,16 @@
 // These use a module's sheet, as its signers and its owner would.
+import calls { Edit, Seen }
 import test_tabs { css }
-import server/scenarios { becomes_true, wait }
+import server/scenarios { TestClient, becomes_true, wait }
 import ../share/place { Place }
 import ../share/standard { usual_design }
+import ../share/subject { Step }
+import ./account
 import ./boards { shown }
 import ./club { Club }
 import ./main { play }
 import ./modules
+import ./shows
 
 with scenarios
 
@@ -179,5 +183,108 @@ test "a canceled joint says which side has changed, or that it's a new neighbor"
     tab.reload()
     expect shown(tab, ".signature.canceled .change")
       == ["It was changed, and then changed back.", "A different module is on this side now."]
+  })
+}
+
+// ## Who canceled a signature
+
+// Reads every sheet, and gives each line that names a cause.
+fn causes(club: Club) -> List<Text> {
+  var found = List<Text>()
+  for name in club.order() {
+    tab = club.walt.open_tab(club.address(name))
+    for step in Step.all {
+      for words in shown(tab, "#step-{step.name} .cause") {
+        found.push("{name} {step.name}: {words}")
+      }
+    }
+
+    tab.close()
+  }
+
+  found
+}
+
+fn take_out(club: Club, who: TestClient, name: Str) {
+  who.send(Server.modules.withdraw(club.show_id, Seen.of(club.sheet(name).module)))
+}
+
+test "a module that came and went is named, until the joint is signed again" with test_tabs {
+  play(() => {
+    club = Club()
+    club.clear_all()
+    wait(1h)
+    between = Place { west_id: club.id("Alder"), east_id: club.id("Birch") }
+    _ = club.cy.send(Server.modules.submit(club.show_id, between, usual_design("Dogwood")))
+    wait(2h)
+    take_out(club, club.cy, "Dogwood")
+    expect causes(club) == [
+      "Alder east: Cy submitted Dogwood, 2 hours ago",
+      "Birch west: Cy submitted Dogwood, 2 hours ago",
+    ]
+    expect club.sheet("Cedar").is_cleared
+
+    club.bo.send(club.deciding("Alder", :east))
+    tab = club.ann.open_tab(club.address("Alder"))
+    expect shown(tab, "#step-east .signature") == ["Approved by Bo now"]
+  })
+}
+
+test "an edit names the module as it left it, whatever it's called later" with test_tabs {
+  play(() => {
+    club = Club()
+    club.clear_all()
+    club.change(club.bo, "Birch", it => it.west.tracks = [100, 150.5])
+    club.change(club.bo, "Birch", it => it.name = "Beech")
+    expect causes(club) == [
+      "Alder east: Bo edited Birch, now",
+      "Beech track: Bo edited Birch, now",
+      "Beech west: Bo edited Birch, now",
+    ]
+    expect club.statuses("Beech") == "ready approved held approved"
+
+    club.change(club.bo, "Beech", it => {
+      it.name = "Box"
+      it.wiring.bus_gauge = 12
+    })
+
+    expect causes(club)[1..3]
+      == ["Box track: Bo edited Birch, now", "Box wiring: Bo edited Box, now"]
+  })
+}
+
+test "a new order names the coordinator, even after a later change" with test_tabs {
+  play(() => {
+    club = Club()
+    club.clear_all()
+    _ = club.coordinator.send(Server.account.rename(Edit.of("Coordinator", "Di")))
+    ids = club.order().map(name => club.id(name))
+    club.coordinator.send(Server.shows.reorder(club.show_id, Seen.of(ids), [
+      ids[0],
+      ids[2],
+      ids[1],
+    ]))
+    expect causes(club) == [
+      "Alder east: Di reordered the lineup, now",
+      "Cedar west: Di reordered the lineup, now",
+      "Birch west: Di reordered the lineup, now",
+    ]
+
+    take_out(club, club.coordinator, "Cedar")
+    expect causes(club)
+      == ["Alder east: Di reordered the lineup, now", "Birch west: Di reordered the lineup, now"]
+  })
+}
+
+test "whoever takes a module out is named, and can't shed that by changing their name"
+    with test_tabs {
+  play(() => {
+    club = Club()
+    club.clear_all()
+    take_out(club, club.coordinator, "Birch")
+    _ = club.coordinator.send(Server.account.rename(Edit.of("Coordinator", "Di")))
+    _ = club.ann.send(Server.account.rename(Edit.of("Ann", "Coordinator")))
+    expect causes(club)
+      == ["Alder east: Di took out Birch, now", "Cedar west: Di took out Birch, now"]
   })
 }

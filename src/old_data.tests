@@ -62,6 +62,11 @@ test "a signature that was already canceled reads as it did" with test_tabs {
     tab = club.bo.open_tab(club.address("Alder"))
     expect shown(tab, ".signature.canceled > :not(.signed-by)")
       == ["Canceled by a change", "It was changed, and then changed back."]
+
+    // A later change to the same joint isn't what canceled it.
+    club.change(club.bo, "Birch", it => it.west.rail_height = 8.1)
+    expect club.line("Alder", :east).signature?.cause is none
+    expect club.line("Birch", :track).signature?.cause?.member == "Bo"
   })
 }
 

@@ -5,6 +5,7 @@ import widgets/toasts
 import ../../share/subject { Subject, neighbor_of }
 import ../../src/boards { Board, Sheet }
 import ../../src/lines { Line, ShownSignature }
+import ../../src/lineup { LineupChange }
 import ../../src/signing
 import ./facts { Facts, Faults, changes_between }
 import ./joint_drawing { JointDrawing }
@@ -70,9 +71,24 @@ view SignatureNote(signature: ShownSignature, current: Subject) {
       <b>
         if signature.standing is :canceled { "Canceled by a change" } else { "Changed since" }
       </b>
+      if signature.cause is some(cause) {
+        <p class="cause">
+          "{cause.member} {change_words(cause.change)}, "
+          <RelativeTime at={cause.at} is_past={true}/>
+        </p>
+      }
       for change in changes_between(signature.examined, current) { <p class="change">{change}</p> }
     }
   </div>
+}
+
+fn change_words(change: LineupChange) -> Text {
+  match change {
+    :edited(name) => "edited {name}"
+    :submitted(name) => "submitted {name}"
+    :taken_out(name) => "took out {name}"
+    :reordered => "reordered the lineup"
+  }
 }
 
 // Each call passes the details that were on the screen. If they've changed, nothing is saved.
