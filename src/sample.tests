@@ -1,7 +1,7 @@
 import calls { Seen }
 import tasks
 import test_tabs
-import server/scenarios { TestClient, anonymous, as_user }
+import server/scenarios { TestClient, anonymous, as_user, wait }
 import ./account { signed_in }
 import ./boards { shown }
 import ./club { Club }
@@ -147,6 +147,26 @@ test "a sample member's approval doesn't get in while the sample is being remove
           expect club.tess.send(approving) fails e and e.kind is :forbidden | :signed_out
         }
       })
+    })
+
+    expect club.line("Alder", :track).signature is none
+  })
+}
+
+// By then there's no account to show that it's a sample member's.
+test "an approval is refused if the sample is removed while it's on its way" {
+  play(() => {
+    club = lone_coordinator()
+    approving = club.deciding("Alder", :track)
+    _ = tasks.map_index(2, i => {
+      if i == 0 {
+        // The server asks for the call to be sent again, and then finds that she's signed out.
+        expect club.tess.with_slow_body(4s).post_call(approving).status() == 503
+        expect club.tess.send(approving) fails e and e.kind is :signed_out
+      } else {
+        wait(1s)
+        club.coordinator.send(Server.sample.remove())
+      }
     })
 
     expect club.line("Alder", :track).signature is none
