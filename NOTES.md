@@ -5,9 +5,9 @@ There are none.
 
 ## Who may do what
 - **A visitor** can only sign in or reset a password. Members are invited by a coordinator.
-- **Every member** sees every show, module and signature. They submit modules, change and withdraw their own, and sign for the modules next to theirs.
+- **Every member** sees every show, module and signature. They submit modules, change and withdraw their own, sign for the modules next to theirs, and lock or unlock a joint between two of their own.
 - **A track inspector** also signs for curves, track positions and rail heights. **A wiring inspector** signs for wiring.
-- **A coordinator** adds, edits and deletes shows, reorders a lineup, takes any module out, manages people and loads the sample club. Only they see email addresses. They can't change anyone else's measurements, or sign as an inspector.
+- **A coordinator** adds, edits and deletes shows, reorders a lineup, locks or unlocks any joint, takes any module out, manages people and loads the sample club. Only they see email addresses. They can't change anyone else's measurements, or sign as an inspector.
 - **A sample member** has their role in the sample show alone. They can read other shows, which offer them nothing to do and never wait on them. Real members can act in the sample show.
 
 ## Rules that always hold
@@ -24,17 +24,43 @@ There are none.
 8. A module's two inspections are passed by two different people.
 9. Only its owner submits or changes a module, and only they or a coordinator take it out.
 10. Only a coordinator manages shows or reorders a lineup.
-11. Once a show is over, its lineup and signatures don't change.
+11. Once a show is over, its lineup, locks and signatures don't change.
 12. A signature is only ever replaced by a new one, canceled by a change, or answered by the module's owner if it sent the module back. It goes when its module does, and is never rewritten. An owner's reply stays with it through any change.
 13. Nobody is given a name that another member has, even one who has left.
 14. A sample member never changes any show but the sample, whatever their role.
 15. A signature that's canceled names the person whose change canceled it, and nothing rewrites that. Those that were canceled before this was recorded name nobody.
+16. Two locked modules stay side by side, in the same order, until their joint is unlocked or one is taken out.
+17. Only a coordinator, or a member who owns both of its modules, locks or unlocks a joint.
+18. A suggested order has every module once, keeps every lock, and is never worse than the saved order.
+19. Asking for a suggested order or a best place changes nothing.
+
+## Which order is better
+The first of these that differs decides, and fewer is better. A module is never turned around or left out, and only orders that keep every lock count.
+1. Joints that don't fit.
+2. Joints where two blank ends meet.
+3. Current approvals that it would cancel.
+4. Joints of the saved lineup that it would part.
+
+- "Suggest an order" works from the saved lineup, whatever has been dragged, and only arranges the dialog's list. The same lineup, signatures and locks give the same suggestion. Sixty modules take under two seconds.
+- With up to 12 modules, no order is better than the suggestion. With more, no move of one module or one run of neighbors would make it better, and the dialog says that a better order may exist.
+- If nothing better than the saved order is found, the dialog says so and shows that order. What it says of a suggestion goes once the list is dragged, or the lineup, its joints' approvals or its locks change.
+- The dialog marks each joint that wouldn't fit, and counts those that don't fit now and wouldn't afterward.
+- On the form for submitting, each place says whether the ends as typed would fit, or how many of its new joints wouldn't. "Best place" selects the place that gives the best order, and on a tie, the one furthest east. Both need valid ends, which may be out of tolerance, and nothing else. Typing never changes the selected place.
+
+## Locks
+- A joint is locked and unlocked on either of its sheets. The strip and the reorder dialog show the lock too. Whoever may lock a joint may also undo someone else's lock on it.
+- A submission at a locked joint, or a reorder that parts one, is refused and names the two modules, even for a coordinator. If an order parts several, the refusal names the westernmost, and the dialog warns of them all.
+- Locked modules may move together. They're dragged one at a time.
+- The form doesn't offer a locked place. If the chosen one gets locked, the form says so, and keeps the choice and all that was typed.
+- Locking and unlocking cancel nothing and clear nothing, and editing a module leaves its locks.
+- A module that's taken out takes its locks with it, and the joint that's left is unlocked.
+- Locking or unlocking two modules is refused if they're no longer neighbors, or have changed sides. Locking a joint that's already locked does nothing, and nor does unlocking one that isn't.
 
 ## Other rules
 - A joint has two signatures, one for each module. Moving one of its ends cancels both.
 - If one member owns both sides of a joint, a track inspector or a coordinator stands in for the neighbor.
 - An inspector's own module needs another inspector of the same kind. If the club has none, the layout says so.
-- Nothing out of tolerance is waved through. A signer can only send it back.
+- Nothing out of tolerance is waved through. A signer can only send it back. Once its turn has come, such a step reads "Out of tolerance" in place of "Ready to sign", and waits on its signer.
 - Approvals stand when a tolerance is tightened, so a module that's now outside it still says "Cleared".
 - An end with no tracks has no rail height, and one that was saved for it earlier counts for nothing. Two blank ends always fit, and still take both signatures. A blank end against tracks doesn't fit, and the only faults are the tracks with nothing to meet.
 - When a blank end gets its first track, the form suggests a rail height of 8.0 mm, unless one was typed there before.
