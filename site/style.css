@@ -19,7 +19,7 @@
 .is-approved { --signal: var(--clear) }
 .is-ready { --signal: var(--caution) }
 .is-held { --signal: var(--unlit) }
-.is-sent_back, .misfit { --signal: var(--stop) }
+.is-sent_back, .is-out_of_tolerance, .misfit { --signal: var(--stop) }
 
 /* Two cards to a row, or one on a narrow screen. */
 .pairs { display: grid; grid-template-columns: minmax(0, 1fr); gap: 1rem }
@@ -50,6 +50,7 @@ h1 .badge { font-family: var(--font-sans); letter-spacing: 0 }
 
 /* The lamps differ in shape too, for those who can't tell their colors apart. */
 .lamp.is-sent_back { border-radius: 2px }
+.lamp.is-out_of_tolerance { border: 2px solid var(--signal); background: none; color: var(--signal) }
 .lamp.is-ready { color: #332400 }
 .lamp.is-held { border: 1px dashed var(--signal); background: none; color: var(--muted-foreground) }
 

@@ -1,13 +1,14 @@
 // One line of a module's sheet, as the page sees it: where it stands, and whom it's waiting on.
-import ../share/subject { Slot, Step, Subject }
+import ../share/subject { Slot, Step, Subject, subject_of }
 import ./access
 import ./lineup { Lineup, LineupChange, Standing, Verdict }
 import ./signers { Actor }
 import ./signing { Review }
 import ./state { State }
 
-// A line is `held` while an earlier step hasn't been approved.
-pub type Status = approved | sent_back | ready | held
+// A line is `held` while an earlier step hasn't been approved. Once its turn has come, it's `ready`
+// unless it's `out_of_tolerance`, and then its signer can only send it back.
+pub type Status = approved | sent_back | out_of_tolerance | ready | held
 
 pub data ShownCause { member: Text, at: Moment, change: LineupChange }
 
@@ -73,15 +74,17 @@ fn status_of(lineup: Lineup, slot: Slot) -> Status {
   match lineup.current(slot)?.verdict {
     some(:approved) => :approved
     some(:sent_back) => :sent_back
-    none => if lineup.held_by(slot) is none { :ready } else { :held }
+    none if lineup.held_by(slot) is not none => :held
+    none if subject_of(lineup.modules, slot)?.faults().is_empty() == false => :out_of_tolerance
+    none => :ready
   }
 }
 
 fn is_turn_of(lineup: Lineup, slot: Slot, member: Actor) -> Bool {
-  match status_of(lineup, slot) {
-    :ready => signers.is_signer(lineup, slot, member)
-    :sent_back => lineup.module(slot.module_id)?.owner_id == member.id
-    :approved | :held => false
+  match lineup.current(slot)?.verdict {
+    some(:approved) => false
+    some(:sent_back) => lineup.module(slot.module_id)?.owner_id == member.id
+    none => lineup.held_by(slot) is none and signers.is_signer(lineup, slot, member)
   }
 }
 
@@ -97,9 +100,9 @@ fn waiting_on(db: State, context: Context, slot: Slot) -> List<Text> {
 }
 
 fn missing_person(lineup: Lineup, slot: Slot) -> Text {
-  is_ready = status_of(lineup, slot) is :ready
-  if is_ready and slot.step is :wiring { return "a new wiring inspector" }
-  if is_ready and (slot.step is :track or signers.needs_stand_in(lineup, slot)) {
+  needs_signer = status_of(lineup, slot) is :ready | :out_of_tolerance
+  if needs_signer and slot.step is :wiring { return "a new wiring inspector" }
+  if needs_signer and (slot.step is :track or signers.needs_stand_in(lineup, slot)) {
     return "a new track inspector"
   }
 

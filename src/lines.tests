@@ -100,6 +100,38 @@ test "a canceled signature says what has changed" with test_tabs {
   })
 }
 
+test "a step that nobody can approve reads as out of tolerance, and still waits on its signer"
+    with test_tabs {
+  play(() => {
+    club = Club()
+    club.clear_all()
+    club.change(club.bo, "Birch", it => it.west.tracks = [100, 152])
+    tab = club.cy.open_tab(club.address("Alder"))
+    expect shown(tab, ".line .badge") == ["Approved", "Approved", "Out of tolerance"]
+    expect shown(tab, ".line:has(.lamp.is-out_of_tolerance) .waiting")
+      == ["Waiting on Bo. It can't be approved while it's out of tolerance."]
+
+    // Birch's own side of that joint has to wait for its track inspection.
+    tab.visit(club.address("Birch"))
+    expect shown(tab, ".line .badge") == ["Ready to sign", "Approved", "Not yet", "Approved"]
+
+    tab.visit("/shows/{club.show_id}")
+    expect tab.attribute(css(".strip .lamp.is-out_of_tolerance"), "aria-label")
+      == "East joint: out of tolerance"
+    expect shown(tab, ".lamp-key li:has(.is-out_of_tolerance)") == ["Out of tolerance"]
+  })
+}
+
+test "an inspection that's out of tolerance still says which inspector the club lacks" {
+  play(() => {
+    club = Club()
+    club.submit(club.tess, "Tamarack")
+    club.change(club.tess, "Tamarack", it => it.tightest_curve = 749)
+    line = club.line("Tamarack", :track)
+    expect line.status is :out_of_tolerance and line.waiting_on == ["a new track inspector"]
+  })
+}
+
 test "taking a module out leaves its neighbors to sign for their new joint" with test_tabs {
   play(() => {
     club = Club()

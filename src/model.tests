@@ -126,13 +126,15 @@ fn Model.status(self, at: Int, step: Step) -> Str {
     mark.verdict.name
   } else if @is_held(at, step) {
     "held"
-  } else {
+  } else if @is_in_tolerance(at, step) {
     "ready"
+  } else {
+    "out_of_tolerance"
   }
 }
 
 fn Model.is_turn_of(self, who: Person, at: Int, step: Step) -> Bool {
-  (@status(at, step) == "ready" and @is_signer(who, at, step))
+  (@status(at, step) is "ready" | "out_of_tolerance" and @is_signer(who, at, step))
     or (@status(at, step) == "sent_back" and who == @entries[at].owner)
 }
 

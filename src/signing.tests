@@ -89,7 +89,7 @@ test "whichever of an approval and an edit comes first, the edited module isn't 
       })
     })
 
-    expect club.statuses("Birch") == "ready held held held"
+    expect club.statuses("Birch") == "out_of_tolerance held held held"
   })
 }
 

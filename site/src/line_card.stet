@@ -35,8 +35,7 @@ fn waiting_words(line: Line, owner: Str) -> Text {
   who = if line.is_my_turn { "you" } else { either(line.waiting_on) }
   match line.status {
     :held => "An earlier inspection is waiting on {who}."
-    :ready if not line.review.subject.faults().is_empty() =>
-      "Waiting on {who}. It can't be approved while it's out of tolerance."
+    :out_of_tolerance => "Waiting on {who}. It can't be approved while it's out of tolerance."
     :ready if line.needs_stand_in =>
       "Waiting on {who} to stand in, since {owner} owns both modules."
     else => "Waiting on {who}."

@@ -6,22 +6,24 @@ import ../../src/boards { Sheet }
 import ../../src/lines { Line, Status }
 
 pub table status_words(status: Status) -> Str {
-  :approved  => "Approved"
-  :sent_back => "Sent back"
-  :ready     => "Ready to sign"
-  :held      => "Not yet"
+  :approved         => "Approved"
+  :sent_back        => "Sent back"
+  :out_of_tolerance => "Out of tolerance"
+  :ready            => "Ready to sign"
+  :held             => "Not yet"
 }
 
 pub table status_tone(status: Status) -> Literal {
-  :approved  => "success"
-  :sent_back => "danger"
-  :ready     => "warning"
-  :held      => "muted"
+  :approved         => "success"
+  :sent_back        => "danger"
+  :out_of_tolerance => "danger"
+  :ready            => "warning"
+  :held             => "muted"
 }
 
 // One status for a whole module, or for both sides of a joint.
 pub fn overall_status(lines: [Line]) -> Status {
-  pressing: [Status] = [:sent_back, :ready, :held]
+  pressing: [Status] = [:sent_back, :out_of_tolerance, :ready, :held]
   pressing.first_where(status => lines.any(line => line.status == status)) else :approved
 }
 
