@@ -1,5 +1,6 @@
 // A place in a lineup goes by the modules on either side, and not by a number. So if the lineup
 // changes while someone is choosing, they can't land beside a neighbor that they never saw.
+import ./pair { Pair }
 import ./subject { Module }
 
 // An id is none at an outer end of the lineup.
@@ -12,3 +13,6 @@ pub fn all_in(modules: [Module]) -> List<Place> {
     east_id: modules.get(at)?.id,
   })
 }
+
+// The joint that a new module would part here. An outer end has none.
+pub fn Place.joint(self) -> Pair? { Pair { west_id: try @west_id, east_id: try @east_id } }

@@ -3,6 +3,7 @@
 // server would allow.
 import calls
 import server/backend { Tx, User }
+import ../share/pair { Pair }
 import ../share/subject { Module, Slot }
 import ./lineup { Cause, Lineup, LineupChange, Verdict }
 import ./roles
@@ -83,6 +84,13 @@ pub fn module_for(within: Show, who: Actor, id: Str, action: ModuleAction) -> Mo
   found = module(within, id)
   if module_refusal(who, found, action) is some(reason) { fail calls.forbidden(reason) }
   found
+}
+
+// Whoever may lock a joint may also unlock it.
+pub fn may_lock(who: Actor, lineup: Lineup, joint: Pair) -> Bool {
+  who.role is :coordinator
+    or (lineup.module(joint.west_id)?.owner_id == who.id
+      and lineup.module(joint.east_id)?.owner_id == who.id)
 }
 
 pub fn signing_refusal(who: Actor, lineup: Lineup, slot: Slot, verdict: Verdict) -> Text? {

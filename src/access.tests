@@ -37,7 +37,7 @@ test "only a coordinator can tell what a member's email address is" with scenari
 // them.
 const lineup_mutations: [Str] = [
   "POST /_calls/modules/submit", "POST /_calls/modules/change", "POST /_calls/modules/withdraw",
-  "POST /_calls/signing/sign", "POST /_calls/signing/ask_again",
+  "POST /_calls/signing/sign", "POST /_calls/signing/ask_again", "POST /_calls/locks/set",
 ]
 
 // The test above tries these, which would take minutes after a scene as long as the next one.
@@ -98,6 +98,10 @@ fn deal_with_di(club: Club, di: TestClient) {
 
   expect cy.send(club.asking_again("Dogwood", :west, "It's flat now.")) fails _
   cy.send(club.asking_again("Cedar", :track, "I've spiked it down."))
+
+  expect cy.send(club.locking("Dogwood", "Elm")) fails _
+  club.submit(cy, "Fir")
+  cy.send(club.locking("Elm", "Fir"))
 
   di.send(club.deciding("Elm", :track))
   club.change(cy, "Elm", it => it.west.rail_height = 8.2)

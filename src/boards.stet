@@ -1,6 +1,7 @@
 // A show as the page sees it, with a sign-off sheet for each module.
 import server/backend { Now, User }
 import server/http { Request }
+import ../share/pair { Pair }
 import ../share/subject { Module, slots_of }
 import ./access
 import ./lines { Line }
@@ -19,13 +20,14 @@ pub data Sheet {
   may_withdraw: Bool,
 }
 
-// `sheets` are in the lineup's order. If there's a `refusal`, the viewer may only look.
+// `sheets` and `locks` are in the lineup's order. If there's a `refusal`, the viewer may only look.
 pub data Board {
   key id: Text,
   details: ShowDetails,
   is_over: Bool,
   refusal: Text?,
   sheets: List<Sheet>,
+  locks: List<Pair>,
 }
 
 export query one(user: User, request: Request, now: Now, show_id: Text) -> Board {
@@ -64,5 +66,6 @@ fn board(db: State, viewer: Actor, roster: [Actor], now: Moment, id: Str, show: 
     may_withdraw: may_act and access.module_refusal(viewer, module, :withdraw) is none,
   })
 
-  Board { id, details: show.details, is_over, refusal, sheets }
+  locks = pair.all_in(show.lineup.modules).filter(joint => show.lineup.locks.has(joint))
+  Board { id, details: show.details, is_over, refusal, sheets, locks }
 }

@@ -1,7 +1,8 @@
 // A small club for scenes to start from. Its helpers find a module by its name.
 import calls { Edit, ExportCall, Seen }
 import server/scenarios { TestClient }
-import ../share/design { Design }
+import ../share/design { Design, End }
+import ../share/pair { Pair }
 import ../share/place { Place }
 import ../share/standard { usual_design }
 import ../share/subject { Step }
@@ -9,6 +10,7 @@ import ./account { signed_in }
 import ./boards { Board, Sheet }
 import ./lines { Line }
 import ./lineup { Verdict }
+import ./locks
 import ./modules
 import ./people { invited }
 import ./shows { show_details }
@@ -25,10 +27,12 @@ pub data Club {
   cy: TestClient,
 }
 
-// From west to east, the lineup has Ann's Alder, Bo's Birch and Cy's Cedar. Nothing is signed.
-pub fn Club.new() -> Club {
+pub const double_end = End { tracks: [100, 150], rail_height: 8 }
+pub const single_end = End { tracks: [100], rail_height: 8 }
+
+pub fn Club.with_no_modules() -> Club {
   coordinator = signed_in("admin")
-  club = Club {
+  Club {
     show_id: coordinator.send(
       Server.shows.add(show_details("Spring Meet", "2027-03-02", "2027-03-03"))
     ),
@@ -39,10 +43,24 @@ pub fn Club.new() -> Club {
     bo: invited("Bo").0,
     cy: invited("Cy").0,
   }
+}
 
+// From west to east, the lineup has Ann's Alder, Bo's Birch and Cy's Cedar. Nothing is signed.
+pub fn Club.new() -> Club {
+  club = Club.with_no_modules()
   club.submit(club.ann, "Alder")
   club.submit(club.bo, "Birch")
   club.submit(club.cy, "Cedar")
+  club
+}
+
+// Neither of Birch's joints fits, and nothing is signed.
+pub fn Club.with_misfits() -> Club {
+  club = Club.with_no_modules()
+  club.submit(club.ann, "Alder")
+  club.submit(club.ann, "Birch", west: single_end, east: single_end)
+  club.submit(club.cy, "Cedar")
+  club.submit(club.bo, "Dogwood", east: single_end)
   club
 }
 
@@ -65,8 +83,32 @@ pub fn Club.east_end(self) -> Place {
   Place { west_id: @board(@coordinator).sheets.last()?.module.id, east_id: none }
 }
 
-pub fn Club.submit(self, owner: TestClient, name: Str) {
-  _ = owner.send(Server.modules.submit(@show_id, @east_end(), usual_design(name)))
+pub fn Club.submit(
+  self,
+  owner: TestClient,
+  name: Str,
+  west: End = double_end,
+  east: End = double_end,
+) {
+  design = Design { ..usual_design(name), west, east }
+  _ = owner.send(Server.modules.submit(@show_id, @east_end(), design))
+}
+
+// A new order for the lineup as it is now, which can be sent later.
+pub fn Club.reordering(self, names: [Str]) -> ExportCall<()> {
+  ids = @board(@coordinator).sheets.map(it => it.module.id)
+  Server.shows.reorder(@show_id, Seen.of(ids), names.map(name => @id(name)))
+}
+
+pub fn Club.locking(self, west: Str, east: Str, is_locked: Bool = true) -> ExportCall<()> {
+  Server.locks.set(@show_id, Seen.of(Pair { west_id: @id(west), east_id: @id(east) }), is_locked)
+}
+
+// Each locked joint, as in "Alder-Birch".
+pub fn Club.locked(self) -> List<Text> {
+  board = @board(@coordinator)
+  names = Map.of(board.sheets, it => (it.module.id, it.module.design.name))
+  board.locks.map(it => "{names[it.west_id]}-{names[it.east_id]}")
 }
 
 pub fn Club.change(self, owner: TestClient, name: Str, make_edit: fn(edit Design)) {

@@ -1,6 +1,8 @@
-// A show's modules from west to east, and the latest signature in each of their slots.
+// A show's modules from west to east, the latest signature in each of their slots, and the joints
+// that are locked.
 import server/store
 import ../share/design { ModuleName, Note }
+import ../share/pair { Pair }
 import ../share/subject { Module, Slot, Step, Subject, position_of, subject_of }
 
 pub type Verdict = approved | sent_back
@@ -33,9 +35,11 @@ pub data Signature {
 pub type Lineup {
   pub readonly modules: List<Module> = [],
   pub signatures: Map<Slot, Signature> = Map(),
+  pub readonly locks: Set<Pair> = Set(),
 }
   // A module is found by its id, so a second one with the same id would escape every rule.
   claim have_distinct_ids(@modules)
+  claim every lock in @locks { lock.meets_in(@modules) }
 
 pub Lineup is store.Row
 
@@ -123,10 +127,32 @@ pub fn Lineup.held_by(self, slot: Slot) -> Step? {
   )
 }
 
+pub fn Lineup.set_lock(edit self, joint: Pair, is_locked: Bool) {
+  proved require joint.meets_in(@modules)
+
+  if is_locked { @locks.add(joint) } else { @locks.swap_remove(joint) }
+}
+
+// The westernmost locked joint that `proposed` doesn't have.
+pub fn Lineup.lock_parted_by(self, proposed: [Module]) -> Pair? {
+  claim (result is none) == every lock in @locks { lock.meets_in(proposed) }
+
+  pair.all_in(@modules).first_where(joint => @locks.has(joint) and not joint.meets_in(proposed))
+}
+
 // Every change to the modules goes through here, whether one is added, edited, moved or taken out.
+// It can't part a locked joint, and a lock goes when one of its modules does.
 pub fn Lineup.set_modules(edit self, modules: List<Module>, cause: Cause) {
   proved require have_distinct_ids(modules)
+  proved require every lock in @locks {
+    if lock.stays_in(modules) { lock.meets_in(modules) }
+  }
+
   claim identical(@modules, modules)
+  claim every joint: Pair {
+    @locks.has(joint) == ((old @locks).has(joint) and joint.stays_in(modules))
+  }
+
   claim every slot: Slot {
     identical(
       @signatures.get(slot),
@@ -141,6 +167,7 @@ pub fn Lineup.set_modules(edit self, modules: List<Module>, cause: Cause) {
   }
 
   @modules = modules
+  @locks.retain(lock => lock.stays_in(modules))
   for slot, edit signature in @signatures {
     if signature.standing is :current and subject_of(modules, slot) != signature.examined {
       signature = Signature { ..signature, standing: :canceled, cause }

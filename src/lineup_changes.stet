@@ -9,12 +9,15 @@ import ./outcomes
 import ./readiness { is_sound }
 import ./show_rules
 
-// Returns false if the modules on either side of that place are no longer next to each other.
+// Returns false if the modules on either side of that place are no longer next to each other, or
+// are locked together.
 pub fn add(edit lineup: Lineup, at: Place, added: Module, cause: Cause) -> Bool {
   proved require cause.change == :submitted(added.design.name)
   require lineup.module(added.id) is none
   claim every i in 0..=(old lineup).modules.size {
-    if outcomes.is_place((old lineup).modules, i, at) { result }
+    if outcomes.is_place((old lineup).modules, i, at) {
+      result == not (at.joint() is some(joint) and (old lineup).locks.has(joint))
+    }
   }
 
   claim if result {
@@ -29,6 +32,7 @@ pub fn add(edit lineup: Lineup, at: Place, added: Module, cause: Cause) -> Bool 
   claim if is_sound(old lineup) { is_sound(lineup) }
 
   position = place.all_in(lineup.modules).find(at) else return false
+  if at.joint() is some(joint) and lineup.locks.has(joint) { return false }
   var modules = copy lineup.modules
   modules.insert(position, added)
 
@@ -71,10 +75,15 @@ pub fn take_out(edit lineup: Lineup, module: Module, cause: Cause) {
   proof readiness.stays_sound(was, lineup)
 }
 
-// Returns false unless `order` has the id of each module once.
+// Returns false unless `order` has the id of each module once, and keeps every lock.
 pub fn reorder(edit lineup: Lineup, order: [Text], cause: Cause) -> Bool {
   proved require cause.change is :reordered
-  claim result == is_permutation(order, (old lineup).modules.map(module => module.id))
+  claim result
+    == (is_permutation(order, (old lineup).modules.map(module => module.id))
+      and every lock in (old lineup).locks {
+        any i in 1..order.size { order[i - 1] == lock.west_id and order[i] == lock.east_id }
+      })
+
   claim if result {
     outcomes.is_move(old lineup, lineup, cause, order)
   } else {
@@ -86,6 +95,7 @@ pub fn reorder(edit lineup: Lineup, order: [Text], cause: Cause) -> Bool {
   claim if is_sound(old lineup) { is_sound(lineup) }
 
   modules = in_order(lineup, order) else return false
+  if lineup.lock_parted_by(modules) is not none { return false }
   spec was = lineup
   lineup.set_modules(modules, cause)
   proof outcomes.moving(was, lineup, cause, order)

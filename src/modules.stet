@@ -28,6 +28,12 @@ export mutation submit(
   module = Module { id: tx.new_id(), owner_id: tx.user_id, design }
   cause = access.cause(tx, :submitted(design.name))
   if not lineup_changes.add(edit show.lineup, at, module, cause) {
+    if at.joint() is some(joint) and show.lineup.locks.has(joint) {
+      fail calls.invalid(
+        "{joint.locked_words(show.lineup.modules)} Choose another place, and submit again."
+      )
+    }
+
     fail calls.invalid(
       "The lineup has changed around that place. Check who your neighbors would be, and submit again."
     )

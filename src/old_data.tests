@@ -57,6 +57,14 @@ test "every signature that stood still stands" {
   })
 }
 
+test "a show that was saved before there were locks has none, and can be given one" {
+  play_old("Harbor Meet", club => {
+    expect club.coordinator.send(Server.boards.coming()).map(it => it.locks.size) == [0, 0, 0, 0]
+    club.coordinator.send(club.locking("Pier", "Quay"))
+    expect club.locked() == ["Pier-Quay"]
+  })
+}
+
 test "a signature that was already canceled reads as it did" with test_tabs {
   play_old("Spring Meet", club => {
     tab = club.bo.open_tab(club.address("Alder"))
@@ -97,6 +105,8 @@ test "whatever their role, a sample member is refused each change to a real show
     var replies: List<Reply> = [
       gus.post_call(Server.modules.submit(id, club.east_end(), usual_design("Hazel"))),
       gus.post_call(club.asking_again("Gum", :track, "It's spiked down.")),
+      gus.post_call(club.locking("Aspen", "Gum")),
+      gus.post_call(club.locking("Aspen", "Gum", is_locked: false)),
     ]
 
     for sheet in before.sheets {

@@ -132,6 +132,8 @@ test "a sample member who's made a coordinator manages the sample show" with tes
     expect gus.open_tab("/shows/sample").is_visible("Manage")
     gus.send(Server.shows.reorder(sample_show_id, Seen.of(ids), ids.reversed()))
     expect club.order()[0] == "Summit Loop"
+    gus.send(club.locking("Summit Loop", "Sawmill Spur"))
+    expect club.locked() == ["Summit Loop-Sawmill Spur"]
   })
 }
 

@@ -79,6 +79,12 @@ export mutation reorder(
   )
 
   if not lineup_changes.reorder(edit saved.lineup, order, access.cause(tx, :reordered)) {
+    if saved.lineup.lock_parted_by(order.filter_map(it => saved.lineup.module(it))) is some(lock) {
+      fail calls.invalid(
+        "{lock.locked_words(saved.lineup.modules)} This order parts them, so nothing was saved."
+      )
+    }
+
     fail calls.invalid("List each module once.")
   }
 

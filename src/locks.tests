@@ -1,0 +1,129 @@
+import tasks
+import server/scenarios { kill, start, wait }
+import ../share/place { Place }
+import ../share/standard { usual_design }
+import ./club { Club }
+import ./main { play }
+import ./modules
+
+with scenarios
+
+test "a coordinator locks any joint, and a member just one between two of their own" {
+  play(() => {
+    club = Club.with_misfits()
+    club.ann.send(club.locking("Alder", "Birch"))
+    for (member, call) in [
+      (club.ann, club.locking("Birch", "Cedar")),
+      (club.cy, club.locking("Birch", "Cedar")),
+      (club.tess, club.locking("Birch", "Cedar")),
+      (club.bo, club.locking("Alder", "Birch", is_locked: false)),
+    ] {
+      expect member.send(call) fails e and e.kind is :forbidden
+    }
+
+    club.coordinator.send(club.locking("Cedar", "Dogwood"))
+    expect club.locked() == ["Alder-Birch", "Cedar-Dogwood"]
+
+    // It doesn't matter who locked it, or that it was locked already.
+    club.coordinator.send(club.locking("Alder", "Birch"))
+    club.ann.send(club.locking("Alder", "Birch", is_locked: false))
+    expect club.locked() == ["Cedar-Dogwood"]
+  })
+}
+
+fn between(club: Club, west: Str, east: Str) -> Place {
+  Place { west_id: club.id(west), east_id: club.id(east) }
+}
+
+test "nobody parts a locked joint, but its modules may move together" {
+  play(() => {
+    club = Club.with_misfits()
+    club.ann.send(club.locking("Alder", "Birch"))
+    before = club.board(club.ann)
+    submitting =
+      Server.modules.submit(club.show_id, between(club, "Alder", "Birch"), usual_design("Elm"))
+    for member in [club.bo, club.ann, club.coordinator] {
+      expect member.send(submitting) fails e
+        and e.message
+          == "Alder and Birch are locked together. Choose another place, and submit again."
+    }
+
+    for order in [["Birch", "Alder", "Cedar", "Dogwood"], ["Alder", "Cedar", "Birch", "Dogwood"]] {
+      expect club.coordinator.send(club.reordering(order)) fails e
+        and e.message
+          == "Alder and Birch are locked together. This order parts them, so nothing was saved."
+    }
+
+    expect club.board(club.ann) == before
+    club.coordinator.send(club.reordering(["Cedar", "Dogwood", "Alder", "Birch"]))
+    expect club.order() == ["Cedar", "Dogwood", "Alder", "Birch"]
+      and club.locked() == ["Alder-Birch"]
+
+    club.ann.send(club.locking("Alder", "Birch", is_locked: false))
+    _ = club.bo.send(submitting)
+  })
+}
+
+test "locks cancel nothing, outlast an edit, and go with their module" {
+  play(() => {
+    club = Club()
+    club.clear_all()
+    out_of_date = club.locking("Alder", "Birch")
+    club.coordinator.send(club.locking("Alder", "Birch"))
+    club.coordinator.send(club.locking("Birch", "Cedar"))
+    expect club.board(club.ann).sheets.all(it => it.is_cleared)
+
+    club.change(club.bo, "Birch", it => it.west.tracks = [100, 152])
+    expect club.locked() == ["Alder-Birch", "Birch-Cedar"]
+    line = club.line("Alder", :east)
+    expect line.status is :out_of_tolerance and line.waiting_on == ["Bo"]
+
+    club.bo.send(Server.modules.withdraw(club.show_id, Seen.of(club.sheet("Birch").module)))
+    for call in [out_of_date, club.locking("Cedar", "Alder"), club.locking("Alder", "Alder")] {
+      expect club.coordinator.send(call) fails e and e.message.contains("no longer meet there")
+    }
+
+    expect club.order() == ["Alder", "Cedar"] and club.locked().is_empty()
+  })
+}
+
+test "a lock outlasts a restart, and doesn't change once the show is over" {
+  play(() => {
+    club = Club()
+    club.coordinator.send(club.locking("Alder", "Birch"))
+    kill()
+    start([])
+    expect club.locked() == ["Alder-Birch"]
+
+    wait(76h)
+    for call in [club.locking("Alder", "Birch", is_locked: false), club.locking("Birch", "Cedar")] {
+      expect club.coordinator.send(call) fails e and e.message.starts_with("That show is over")
+    }
+
+    expect club.locked() == ["Alder-Birch"]
+  })
+}
+
+test "of a lock, a submission and a reorder at one joint at once, just one goes through" {
+  play(() => {
+    club = Club.with_misfits()
+    locking = club.locking("Alder", "Birch")
+    reordering = club.reordering(["Birch", "Alder", "Cedar", "Dogwood"])
+    submitting =
+      Server.modules.submit(club.show_id, between(club, "Alder", "Birch"), usual_design("Elm"))
+    replies = simulate(only: [], () => {
+      tasks.map_index(3, i => match i {
+        0 => club.ann.post_call(locking)
+        1 => club.bo.post_call(submitting)
+        else => club.coordinator.post_call(reordering)
+      })
+    })
+
+    happened = [
+      club.locked() == ["Alder-Birch"],
+      club.order().size == 5,
+      club.order()[0] == "Birch",
+    ]
+    expect replies.map(it => it.status() < 300) == happened and happened.count(it => it) == 1
+  })
+}
