@@ -4,11 +4,13 @@
 import calls { Edit, Seen }
 import server/scenarios { TestClient, kill, start }
 import ../share/design { Design, End, Millimeters }
+import ../share/pair { Pair }
 import ../share/place { Place }
 import ../share/standard { usual_design }
 import ../share/subject { Step }
 import ./club { Club }
 import ./lineup { LineupChange, Verdict }
+import ./locks
 import ./main { play }
 import ./modules
 import ./people { id_of }
@@ -40,6 +42,20 @@ data Model {
   entries: List<Entry> = [],
   marks: List<Mark> = [],
   lapses: List<Lapse> = [],
+  locks: List<(Text, Text)> = [],  // The two modules' names, with the west one first.
+}
+
+fn joints(entries: [Entry]) -> List<(Text, Text)> {
+  List.filled_by(max(0, entries.size - 1), i => {
+    (Text(entries[i].design.name), Text(entries[i + 1].design.name))
+  })
+}
+
+fn Model.keeps_locks(self, entries: [Entry]) -> Bool { @locks.all(it => joints(entries).has(it)) }
+
+// This is for the joint that's east of `at`.
+fn Model.may_lock(self, who: Person, at: Int) -> Bool {
+  @roles[Int(who)] is :coordinator or @entries[at].owner == @entries[at + 1].owner == who
 }
 
 fn Model.across(self, at: Int, step: Step) -> Entry? {
@@ -193,6 +209,7 @@ type Action =
   | submit(owner: Person, place: Pick)
   | withdraw(module: Pick, stranger: Person?)
   | swap(first: Pick, second: Pick, stranger: Person?)
+  | lock(joint: Pick, is_locked: Bool, stranger: Person?)
   | appoint(who: Person, role: Role)
   | restart
 
@@ -277,9 +294,12 @@ fn take_action(club: Club, edit model: Model, action: Action, new_name: Str) {
     :submit(owner, pick) => {
       at = pick % (size + 1)
       place = Place { west_id: ids.get(at - 1), east_id: ids.get(at) }
-      _ = client(club, owner)
-        .send(Server.modules.submit(club.show_id, place, usual_design(new_name)))
-      model.entries.insert(at, Entry { owner, design: usual_design(new_name) })
+      var entries = copy model.entries
+      entries.insert(at, Entry { owner, design: usual_design(new_name) })
+      is_allowed = model.keeps_locks(entries)
+      call = Server.modules.submit(club.show_id, place, usual_design(new_name))
+      expect goes_through(() => _ = client(club, owner).send(call)) == is_allowed
+      if is_allowed { model.entries = entries }
       model.cancel_what_changed(owner, :submitted(new_name))
     }
     :withdraw(module, stranger) if size > 0 => {
@@ -288,18 +308,36 @@ fn take_action(club: Club, edit model: Model, action: Action, new_name: Str) {
       is_allowed = who == entry.owner or model.roles[Int(who)] is :coordinator
       call = Server.modules.withdraw(club.show_id, Seen.of(club.sheet(entry.design.name).module))
       expect goes_through(() => client(club, who).send(call)) == is_allowed
-      if is_allowed { _ = model.entries.remove(module % size) }
+      if is_allowed {
+        _ = model.entries.remove(module % size)
+        model.locks.retain(
+          ((west, east)) => west != entry.design.name and east != entry.design.name
+        )
+      }
+
       model.cancel_what_changed(who, :taken_out(entry.design.name))
     }
     :swap(first, second, stranger) if size > 0 => {
-      var order = copy ids
+      var order = copy ids, entries = copy model.entries
       order.swap(first % size, second % size)
+      entries.swap(first % size, second % size)
       who = stranger else :coordinator
-      is_allowed = model.roles[Int(who)] is :coordinator
+      is_allowed = model.roles[Int(who)] is :coordinator and model.keeps_locks(entries)
       call = Server.shows.reorder(club.show_id, Seen.of(ids), order)
       expect goes_through(() => client(club, who).send(call)) == is_allowed
-      if is_allowed { model.entries.swap(first % size, second % size) }
+      if is_allowed { model.entries = entries }
       model.cancel_what_changed(who, :reordered)
+    }
+    :lock(pick, is_locked, stranger) if size > 1 => {
+      (at, who) = (pick % (size - 1), stranger else :coordinator)
+      seen = Seen.of(Pair { west_id: ids[at], east_id: ids[at + 1] })
+      call = Server.locks.set(club.show_id, seen, is_locked)
+      expect goes_through(() => client(club, who).send(call)) == model.may_lock(who, at)
+      if model.may_lock(who, at) {
+        joint = copy joints(model.entries)[at]
+        model.locks.retain(it => it != joint)
+        if is_locked { model.locks.push(joint) }
+      }
     }
     :appoint(who, role) if who is not :coordinator => {
       club.coordinator.send(Server.people.set_role(id_of(club.coordinator, who.title), role))
@@ -363,6 +401,7 @@ test "the server agrees with a plain model of the rules" (actions: Actions) with
     take_action(club, edit model, :approve_all, "")
     for i, action in actions {
       take_action(club, edit model, action, "Module {i}")
+      expect club.locked().sorted() == model.locks.map(((west, east)) => "{west}-{east}").sorted()
       for viewer in Person.all { compare(club, model, viewer) }
     }
   })

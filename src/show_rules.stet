@@ -1,4 +1,5 @@
 // The rules about one change to a lineup. `State.rules` holds every change to them.
+import ../share/pair { Pair }
 import ../share/subject { Module, Slot, subject_of }
 import ./lineup { Lineup, Signature }
 import ./signers { Actor }
@@ -56,6 +57,32 @@ pub proof fn removing_keeps_places(was: Lineup, now: Lineup, removed: Module) {
     module => now.module(module.id) is not none,
     module => module.id != removed.id,
   )
+}
+
+// Two locked modules stay side by side, in the same order, unless one is taken out. So a change
+// can't part them even by unlocking them as it does so.
+pub fn parts_no_lock(was: Lineup, now: Lineup) -> Bool {
+  was.locks.all(lock => not lock.stays_in(now.modules) or lock.meets_in(now.modules))
+}
+
+// A lock only comes or goes in a change that does nothing else, or else it goes with its module.
+pub fn locks_change_alone(was: Lineup, now: Lineup) -> Bool {
+  (was.modules == now.modules and was.signatures == now.signatures)
+    or (now.locks.all(lock => was.locks.has(lock))
+      and was.locks.all(lock => now.locks.has(lock) or not lock.stays_in(now.modules)))
+}
+
+// All that a member may do to the locks is lock or unlock a joint between two of their own modules.
+pub fn keeps_others_locks(was: Lineup, now: Lineup, member_id: Str) -> Bool {
+  now.locks.all(lock => was.locks.has(lock) or owns_both(now, lock, member_id))
+    and was.locks.all(lock => {
+      now.locks.has(lock) or not lock.stays_in(now.modules) or owns_both(now, lock, member_id)
+    })
+}
+
+fn owns_both(lineup: Lineup, joint: Pair, member_id: Str) -> Bool {
+  lineup.module(joint.west_id)?.owner_id == member_id
+    and lineup.module(joint.east_id)?.owner_id == member_id
 }
 
 // Tests each signature that the change has given, altered or brought back.

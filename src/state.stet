@@ -93,6 +93,20 @@ pub State is saved_state.Stored {
       tx.keeps_rule("only a coordinator moves modules, or takes out another's", arranged)
     proved require kept_places
 
+    together = all_lineups(before, after, show_rules.parts_no_lock)
+    kept_together = tx.keeps_rule("two locked modules stay side by side", together)
+    proved require kept_together
+
+    alone = all_lineups(before, after, show_rules.locks_change_alone)
+    kept_alone = tx.keeps_rule("locking or unlocking changes nothing else", alone)
+    proved require kept_alone
+
+    by_lockers = is_coordinator
+      or all_lineups(before, after, (was, now) => show_rules.keeps_others_locks(was, now, actor.id))
+    kept_locks =
+      tx.keeps_rule("only a coordinator or the owner of both sides locks or unlocks", by_lockers)
+    proved require kept_locks
+
     not_own = all_given(before, after, (lineup, slot, signature) => {
       lineup.module(slot.module_id) is some(module) and module.owner_id != signature.signer_id
     })

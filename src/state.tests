@@ -1,5 +1,6 @@
 // These tests break each rule in `State.rules` on purpose. The mutations never do, so nothing else
 // would notice if a rule were weakened or removed.
+import ../share/pair { Pair }
 import ../share/subject { Module, Step }
 import ./lineup { Cause, Standing, approval, plain_module, tamper }
 import ./shows { show_details }
@@ -142,6 +143,66 @@ test "only a coordinator moves modules, or takes out another's" {
 fn take_out_cys(edit lineup: Lineup) {
   tamper(edit lineup, modules => modules.truncate(2))
   _ = lineup.signatures.swap_remove(sent_back_slot)
+}
+
+const locked_joint = Pair { west_id: "b", east_id: "c" }
+
+// Ann owns a, b and c, and Bo owns d. Only the joint between b and c is locked.
+fn locking_breaks(user_id: Str, role: Role, make_edit: fn(edit Lineup)) -> Text? {
+  var lineup = Lineup(), before = State {}
+  modules = ["a", "b", "c", "d"].map(id => Module {
+    ..plain_module(id),
+    owner_id: if id == "d" { "bo" } else { "ann" },
+  })
+
+  lineup.set_modules(modules, cause_by("ann"))
+  lineup.set_lock(locked_joint, true)
+  before.shows.insert("spring", Show { details: show_details("Spring Meet"), lineup })
+
+  var after = copy before, tx = saved_state.fake_tx(user_id, Moment.epoch(), role.rank())
+  _ = after.shows.update("spring", show => make_edit(edit show.lineup))
+  saved_state.run_rules(before, after, edit tx)
+  tx.broken_rule.map(rule => "{rule.text()}")
+}
+
+test "two locked modules stay side by side, until one is taken out" {
+  expect locking_breaks("di", :coordinator, it => {
+    it.set_lock(locked_joint, false)
+    tamper(edit it, modules => modules.swap(1, each(0, 2)))
+  }) == "two locked modules stay side by side"
+
+  expect locking_breaks("di", :coordinator, it => tamper(edit it, modules => modules.swap(0, 3)))
+    is none
+  expect locking_breaks("ann", :member, it => {
+    it.set_modules(it.modules.filter(module => module.id != "b"), cause_by("ann"))
+  }) is none
+}
+
+test "locking or unlocking changes nothing else" {
+  (joint, is_locked) = each((locked_joint, false), (Pair { west_id: "a", east_id: "b" }, true))
+  expect locking_breaks("ann", :member, it => {
+    it.set_lock(joint, is_locked)
+    tamper(edit it, modules => modules[1].design.length = 900)
+  }) == "locking or unlocking changes nothing else"
+
+  expect locking_breaks("di", :coordinator, it => {
+    it.set_lock(joint, is_locked)
+    approve(edit it, "a", :east, "di")
+  }) == "locking or unlocking changes nothing else"
+}
+
+test "only a coordinator or the owner of both sides locks or unlocks" {
+  rule = "only a coordinator or the owner of both sides locks or unlocks"
+  (who, role) = (each("ann", "bo"), each(Role.all))
+  (joint, is_locked) = each(
+    (locked_joint, false),
+    (Pair { west_id: "a", east_id: "b" }, true),
+    (Pair { west_id: "c", east_id: "d" }, true),
+  )
+
+  may_lock = role is :coordinator or (who == "ann" and joint.east_id != "d")
+  expect locking_breaks(who, role, it => it.set_lock(joint, is_locked))
+    == if may_lock { none } else { some(Text(rule)) }
 }
 
 test "nobody signs for their own module" {
