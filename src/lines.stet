@@ -1,4 +1,5 @@
 // One line of a module's sheet, as the page sees it: where it stands, and whom it's waiting on.
+import ../share/pair
 import ../share/subject { Slot, Step, Subject, subject_of }
 import ./access
 import ./lineup { Lineup, LineupChange, Standing, Verdict }
@@ -34,6 +35,7 @@ pub data Line {
   is_my_turn: Bool,
   may_approve: Bool,
   may_send_back: Bool,
+  may_lock: Bool,
 }
 
 // `roster` has those who could be asked to act in this show. `may_act` is false if the viewer
@@ -63,6 +65,9 @@ pub fn line(db: State, context: Context, slot: Slot) -> Line? {
       and context.may_sign(slot, :approved)
       and review.subject.faults().is_empty(),
     may_send_back: status is not :sent_back and context.may_sign(slot, :sent_back),
+    may_lock: may_act
+      and pair.at_slot(lineup.modules, slot) is some(joint)
+      and access.may_lock(viewer, lineup, joint),
   }
 }
 

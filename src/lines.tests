@@ -188,7 +188,8 @@ test "a sheet offers each member just what they may do" with test_tabs {
     club.inspect("Birch")
     offered = "main > header .button, main button"
     expect shown(club.bo.open_tab(club.address("Birch")), offered) == ["Edit module", "Take out"]
-    expect shown(club.coordinator.open_tab(club.address("Birch")), offered) == ["Take out"]
+    expect shown(club.coordinator.open_tab(club.address("Birch")), offered)
+      == ["Take out", "Lock west joint", "Lock east joint"]
     expect shown(club.cy.open_tab(club.address("Birch")), offered)
       == ["Approve east joint", "Send back"]
 

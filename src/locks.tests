@@ -1,10 +1,13 @@
 import tasks
-import server/scenarios { kill, start, wait }
+import test_tabs { css }
+import server/scenarios { becomes_true, kill, start, wait }
 import ../share/place { Place }
 import ../share/standard { usual_design }
+import ./boards { shown }
 import ./club { Club }
 import ./main { play }
 import ./modules
+import ./shows { drag_east, reorder_dialog }
 
 with scenarios
 
@@ -125,5 +128,109 @@ test "of a lock, a submission and a reorder at one joint at once, just one goes 
       club.order()[0] == "Birch",
     ]
     expect replies.map(it => it.status() < 300) == happened and happened.count(it => it) == 1
+  })
+}
+
+// ## Through the page
+
+test "an owner locks a joint on one sheet, everyone sees it, and she unlocks it on the other"
+    with test_tabs {
+  play(() => {
+    club = Club.with_misfits()
+    ann = club.ann.open_tab(club.address("Birch"))
+    expect shown(ann, ".lock button") == ["Lock west joint"]
+    ann.click("Lock west joint")
+    expect club.locked() == ["Alder-Birch"]
+
+    bo = club.bo.open_tab("/shows/{club.show_id}")
+    expect shown(bo, ".joint-tag").map(it => it.ends_with("Locked")) == [true, false, false]
+    for (name, joint) in [("Alder", "East joint"), ("Birch", "West joint")] {
+      bo.visit(club.address(name))
+      expect shown(bo, ".line:has(.lock-mark) h2") == [joint] and bo.count(css(".lock button")) == 0
+    }
+
+    ann.visit(club.address("Alder"))
+    ann.click("Unlock east joint")
+    expect club.locked().is_empty() and not ann.is_visible("Locked")
+  })
+}
+
+test "a show that's over still shows its locks, and offers no way to change them" with test_tabs {
+  play(() => {
+    club = Club()
+    club.coordinator.send(club.locking("Alder", "Birch"))
+    wait(76h)
+    tab = club.coordinator.open_tab(club.address("Birch"))
+    expect shown(tab, ".line:has(.lock-mark) h2") == ["West joint"]
+    expect tab.count(css(".lock button")) == 0
+  })
+}
+
+test "a press of Lock doesn't lock a neighbor that has only just arrived" with test_tabs {
+  play(() => {
+    club = Club()
+    tab = club.coordinator.open_tab(club.address("Alder"))
+    is_late = each(true, false)
+    if is_late {
+      tab.set_network(:late_request(2s))
+      tab.click("Lock east joint")
+    }
+
+    club.bo.send(Server.modules.withdraw(club.show_id, Seen.of(club.sheet("Birch").module)))
+    wait(10s)
+    if not is_late { tab.click("Lock east joint") }
+    expect tab.has_text(css("body"), "no longer meet there") == is_late
+    expect club.locked().is_empty()
+  })
+}
+
+test "a form that was opened before the lock is refused, and keeps what was typed" with test_tabs {
+  play(() => {
+    club = Club.with_misfits()
+    tab = club.bo.open_tab("/shows/{club.show_id}/submit")
+    tab.type("Place in the lineup", "Between Alder and Birch")
+    tab.type("Name", "Elm")
+    tab.type("West track 2 (mm)", "152.5")
+    club.ann.send(club.locking("Alder", "Birch"))
+    wait(each(0s, 5s))
+    tab.click("Submit for sign-off")
+    expect tab.is_visible(
+      "Alder and Birch are locked together. Choose another place, and submit again."
+    )
+    expect club.order().size == 4 and tab.value("West track 2 (mm)") == "152.5"
+
+    expect becomes_true(5s, () => tab.value("Place in the lineup") == "-1")
+    expect shown(tab, "select option[value='-1']")
+      == ["Alder and Birch are locked together. Choose a place again."]
+    expect tab.count(css("option[value='1']")) == 0
+    tab.type("Place in the lineup", "Between Birch and Cedar")
+    tab.click("Submit for sign-off")
+    expect club.order() == ["Alder", "Birch", "Elm", "Cedar", "Dogwood"]
+    expect club.sheet("Elm").module.design.west.tracks == [100, 152.5]
+  })
+}
+
+test "a dialog that was opened before the lock is refused, and keeps its order" with test_tabs {
+  play(() => {
+    club = Club()
+    tab = reorder_dialog(club)
+    drag_east(tab, 1, 2)
+    club.coordinator.send(club.locking("Alder", "Birch"))
+    wait(each(0s, 5s))
+    tab.click("Save order")
+    expect tab.is_visible(
+      "Alder and Birch are locked together. This order parts them, so nothing was saved."
+    )
+    expect club.order() == ["Alder", "Birch", "Cedar"]
+    expect becomes_true(
+      5s,
+      () => shown(tab, ".parted p") == ["Alder and Birch are locked together."],
+    )
+    expect shown(tab, ".order-row") == ["Birch", "Cedar", "Alder Locked to Birch"]
+
+    drag_east(tab, 1, 2)
+    expect tab.count(css(".parted")) == 0
+    tab.click("Save order")
+    expect club.order() == ["Cedar", "Alder", "Birch"] and club.locked() == ["Alder-Birch"]
   })
 }

@@ -379,6 +379,12 @@ fn compare(club: Club, model: Model, viewer: Person) {
       expect line.may_send_back
         == (verdict != :sent_back and model.may_sign(viewer, at, step, :sent_back))
 
+      expect line.may_lock == match step {
+        :track | :wiring => false
+        :west => model.may_lock(viewer, at - 1)
+        :east => model.may_lock(viewer, at)
+      }
+
       // If nobody can act, the line says what kind of person is needed.
       expect line.waiting_on.filter(it => not it.starts_with("a new "))
         == model.waiting_on(at, step)

@@ -165,13 +165,24 @@ test "shows with different dates never read the same" with test_tabs {
   })
 }
 
-// Leaves the dialog open, with Birch, Cedar and Alder in it.
-fn dragging_alder_east(club: Club) -> BrowserTab {
+pub fn reorder_dialog(club: Club) -> BrowserTab {
   tab = club.coordinator.open_tab("/shows/{club.show_id}")
   tab.click("Manage")
   tab.click("Reorder the lineup")
-  tab.press_in(css("dialog li:first-child button"), "space")
-  for key in ["arrowdown", "arrowdown", "space"] { tab.press(key) }
+  tab
+}
+
+// Rows are counted from 1.
+pub fn drag_east(tab: BrowserTab, row: Int, places: Int) {
+  tab.press_in(css("dialog li:nth-child({row}) button"), "space")
+  for _ in 0..places { tab.press("arrowdown") }
+  tab.press("space")
+}
+
+// Leaves the dialog open, with Birch, Cedar and Alder in it.
+fn dragging_alder_east(club: Club) -> BrowserTab {
+  tab = reorder_dialog(club)
+  drag_east(tab, 1, 2)
   tab
 }
 

@@ -2,14 +2,17 @@
 import calls
 import widgets/relative_time { RelativeTime }
 import widgets/toasts
+import ../../share/pair { Pair }
 import ../../share/subject { Subject, neighbor_of }
 import ../../src/boards { Board, Sheet }
 import ../../src/lines { Line, ShownSignature }
 import ../../src/lineup { LineupChange }
+import ../../src/locks
 import ../../src/signing
 import ./facts { Facts, Faults, changes_between }
 import ./joint_drawing { JointDrawing }
 import ./lamps { StepIcon }
+import ./lock_mark { LockMark }
 import ./progress { either, status_tone, status_words }
 
 pub view LineCard(board: Board, sheet: Sheet, line: Line) {
@@ -28,6 +31,9 @@ pub view LineCard(board: Board, sheet: Sheet, line: Line) {
       <p class="muted waiting">{waiting_words(line, sheet.owner)}</p>
     }
     <Decision show_id={board.id} line={line}/>
+    if pair.at_slot(board.sheets.map(it => it.module), line.review.slot) is some(joint) {
+      <JointLock board={board} line={line} joint={joint}/>
+    }
   </article>
 }
 
@@ -142,6 +148,32 @@ view Decision(show_id: Text, line: Line) {
       if line.may_send_back {
         <button aria-label="Send back {@step_name}" on.click={@is_explaining = true}>
           "Send back"
+        </button>
+      }
+    </div>
+  }
+}
+
+view JointLock(board: Board, line: Line, joint: Pair) {
+  live decision = calls.deciding_on(joint)
+  live is_locked = board.locks.has(joint)
+  live step_name = line.step.title.lower_ascii()
+
+  if @is_locked or line.may_lock {
+    <div class="row lock">
+      if @is_locked {
+        <LockMark/><small class="muted">"These two modules can't be parted."</small>
+      }
+      if line.may_lock and @is_locked {
+        <button
+          class="small end"
+          on.click={await Server.locks.set(board.id, @decision.seen, false)}
+        >
+          "Unlock {@step_name}"
+        </button>
+      } else if line.may_lock {
+        <button class="small end" on.click={await Server.locks.set(board.id, @decision.seen, true)}>
+          "Lock {@step_name}"
         </button>
       }
     </div>

@@ -3,6 +3,7 @@ import drafts
 import editing { Draft }
 import router
 import ../../share/design { Design }
+import ../../share/pair { Pair }
 import ../../share/place { Place }
 import ../../share/standard { usual_design }
 import ../../share/subject { Module }
@@ -43,7 +44,9 @@ view SubmitForm(board: Board) {
   })
 
   live chosen = Place { west_id: @draft.at.west_id.value(), east_id: @draft.at.east_id.value() }
-  live position = @places.find(@chosen)
+  live offered =
+    List.filled_by(@places.size, at => at).filter(at => lock_at(board, @places[at]) is none)
+  live position = @offered.first_where(at => @places[at] == @chosen)
 
   fn submit(submission: Submission) -> Text {
     await Server.modules.submit(board.id, submission.at, submission.design)
@@ -61,7 +64,9 @@ view SubmitForm(board: Board) {
     <drafts.Autosave name="submission"/>
     <PlacePicker
       lineup={@lineup}
+      offered={@offered}
       position={@position}
+      chosen_lock={lock_at(board, @chosen)}
       on.pick={if @places.get(value) is some(picked) { @draft.at.set(picked) }}
     />
     <DesignFields
@@ -88,15 +93,24 @@ view SubmitForm(board: Board) {
   </form>
 }
 
-// `position` is none if the place that was chosen has gone.
-view PlacePicker(lineup: List<Module>, position: Int?, on.pick: Int) {
+fn lock_at(board: Board, at: Place) -> Pair? { board.locks.first_where(lock => lock == at.joint()) }
+
+// `position` is none if the place that was chosen has gone, or has been locked.
+view PlacePicker(
+  lineup: List<Module>,
+  offered: List<Int>,
+  position: Int?,
+  chosen_lock: Pair?,
+  on.pick: Int,
+) {
   <label>
     "Place in the lineup"
     <select value={position else -1} on.change={on.pick(value)}>
       if position is none {
-        <option value="-1">"The lineup has changed. Choose a place again."</option>
+        reason = chosen_lock?.locked_words(lineup) else "The lineup has changed."
+        <option value="-1">"{reason} Choose a place again."</option>
       }
-      for at in 0..=lineup.size { <option value={at}>{place_words(lineup, at)}</option> }
+      for at in offered { <option value={at}>{place_words(lineup, at)}</option> }
     </select>
   </label>
 }

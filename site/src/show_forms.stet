@@ -11,6 +11,7 @@ import ../../src/show { ShowDetails }
 import ../../src/shows { ShowOutline }
 import ./consequences { Consequences }
 import ./layout { Field }
+import ./lock_mark { LockMark }
 
 pub view NewShowDialog(on.close) {
   var draft = Draft<ShowDetails>.blank()
@@ -136,8 +137,9 @@ view ReorderDialog(board: Board, on.close) {
           value.apply(edit @dragged, id => id)
         }
       >
-        view row(module) { {module.design.name} }
+        view row(module) { <OrderRow board={board} module={module}/> }
       </Sortable>
+      <PartedLocks board={board} proposed={@proposed}/>
       <Consequences board={board} proposed={@proposed}/>
       <footer>
         <button type="button" on.click={on.close()}>"Cancel"</button>
@@ -145,4 +147,29 @@ view ReorderDialog(board: Board, on.close) {
       </footer>
     </form>
   </dialog.Dialog>
+}
+
+// A module in the list, and under its name, what there is to say about its east end.
+view OrderRow(board: Board, module: Module) {
+  live partner_id = board.locks.first_where(lock => lock.west_id == module.id)?.east_id
+
+  <div class="order-row">
+    <div>{module.design.name}</div>
+    if board.sheets.first_where(it => it.module.id == @partner_id) is some(partner) {
+      <small><LockMark words="Locked to {partner.module.design.name}"/></small>
+    }
+  </div>
+}
+
+view PartedLocks(board: Board, proposed: List<Module>) {
+  live parted = board.locks.filter(lock => not lock.meets_in(proposed))
+
+  if not @parted.is_empty() {
+    <div class="alert danger parted" role="status">
+      <div>
+        <b>"This order can't be saved"</b>
+        for lock in @parted key lock.west_id { <p>{lock.locked_words(proposed)}</p> }
+      </div>
+    </div>
+  }
 }

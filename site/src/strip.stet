@@ -1,7 +1,9 @@
 // The whole layout from west to east. It wraps as a line of text does, and each joint has a tag
 // hanging under it.
+import ../../share/pair { Pair }
 import ../../src/boards { Board, Sheet }
 import ./lamps { Lamps }
+import ./lock_mark { LockMark }
 import ./progress { SignedJoint, fit_words, overall_status, waiting_on }
 import ./track_plan { Depth, TrackPlan, tracks_of }
 
@@ -13,7 +15,8 @@ pub view Strip(board: Board) {
       <li>
         <Tile show_id={board.id} sheet={sheet} number={i + 1} depth={@depth}/>
         if board.sheets.get(i + 1) is some(next) {
-          <JointTag show_id={board.id} west={sheet} east={next}/>
+          is_locked = board.locks.has(Pair { west_id: sheet.module.id, east_id: next.module.id })
+          <JointTag show_id={board.id} west={sheet} east={next} is_locked={is_locked}/>
         }
       </li>
     }
@@ -34,7 +37,7 @@ view Tile(show_id: Str, sheet: Sheet, number: Int, depth: Depth) {
   </a>
 }
 
-view JointTag(show_id: Str, west: Sheet, east: Sheet) {
+view JointTag(show_id: Str, west: Sheet, east: Sheet, is_locked: Bool) {
   live signed = SignedJoint(west, east)
   live status = overall_status(@signed.lines)
 
@@ -54,5 +57,6 @@ view JointTag(show_id: Str, west: Sheet, east: Sheet) {
       }
     </b>
     for name in waiting_on(@signed.lines) { <div>{name}</div> }
+    if is_locked { <div><LockMark/></div> }
   </a>
 }
