@@ -28,7 +28,6 @@
 .pairs > .card { align-content: start }
 .fields { display: grid; grid-template-columns: repeat(auto-fill, minmax(9.5rem, 1fr)); gap: .75rem; align-items: start }
 .list li small { white-space: normal }
-.order-row { display: grid; min-width: 0 }
 main > form { max-width: none }
 
 /* A name may have no spaces, so whatever can hold one breaks it rather than run off a phone. */

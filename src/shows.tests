@@ -199,6 +199,24 @@ test "moving a module cancels just the joints that are broken" with test_tabs {
   })
 }
 
+test "the dialog marks and counts the joints that wouldn't fit, as it's dragged" with test_tabs {
+  play(() => {
+    tab = reorder_dialog(Club.with_misfits())
+    expect tab.is_visible("Joints that don't fit: 2 now, and 2 afterward.")
+    expect shown(tab, ".order-row") == [
+      "Alder Doesn't fit the next module. Tracks: 2 to 1",
+      "Birch Doesn't fit the next module. Tracks: 1 to 2",
+      "Cedar",
+      "Dogwood",
+    ]
+
+    drag_east(tab, 1, 1)
+    expect tab.is_visible("Joints that don't fit: 2 now, and 1 afterward.")
+    expect shown(tab, ".order-row")
+      == ["Birch Doesn't fit the next module. Tracks: 1 to 2", "Alder", "Cedar", "Dogwood"]
+  })
+}
+
 test "a coordinator's new order outlasts a module that arrives while they're working"
     with test_tabs {
   play(() => {

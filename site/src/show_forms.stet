@@ -2,16 +2,13 @@
 import calls
 import editing { Draft }
 import router
-import extra/sortable { Sortable }
 import widgets/dialog
 import widgets/menus
-import ../../share/subject { Module }
 import ../../src/boards { Board }
 import ../../src/show { ShowDetails }
 import ../../src/shows { ShowOutline }
-import ./consequences { Consequences }
 import ./layout { Field }
-import ./lock_mark { LockMark }
+import ./reorder_dialog { ReorderDialog }
 
 pub view NewShowDialog(on.close) {
   var draft = Draft<ShowDetails>.blank()
@@ -95,81 +92,4 @@ view EditShowDialog(board: Board, on.close) {
       <ShowFields details={edit @draft} on.cancel={on.close()}/>
     </form>
   </dialog.Dialog>
-}
-
-// Puts the modules in `order`. One that isn't listed there follows its west neighbor.
-fn arranged(lineup: [Module], order: [Text]) -> List<Module> {
-  var modules = order.filter_map(id => lineup.first_where(it => it.id == id))
-  for at, module in lineup {
-    if order.has(module.id) { continue }
-    neighbor_at = modules.find_where(it => it.id == lineup.get(at - 1)?.id)
-    modules.insert((neighbor_at else -1) + 1, module)
-  }
-
-  modules
-}
-
-// Modules may come and go while this is open, and what has been dragged stays as it is.
-view ReorderDialog(board: Board, on.close) {
-  live lineup = board.sheets.map(sheet => sheet.module)
-  live decision = calls.deciding_on(@lineup.map(module => module.id))
-  var dragged: List<Text> = []
-  live proposed = arranged(@lineup, @dragged)
-  live order = @proposed.map(module => module.id)
-
-  <dialog.Dialog aria-label="The lineup's order" on.close={on.close()}>
-    <form
-      on.submit={
-        await Server.shows.reorder(board.id, @decision.seen, @order)
-        await on.close()
-      }
-    >
-      <hgroup>
-        <h2>"The lineup's order"</h2><p>"Drag the modules into place. West is at the top."</p>
-      </hgroup>
-      <Sortable
-        items={@proposed}
-        id={module => module.id}
-        name={module => Text(module.design.name)}
-        label="Lineup"
-        on.move={
-          @dragged = @order
-          value.apply(edit @dragged, id => id)
-        }
-      >
-        view row(module) { <OrderRow board={board} module={module}/> }
-      </Sortable>
-      <PartedLocks board={board} proposed={@proposed}/>
-      <Consequences board={board} proposed={@proposed}/>
-      <footer>
-        <button type="button" on.click={on.close()}>"Cancel"</button>
-        <button class="primary">"Save order"</button>
-      </footer>
-    </form>
-  </dialog.Dialog>
-}
-
-// A module in the list, and under its name, what there is to say about its east end.
-view OrderRow(board: Board, module: Module) {
-  live partner_id = board.locks.first_where(lock => lock.west_id == module.id)?.east_id
-
-  <div class="order-row">
-    <div>{module.design.name}</div>
-    if board.sheets.first_where(it => it.module.id == @partner_id) is some(partner) {
-      <small><LockMark words="Locked to {partner.module.design.name}"/></small>
-    }
-  </div>
-}
-
-view PartedLocks(board: Board, proposed: List<Module>) {
-  live parted = board.locks.filter(lock => not lock.meets_in(proposed))
-
-  if not @parted.is_empty() {
-    <div class="alert danger parted" role="status">
-      <div>
-        <b>"This order can't be saved"</b>
-        for lock in @parted key lock.west_id { <p>{lock.locked_words(proposed)}</p> }
-      </div>
-    </div>
-  }
 }

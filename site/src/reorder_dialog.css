@@ -1,0 +1,2 @@
+.order-row { display: grid; min-width: 0 }
+.order-row .misfit { color: var(--stop) }

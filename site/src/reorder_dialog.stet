@@ -1,0 +1,104 @@
+// Where a coordinator puts a lineup in a new order, and sees what that would do.
+import calls
+import extra/sortable { Sortable }
+import widgets/dialog
+import ../../share/joint { Joint }
+import ../../share/subject { Module, joint_between, position_of }
+import ../../src/boards { Board }
+import ../../src/shows
+import ./consequences { Consequences }
+import ./lock_mark { LockMark }
+import ./progress { fit_words }
+
+// Puts the modules in `order`. One that isn't listed there follows its west neighbor.
+fn arranged(lineup: [Module], order: [Text]) -> List<Module> {
+  var modules = order.filter_map(id => lineup.first_where(it => it.id == id))
+  for at, module in lineup {
+    if order.has(module.id) { continue }
+    neighbor_at = modules.find_where(it => it.id == lineup.get(at - 1)?.id)
+    modules.insert((neighbor_at else -1) + 1, module)
+  }
+
+  modules
+}
+
+// This is none for the last module.
+fn joint_east_of(modules: [Module], id: Str) -> Joint? {
+  at = try position_of(modules, id)
+  joint_between(modules[at], try modules.get(at + 1))
+}
+
+fn count_misfits(modules: [Module]) -> Int {
+  modules.count(module => joint_east_of(modules, module.id)?.fits() == false)
+}
+
+// Modules may come and go while this is open, and what has been dragged stays as it is.
+pub view ReorderDialog(board: Board, on.close) {
+  live lineup = board.sheets.map(sheet => sheet.module)
+  live decision = calls.deciding_on(@lineup.map(module => module.id))
+  var dragged: List<Text> = []
+  live proposed = arranged(@lineup, @dragged)
+  live order = @proposed.map(module => module.id)
+
+  <dialog.Dialog aria-label="The lineup's order" on.close={on.close()}>
+    <form
+      on.submit={
+        await Server.shows.reorder(board.id, @decision.seen, @order)
+        await on.close()
+      }
+    >
+      <hgroup>
+        <h2>"The lineup's order"</h2><p>"Drag the modules into place. West is at the top."</p>
+      </hgroup>
+      <p class="misfit-count" role="status">
+        "Joints that don't fit: {count_misfits(@lineup)} now, and {count_misfits(@proposed)} afterward."
+      </p>
+      <Sortable
+        items={@proposed}
+        id={module => module.id}
+        name={module => Text(module.design.name)}
+        label="Lineup"
+        on.move={
+          @dragged = @order
+          value.apply(edit @dragged, id => id)
+        }
+      >
+        view row(module) { <OrderRow board={board} proposed={@proposed} module={module}/> }
+      </Sortable>
+      <PartedLocks board={board} proposed={@proposed}/>
+      <Consequences board={board} proposed={@proposed}/>
+      <footer>
+        <button type="button" on.click={on.close()}>"Cancel"</button>
+        <button class="primary">"Save order"</button>
+      </footer>
+    </form>
+  </dialog.Dialog>
+}
+
+// A module in the list, and under its name, what there is to say about its east end.
+view OrderRow(board: Board, proposed: List<Module>, module: Module) {
+  live partner_id = board.locks.first_where(lock => lock.west_id == module.id)?.east_id
+
+  <div class="order-row">
+    <div>{module.design.name}</div>
+    if joint_east_of(proposed, module.id) is some(joint) and not joint.fits() {
+      <small class="misfit">"Doesn't fit the next module. {fit_words(joint)}"</small>
+    }
+    if board.sheets.first_where(it => it.module.id == @partner_id) is some(partner) {
+      <small><LockMark words="Locked to {partner.module.design.name}"/></small>
+    }
+  </div>
+}
+
+view PartedLocks(board: Board, proposed: List<Module>) {
+  live parted = board.locks.filter(lock => not lock.meets_in(proposed))
+
+  if not @parted.is_empty() {
+    <div class="alert danger parted" role="status">
+      <div>
+        <b>"This order can't be saved"</b>
+        for lock in @parted key lock.west_id { <p>{lock.locked_words(proposed)}</p> }
+      </div>
+    </div>
+  }
+}
