@@ -29,6 +29,7 @@ pub data Club {
 
 pub const double_end = End { tracks: [100, 150], rail_height: 8 }
 pub const single_end = End { tracks: [100], rail_height: 8 }
+pub const blank_end = End { tracks: [], rail_height: none }
 
 pub fn Club.with_no_modules() -> Club {
   coordinator = signed_in("admin")

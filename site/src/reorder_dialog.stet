@@ -3,12 +3,14 @@ import calls
 import extra/sortable { Sortable }
 import widgets/dialog
 import ../../share/joint { Joint }
+import ../../share/ordering { Survey, max_exact }
 import ../../share/subject { Module, joint_between, position_of }
 import ../../src/boards { Board }
 import ../../src/shows
 import ./consequences { Consequences }
 import ./lock_mark { LockMark }
 import ./progress { fit_words }
+import ./surveys { survey_of }
 
 // Puts the modules in `order`. One that isn't listed there follows its west neighbor.
 fn arranged(lineup: [Module], order: [Text]) -> List<Module> {
@@ -32,13 +34,35 @@ fn count_misfits(modules: [Module]) -> Int {
   modules.count(module => joint_east_of(modules, module.id)?.fits() == false)
 }
 
+// What the dialog said of a suggestion only holds while all of this is the same.
+data Suggested { survey: Survey, saved: List<Text>, order: List<Text> }
+
+fn Suggested.words(self) -> Text {
+  outcome = if @order == @saved {
+    "Nothing better was found, so this is the saved order."
+  } else {
+    "This order is better than the saved one, and isn't saved yet."
+  }
+
+  if @saved.size <= max_exact { return outcome }
+  "{outcome} With more than {max_exact} modules, a better order may exist."
+}
+
 // Modules may come and go while this is open, and what has been dragged stays as it is.
 pub view ReorderDialog(board: Board, on.close) {
   live lineup = board.sheets.map(sheet => sheet.module)
-  live decision = calls.deciding_on(@lineup.map(module => module.id))
+  live saved = @lineup.map(module => module.id)
+  live decision = calls.deciding_on(@saved)
   var dragged: List<Text> = []
   live proposed = arranged(@lineup, @dragged)
   live order = @proposed.map(module => module.id)
+  live as_shown = Suggested { survey: survey_of(board), saved: @saved, order: @order }
+  var suggested: Suggested? = none
+
+  fn suggest() {
+    @dragged = survey_of(board).suggestion().map(at => @saved[at])
+    @suggested = @as_shown
+  }
 
   <dialog.Dialog aria-label="The lineup's order" on.close={on.close()}>
     <form
@@ -50,9 +74,13 @@ pub view ReorderDialog(board: Board, on.close) {
       <hgroup>
         <h2>"The lineup's order"</h2><p>"Drag the modules into place. West is at the top."</p>
       </hgroup>
-      <p class="misfit-count" role="status">
-        "Joints that don't fit: {count_misfits(@lineup)} now, and {count_misfits(@proposed)} afterward."
-      </p>
+      <div class="row"><button type="button" on.click={suggest()}>"Suggest an order"</button></div>
+      <div role="status">
+        if @suggested == @as_shown { <p class="suggested">{@as_shown.words()}</p> }
+        <p>
+          "Joints that don't fit: {count_misfits(@lineup)} now, and {count_misfits(@proposed)} afterward."
+        </p>
+      </div>
       <Sortable
         items={@proposed}
         id={module => module.id}

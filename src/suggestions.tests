@@ -1,0 +1,166 @@
+// These use "Suggest an order" on the page. share/ordering.tests checks the search itself.
+import test_tabs { BrowserTab, css }
+import server/scenarios { becomes_true }
+import ../share/design { End, Millimeters }
+import ./boards { shown }
+import ./club { Club, blank_end }
+import ./main { play }
+import ./shows { drag_east, reorder_dialog }
+
+with scenarios
+
+const found_better = "This order is better than the saved one, and isn't saved yet."
+const found_nothing = "Nothing better was found, so this is the saved order."
+const may_be_better = "With more than 12 modules, a better order may exist."
+
+fn suggesting(club: Club) -> BrowserTab {
+  tab = reorder_dialog(club)
+  tab.click("Suggest an order")
+  tab
+}
+
+fn listed(tab: BrowserTab) -> List<Text> { shown(tab, ".order-row > div") }
+
+test "a suggestion mends the joints, and nothing is saved until the order is" with test_tabs {
+  play(() => {
+    club = Club.with_misfits()
+    before = club.board(club.ann)
+    tab = suggesting(club)
+    expect shown(tab, ".order-row") == ["Alder", "Cedar", "Dogwood", "Birch"]
+    expect shown(tab, ".suggested") == [found_better]
+    expect tab.is_visible("Joints that don't fit: 2 now, and 0 afterward.")
+    tab.click("Cancel")
+    expect club.board(club.ann) == before
+
+    suggesting(club).click("Save order")
+    expect club.order() == ["Alder", "Cedar", "Dogwood", "Birch"]
+    again = suggesting(club)
+    expect shown(again, ".suggested") == [found_nothing] and listed(again) == club.order()
+  })
+}
+
+test "a suggestion can be dragged, and the next starts from the saved order again" with test_tabs {
+  play(() => {
+    tab = suggesting(Club.with_misfits())
+    drag_east(tab, 1, 1)
+    expect listed(tab) == ["Cedar", "Alder", "Dogwood", "Birch"]
+      and tab.count(css(".suggested")) == 0
+    tab.click("Suggest an order")
+    expect listed(tab) == ["Alder", "Cedar", "Dogwood", "Birch"]
+  })
+}
+
+test "a suggestion keeps a lock on a joint that doesn't fit, until it's unlocked" with test_tabs {
+  play(() => {
+    club = Club.with_misfits()
+    club.ann.send(club.locking("Alder", "Birch"))
+    tab = reorder_dialog(club)
+    drag_east(tab, 3, 1)
+    tab.click("Suggest an order")
+    expect shown(tab, ".suggested") == [found_nothing] and listed(tab) == club.order()
+
+    club.ann.send(club.locking("Alder", "Birch", is_locked: false))
+    expect becomes_true(5s, () => tab.count(css(".suggested")) == 0)
+    tab.click("Suggest an order")
+    expect listed(tab) == ["Alder", "Cedar", "Dogwood", "Birch"]
+  })
+}
+
+// Ann owns all of these, so Tess stands in at each joint. They're inspected, but no joint is
+// signed.
+fn club_with_yards(names: [Str]) -> Club {
+  club = Club.with_no_modules()
+  for name in names {
+    match name {
+      "West Yard" => club.submit(club.ann, name, west: blank_end)
+      "East Yard" => club.submit(club.ann, name, east: blank_end)
+      else => club.submit(club.ann, name)
+    }
+
+    club.inspect(name)
+  }
+
+  club
+}
+
+fn agree(club: Club, west: Str, east: Str) {
+  club.tess.send(club.deciding(west, :east))
+  club.tess.send(club.deciding(east, :west))
+}
+
+test "a suggestion moves two blank ends apart, though that cancels their joint" with test_tabs {
+  play(() => {
+    names: [Str] = ["Alder", "East Yard", "West Yard", "Birch"]
+    club = club_with_yards(names)
+    for i in 1..4 { agree(club, names[i - 1], names[i]) }
+    tab = suggesting(club)
+    expect listed(tab) == ["West Yard", "Birch", "Alder", "East Yard"]
+    expect tab.is_visible("Joints that don't fit: 0 now, and 0 afterward.")
+    expect shown(tab, ".consequences li")
+      == ["East Yard: east joint, by Tess", "West Yard: west joint, by Tess"]
+
+    tab.click("Save order")
+    expect club.order().map(name => club.statuses(name)) == [
+      "approved approved approved",
+      "approved approved approved ready",
+      "approved approved ready approved",
+      "approved approved approved",
+    ]
+    expect club.sheet("West Yard").is_cleared and club.sheet("East Yard").is_cleared
+  })
+}
+
+// Its four joints have 2, 1, 0 and 2 current approvals. The third has one that was canceled, and
+// one that sent its module back.
+fn partly_agreed_club() -> Club {
+  club = club_with_yards(["West Yard", "Alder", "Birch", "Cedar", "East Yard"])
+  club.tess.send(club.deciding("Cedar", :west))
+  club.change(club.ann, "Birch", it => it.east.rail_height = 8.1)
+  club.inspect("Birch")
+  club.tess.send(club.deciding("Birch", :east, :sent_back, "The end plate is warped."))
+
+  agree(club, "West Yard", "Alder")
+  club.tess.send(club.deciding("Birch", :west))
+  agree(club, "Cedar", "East Yard")
+  club
+}
+
+test "a suggestion parts the unlocked joint that has the fewest approvals" with test_tabs {
+  play(() => {
+    club = partly_agreed_club()
+    club.submit(club.bo, "Elm")
+    tab = suggesting(club)
+    expect listed(tab) == ["West Yard", "Alder", "Birch", "Elm", "Cedar", "East Yard"]
+    expect tab.count(css(".consequences")) == 0
+
+    club.coordinator.send(club.locking("Birch", "Cedar"))
+    locked = suggesting(club)
+    expect listed(locked) == ["West Yard", "Alder", "Elm", "Birch", "Cedar", "East Yard"]
+    expect shown(locked, ".consequences li") == ["Birch: west joint, by Tess"]
+  })
+}
+
+fn one_track(position: Int) -> End {
+  End { tracks: [Millimeters.units(10 * position)], rail_height: 8 }
+}
+
+test "a backward lineup is turned around, and past twelve modules a better one may exist"
+    with test_tabs {
+  set_time_limit(3m)
+  count = each(12, 13, 60)
+  play(() => {
+    club = Club.with_no_modules()
+    for k in reverse 1..=count {
+      club.submit(club.ann, "M{k}", west: one_track(100 + 5 * k), east: one_track(105 + 5 * k))
+    }
+
+    caveat = if count > 12 { " {may_be_better}" } else { Text() }
+    tab = suggesting(club)
+    expect listed(tab) == List.filled_by(count, at => "M{at + 1}")
+    expect tab.is_visible("Joints that don't fit: {count - 1} now, and 0 afterward.")
+    expect shown(tab, ".suggested") == ["{found_better}{caveat}"]
+
+    tab.click("Save order")
+    expect shown(suggesting(club), ".suggested") == ["{found_nothing}{caveat}"]
+  })
+}
