@@ -86,3 +86,45 @@ fn Survey.cost(self, west: Int, east: Int?) -> Int {
   for digit in digits { cost = cost * 2 * @modules.size + digit }
   cost
 }
+
+// ## Places for a new module
+
+// A place is the number of modules to its west.
+fn Survey.is_locked_at(self, place: Int) -> Bool { @joints.get(place - 1)?.is_locked == true }
+
+// How many of the newcomer's own joints wouldn't fit there.
+pub fn Survey.misfits_at(self, newcomer: Ends, place: Int) -> Int {
+  joints = [
+    @modules.get(place - 1).map(it => Joint { west: it.east, east: newcomer.west }),
+    @modules.get(place).map(it => Joint { west: newcomer.east, east: it.west }),
+  ]
+
+  joints.count(joint => joint?.fits() == false)
+}
+
+fn Survey.rate_place(self, newcomer: Ends, place: Int) -> Rating {
+  var order = @saved_order()
+  order.insert(place, @modules.size)
+  Survey { modules: @modules + [newcomer], joints: @joints }.rate(order)
+}
+
+// The place that gives the best order, and on a tie, the one furthest east.
+pub fn Survey.best_place(self, newcomer: Ends) -> Int {
+  claim 0 <= result <= @modules.size and not @is_locked_at(result)
+  claim every other in 0..=@modules.size {
+    if other != result and not @is_locked_at(other) {
+      (ours, theirs) = (@rate_place(newcomer, result), @rate_place(newcomer, other))
+      ours < theirs or (ours == theirs and result > other)
+    }
+  }
+
+  // The east end is never locked.
+  var best = @modules.size
+  for place in reverse 0..@modules.size {
+    if not @is_locked_at(place) and @rate_place(newcomer, place) < @rate_place(newcomer, best) {
+      best = place
+    }
+  }
+
+  best
+}

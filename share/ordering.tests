@@ -35,8 +35,8 @@ fn meet(west: Kind, east: Kind) -> Bool {
     or (west.front is some(here) and east.front is some(there) and (here - there).abs() <= 10)
 }
 
-// This is none if the order parts a lock.
-fn score(pieces: [Piece], order: [Int]) -> (Int, Int, Int, Int)? {
+// This is none if the order parts a lock. The saved lineup is the first `saved_count` pieces.
+fn score(pieces: [Piece], order: [Int], saved_count: Int) -> (Int, Int, Int, Int)? {
   var misfits = 0, dead_ends = 0, canceled = 0, parted = 0
   for i, at in order {
     if order.get(i + 1) is some(next) {
@@ -44,7 +44,7 @@ fn score(pieces: [Piece], order: [Int]) -> (Int, Int, Int, Int)? {
       if pieces[at].east is :blank and pieces[next].west is :blank { dead_ends += 1 }
     }
 
-    if at < pieces.size - 1 and order.get(i + 1) != at + 1 {
+    if at < saved_count - 1 and order.get(i + 1) != at + 1 {
       if pieces[at].is_locked { return none }
       canceled += pieces[at].approvals
       parted += 1
@@ -75,8 +75,10 @@ fn all_moves(order: [Int]) -> List<List<Int>> {
 }
 
 fn expect_none_better(pieces: [Piece], order: [Int], others: [List<Int>]) {
-  ours = score(pieces, order) else panic("it parts a lock")
-  expect others.first_where(other => score(pieces, other) is some(theirs) and theirs < ours) is none
+  ours = score(pieces, order, pieces.size) else panic("it parts a lock")
+  expect others.first_where(
+    other => score(pieces, other, pieces.size) is some(theirs) and theirs < ours
+  ) is none
 }
 
 // About one joint in six is locked.
@@ -138,4 +140,26 @@ test "sixty modules that stand backward are turned into the one order that fits"
   }
 
   expect survey.suggestion() == survey.saved_order().reversed()
+}
+
+// ## Places
+
+test "the best place is the easternmost of those that give the best order" (seed: u64) {
+  for count in 0..=6 {
+    // The newcomer comes last, and has no saved joint.
+    pieces = random_pieces(seed, count + 1)
+    (survey, newcomer) = (survey_of(pieces[..count]), survey_of(pieces).modules[count])
+    var scored = List<((Int, Int, Int, Int), Int)>()
+    for place in 0..=count {
+      var order = List.filled_by(count, at => at)
+      order.insert(place, count)
+      if score(pieces, order, count) is some(it) { scored.push((it, -place)) }
+
+      west_fits = place == 0 or meet(pieces[place - 1].east, pieces[count].west)
+      east_fits = place == count or meet(pieces[count].east, pieces[place].west)
+      expect survey.misfits_at(newcomer, place) == [west_fits, east_fits].count(it => not it)
+    }
+
+    expect -survey.best_place(newcomer) == scored.min()?.1
+  }
 }

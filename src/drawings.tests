@@ -10,7 +10,7 @@ import ./club { Club }
 import ./main { play }
 import ./people { id_of }
 import ./show { ShowDetails }
-import ./shows
+import ./shows { drag_east }
 
 with scenarios
 
@@ -111,7 +111,7 @@ test "a form draws each end against the neighbor's end that it would meet" with 
     expect sides(tab, east_fields) == ["Your module 151.5 103.0 8.2", "Cedar 149.0 101.0 7.7"]
 
     tab.visit("/shows/{club.show_id}/submit")
-    tab.type("Place in the lineup", "Between Birch and Cedar")
+    tab.type("Place in the lineup", "Between Birch and Cedar: 1 doesn't fit")
     expect sides(tab, west_fields) == ["Birch 151.5 103.0 8.2", "Your module 150.0 100.0 8.0"]
     expect sides(tab, east_fields) == ["Your module 150.0 100.0 8.0", "Cedar 149.0 101.0 7.7"]
   })
@@ -162,6 +162,7 @@ test "a sheet's heading shows the whole of a long name on a phone" with test_tab
 fn club_with_widest_names() -> (Club, Text) {
   (club, name) = (Club(), "W".repeat(40))
   club.clear_all()
+  club.coordinator.send(club.locking("Alder", "Birch"))
   club.change(club.bo, "Birch", it => {
     it.name = name
     it.west.rail_height = 8.2
@@ -214,5 +215,13 @@ test "no name cuts a heading off, or makes a screen scroll sideways on a phone" 
       tab.click(item)
       expect_fits_a_phone(tab)
     }
+
+    // This order parts the lock, and the warning names both modules.
+    tab.visit(show)
+    tab.click("Manage")
+    tab.click("Reorder the lineup")
+    drag_east(tab, 1, 1)
+    expect tab.has_text(css(".parted"), name)
+    expect_fits_a_phone(tab)
   })
 }

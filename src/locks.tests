@@ -188,7 +188,7 @@ test "a form that was opened before the lock is refused, and keeps what was type
   play(() => {
     club = Club.with_misfits()
     tab = club.bo.open_tab("/shows/{club.show_id}/submit")
-    tab.type("Place in the lineup", "Between Alder and Birch")
+    tab.type("Place in the lineup", "Between Alder and Birch: 1 doesn't fit")
     tab.type("Name", "Elm")
     tab.type("West track 2 (mm)", "152.5")
     club.ann.send(club.locking("Alder", "Birch"))
@@ -203,7 +203,7 @@ test "a form that was opened before the lock is refused, and keeps what was type
     expect shown(tab, "select option[value='-1']")
       == ["Alder and Birch are locked together. Choose a place again."]
     expect tab.count(css("option[value='1']")) == 0
-    tab.type("Place in the lineup", "Between Birch and Cedar")
+    tab.type("Place in the lineup", "Between Birch and Cedar: 1 doesn't fit")
     tab.click("Submit for sign-off")
     expect club.order() == ["Alder", "Birch", "Elm", "Cedar", "Dogwood"]
     expect club.sheet("Elm").module.design.west.tracks == [100, 152.5]

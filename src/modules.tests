@@ -96,7 +96,7 @@ test "a member sees their joints and what they'd cancel, and then submits" with 
     tab = club.cy.open_tab("/shows/{club.show_id}")
     tab.click("Submit a module")
     expect tab.count(css(".consequences")) == 0 and tab.value("Name") == ""
-    tab.type("Place in the lineup", "Between Alder and Birch")
+    tab.type("Place in the lineup", "Between Alder and Birch: fits")
     tab.type("Name", "Dogwood")
     tab.type("West track 2 (mm)", "152.5")
     tab.click("Add east track")
@@ -134,7 +134,7 @@ test "a half-filled submission comes back after a reload, with its place" with t
   play(() => {
     club = Club()
     tab = club.cy.open_tab("/shows/{club.show_id}/submit")
-    tab.type("Place in the lineup", "Between Alder and Birch")
+    tab.type("Place in the lineup", "Between Alder and Birch: fits")
     tab.type("Name", "Dogwood")
     tab.type("West track 2 (mm)", "152.5")
     tab.click("Add east track")
@@ -163,7 +163,7 @@ test "a reloaded form keeps a place that has no neighbor on one side, or on eith
       ("Gum", "At the east end, after Elm"),
     ] {
       tab = club.cy.open_tab("/shows/{club.show_id}/submit")
-      tab.type("Place in the lineup", words)
+      tab.type("Place in the lineup", "{words}: fits")
       tab.type("Name", name)
       wait(2s)
       tab.reload()
@@ -257,9 +257,9 @@ test "the form names each place, and points out what's out of tolerance as it's 
   play(() => {
     club = Club()
     tab = club.cy.open_tab("/shows/{club.show_id}/submit")
-    tab.type("Place in the lineup", "At the west end, before Alder")
+    tab.type("Place in the lineup", "At the west end, before Alder: fits")
     expect shown(tab, ".names b") == ["Your module", "Alder"]
-    tab.type("Place in the lineup", "At the east end, after Cedar")
+    tab.type("Place in the lineup", "At the east end, after Cedar: fits")
     expect shown(tab, ".names b") == ["Cedar", "Your module"] and tab.count(css(".faults")) == 0
 
     tab.type("Tightest curve's radius (mm)", "749")

@@ -1,4 +1,5 @@
-// These use "Suggest an order" on the page. share/ordering.tests checks the search itself.
+// These use "Suggest an order" and "Best place" on the page. share/ordering.tests checks how each
+// is worked out.
 import test_tabs { BrowserTab, css }
 import server/scenarios { becomes_true }
 import ../share/design { End, Millimeters }
@@ -162,5 +163,66 @@ test "a backward lineup is turned around, and past twelve modules a better one m
 
     tab.click("Save order")
     expect shown(suggesting(club), ".suggested") == ["{found_nothing}{caveat}"]
+  })
+}
+
+// ## The best place
+
+fn places(tab: BrowserTab) -> List<Text> { shown(tab, ".place-picker option") }
+fn selected(tab: BrowserTab) -> Text { tab.value("Place in the lineup") }
+
+test "each place says how the typed ends would fit, and the best one mends a joint" with test_tabs {
+  play(() => {
+    club = Club.with_misfits()
+    before = club.board(club.ann)
+    tab = club.cy.open_tab("/shows/{club.show_id}/submit")
+    tab.click("Remove last west track")
+    expect places(tab) == [
+      "At the west end, before Alder: fits",
+      "Between Alder and Birch: 2 don't fit",
+      "Between Birch and Cedar: fits",
+      "Between Cedar and Dogwood: 1 doesn't fit",
+      "At the east end, after Dogwood: fits",
+    ]
+    expect selected(tab) == "4"
+    tab.click("Best place")
+    expect selected(tab) == "2" and club.board(club.ann) == before
+
+    club.coordinator.send(club.locking("Birch", "Cedar"))
+    expect becomes_true(5s, () => not places(tab).any(it => it.starts_with("Between Birch")))
+    tab.click("Best place")
+    tab.type("Name", "Fir")
+    tab.click("Submit for sign-off")
+    expect club.order() == ["Alder", "Birch", "Cedar", "Dogwood", "Fir"]
+  })
+}
+
+test "places are only compared for valid ends, and typing never changes the selected one"
+    with test_tabs {
+  play(() => {
+    club = Club()
+    tab = club.cy.open_tab("/shows/{club.show_id}/submit")
+    tab.type("Place in the lineup", "Between Alder and Birch: fits")
+    tab.type("Length (mm)", "")
+    for (field, typed, fit) in [
+      ("West track 2 (mm)", "152", ": 1 doesn't fit"),
+      ("East rail height (mm)", "", ""),
+      ("East rail height (mm)", "9.5", ": 2 don't fit"),
+      ("West track 2 (mm)", "110", ""),
+    ] {
+      tab.type(field, typed)
+      expect places(tab)[1] == "Between Alder and Birch{fit}" and selected(tab) == "1"
+      expect tab.is_disabled("Best place") == fit.is_empty()
+    }
+  })
+}
+
+test "the best place is at the joint that has the fewest approvals, if neither end fits"
+    with test_tabs {
+  play(() => {
+    club = partly_agreed_club()
+    tab = club.bo.open_tab("/shows/{club.show_id}/submit")
+    tab.click("Best place")
+    expect selected(tab) == "3" and tab.count(css(".consequences")) == 0
   })
 }

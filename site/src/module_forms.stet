@@ -3,7 +3,7 @@ import drafts
 import editing { Draft }
 import router
 import ../../share/design { Design }
-import ../../share/pair { Pair }
+import ../../share/ordering { Ends }
 import ../../share/place { Place }
 import ../../share/standard { usual_design }
 import ../../share/subject { Module }
@@ -13,6 +13,7 @@ import ./consequences { Consequences }
 import ./design_fields { DesignFields }
 import ./layout { MemberLayout }
 import ./module_screen { NoSuchModule }
+import ./place_picker { PlacePicker, offered_position }
 
 view SubmitScreen(show_id: Text) at "/shows/{show_id}/submit" in MemberLayout {
   live board = await Server.boards.one(show_id)
@@ -36,7 +37,6 @@ data Submission { at: Place, design: Design }
 
 view SubmitForm(board: Board) {
   live lineup = board.sheets.map(sheet => sheet.module)
-  live places = place.all_in(@lineup)
   var draft = Draft<Submission>.blank().preset((edit new) => {
     new.at.set(Place { west_id: board.sheets.last()?.module.id, east_id: none })
     new.design.set(usual_design("Unnamed"))
@@ -44,9 +44,11 @@ view SubmitForm(board: Board) {
   })
 
   live chosen = Place { west_id: @draft.at.west_id.value(), east_id: @draft.at.east_id.value() }
-  live offered =
-    List.filled_by(@places.size, at => at).filter(at => lock_at(board, @places[at]) is none)
-  live position = @offered.first_where(at => @places[at] == @chosen)
+  live position = offered_position(board, @chosen)
+
+  fn typed_ends() -> Ends? {
+    Ends { west: try @draft.design.west.value(), east: try @draft.design.east.value() }
+  }
 
   fn submit(submission: Submission) -> Text {
     await Server.modules.submit(board.id, submission.at, submission.design)
@@ -62,13 +64,7 @@ view SubmitForm(board: Board) {
     }
   >
     <drafts.Autosave name="submission"/>
-    <PlacePicker
-      lineup={@lineup}
-      offered={@offered}
-      position={@position}
-      chosen_lock={lock_at(board, @chosen)}
-      on.pick={if @places.get(value) is some(picked) { @draft.at.set(picked) }}
-    />
+    <PlacePicker board={board} chosen={@chosen} ends={typed_ends()} on.pick={@draft.at.set(value)}/>
     <DesignFields
       draft={edit @draft.design}
       west_neighbor={@lineup.first_where(it => it.id == @chosen.west_id)}
@@ -91,35 +87,6 @@ view SubmitForm(board: Board) {
       <button class="primary">"Submit for sign-off"</button>
     </footer>
   </form>
-}
-
-fn lock_at(board: Board, at: Place) -> Pair? { board.locks.first_where(lock => lock == at.joint()) }
-
-// `position` is none if the place that was chosen has gone, or has been locked.
-view PlacePicker(
-  lineup: List<Module>,
-  offered: List<Int>,
-  position: Int?,
-  chosen_lock: Pair?,
-  on.pick: Int,
-) {
-  <label>
-    "Place in the lineup"
-    <select value={position else -1} on.change={on.pick(value)}>
-      if position is none {
-        reason = chosen_lock?.locked_words(lineup) else "The lineup has changed."
-        <option value="-1">"{reason} Choose a place again."</option>
-      }
-      for at in offered { <option value={at}>{place_words(lineup, at)}</option> }
-    </select>
-  </label>
-}
-
-fn place_words(lineup: [Module], at: Int) -> Text {
-  if lineup.is_empty() { return "The first module" }
-  if at == 0 { return "At the west end, before {lineup[at].design.name}" }
-  if at == lineup.size { return "At the east end, after {lineup[at - 1].design.name}" }
-  "Between {lineup[at - 1].design.name} and {lineup[at].design.name}"
 }
 
 view EditScreen(show_id: Text, id: Text) at "/shows/{show_id}/modules/{id}/edit" in MemberLayout {

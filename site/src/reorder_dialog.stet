@@ -91,7 +91,9 @@ pub view ReorderDialog(board: Board, on.close) {
           value.apply(edit @dragged, id => id)
         }
       >
-        view row(module) { <OrderRow board={board} proposed={@proposed} module={module}/> }
+        view row(module) {
+          <OrderRow board={board} proposed={@proposed} module={module}/>
+        }
       </Sortable>
       <PartedLocks board={board} proposed={@proposed}/>
       <Consequences board={board} proposed={@proposed}/>

@@ -7,7 +7,10 @@ import ./progress { SignedJoint }
 
 pub fn survey_of(board: Board) -> Survey {
   Survey {
-    modules: board.sheets.map(it => Ends { west: it.module.design.west, east: it.module.design.east }),
+    modules: board.sheets.map(it => Ends {
+      west: it.module.design.west,
+      east: it.module.design.east,
+    }),
     joints: List.filled_by(max(0, board.sheets.size - 1), at => {
       (west, east) = (board.sheets[at], board.sheets[at + 1])
       SavedJoint {
