@@ -94,12 +94,10 @@ fn Survey.is_locked_at(self, place: Int) -> Bool { @joints.get(place - 1)?.is_lo
 
 // How many of the newcomer's own joints wouldn't fit there.
 pub fn Survey.misfits_at(self, newcomer: Ends, place: Int) -> Int {
-  joints = [
-    @modules.get(place - 1).map(it => Joint { west: it.east, east: newcomer.west }),
-    @modules.get(place).map(it => Joint { west: newcomer.east, east: it.west }),
-  ]
-
-  joints.count(joint => joint?.fits() == false)
+  west_fits = place == 0 or Joint { west: @modules[place - 1].east, east: newcomer.west }.fits()
+  east_fits =
+    place == @modules.size or Joint { west: newcomer.east, east: @modules[place].west }.fits()
+  Int(not west_fits) + Int(not east_fits)
 }
 
 fn Survey.rate_place(self, newcomer: Ends, place: Int) -> Rating {

@@ -176,6 +176,7 @@ test "each place says how the typed ends would fit, and the best one mends a joi
     club = Club.with_misfits()
     before = club.board(club.ann)
     tab = club.cy.open_tab("/shows/{club.show_id}/submit")
+    tab.resize(390, 800)
     tab.click("Remove last west track")
     expect places(tab) == [
       "At the west end, before Alder: fits",
@@ -186,6 +187,7 @@ test "each place says how the typed ends would fit, and the best one mends a joi
     ]
     expect selected(tab) == "4"
     tab.click("Best place")
+    expect shown(tab, ".place-picker small") == ["Between Birch and Cedar: fits"]
     expect selected(tab) == "2" and club.board(club.ann) == before
 
     club.coordinator.send(club.locking("Birch", "Cedar"))

@@ -21,6 +21,11 @@ pub view PlacePicker(board: Board, chosen: Place, ends: Ends?, on.pick: Place) {
   live position = offered_position(board, chosen)
   live survey = survey_of(board)
 
+  fn words_for(at: Int) -> Text {
+    typed = ends else return place_words(@lineup, at)
+    "{place_words(@lineup, at)}: {fit_words(@survey.misfits_at(typed, at))}"
+  }
+
   fn pick(at: Int) {
     if @places.get(at) is some(picked) { on.pick(picked) }
   }
@@ -35,8 +40,7 @@ pub view PlacePicker(board: Board, chosen: Place, ends: Ends?, on.pick: Place) {
         }
         for at, each_place in @places key at {
           if lock_at(board, each_place) is not none { continue }
-          fit = ends.map(typed => ": {fit_words(@survey.misfits_at(typed, at))}") else ""
-          <option value={at}>"{place_words(@lineup, at)}{fit}"</option>
+          <option value={at}>{words_for(at)}</option>
         }
       </select>
     </label>
@@ -47,6 +51,8 @@ pub view PlacePicker(board: Board, chosen: Place, ends: Ends?, on.pick: Place) {
     >
       "Best place"
     </button>
+    // A phone cuts the select's own words short.
+    if @position is some(at) { <small class="muted narrow-only">{words_for(at)}</small> }
     if ends is none {
       <small class="muted">"Give valid measurements for both ends to see where they fit."</small>
     }
