@@ -27,8 +27,10 @@ pub fn add(edit lineup: Lineup, at: Place, added: Module, cause: Cause) -> Bool 
   }
 
   claim if result { outcomes.only_cancels(old lineup, lineup, cause) }
+  claim outcomes.keeps_locks(old lineup, lineup)
   claim every kept in lineup.modules { kept == added or (old lineup).module(kept.id) == kept }
   claim show_rules.keeps_places(old lineup, lineup, added.owner_id)
+  claim show_rules.follows_lock_rules(old lineup, lineup)
   claim if is_sound(old lineup) { is_sound(lineup) }
 
   position = place.all_in(lineup.modules).find(at) else return false
@@ -49,6 +51,7 @@ pub fn redesign(edit lineup: Lineup, id: Str, design: Design, cause: Cause) {
   require lineup.module(id) is not none
   claim outcomes.is_edit(old lineup, lineup, cause, id, design)
   claim outcomes.only_cancels(old lineup, lineup, cause)
+  claim outcomes.keeps_locks(old lineup, lineup)
   claim every member_id: Text { show_rules.keeps_places(old lineup, lineup, member_id) }
   claim if is_sound(old lineup) { is_sound(lineup) }
 
@@ -63,7 +66,9 @@ pub fn take_out(edit lineup: Lineup, module: Module, cause: Cause) {
   require lineup.module(module.id) == module
   claim outcomes.is_withdrawal(old lineup, lineup, cause, module.id)
   claim outcomes.only_cancels(old lineup, lineup, cause)
+  claim outcomes.keeps_locks(old lineup, lineup)
   claim show_rules.keeps_places(old lineup, lineup, module.owner_id)
+  claim show_rules.follows_lock_rules(old lineup, lineup)
   claim every kept in lineup.modules { (old lineup).module(kept.id) == kept }
   claim if is_sound(old lineup) { is_sound(lineup) }
 
@@ -91,6 +96,7 @@ pub fn reorder(edit lineup: Lineup, order: [Text], cause: Cause) -> Bool {
   }
 
   claim if result { outcomes.only_cancels(old lineup, lineup, cause) }
+  claim outcomes.keeps_locks(old lineup, lineup)
   claim every kept in lineup.modules { (old lineup).module(kept.id) == kept }
   claim if is_sound(old lineup) { is_sound(lineup) }
 

@@ -2,6 +2,7 @@
 // functions in lineup_changes.stet claim these. Which signatures each one cancels goes by positions
 // and measurements, so a slip in `subject_of` breaks its claim. Nothing here runs.
 import ../share/design { Design }
+import ../share/pair { Pair }
 import ../share/place { Place }
 import ../share/subject { Module, Slot, Step, position_of, subject_of }
 import ./lineup { Cause, Lineup }
@@ -24,6 +25,13 @@ pub spec fn only_cancels(was: Lineup, now: Lineup, cause: Cause) -> Bool {
         })
       },
     )
+  }
+}
+
+// None of them locks a joint, and a lock only goes if one of its modules does.
+pub spec fn keeps_locks(was: Lineup, now: Lineup) -> Bool {
+  every joint: Pair {
+    now.locks.has(joint) == (was.locks.has(joint) and joint.stays_in(now.modules))
   }
 }
 

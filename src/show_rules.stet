@@ -80,6 +80,13 @@ pub fn keeps_others_locks(was: Lineup, now: Lineup, member_id: Str) -> Bool {
     })
 }
 
+// All three of those, whoever makes the change.
+pub spec fn follows_lock_rules(was: Lineup, now: Lineup) -> Bool {
+  parts_no_lock(was, now)
+    and locks_change_alone(was, now)
+    and every member_id: Text { keeps_others_locks(was, now, member_id) }
+}
+
 fn owns_both(lineup: Lineup, joint: Pair, member_id: Str) -> Bool {
   lineup.module(joint.west_id)?.owner_id == member_id
     and lineup.module(joint.east_id)?.owner_id == member_id
