@@ -1,6 +1,6 @@
 # Module Sign-Off
 
-A modular railroad club's approval desk. A member submits a module for a place in a show's lineup. It passes the track inspector, the wiring inspector, and then the owners of the modules on either side, who see the two ends drawn face to face with each mismatch measured. A strip of the whole layout shows every joint and whom it's waiting on. NOTES.md has the rules.
+A modular railroad club's approval desk. A member submits a module for a place in a show's lineup. It passes the track inspector, the wiring inspector, and then the owners of the modules on either side, who see the two ends drawn face to face with each mismatch measured. A strip of the whole layout shows every joint and whom it's waiting on. The coordinator can ask for an order in which the tracks meet, a member can ask for their module's best place, and a joint that must stay can be locked. NOTES.md has the rules.
 
 ## Starting it
 
@@ -35,7 +35,9 @@ These are proved of every change that the server can save, in `State.rules`. Loa
 - Sending a module back takes a reason, and only its owner can answer that. Their reply stays until a new signature takes its place.
 - Nothing is approved while an earlier step is missing, or while it's outside the table above.
 - Only its owner submits or changes a module, and only they or a coordinator take it out. Only a coordinator changes the order of those that stay.
-- Only a coordinator adds, edits or deletes a show, and a lineup doesn't change while its show is over. A coordinator can still delete that show, or reopen it. Just when it's over is only tested.
+- Two locked modules stay side by side, in the same order, until their joint is unlocked or one is taken out.
+- Only a coordinator, or the owner of both modules, locks or unlocks a joint. That changes no module and no signature. Otherwise a lock only goes when one of its modules does.
+- Only a coordinator adds, edits or deletes a show, and a lineup and its locks don't change while its show is over. A coordinator can still delete that show, or reopen it. Just when it's over is only tested.
 
 Added up, they say what "Cleared" means after any number of changes (src/readiness.stet). A cleared module, as it's described today, is within the table above and meets both of its neighbors. Two different people inspected it, and its owner signed none of it. Each neighbor that's someone else's has agreed to it. That's proved of a show that began empty, under today's rules and tolerances. For the sample show it's only tested.
 
@@ -43,15 +45,20 @@ These are proved for every input, of the function that's named. That the server 
 
 - A module is cleared exactly when it has a current approval for its track, its wiring, and each side that has a neighbor (`Lineup.is_cleared`).
 - Editing a module cancels just the signatures that examined the part that changed, on its own sheet and on its neighbors'. So moving the west tracks cancels the track inspection and both signatures for the west joint, and all the others stand (`redesign`, in src/lineup_changes.stet).
-- A new module goes where it was asked for, if that place is still there, and cancels just the joint that it comes between (`add`).
+- A new module goes where it was asked for, if that place is still there and isn't locked, and cancels just the joint that it comes between (`add`).
 - A module that's taken out loses its signatures, and cancels just its neighbors' for their joints with it (`take_out`).
-- A new order is taken exactly when it lists each module once. It cancels no inspection, and just the joints of the modules that it parts (`reorder`).
+- A new order is taken exactly when it lists each module once and parts no locked joint. It cancels no inspection, and just the joints of the modules that it parts (`reorder`).
 - Each of those four marks what it cancels with its own kind of change, and the first three with the module's name, as they left it or as it was taken out. Putting that into words on a sheet is only tested.
+- None of the four locks a joint, or drops a lock whose modules both stay. Naming the two modules in a refusal is only tested.
+- Locking or unlocking sets just the joint that was asked for, and alters nothing if it's refused (`locks.set`).
+- The best place isn't a locked one, and no other that's unlocked rates better, or the same and is further east (`Survey.best_place`). That the rating follows NOTES.md is only tested.
 - A change to the lineup cancels each standing signature whose details it changes, and leaves every other as it was (`Lineup.set_modules`).
 - Someone counts as a signer exactly when they're the person named above, the module isn't theirs, and for an inspection, they haven't passed the other one (`is_signer`).
 - A decision is only saved for the details that its signer saw, with the verdict that they gave. It signs nothing else, and replaces no signature that they hadn't seen. One that's refused alters nothing (`signing.sign`).
 - A joint is said to fit exactly when every track has a mate within 1.0 mm, and the rails, if there are any, are level to 0.5 mm (`Joint.fits`).
 - A fault is found, and so blocks an approval, exactly when something is outside the table above (`Subject.faults`).
+
+That a suggested order has every module once, keeps every lock and rates no worse than the saved order is checked on every call (`Survey.suggestion`). The search itself isn't proved. share/ordering.tests compares it with a plain model: against every order of up to 7 modules, and against every move of a module or a run for 12, 13 and 24. Suggestions and best places are worked out in the page, which sends nothing for them. Reading the ends, approvals and locks off the board for that is only tested.
 
 An end has a rail height exactly when it has tracks. That's part of its type, which is checked whenever an end is made or read. Dropping the heights that were once saved for blank ends is only tested, on old data (src/old_data.tests).
 
@@ -61,10 +68,10 @@ A sheet shows each signer by name. That nobody is given another member's name is
 
 That only coordinators see email addresses is tested, and isn't proved. Scenes are played twice with different addresses, and nobody else's replies may differ. The compiler also refuses a lookup of an account outside src/people.stet and src/sample.stet.
 
-Everything else is only tested, including accounts and roles, the whole page, and that a valid request is accepted. src/model.tests compares the server with a plain model of the rules, on generated actions. Other tests cover where each end of a joint is drawn, screens that are out of date, forms that are reloaded, long names on a phone, data that an earlier build saved, people acting at once, lost replies, crashes, strangers, and shows that are over. test/starting_it.sh follows "Starting it" as far as a new member signing in. Run them with `stet test --scripts`, which needs Node 22.15 or later, Chromium and curl.
+Everything else is only tested, including accounts and roles, the whole page, and that a valid request is accepted. src/model.tests compares the server with a plain model of the rules, on generated actions. Other tests cover where each end of a joint is drawn, screens that are out of date, forms that are reloaded, long names on a phone, data that an earlier build saved, people acting at once, lost replies, crashes, strangers, and shows that are over. test/starting_it.sh follows "Starting it" as far as a new member signing in, and test/sixty_modules.mjs times a suggestion for a full lineup. Run them with `stet test --scripts`, which needs Node 22.15 or later, Chromium and curl.
 
 ## Reading the code
-Start at share/subject.stet, which says what each signer examines, and then read src/lineup.stet, src/lineup_changes.stet, src/signers.stet and src/state.stet. src/outcomes.stet and src/readiness.stet have only claims and their proofs. src/access.stet says who may do what. No table is private, since every member may see every row. The page starts at site/src/app.stet.
+Start at share/subject.stet, which says what each signer examines, and then read src/lineup.stet, src/lineup_changes.stet, src/signers.stet and src/state.stet. src/outcomes.stet and src/readiness.stet have only claims and their proofs. src/access.stet says who may do what. share/ordering.stet says which order is better, and share/order_search.stet looks for one. No table is private, since every member may see every row. The page starts at site/src/app.stet.
 
 The page uses Stet's look, data_table, sortable, dialog, drafts, menus, toasts and tooltips. It leaves out zoomable, since the strip wraps so that all of it can be read at once; diff_view, since a canceled signature lists a few measurements and not a document; tabs and panes, since a sheet shows its four steps together; and combobox, since a place is picked from the lineup in order.
 
