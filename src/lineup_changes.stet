@@ -8,6 +8,7 @@ import ./lineup { Cause, Lineup, have_distinct_ids }
 import ./outcomes
 import ./readiness { is_sound }
 import ./show_rules
+import ./signers { Actor }
 
 // Returns false if the modules on either side of that place are no longer next to each other, or
 // are locked together.
@@ -53,6 +54,12 @@ pub fn redesign(edit lineup: Lineup, id: Str, design: Design, cause: Cause) {
   claim outcomes.only_cancels(old lineup, lineup, cause)
   claim outcomes.keeps_locks(old lineup, lineup)
   claim every member_id: Text { show_rules.keeps_places(old lineup, lineup, member_id) }
+  claim every actor: Actor {
+    if (old lineup).module(id)?.owner_id == actor.id {
+      show_rules.only_owners_write(old lineup, lineup, actor)
+    }
+  }
+
   claim if is_sound(old lineup) { is_sound(lineup) }
 
   spec was = lineup
@@ -75,6 +82,7 @@ pub fn take_out(edit lineup: Lineup, module: Module, cause: Cause) {
   spec was = lineup
   lineup.signatures.retain((slot, _) => slot.module_id != module.id)
   lineup.set_modules(lineup.modules.filter(it => it.id != module.id), cause)
+  prove every kept in lineup.modules { was.module(kept.id) == kept }
   proof outcomes.withdrawing(was, lineup, cause, module.id)
   proof show_rules.removing_keeps_places(was, lineup, module)
   proof readiness.stays_sound(was, lineup)

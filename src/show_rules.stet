@@ -51,6 +51,9 @@ pub proof fn removing_keeps_places(was: Lineup, now: Lineup, removed: Module) {
   require identical(now.modules, was.modules.filter(module => module.id != removed.id))
   claim keeps_places(was, now, removed.owner_id)
 
+  prove every module in was.modules { (now.module(module.id) is none) == (module.id == removed.id) }
+  prove every module in now.modules { was.module(module.id) is not none }
+
   filter_all(now.modules, module => was.module(module.id) is not none)
   filter_same(
     was.modules,
