@@ -1,23 +1,23 @@
 # Notes
 
 ## Open questions
-There are none.
+**Should a module be handed to someone who has approved it, such as its inspector or its neighbor?** The ticket lets any member have it, but they'd then own a module that's cleared on their own approval, against rule 2. Canceling that approval would go against rule 4, since nothing that they examined has changed. So today that handover is refused, and says which steps are in the way. Once those have been sent back it goes through, and someone else signs them. If you'd rather a handover canceled just those approvals by itself, rule 4 needs that exception.
 
 ## Who may do what
 - **A visitor** can only sign in or reset a password. Members are invited by a coordinator.
-- **Every member** sees every show, module and signature. They submit modules, change and withdraw their own, sign for the modules next to theirs, and lock or unlock a joint between two of their own.
+- **Every member** sees every show, module and signature. They submit modules, change, hand over and withdraw their own, sign for the modules next to theirs, and lock or unlock a joint between two of their own.
 - **A track inspector** also signs for curves, track positions and rail heights. **A wiring inspector** signs for wiring.
-- **A coordinator** adds, edits and deletes shows, reorders a lineup, locks or unlocks any joint, takes any module out, manages people and loads the sample club. Only they see email addresses. They can't change anyone else's measurements, or sign as an inspector.
+- **A coordinator** adds, edits and deletes shows, reorders a lineup, locks or unlocks any joint, hands over or takes out any module, manages people and loads the sample club. Only they see email addresses. They can't change anyone else's measurements, or sign as an inspector.
 - **A sample member** has their role in the sample show alone. They can read other shows, which offer them nothing to do and never wait on them. Real members can act in the sample show.
 
 ## Rules that always hold
 1. A module is cleared exactly when all its signatures are current approvals: track, wiring, and one from the neighbor on each side that has one.
-2. Nobody signs for their own module.
+2. Nobody signs for their own module, or is handed one on which their approval stands.
 3. A signature is in the name of whoever gave it, and only the right person can give it.
 4. A signature covers only what its signer examined. It's canceled when that changes, and otherwise it stands.
    - The track inspector examines the tightest curve, and the tracks and rail height at both ends.
    - The wiring inspector examines the wiring.
-   - A neighbor examines the two ends that meet, and so a different neighbor has to sign afresh.
+   - A neighbor examines the two ends that meet, and so a different module next door has to be signed for afresh.
 5. Signing for details that have since changed is refused, and alters nothing.
 6. Approvals come in order: track, then wiring, then the two neighbors in either order.
 7. Nothing outside the club's tolerances is approved. So an end that has tracks is never approved with its rails out of tolerance.
@@ -33,6 +33,8 @@ There are none.
 17. Only a coordinator, or a member who owns both of its modules, locks or unlocks a joint.
 18. A suggested order has every module once, keeps every lock, and is never worse than the saved order.
 19. Asking for a suggested order or a best place changes nothing.
+20. Only its owner or a coordinator hands a module over.
+21. A handover changes no measurement, place, lock or signature, and no other module's owner.
 
 ## Which order is better
 The first of these that differs decides, and fewer is better. A module is never turned around or left out, and only orders that keep every lock count.
@@ -45,6 +47,7 @@ The first of these that differs decides, and fewer is better. A module is never 
 - With up to 12 modules, no order is better than the suggestion. With more, no move of one module or one run of neighbors would make it better, and the dialog says that a better order may exist.
 - If nothing better than the saved order is found, the dialog says so and shows that order. What it says of a suggestion goes once the list is dragged, or the lineup, its joints' approvals or its locks change.
 - The dialog marks each joint that wouldn't fit, and counts those that don't fit now and wouldn't afterward.
+- It marks each joint where two blank ends would meet "No train can cross". It counts those too, now and afterward, unless both counts are zero.
 - On the form for submitting, each place says whether the ends as typed would fit, or how many of its new joints wouldn't. "Best place" selects the place that gives the best order, and on a tie, the one furthest east. Both need valid ends, which may be out of tolerance, and nothing else. Typing never changes the selected place.
 
 ## Locks
@@ -55,6 +58,15 @@ The first of these that differs decides, and fewer is better. A module is never 
 - Locking and unlocking cancel nothing and clear nothing, and editing a module leaves its locks.
 - A module that's taken out takes its locks with it, and the joint that's left is unlocked.
 - Locking or unlocking two modules is refused if they're no longer neighbors, or have changed sides. Locking a joint that's already locked does nothing, and nor does unlocking one that isn't.
+
+## Handovers
+- "Hand over" is on a module's sheet, and makes another member its owner at once, in that show alone. They aren't asked. From then on they do all that an owner does, and whatever waited on the owner waits on them.
+- It lists by name everyone but the owner who can act in that show. So it leaves out those who have left, those who haven't accepted their invitation, and outside the sample show, the sample members. A request that names one of them is refused.
+- A coordinator may hand a module to themselves, and is then its owner like any other.
+- What the former owner signed for the modules next door stands, in their name. So does what a stand-in signed while one member owned both sides. Only whoever signs for that step now can send it back.
+- Having sent a module back doesn't keep anyone from being handed it. That step then waits on their reply, and someone else signs it.
+- A reply that the former owner gave stays, and still reads "The owner replied".
+- A handover is refused if the module has changed hands since it was shown, even if it has come back to the same owner. An edit or a move since then doesn't stop it.
 
 ## Other rules
 - A joint has two signatures, one for each module. Moving one of its ends cancels both.
@@ -76,11 +88,11 @@ The first of these that differs decides, and fewer is better. A module is never 
 - A module's form is kept on the member's device, even after they sign out, until they save it or press Cancel.
 - If a module arrives while a coordinator is reordering, their dialog keeps its order and puts the newcomer after its west neighbor.
 - A signature stands if its signer later loses their role or leaves.
-- A step can wait on someone who hasn't accepted their invitation. Only People shows that they can't sign in yet.
+- A step can wait on someone who hasn't accepted their invitation. Only People says that they can't sign in yet.
 - A show is over when its last day has ended in every time zone. A coordinator can still rename or delete it, or reopen it by moving its dates. New dates can't end on a day that has passed.
 - A lineup holds up to 60 modules, and an end up to 4 tracks, at least 30 mm apart. Two modules in a show can't share a name.
 - Members choose their own names. All that they've signed or canceled shows the new name, even in past shows.
 - Names that differ only in case, spacing or invisible characters count as the same. A first coordinator or a sample member whose name is taken gets a number after it.
 - The sample show arrives with its members' modules and signatures already in it, which is the one exception to rules 3, 9 and 12.
-- What sample members did in other shows before rule 14 stays, and a coordinator can take their modules out. Until then, a step that needs such a module's owner waits on "an owner who has left".
+- What sample members did in other shows before rule 14 stays, and a coordinator can hand their modules over or take them out. Until then, a step that needs such a module's owner waits on "an owner who has left".
 - A sample member who's made a coordinator can't add a show, but can still manage people.
