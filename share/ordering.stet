@@ -29,7 +29,7 @@ fn Survey.joint(self, west: Int, east: Int) -> Joint {
   Joint { west: @modules[west].east, east: @modules[east].west }
 }
 
-fn is_dead_end(joint: Joint) -> Bool {
+pub fn is_dead_end(joint: Joint) -> Bool {
   joint.west.tracks.is_empty() and joint.east.tracks.is_empty()
 }
 

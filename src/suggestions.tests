@@ -4,14 +4,16 @@ import test_tabs { BrowserTab, css }
 import server/scenarios { becomes_true }
 import ../share/design { End, Millimeters }
 import ./boards { shown }
-import ./club { Club, blank_end }
+import ./club { Club, blank_end, single_end }
 import ./main { play }
+import ./sample { with_sample }
 import ./shows { drag_east, reorder_dialog }
 
 with scenarios
 
 const found_better = "This order is better than the saved one, and isn't saved yet."
 const found_nothing = "Nothing better was found, so this is the saved order."
+const cut_off = "No train can cross"
 const may_be_better = "With more than 12 modules, a better order may exist."
 
 fn suggesting(club: Club) -> BrowserTab {
@@ -97,6 +99,8 @@ test "a suggestion moves two blank ends apart, though that cancels their joint" 
     tab = suggesting(club)
     expect listed(tab) == ["West Yard", "Birch", "Alder", "East Yard"]
     expect tab.is_visible("Joints that don't fit: 0 now, and 0 afterward.")
+    expect tab.is_visible("Joints that no train can cross: 1 now, and 0 afterward.")
+    expect not tab.has_text(css("dialog"), "No train can cross")
     expect shown(tab, ".consequences li")
       == ["East Yard: east joint, by Tess", "West Yard: west joint, by Tess"]
 
@@ -108,6 +112,42 @@ test "a suggestion moves two blank ends apart, though that cancels their joint" 
       "approved approved approved",
     ]
     expect club.sheet("West Yard").is_cleared and club.sheet("East Yard").is_cleared
+  })
+}
+
+test "the dialog marks and counts the joints that no train can cross, if there are any"
+    with test_tabs {
+  play(() => {
+    club = Club.with_no_modules()
+    club.submit(club.ann, "West Yard", west: blank_end)
+    club.submit(club.bo, "Fir", east: single_end)
+    club.submit(club.cy, "East Yard", east: blank_end)
+    tab = reorder_dialog(club)
+    expect not tab.has_text(css("dialog"), "cross")
+
+    tab.click("Suggest an order")
+    expect shown(tab, ".order-row") == ["East Yard {cut_off}", "West Yard", "Fir"]
+    expect tab.is_visible("Joints that don't fit: 1 now, and 0 afterward.")
+    expect tab.is_visible("Joints that no train can cross: 0 now, and 1 afterward.")
+
+    // A blank end against tracks is only a joint that doesn't fit.
+    drag_east(tab, 2, 1)
+    expect listed(tab) == ["East Yard", "Fir", "West Yard"]
+    expect tab.is_visible("Joints that don't fit: 1 now, and 2 afterward.")
+    expect not tab.has_text(css("dialog"), "cross")
+  })
+}
+
+test "the sample's suggestion says where it cuts the railroad in two" with test_tabs {
+  play(() => {
+    tab = with_sample().open_tab("/shows/sample")
+    tab.click("Manage")
+    tab.click("Reorder the lineup")
+    tab.click("Suggest an order")
+    rows = shown(tab, ".order-row")
+    at = rows.find("Summit Loop {cut_off}") else panic("it isn't marked")
+    expect rows[at + 1] == "Harbor Terminal" and rows.count(it => it.contains(cut_off)) == 1
+    expect tab.is_visible("Joints that no train can cross: 0 now, and 1 afterward.")
   })
 }
 

@@ -3,7 +3,7 @@ import calls
 import extra/sortable { Sortable }
 import widgets/dialog
 import ../../share/joint { Joint }
-import ../../share/ordering { Survey, max_exact }
+import ../../share/ordering { Survey, is_dead_end, max_exact }
 import ../../share/subject { Module, joint_between, position_of }
 import ../../src/boards { Board }
 import ../../src/shows
@@ -34,6 +34,10 @@ fn count_misfits(modules: [Module]) -> Int {
   modules.count(module => joint_east_of(modules, module.id)?.fits() == false)
 }
 
+fn count_dead_ends(modules: [Module]) -> Int {
+  modules.count(module => joint_east_of(modules, module.id) is some(joint) and is_dead_end(joint))
+}
+
 // What the dialog said of a suggestion only holds while all of this is the same.
 data Suggested { survey: Survey, saved: List<Text>, order: List<Text> }
 
@@ -58,6 +62,8 @@ pub view ReorderDialog(board: Board, on.close) {
   live order = @proposed.map(module => module.id)
   live as_shown = Suggested { survey: survey_of(board), saved: @saved, order: @order }
   var suggested: Suggested? = none
+  live dead_ends_now = count_dead_ends(@lineup)
+  live dead_ends_afterward = count_dead_ends(@proposed)
 
   fn suggest() {
     @dragged = survey_of(board).suggestion().map(at => @saved[at])
@@ -80,6 +86,11 @@ pub view ReorderDialog(board: Board, on.close) {
         <p>
           "Joints that don't fit: {count_misfits(@lineup)} now, and {count_misfits(@proposed)} afterward."
         </p>
+        if @dead_ends_now > 0 or @dead_ends_afterward > 0 {
+          <p>
+            "Joints that no train can cross: {@dead_ends_now} now, and {@dead_ends_afterward} afterward."
+          </p>
+        }
       </div>
       <Sortable
         items={@proposed}
@@ -111,8 +122,12 @@ view OrderRow(board: Board, proposed: List<Module>, module: Module) {
 
   <div class="order-row">
     <div>{module.design.name}</div>
-    if joint_east_of(proposed, module.id) is some(joint) and not joint.fits() {
-      <small class="misfit">"Doesn't fit the next module. {fit_words(joint)}"</small>
+    if joint_east_of(proposed, module.id) is some(joint) {
+      if not joint.fits() {
+        <small class="misfit">"Doesn't fit the next module. {fit_words(joint)}"</small>
+      } else if is_dead_end(joint) {
+        <small class="warning">"No train can cross"</small>
+      }
     }
     if board.sheets.first_where(it => it.module.id == @partner_id) is some(partner) {
       <small><LockMark words="Locked to {partner.module.design.name}"/></small>
