@@ -3,7 +3,8 @@ import ./design { Design, End, Radius, Wiring }
 import ./joint { Joint }
 import ./standard
 
-pub data Module { key id: Text, owner_id: Text, design: Design }
+// `handovers` is how many times it has changed hands.
+pub data Module { key id: Text, owner_id: Text, design: Design, handovers: Size = 0 }
 
 // A step can be approved once all those of an earlier stage have been.
 pub table Step | title: Str          | stage: Int {

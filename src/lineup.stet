@@ -140,8 +140,15 @@ pub fn Lineup.lock_parted_by(self, proposed: [Module]) -> Pair? {
   pair.all_in(@modules).first_where(joint => @locks.has(joint) and not joint.meets_in(proposed))
 }
 
-// Every change to the modules goes through here, whether one is added, edited, moved or taken out.
-// It can't part a locked joint, and a lock goes when one of its modules does.
+// Nobody examines who owns a module, so this cancels nothing.
+pub fn Lineup.hand_over(edit self, id: Str, owner_id: Str) {
+  at = position_of(@modules, id) else panic("it's in the lineup")
+  @modules[at].owner_id = owner_id
+  @modules[at].handovers += 1
+}
+
+// Every other change to the modules goes through here, whether one is added, edited, moved or taken
+// out. It can't part a locked joint, and a lock goes when one of its modules does.
 pub fn Lineup.set_modules(edit self, modules: List<Module>, cause: Cause) {
   proved require have_distinct_ids(modules)
   proved require every lock in @locks {

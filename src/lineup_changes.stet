@@ -1,6 +1,6 @@
-// The four things that can happen to a lineup's modules. The mutations decide who may do each one,
-// and outcomes.stet says what it cancels. Each takes the cause to give those signatures, which has
-// to say what it does.
+// The four changes to a lineup's modules that can cancel a signature. The mutations decide who may
+// make each one, and outcomes.stet says what it cancels. Each takes the cause to give those
+// signatures, which has to say what it does.
 import ../share/design { Design }
 import ../share/place { Place }
 import ../share/subject { Module }

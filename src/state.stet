@@ -87,6 +87,27 @@ pub State is saved_state.Stored {
     kept_owners = tx.keeps_rule("only its owner submits or changes a module", by_owners)
     proved require kept_owners
 
+    by_givers = is_coordinator
+      or all_lineups(
+        before,
+        after,
+        (was, now) => show_rules.keeps_others_owners(was, now, actor.id),
+      )
+    kept_givers = tx.keeps_rule("only its owner or a coordinator hands a module over", by_givers)
+    proved require kept_givers
+
+    just_owner = all_lineups(before, after, show_rules.hands_over_alone)
+    kept_rest = tx.keeps_rule("a handover changes nothing else", just_owner)
+    proved require kept_rest
+
+    to_others = all_lineups(before, after, show_rules.hands_to_no_approver)
+    kept_takers = tx.keeps_rule("nobody is handed a module that they've approved", to_others)
+    proved require kept_takers
+
+    counted = all_lineups(before, after, show_rules.counts_handovers)
+    kept_count = tx.keeps_rule("a module counts its handovers", counted)
+    proved require kept_count
+
     arranged = is_coordinator
       or all_lineups(before, after, (was, now) => show_rules.keeps_places(was, now, actor.id))
     kept_places =

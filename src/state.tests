@@ -128,8 +128,49 @@ test "only its owner submits or changes a module" {
   rule = "only its owner submits or changes a module"
   expect tampering_breaks("bo", :member, it => it[1].design.length = 900) is none
   expect tampering_breaks("di", :coordinator, it => it[1].design.length = 900) == rule
-  expect tampering_breaks(each("bo", "di"), :member, it => it[1].owner_id = "di") == rule
   expect tampering_breaks("bo", :member, it => it.push(plain_module("di"))) == rule
+  expect breaks(each("bo", "di"), each(Role.all), it => {
+    it.hand_over("bo", "di")
+    tamper(edit it, modules => modules[1].design.length = 900)
+  }) == rule
+}
+
+test "only its owner or a coordinator hands a module over" {
+  rule = "only its owner or a coordinator hands a module over"
+  (who, role) = (each("ann", "bo", "di"), each(Role.all))
+  expect breaks(who, role, it => it.hand_over("bo", "di"))
+    == if who == "bo" or role is :coordinator { none } else { some(Text(rule)) }
+}
+
+test "a handover changes no place, lock, signature or other module" {
+  expect breaks("di", :coordinator, it => {
+    it.hand_over("bo", "di")
+    match each("place", "lock", "signature", "owner") {
+      "place" => tamper(edit it, modules => modules.swap(1, 2))
+      "lock" => it.set_lock(Pair { west_id: "ann", east_id: "bo" }, true)
+      "signature" => approve(edit it, "ann", :east, "di")
+      else => it.hand_over("cy", "di")
+    }
+  }) == "a handover changes nothing else"
+}
+
+test "nobody is handed a module that they've approved" {
+  expect breaks("ann", :member, it => it.hand_over("ann", each("tess", "walt")))
+    == "nobody is handed a module that they've approved"
+
+  // Ann's approval of Bo's module was canceled, and Tess sent Cy's back.
+  expect breaks("bo", :member, it => it.hand_over("bo", "ann")) is none
+  expect breaks("cy", :member, it => it.hand_over("cy", "tess")) is none
+}
+
+test "a module counts its handovers" {
+  rule = "a module counts its handovers"
+  expect tampering_breaks("bo", :member, it => it[1].owner_id = "di") == rule
+  expect tampering_breaks("bo", :member, it => it[1].handovers = 1) == rule
+  expect tampering_breaks("di", :member, it => it.push(Module {
+    ..plain_module("di"),
+    handovers: 1,
+  })) == rule
 }
 
 test "only a coordinator moves modules, or takes out another's" {
