@@ -3,9 +3,11 @@
 // server would allow.
 import calls
 import server/backend { Tx, User }
+import server/members { Members }
 import ../share/pair { Pair }
 import ../share/subject { Module, Slot }
 import ./lineup { Cause, Lineup, LineupChange, Verdict }
+import ./people
 import ./roles
 import ./sample { is_sample_member }
 import ./show { Show, sample_show_id }
@@ -66,7 +68,7 @@ pub fn module(within: Show, id: Str) -> Module {
   within.lineup.module(id) else fail calls.not_found("That module is no longer in the lineup.")
 }
 
-pub type ModuleAction = change | withdraw
+pub type ModuleAction = change | withdraw | hand_over
 
 pub fn module_refusal(who: Actor, target: Module, action: ModuleAction) -> Str? {
   module_rules(action, is_owner: target.owner_id == who.id, role: who.role)
@@ -74,16 +76,24 @@ pub fn module_refusal(who: Actor, target: Module, action: ModuleAction) -> Str? 
 
 // The first row that matches wins.
 table module_rules(action: ModuleAction, is_owner: Bool, role: roles.Role) -> Str? {
-  _         | true | _            => none
-  :withdraw | _    | :coordinator => none
-  :withdraw | _    | _            => "Only its owner or a coordinator can take a module out."
-  :change   | _    | _            => "Only the module's owner can do that."
+  _                       | true | _            => none
+  :withdraw or :hand_over | _    | :coordinator => none
+  :hand_over              | _    | _            => "Only its owner or a coordinator can hand a module over."
+  :withdraw               | _    | _            => "Only its owner or a coordinator can take a module out."
+  :change                 | _    | _            => "Only the module's owner can do that."
 }
 
 pub fn module_for(within: Show, who: Actor, id: Str, action: ModuleAction) -> Module {
   found = module(within, id)
   if module_refusal(who, found, action) is some(reason) { fail calls.forbidden(reason) }
   found
+}
+
+// A module only goes to someone who can act for it. An invitation may yet be withdrawn.
+pub fn recipient_refusal(everyone: Members, id: Str, show_id: Str) -> Text? {
+  recipient = people.active_member(everyone, id)
+    else return "They've left the club, or haven't joined it yet."
+  show_refusal(recipient, show_id).map(reason => Text(reason))
 }
 
 // Whoever may lock a joint may also unlock it.

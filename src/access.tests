@@ -9,6 +9,7 @@ import ./main { play }
 import ./people { invited }
 import ./reset
 import ./modules
+import ./handovers
 
 // All the members work on the same shows, so everything is shared among them. This finds each
 // export by itself, and fails if a visitor, someone who has left or a lower role can use one that
@@ -38,6 +39,7 @@ test "only a coordinator can tell what a member's email address is" with scenari
 const lineup_mutations: [Str] = [
   "POST /_calls/modules/submit", "POST /_calls/modules/change", "POST /_calls/modules/withdraw",
   "POST /_calls/signing/sign", "POST /_calls/signing/ask_again", "POST /_calls/locks/set",
+  "POST /_calls/handovers/hand_over",
 ]
 
 // The test above tries these, which would take minutes after a scene as long as the next one.
@@ -107,6 +109,12 @@ fn deal_with_di(club: Club, di: TestClient) {
   club.change(cy, "Elm", it => it.west.rail_height = 8.2)
   expect cy.send(Server.modules.withdraw(show_id, Seen.of(club.sheet("Dogwood").module))) fails _
   cy.send(Server.modules.withdraw(show_id, Seen.of(club.sheet("Elm").module)))
+
+  listing = Server.handovers.recipients(show_id, club.id("Fir"))
+  for outsider in [cy, club.tess] { expect outsider.send(listing).any(it => it.name == "Di") }
+  di.send(club.deciding("Cedar", :track))
+  expect cy.send(club.handing("Cedar", "Di")) fails _
+  cy.send(club.handing("Fir", "Di"))
 }
 
 // These list what may be used after `except`, so that a route that's added later is refused too.

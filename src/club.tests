@@ -8,6 +8,7 @@ import ../share/standard { usual_design }
 import ../share/subject { Step }
 import ./account { signed_in }
 import ./boards { Board, Sheet }
+import ./handovers { ownership_of }
 import ./lines { Line }
 import ./lineup { Verdict }
 import ./locks
@@ -103,6 +104,13 @@ pub fn Club.reordering(self, names: [Str]) -> ExportCall<()> {
 
 pub fn Club.locking(self, west: Str, east: Str, is_locked: Bool = true) -> ExportCall<()> {
   Server.locks.set(@show_id, Seen.of(Pair { west_id: @id(west), east_id: @id(east) }), is_locked)
+}
+
+// A handover of the module as it is now to the member with that name, which can be sent later.
+pub fn Club.handing(self, name: Str, recipient: Str) -> ExportCall<()> {
+  person = @coordinator.send(Server.people.list()).first_where(it => it.name == recipient)
+    else panic("they aren't listed")
+  Server.handovers.hand_over(@show_id, Seen.of(ownership_of(@sheet(name).module)), person.id)
 }
 
 // Each locked joint, as in "Alder-Birch".

@@ -111,6 +111,10 @@ pub spec fn Lineup.is_approved_by(self, module_id: Str, step: Step, member_id: S
     and @signatures.get(Slot { module_id, step })?.signer_id == member_id
 }
 
+pub fn Lineup.steps_approved_by(self, module_id: Str, member_id: Str) -> List<Step> {
+  Step.all.filter(step => @approver_id(Slot { module_id, step }) == member_id)
+}
+
 // The first of the module's earlier steps that hasn't been approved.
 pub fn Lineup.held_by(self, slot: Slot) -> Step? {
   claim result

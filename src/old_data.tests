@@ -105,6 +105,7 @@ test "whatever their role, a sample member is refused each change to a real show
     var replies: List<Reply> = [
       gus.post_call(Server.modules.submit(id, club.east_end(), usual_design("Hazel"))),
       gus.post_call(club.asking_again("Gum", :track, "It's spiked down.")),
+      gus.post_call(club.handing("Gum", "Bo")),
       gus.post_call(club.locking("Aspen", "Gum")),
       gus.post_call(club.locking("Aspen", "Gum", is_locked: false)),
     ]
@@ -178,6 +179,14 @@ test "a coordinator can take a sample member's module out of a real show" {
   play_old("Fall Meet", club => {
     club.coordinator.send(Server.modules.withdraw(club.show_id, Seen.of(club.sheet("Gum").module)))
     expect club.order() == ["Aspen"] and club.sheet("Aspen").is_cleared
+  })
+}
+
+test "a coordinator can hand a sample member's module to a real one, who then answers for it" {
+  play_old("Fall Meet", club => {
+    club.coordinator.send(club.handing("Gum", "Bo"))
+    expect club.line("Gum", :track).waiting_on == ["Bo"]
+    expect club.line("Aspen", :east).waiting_on == ["Bo"]
   })
 }
 

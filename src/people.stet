@@ -5,7 +5,7 @@
 // read what's private to them. People choose their own passwords, by a link that's mailed to them.
 import fields
 import server/backend { After, Staff, Tx }
-import server/members
+import server/members { Member, Members }
 import server/password_reset
 import ./account_mail
 import ./roles { Role }
@@ -26,12 +26,17 @@ pub fn add_first_coordinator() {
 
 // Everyone who hasn't been disabled, and so could be asked to sign.
 pub fn roster() -> List<Actor> {
-  enabled = database.members().list().items.filter(member => not member.disabled)
-  enabled.map(member => Actor {
-    id: member.id,
-    role: roles.with_rank(member.role),
-    is_sample: is_sample_account(member),
-  })
+  database.members().list().items.filter(member => not member.disabled).map(actor_of)
+}
+
+// This is none unless they have an account that they can sign in to.
+pub fn active_member(everyone: Members, id: Str) -> Actor? {
+  member = try everyone.get(id)
+  if member.disabled or member.invited { none } else { actor_of(member) }
+}
+
+fn actor_of(member: Member) -> Actor {
+  Actor { id: member.id, role: roles.with_rank(member.role), is_sample: is_sample_account(member) }
 }
 
 pub data Person {

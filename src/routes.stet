@@ -4,6 +4,7 @@ import server/http
 import ./account
 import ./account_mail
 import ./boards
+import ./handovers
 import ./locks
 import ./modules
 import ./people
@@ -24,6 +25,7 @@ pub fn config() -> http.Config {
 pub fn add(edit router: backend.Router) {
   account.add_routes(edit router)
   boards.add_routes(edit router)
+  handovers.add_routes(edit router)
   locks.add_routes(edit router)
   modules.add_routes(edit router)
   people.add_routes(edit router)
