@@ -66,7 +66,7 @@ The first of these that differs decides, and fewer is better. A module is never 
 - What the former owner signed for the modules next door stands, in their name. So does what a stand-in signed while one member owned both sides. Only whoever signs for that step now can send it back.
 - Having sent a module back doesn't keep anyone from being handed it. That step then waits on their reply, and someone else signs it.
 - A reply that the former owner gave stays, and still reads "The owner replied".
-- A handover is refused if the module has changed hands since it was shown, even if it has come back to the same owner. An edit or a move since then doesn't stop it.
+- A handover is refused if the module has changed hands since it was shown, even if it has come back to the same owner. That dialog then has to be opened again. An edit or a move since then doesn't stop it.
 
 ## Other rules
 - A joint has two signatures, one for each module. Moving one of its ends cancels both.

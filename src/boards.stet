@@ -4,6 +4,7 @@ import server/http { Request }
 import ../share/pair { Pair }
 import ../share/subject { Module, slots_of }
 import ./access
+import ./handovers { Ownership, ownership_of }
 import ./lines { Line }
 import ./people
 import ./show { Show, ShowDetails }
@@ -13,10 +14,12 @@ import ./state { database, State }
 pub data Sheet {
   module: Module,
   owner: Text,
+  ownership: Ownership,
   is_mine: Bool,
   is_cleared: Bool,
   lines: List<Line>,
   may_change: Bool,
+  may_hand_over: Bool,
   may_withdraw: Bool,
 }
 
@@ -59,10 +62,12 @@ fn board(db: State, viewer: Actor, roster: [Actor], now: Moment, id: Str, show: 
   sheets = show.lineup.modules.map(module => Sheet {
     module,
     owner: db.name_of(module.owner_id),
+    ownership: ownership_of(module),
     is_mine: module.owner_id == viewer.id,
     is_cleared: show.lineup.is_cleared(module.id),
     lines: slots_of(module.id).filter_map(slot => lines.line(db, context, slot)),
     may_change: may_act and access.module_refusal(viewer, module, :change) is none,
+    may_hand_over: may_act and access.module_refusal(viewer, module, :hand_over) is none,
     may_withdraw: may_act and access.module_refusal(viewer, module, :withdraw) is none,
   })
 

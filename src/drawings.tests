@@ -206,9 +206,16 @@ test "no name cuts a heading off, or makes a screen scroll sideways on a phone" 
       expect_fits_a_phone(tab)
     }
 
-    tab.visit(sheet)
-    tab.click("Take out")
-    expect_fits_a_phone(tab)
+    for (address, button) in [
+      (sheet, "Take out"),
+      (sheet, "Hand over"),
+      (club.address("Alder"), "Hand over"),
+    ] {
+      tab.visit(address)
+      tab.click(button)
+      expect_fits_a_phone(tab)
+    }
+
     for item in ["Reorder the lineup", "Delete the show"] {
       tab.visit(show)
       tab.click("Manage")

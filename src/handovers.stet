@@ -41,7 +41,7 @@ export mutation hand_over(
   module = access.module_for(show, access.actor(tx), seen.value.module_id, :hand_over)
   seen.check_unchanged(
     ownership_of(module),
-    message: "This module has changed hands since you looked, so nothing was saved.",
+    message: "This module has changed hands since you looked, so nothing was saved. Cancel, and check who owns it.",
   )
 
   if recipient_id == module.owner_id { fail calls.invalid("They already own this module.") }

@@ -1,6 +1,8 @@
 import tasks
-import server/scenarios { TestClient, kill, start, wait }
+import test_tabs { BrowserTab, css }
+import server/scenarios { TestClient, becomes_true, kill, start, wait }
 import ../share/subject { Step }
+import ./boards { shown }
 import ./club { Club }
 import ./main { play }
 import ./people { id_of, invited }
@@ -30,7 +32,7 @@ fn refusal(club: Club, member: TestClient, call: calls.ExportCall<()>) -> Text {
 }
 
 const not_theirs = "Only its owner or a coordinator can hand a module over."
-const changed_hands = "This module has changed hands since you looked, so nothing was saved."
+const changed_hands = "This module has changed hands since you looked, so nothing was saved. Cancel, and check who owns it."
 const not_in_club = "They've left the club, or haven't joined it yet."
 
 test "a module that's handed over keeps its place, its lock and its signatures, even after a restart" {
@@ -270,5 +272,136 @@ test "of an approval and a handover to its signer at once, just one goes through
     })
 
     expect (club.line("Birch", :track).status is :approved) != (club.sheet("Birch").owner == "Tess")
+  })
+}
+
+// ## Through the page
+
+// Leaves the dialog open.
+fn choosing(club: Club, member: TestClient, name: Str, recipient: Str) -> BrowserTab {
+  tab = member.open_tab(club.address(name))
+  tab.click("Hand over")
+  tab.type("New owner", recipient)
+  tab
+}
+
+fn buttons(tab: BrowserTab) -> List<Text> { shown(tab, "main > header > :is(.button, button)") }
+
+test "an owner hands a module over, and every screen shows its new owner" with test_tabs {
+  play(() => {
+    (club, di, _) = club_and_buyers()
+    club.clear_all()
+    club.coordinator.send(club.locking("Alder", "Birch"))
+    bo = choosing(club, club.bo, "Birch", "Di")
+    expect shown(bo, "option")
+      == ["Choose a member", "Ann", "Coordinator", "Cy", "Di", "Ed", "Tess", "Walt"]
+    bo.set_network(each(:ok, :lost_reply(1)))
+    bo.click("Hand it over")
+    expect becomes_true(45s, () => bo.is_visible("Di now owns Birch."))
+    expect shown(bo, "hgroup p") == ["Di · 1200 mm long · No. 2 in Spring Meet"]
+    expect buttons(bo).is_empty() and bo.count(css("dialog")) == 0
+
+    tab = di.open_tab(club.address("Birch"))
+    expect buttons(tab) == ["Edit module", "Hand over", "Take out"]
+    tab.visit("/shows/{club.show_id}")
+    expect shown(tab, ".tile.is-approved > small") == ["Ann", "Di", "Cy"]
+    expect shown(tab, ".joint-tag") == ["Agreed Locked", "Agreed"]
+    expect shown(tab, "tbody td")[5..9] == ["2", "Birch", "Di", "Cleared"]
+    for (name, step) in [("Alder", "east"), ("Cedar", "west")] {
+      tab.visit(club.address(name))
+      expect shown(tab, "#step-{step}.is-approved cite") == ["Bo"]
+    }
+  })
+}
+
+test "nothing is handed over until a member is chosen and that's confirmed" with test_tabs {
+  play(() => {
+    club = Club()
+    tab = choosing(club, club.bo, "Birch", "Cy")
+    tab.click("Cancel")
+    tab.click("Hand over")
+    tab.click("Hand it over")
+    expect owners(club) == ["Ann", "Bo", "Cy"] and tab.is_visible("Hand it over")
+  })
+}
+
+test "the former owner's screens are refused, and the work moves to the new owner's desk"
+    with test_tabs {
+  play(() => {
+    (club, di, _) = club_and_buyers()
+    for name in club.order() { club.inspect(name) }
+    club.cy.send(club.deciding("Birch", :east, :sent_back, "The end plate is warped."))
+    (form, sheet) =
+      (club.bo.open_tab("{club.address("Birch")}/edit"), club.bo.open_tab(club.address("Alder")))
+    form.type("Length (mm)", "900")
+    for (tab, button) in [(form, "Save changes"), (sheet, "Approve east joint")] {
+      tab.set_network(:late_request(2s))
+      tab.click(button)
+    }
+
+    club.bo.send(club.handing("Birch", "Di"))
+    wait(10s)
+    expect form.has_text(css("main"), "Only its owner can edit a module")
+    expect sheet.has_text(css("body"), "Only the owner of the module to the east")
+    expect club.sheet("Birch").module.design.length == 1200
+      and club.line("Alder", :east).signature is none
+    expect club.bo.open_tab("/").is_visible("Nothing is waiting on you.")
+
+    desk = di.open_tab("/")
+    expect shown(desk, ".turns li") == [
+      "Alder Sign the east joint for Ann",
+      "Birch Sent back at its east joint",
+      "Cedar Sign the west joint for Cy",
+    ]
+    desk.visit(club.address("Birch"))
+    expect desk.is_visible("The end plate is warped.")
+    desk.type("Reply about the east joint", "I've planed it.")
+    desk.click("Ask for another look")
+    expect shown(desk, "#step-east .waiting") == ["Waiting on Cy."]
+  })
+}
+
+test "a dialog that was opened before another handover is refused, and says why" with test_tabs {
+  (presses_after, is_owner_first) = (each(0, 1, 2), each(true, false))
+  play(() => {
+    (club, _, _) = club_and_buyers()
+    (first, second) = if is_owner_first {
+      (club.bo, club.coordinator)
+    } else {
+      (club.coordinator, club.bo)
+    }
+
+    (winner, loser) = (choosing(club, first, "Birch", "Di"), choosing(club, second, "Birch", "Ed"))
+    if presses_after == 0 {
+      loser.set_network(:late_request(2s))
+      loser.click("Hand it over")
+    }
+
+    winner.click("Hand it over")
+    wait(10s)
+    for _ in 0..presses_after { loser.click("Hand it over") }
+    expect owners(club) == ["Ann", "Di", "Cy"] and loser.has_text(css("dialog"), "Di owns it now.")
+    expect loser.has_text(css("dialog"), if is_owner_first { changed_hands } else { not_theirs })
+  })
+}
+
+test "the dialog says why an approver can't have the module" with test_tabs {
+  play(() => {
+    club = Club()
+    club.clear_all()
+    tab = choosing(club, club.bo, "Birch", "Ann")
+    tab.click("Hand it over")
+    expect tab.has_text(css("dialog"), "Ann has approved this one's west joint.")
+    expect owners(club) == ["Ann", "Bo", "Cy"]
+  })
+}
+
+test "a show that's over offers no handover" with test_tabs {
+  play(() => {
+    club = Club()
+    wait(76h)
+    for member in [club.bo, club.coordinator] {
+      expect buttons(member.open_tab(club.address("Birch"))).is_empty()
+    }
   })
 }

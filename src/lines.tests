@@ -187,9 +187,10 @@ test "a sheet offers each member just what they may do" with test_tabs {
     club.change(club.bo, "Birch", it => it.west.tracks = [100, 153])
     club.inspect("Birch")
     offered = "main > header .button, main button"
-    expect shown(club.bo.open_tab(club.address("Birch")), offered) == ["Edit module", "Take out"]
+    expect shown(club.bo.open_tab(club.address("Birch")), offered)
+      == ["Edit module", "Hand over", "Take out"]
     expect shown(club.coordinator.open_tab(club.address("Birch")), offered)
-      == ["Take out", "Lock west joint", "Lock east joint"]
+      == ["Hand over", "Take out", "Lock west joint", "Lock east joint"]
     expect shown(club.cy.open_tab(club.address("Birch")), offered)
       == ["Approve east joint", "Send back"]
 

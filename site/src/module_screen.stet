@@ -4,6 +4,7 @@ import router
 import widgets/dialog
 import ../../src/boards { Board, Sheet }
 import ../../src/modules
+import ./handover_dialog { HandOverButton }
 import ./layout { MemberLayout }
 import ./line_card { LineCard }
 import ./progress { ModuleBadge }
@@ -26,6 +27,7 @@ view ModuleScreen(show_id: Text, id: Text) at "/shows/{show_id}/modules/{id}" in
         if sheet.may_change {
           <a class="button" href="/shows/{show_id}/modules/{id}/edit">"Edit module"</a>
         }
+        <HandOverButton show_id={show_id} sheet={sheet}/>
         if sheet.may_withdraw { <WithdrawButton show_id={show_id} sheet={sheet}/> }
       </header>
       <div class="pairs">
