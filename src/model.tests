@@ -137,6 +137,14 @@ fn Model.may_sign(self, who: Person, at: Int, step: Step, verdict: Verdict) -> B
   }
 }
 
+fn Model.may_hand_over(self, who: Person, at: Int) -> Bool {
+  who == @entries[at].owner or @roles[Int(who)] is :coordinator
+}
+
+fn Model.may_receive(self, who: Person, at: Int) -> Bool {
+  who != @entries[at].owner and Step.all.all(step => @approver(at, step) != who)
+}
+
 fn Model.status(self, at: Int, step: Step) -> Str {
   if @mark(at, step) is some(mark) {
     mark.verdict.name
@@ -208,6 +216,7 @@ type Action =
   | change(module: Pick, change: Change, stranger: Person?)
   | submit(owner: Person, place: Pick)
   | withdraw(module: Pick, stranger: Person?)
+  | hand_over(module: Pick, recipient: Person, stranger: Person?)
   | swap(first: Pick, second: Pick, stranger: Person?)
   | lock(joint: Pick, is_locked: Bool, stranger: Person?)
   | appoint(who: Person, role: Role)
@@ -317,6 +326,14 @@ fn take_action(club: Club, edit model: Model, action: Action, new_name: Str) {
 
       model.cancel_what_changed(who, :taken_out(entry.design.name))
     }
+    :hand_over(module, recipient, stranger) if size > 0 => {
+      at = module % size
+      who = stranger else model.entries[at].owner
+      is_allowed = model.may_hand_over(who, at) and model.may_receive(recipient, at)
+      call = club.handing(model.entries[at].design.name, recipient.title)
+      expect goes_through(() => client(club, who).send(call)) == is_allowed
+      if is_allowed { model.entries[at].owner = recipient }
+    }
     :swap(first, second, stranger) if size > 0 => {
       var order = copy ids, entries = copy model.entries
       order.swap(first % size, second % size)
@@ -360,6 +377,7 @@ fn compare(club: Club, model: Model, viewer: Person) {
     expect sheet.is_cleared == model.steps(at).all(step => model.approver(at, step) is not none)
     expect sheet.is_mine == (viewer == owner) and sheet.may_change == (viewer == owner)
     expect sheet.may_withdraw == (viewer == owner or model.roles[Int(viewer)] is :coordinator)
+    expect sheet.may_hand_over == model.may_hand_over(viewer, at)
     expect sheet.lines.map(it => it.step) == model.steps(at)
     for line in sheet.lines {
       (step, verdict) = (line.step, model.mark(at, line.step)?.verdict)
