@@ -5,6 +5,7 @@ import server/backend { Tx, User }
 import server/http { Request }
 import ../share/subject { Module }
 import ./access
+import ./lineup_changes
 import ./people
 import ./state { database, State }
 
@@ -37,6 +38,23 @@ export mutation hand_over(
   seen: Seen<Ownership>,
   recipient_id: Text,
 ) {
+  // It goes to the member who was chosen, and only if it hasn't changed hands since it was shown.
+  claim if succeeds {
+    (old db).shows.row(show_id)?.lineup.module(seen.value.module_id)?.handovers
+        == seen.value.handovers
+      and db.shows.row(show_id)?.lineup.module(seen.value.module_id)?.owner_id == recipient_id
+  }
+
+  // The club has nothing to sign again.
+  claim if succeeds {
+    (old db).shows.row(show_id) is some(was)
+      and db.shows.row(show_id) is some(now)
+      and every id: Text { now.lineup.is_cleared(id) == was.lineup.is_cleared(id) }
+  }
+
+  claim every id: Text { id == show_id or db.shows.row(id) == (old db).shows.row(id) }
+  claim if fails { identical(db, old db) }
+
   var show = access.open_show(db, tx, show_id)
   module = access.module_for(show, access.actor(tx), seen.value.module_id, :hand_over)
   seen.check_unchanged(
@@ -57,6 +75,6 @@ export mutation hand_over(
     )
   }
 
-  show.lineup.hand_over(module.id, recipient_id)
+  lineup_changes.hand_over(edit show.lineup, module, recipient_id)
   db.shows.put(show_id, show)
 }

@@ -112,6 +112,8 @@ pub spec fn Lineup.is_approved_by(self, module_id: Str, step: Step, member_id: S
 }
 
 pub fn Lineup.steps_approved_by(self, module_id: Str, member_id: Str) -> List<Step> {
+  claim result.is_empty() == every step: Step { not @is_approved_by(module_id, step, member_id) }
+
   Step.all.filter(step => @approver_id(Slot { module_id, step }) == member_id)
 }
 
@@ -146,6 +148,22 @@ pub fn Lineup.lock_parted_by(self, proposed: [Module]) -> Pair? {
 
 // Nobody examines who owns a module, so this cancels nothing.
 pub fn Lineup.hand_over(edit self, id: Str, owner_id: Str) {
+  require @module(id) is not none
+  claim identical(@signatures, old @signatures) and identical(@locks, old @locks)
+  claim position_of(old @modules, id) is some(at)
+    and @modules[at].handovers == (old @modules)[at].handovers + 1
+    and identical(@modules, (old @modules).with_item_at(at, Module {
+      ..(old @modules)[at],
+      owner_id,
+      handovers: @modules[at].handovers,
+    }))
+
+  claim every other: Text {
+    position_of(@modules, other) == position_of(old @modules, other)
+  }
+
+  claim every slot: Slot { subject_of(@modules, slot) == subject_of(old @modules, slot) }
+
   at = position_of(@modules, id) else panic("it's in the lineup")
   @modules[at].owner_id = owner_id
   @modules[at].handovers += 1

@@ -1,9 +1,9 @@
-// The four changes to a lineup's modules that can cancel a signature. The mutations decide who may
-// make each one, and outcomes.stet says what it cancels. Each takes the cause to give those
-// signatures, which has to say what it does.
+// The five things that can happen to a lineup's modules. The mutations decide who may do each one,
+// and outcomes.stet says what it cancels. A handover cancels nothing. Each of the others takes the
+// cause to give those signatures, which has to say what it does.
 import ../share/design { Design }
 import ../share/place { Place }
-import ../share/subject { Module }
+import ../share/subject { Module, Slot, subject_of }
 import ./lineup { Cause, Lineup, have_distinct_ids }
 import ./outcomes
 import ./readiness { is_sound }
@@ -41,6 +41,7 @@ pub fn add(edit lineup: Lineup, at: Place, added: Module, cause: Cause) -> Bool 
 
   spec was = lineup
   lineup.set_modules(modules, cause)
+  prove every kept in lineup.modules { kept == added or was.module(kept.id) == kept }
   proof outcomes.submitting(was, lineup, cause, at, position, added)
   proof show_rules.adding_keeps_places(was, lineup, position, added, added.owner_id)
   proof readiness.stays_sound(was, lineup)
@@ -86,6 +87,33 @@ pub fn take_out(edit lineup: Lineup, module: Module, cause: Cause) {
   proof outcomes.withdrawing(was, lineup, cause, module.id)
   proof show_rules.removing_keeps_places(was, lineup, module)
   proof readiness.stays_sound(was, lineup)
+}
+
+pub fn hand_over(edit lineup: Lineup, module: Module, owner_id: Str) {
+  require lineup.module(module.id) == module and owner_id != module.owner_id
+  require lineup.steps_approved_by(module.id, owner_id).is_empty()
+  claim lineup.module(module.id)?.owner_id == owner_id
+  claim identical(lineup.signatures, (old lineup).signatures)
+  claim identical(lineup.locks, (old lineup).locks)
+  claim every id: Text {
+    (lineup.module(id) is none) == ((old lineup).module(id) is none)
+  }
+
+  claim every slot: Slot {
+    subject_of(lineup.modules, slot) == subject_of((old lineup).modules, slot)
+  }
+
+  claim every id: Text { lineup.is_cleared(id) == (old lineup).is_cleared(id) }
+  claim every actor: Actor { show_rules.only_owners_write(old lineup, lineup, actor) }
+  claim every member_id: Text { show_rules.keeps_places(old lineup, lineup, member_id) }
+  claim show_rules.follows_lock_rules(old lineup, lineup)
+  claim show_rules.keeps_others_owners(old lineup, lineup, module.owner_id)
+  claim show_rules.hands_over_alone(old lineup, lineup)
+  claim show_rules.hands_to_no_approver(old lineup, lineup)
+  claim show_rules.counts_handovers(old lineup, lineup)
+  claim if is_sound(old lineup) { is_sound(lineup) }
+
+  lineup.hand_over(module.id, owner_id)
 }
 
 // Returns false unless `order` has the id of each module once, and keeps every lock.

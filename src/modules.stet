@@ -8,6 +8,7 @@ import ./access
 import ./lineup { Lineup }
 import ./lineup_changes
 import ./naming
+import ./show_rules
 import ./state { State }
 
 const max_modules = 60
@@ -51,13 +52,17 @@ export mutation change(
   id: Text,
   design: Edit<Design>,
 ) -> Design {
+  claim if fails { identical(db, old db) }
+
   var show = access.open_show(db, tx, show_id)
   var module = access.module_for(show, access.actor(tx), id, :change)
   module.design = design.over(module.design)
   check_name(show.lineup, module)
 
   cause = access.cause(tx, :edited(module.design.name))
+  spec was = show.lineup
   lineup_changes.redesign(edit show.lineup, id, module.design, cause)
+  prove show_rules.keeps_places(was, show.lineup, tx.user_id)
   db.shows.put(show_id, show)
   module.design
 }

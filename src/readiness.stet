@@ -19,12 +19,19 @@ spec fn is_deserved(lineup: Lineup, slot: Slot, approval: Signature) -> Bool {
   subject_of(lineup.modules, slot) == approval.examined
     and approval.examined.is_within_tolerances()
     and approval.signer_id != module.owner_id
-    and (if neighbor_of(lineup.modules, slot) is some(neighbor) {
-      neighbor.owner_id == approval.signer_id or neighbor.owner_id == module.owner_id
-    })
+    and (if neighbor_of(lineup.modules, slot) is some(neighbor)
+        and have_first_owners(module, neighbor) {
+          neighbor.owner_id == approval.signer_id or neighbor.owner_id == module.owner_id
+        })
     and (if slot.step is :track {
       not lineup.is_approved_by(module.id, :wiring, approval.signer_id)
     })
+}
+
+// Once either has been handed over, their joint may stand on the word of someone who could sign for
+// it at the time: a former owner, or a stand-in.
+spec fn have_first_owners(module: Module, neighbor: Module) -> Bool {
+  module.handovers == 0 and neighbor.handovers == 0
 }
 
 pub proof fn a_new_lineup_is_sound() { claim is_sound(Lineup()) }
@@ -32,7 +39,9 @@ pub proof fn a_new_lineup_is_sound() { claim is_sound(Lineup()) }
 // This is for a change that gives no signature, and no module a new owner.
 pub proof fn stays_sound(was: Lineup, now: Lineup) {
   require every module in now.modules {
-    if was.module(module.id) is some(earlier) { earlier.owner_id == module.owner_id }
+    if was.module(module.id) is some(earlier) {
+      earlier.owner_id == module.owner_id and earlier.handovers == module.handovers
+    }
   }
 
   require every slot, signature in now.signatures {
@@ -68,13 +77,18 @@ pub proof fn a_cleared_module_is_ready(lineup: Lineup, at: Size) {
     Joint { west: design.east, east: east.design.west }.is_safe()
   }
 
-  // Two different people inspected it, and each neighbor agreed to it. Its owner did none of that.
+  // Two different people inspected it, and each neighbor agreed to it, unless one of the two has
+  // changed hands. Its owner did none of that, however they came by it.
   claim signer_id(lineup, module, :track) != signer_id(lineup, module, :wiring)
-  claim if lineup.modules.get(at - 1) is some(west) and west.owner_id != module.owner_id {
+  claim if lineup.modules.get(at - 1) is some(west)
+      and west.owner_id != module.owner_id
+      and have_first_owners(module, west) {
     signer_id(lineup, module, :west) == west.owner_id
   }
 
-  claim if lineup.modules.get(at + 1) is some(east) and east.owner_id != module.owner_id {
+  claim if lineup.modules.get(at + 1) is some(east)
+      and east.owner_id != module.owner_id
+      and have_first_owners(module, east) {
     signer_id(lineup, module, :east) == east.owner_id
   }
 

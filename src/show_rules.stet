@@ -6,7 +6,8 @@ import ./signers { Actor }
 
 pub fn only_owners_write(was: Lineup, now: Lineup, actor: Actor) -> Bool {
   now.modules.all(module => match was.module(module.id) {
-    some(earlier) => earlier.design == module.design or earlier.owner_id == module.owner_id == actor.id
+    some(earlier) =>
+      earlier.design == module.design or earlier.owner_id == module.owner_id == actor.id
     none => module.owner_id == actor.id
   })
 }
@@ -44,7 +45,8 @@ pub fn hands_to_no_approver(was: Lineup, now: Lineup) -> Bool {
 // owner.
 pub fn counts_handovers(was: Lineup, now: Lineup) -> Bool {
   now.modules.all(module => match was.module(module.id) {
-    some(earlier) => module.handovers - earlier.handovers == Int(earlier.owner_id != module.owner_id)
+    some(earlier) =>
+      module.handovers - earlier.handovers == Int(earlier.owner_id != module.owner_id)
     none => module.handovers == 0
   })
 }

@@ -56,6 +56,10 @@ export mutation sign(
   }
 
   check_grounds(examined, verdict, note)
+  prove every module in show.lineup.modules {
+    identical(show.lineup.module(module.id), some(module))
+  }
+
   show.lineup.signatures[slot] = Signature {
     id: tx.new_id(),
     signer_id: tx.user_id,

@@ -10,7 +10,9 @@ pub view HandOverButton(show_id: Text, sheet: Sheet) {
   var is_open = false
 
   if sheet.may_hand_over { <button on.click={@is_open = true}>"Hand over"</button> }
-  if @is_open { <HandOverDialog show_id={show_id} sheet={sheet} on.close={@is_open = false}/> }
+  if @is_open {
+    <HandOverDialog show_id={show_id} sheet={sheet} on.close={@is_open = false}/>
+  }
 }
 
 view HandOverDialog(show_id: Text, sheet: Sheet, on.close) {
@@ -26,6 +28,7 @@ view HandOverDialog(show_id: Text, sheet: Sheet, on.close) {
     <form
       on.submit={
         recipient = @chosen else return
+        // allow(unchecked-edit): no refresh changes `opened_on`.
         await Server.handovers.hand_over(show_id, Seen.of(@opened_on), recipient.id)
         toasts.show("{recipient.name} now owns {@name}.", kind: :success)
         await on.close()
