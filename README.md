@@ -1,6 +1,6 @@
 # Module Sign-Off
 
-A modular railroad club's approval desk. A member submits a module for a place in a show's lineup. It passes the track inspector, the wiring inspector, and then the owners of the modules on either side, who see the two ends drawn face to face with each mismatch measured. A strip of the whole layout shows every joint and whom it's waiting on. The coordinator can ask for an order in which the tracks meet, a member can ask for their module's best place, and a joint that must stay can be locked. NOTES.md has the rules.
+A modular railroad club's approval desk. A member submits a module for a place in a show's lineup. It passes the track inspector, the wiring inspector, and then the owners of the modules on either side, who see the two ends drawn face to face with each mismatch measured. A strip of the whole layout shows every joint and whom it's waiting on. The coordinator can ask for an order in which the tracks meet, a member can ask for their module's best place, and a joint that must stay can be locked. A module that's sold is handed over to another member, and keeps its place and signatures. NOTES.md has the rules.
 
 ## Starting it
 
@@ -25,7 +25,7 @@ They're set in share/standard.stet and share/joint.stet, and the claims repeat t
 ## What's proved, and what's tested
 These are proved of every change that the server can save, in `State.rules`. Loading the sample show is exempt from those about modules and signatures, since it arrives already signed. They take the sign-in's word for who someone is and what role they have, so someone with two accounts counts as two people.
 
-- Nobody signs for their own module.
+- Nobody signs for their own module, or is handed one on which their approval stands.
 - A sample member changes no show but the sample, whatever their role. Telling who is one, by their account's address, is only tested. So is that other shows offer them nothing, and never wait on them.
 - A signature is saved under the account that gave it. That's the right kind of inspector, or for a joint, the owner of the module across it. If one member owns both sides, it's a track inspector or a coordinator.
 - A module's two inspections are passed by two different people.
@@ -35,11 +35,12 @@ These are proved of every change that the server can save, in `State.rules`. Loa
 - Sending a module back takes a reason, and only its owner can answer that. Their reply stays until a new signature takes its place.
 - Nothing is approved while an earlier step is missing, or while it's outside the table above.
 - Only its owner submits or changes a module, and only they or a coordinator take it out. Only a coordinator changes the order of those that stay.
+- Only its owner or a coordinator hands a module over. That changes no measurement, place, lock or signature, and no other module's owner. That the new owner is a member who can act in the show is only tested.
 - Two locked modules stay side by side, in the same order, until their joint is unlocked or one is taken out.
 - Only a coordinator, or the owner of both modules, locks or unlocks a joint. That changes no module and no signature. Otherwise a lock only goes when one of its modules does.
 - Only a coordinator adds, edits or deletes a show, and a lineup and its locks don't change while its show is over. A coordinator can still delete that show, or reopen it. Just when it's over is only tested.
 
-Added up, they say what "Cleared" means after any number of changes (src/readiness.stet). A cleared module, as it's described today, is within the table above and meets both of its neighbors. Two different people inspected it, and its owner signed none of it. Each neighbor that's someone else's has agreed to it. That's proved of a show that began empty, under today's rules and tolerances. For the sample show it's only tested.
+Added up, they say what "Cleared" means after any number of changes (src/readiness.stet). A cleared module, as it's described today, is within the table above and meets both of its neighbors. Two different people inspected it, and its owner signed none of it, even if it was handed to them later. Each neighbor that's someone else's has agreed to it, unless one of the two modules has been handed over. Then the joint may stand on the word of a former owner or a stand-in, who had the right to sign at the time. That's proved of a show that began empty, under today's rules and tolerances. For the sample show it's only tested.
 
 These are proved for every input, of the function that's named. That the server calls it with the right values is only tested.
 
@@ -50,6 +51,7 @@ These are proved for every input, of the function that's named. That the server 
 - A new order is taken exactly when it lists each module once and parts no locked joint. It cancels no inspection, and just the joints of the modules that it parts (`reorder`).
 - Each of those four marks what it cancels with its own kind of change, and the first three with the module's name, as they left it or as it was taken out. Putting that into words on a sheet is only tested.
 - None of the four locks a joint, or drops a lock whose modules both stay. Naming the two modules in a refusal is only tested.
+- A handover gives the module to the member who was chosen, and only if it hasn't changed hands since it was shown. The same modules are cleared afterward, and no other show changes. One that's refused alters nothing (`handovers.hand_over`).
 - Locking or unlocking sets just the joint that was asked for, and alters nothing if it's refused (`locks.set`).
 - The best place isn't a locked one, and no other that's unlocked rates better, or the same and is further east (`Survey.best_place`). That the rating follows NOTES.md is only tested.
 - A change to the lineup cancels each standing signature whose details it changes, and leaves every other as it was (`Lineup.set_modules`).
@@ -73,7 +75,7 @@ Everything else is only tested, including accounts and roles, the whole page, an
 ## Reading the code
 Start at share/subject.stet, which says what each signer examines, and then read src/lineup.stet, src/lineup_changes.stet, src/signers.stet and src/state.stet. src/outcomes.stet and src/readiness.stet have only claims and their proofs. src/access.stet says who may do what. share/ordering.stet says which order is better, and share/order_search.stet looks for one. No table is private, since every member may see every row. The page starts at site/src/app.stet.
 
-The page uses Stet's look, data_table, sortable, dialog, drafts, menus, toasts and tooltips. It leaves out zoomable, since the strip wraps so that all of it can be read at once; diff_view, since a canceled signature lists a few measurements and not a document; tabs and panes, since a sheet shows its four steps together; and combobox, since a place is picked from the lineup in order.
+The page uses Stet's look, data_table, sortable, dialog, drafts, menus, toasts and tooltips. It leaves out zoomable, since the strip wraps so that all of it can be read at once; diff_view, since a canceled signature lists a few measurements and not a document; tabs and panes, since a sheet shows its four steps together; and combobox, since a place is picked from the lineup in order, and a club's members fit in a plain select.
 
 ## Putting it online
 Stet's pages are experimental, and `stet doc KNOWN.pages` lists their known bugs.
