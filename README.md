@@ -23,14 +23,16 @@ Open http://127.0.0.1:8080 and sign in with that address and password, which mak
 They're set in share/standard.stet and share/joint.stet, and the claims repeat the figures, so changing one means changing its claim too. That doesn't cancel earlier approvals.
 
 ## What's proved, and what's tested
-These are proved of every change that the server can save, in `State.rules`. Loading the sample show is exempt from those about modules and signatures, since it arrives already signed. They take the sign-in's word for who someone is and what role they have, so someone with two accounts counts as two people.
+These are proved of every change that the server can save, in `State.rules`. Loading the sample show is exempt from those about modules and signatures, since it arrives already signed.
+
+They take the sign-in's word for who someone is and what role they have, so someone with two accounts counts as two people. "Owner" means whoever owns the module at the time. So a coordinator can hand a module to themselves, edit it or sign for its neighbors, and hand it back, without breaking any of them.
 
 - Nobody signs for their own module, or is handed one on which their approval stands.
-- A sample member changes no show but the sample, whatever their role. Telling who is one, by their account's address, is only tested. So is that other shows offer them nothing, and never wait on them.
+- A sample member changes no show but the sample, whatever their role. One who's made a coordinator can still manage people. Recognizing a sample member by their address is only tested, and so is leaving them out of other shows' buttons and waiting lists.
 - A signature is saved under the account that gave it. That's the right kind of inspector, or for a joint, the owner of the module across it. If one member owns both sides, it's a track inspector or a coordinator.
 - A module's two inspections are passed by two different people.
-- No change leaves a signature standing for details that it has changed, or adds one for details that aren't the current ones. An approval whose details are the same stands, unless a new signature takes its place.
-- No signature is dropped while its module stays, and none is canceled unless its details change. One that's canceled or answered keeps its signer, verdict and note.
+- A signature is only given for the current details. It stops counting when they change, and nothing else cancels it.
+- A signature stays on its sheet until its module goes, or a new signature for that step replaces it. One that's canceled or answered keeps its signer, verdict and note.
 - A signature that's canceled is saved with the account that made the change, and the time. After that it doesn't change at all, until a new signature takes its place or its module goes.
 - Sending a module back takes a reason, and only its owner can answer that. Their reply stays until a new signature takes its place.
 - Nothing is approved while an earlier step is missing, or while it's outside the table above.
@@ -40,33 +42,37 @@ These are proved of every change that the server can save, in `State.rules`. Loa
 - Only a coordinator, or the owner of both modules, locks or unlocks a joint. That changes no module and no signature. Otherwise a lock only goes when one of its modules does.
 - Only a coordinator adds, edits or deletes a show, and a lineup and its locks don't change while its show is over. A coordinator can still delete that show, or reopen it. Just when it's over is only tested.
 
-Added up, they say what "Cleared" means after any number of changes (src/readiness.stet). A cleared module, as it's described today, is within the table above and meets both of its neighbors. Two different people inspected it, and its owner signed none of it, even if it was handed to them later. Each neighbor that's someone else's has agreed to it, unless one of the two modules has been handed over. Then the joint may stand on the word of a former owner or a stand-in, who had the right to sign at the time. That's proved of a show that began empty, under today's rules and tolerances. For the sample show it's only tested.
+Added up, they say what "Cleared" means after any number of changes (src/readiness.stet). This is proved of a show that began empty, under today's rules and tolerances, and only tested for the sample show.
 
-These are proved for every input, of the function that's named. That the server calls it with the right values is only tested.
+- A cleared module's measurements are within the table above, and its ends fit its neighbors'. Two blank ends count as fitting, though no train can cross them.
+- Two different people inspected it, and its owner signed none of it, even if it was handed to them later.
+- Each neighbor's owner has agreed to it, with two exceptions. If one member owns both modules, a track inspector or a coordinator signs instead. If either module has ever been handed over, the signature may be from whoever had the right to sign at the time, such as a former owner.
+
+These are proved for every input, of the function that's named. That the server or the page calls it with the right values is only tested.
 
 - A module is cleared exactly when it has a current approval for its track, its wiring, and each side that has a neighbor (`Lineup.is_cleared`).
 - Editing a module cancels just the signatures that examined the part that changed, on its own sheet and on its neighbors'. So moving the west tracks cancels the track inspection and both signatures for the west joint, and all the others stand (`redesign`, in src/lineup_changes.stet).
 - A new module goes where it was asked for, if that place is still there and isn't locked, and cancels just the joint that it comes between (`add`).
 - A module that's taken out loses its signatures, and cancels just its neighbors' for their joints with it (`take_out`).
 - A new order is taken exactly when it lists each module once and parts no locked joint. It cancels no inspection, and just the joints of the modules that it parts (`reorder`).
-- Each of those four marks what it cancels with its own kind of change, and the first three with the module's name, as they left it or as it was taken out. Putting that into words on a sheet is only tested.
-- None of the four locks a joint, or drops a lock whose modules both stay. Naming the two modules in a refusal is only tested.
+- When one of those four changes cancels a signature, it records which kind of change it was, and the name of the module that was edited, submitted or taken out.
+- None of the four locks a joint, or drops a lock whose modules both stay.
 - A handover gives the module to the member who was chosen, and only if it hasn't changed hands since it was shown. The same modules are cleared afterward, and no other show changes. One that's refused alters nothing (`handovers.hand_over`).
 - Locking or unlocking sets just the joint that was asked for, and alters nothing if it's refused (`locks.set`).
-- The best place isn't a locked one, and no other that's unlocked rates better, or the same and is further east (`Survey.best_place`). That the rating follows NOTES.md is only tested.
+- "Best place" picks the unlocked place that rates best, and on a tie, the one furthest east (`Survey.best_place`). Telling which places are locked, and rating them as NOTES.md says, are only tested.
 - A change to the lineup cancels each standing signature whose details it changes, and leaves every other as it was (`Lineup.set_modules`).
 - Someone counts as a signer exactly when they're the person named above, the module isn't theirs, and for an inspection, they haven't passed the other one (`is_signer`).
 - A decision is only saved for the details that its signer saw, with the verdict that they gave. It signs nothing else, and replaces no signature that they hadn't seen. One that's refused alters nothing (`signing.sign`).
 - A joint is said to fit exactly when every track has a mate within 1.0 mm, and the rails, if there are any, are level to 0.5 mm (`Joint.fits`).
 - A fault is found, and so blocks an approval, exactly when something is outside the table above (`Subject.faults`).
 
-That a suggested order has every module once, keeps every lock and rates no worse than the saved order is checked on every call (`Survey.suggestion`). The search itself isn't proved. share/ordering.tests compares it with a plain model: against every order of up to 7 modules, and against every move of a module or a run for 12, 13 and 24. Suggestions and best places are worked out in the page, which sends nothing for them. Reading the ends, approvals and locks off the board for that is only tested.
+A suggested order is checked on every call: it has every module once, keeps every lock, and rates no worse than the saved order (`Survey.suggestion`). The search itself isn't proved. share/ordering.tests compares it with a plain model: against every order of up to 7 modules, and against every move of a module or a run for 12, 13 and 24. Suggestions and best places are worked out in the page, which sends nothing for them. Reading the ends, approvals and locks off the board for that is only tested.
 
 An end has a rail height exactly when it has tracks. That's part of its type, which is checked whenever an end is made or read. Dropping the heights that were once saved for blank ends is only tested, on old data (src/old_data.tests).
 
 No two modules in a lineup share an id. That's proved, except that a new module's id, and the sample's, are checked at run time.
 
-A sheet shows each signer by name. That nobody is given another member's name is checked on every change, and isn't proved. Members choose their own names, and look-alike letters get through, such as a Cyrillic "а" for an "a".
+A sheet shows each signer by name. That nobody is given another member's name is checked on every change, and isn't proved. Members choose their own names, and two can still look the same. The check misses look-alike letters, such as a Cyrillic "а" for an "a", and some invisible characters (see REVIEWS.md).
 
 That only coordinators see email addresses is tested, and isn't proved. Scenes are played twice with different addresses, and nobody else's replies may differ. The compiler also refuses a lookup of an account outside src/people.stet and src/sample.stet.
 
