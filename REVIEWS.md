@@ -26,3 +26,30 @@ README.md or NOTES.md allows each of these. Each was tried, and could hurt someo
 7. **Tightening a tolerance leaves modules "Cleared".** Rebuilt to need a 12 AWG bus, the server still counted three 14 AWG modules as cleared.
 8. **A former owner's reply reads as the new owner's.** Bo replied "I've mended it" and handed Birch to Di. Her sheet read "The owner replied", with no name.
 9. **A step can wait on someone who can't sign in.** With Tess disabled and Una only invited, Birch's track inspection waited on Una, and nothing said that the club lacked an inspector.
+
+## 2027-01-09, of 4cf65ce (a second look at the same code)
+One bug, which takes unlucky timing. No panic. The bug and the gaps above aren't repeated here.
+
+**Tried on the built server:** invitations that were repeated, disabled or for a taken address, and a reset link after a change of password. Also 30 rounds of two coordinators demoting each other at once, ADMIN_EMAIL set to a disabled, ordinary or invited member, and deleting, removing and reloading the sample. Also a mail relay that refused an address or was down across a crash, four forms of SITE_URL, HOSTS and a foreign origin, and two servers on one folder.
+
+**Tried on its data:** a log with a flipped bit, or an empty one, stops the server from starting. So does one that's cut short after a clean stop. One that's cut short after a crash starts with no warning, and without the changes that were cut off.
+
+**Tried in Chromium:** edits and other decisions while a signer was pressing or typing, double clicks, one form in two tabs, and drafts that clashed with a later edit or a new neighbor. Also wrong measurements, notes with line breaks, dates in far time zones and up to 9999, and a role or an account changing under an open tab. Also dragging while a module arrived, a lineup emptied under the reorder dialog, the tables' searches, the strip at 60 modules, and the dark theme. Scenes covered an expired invitation, and a show ending under an open form.
+
+**Not tried:** the Dockerfile and out/backup, since `stet deploy docker` needs a tool that wasn't installed.
+
+### Bug
+1. **A press that's aimed at "Send back" can approve measurements that have only just changed.**
+   - Input: Bo's Birch has a 600 mm curve, and Tess sends it back. Bo changes it to 700 mm, which is still too tight. Tess opens Birch's sheet afresh, in a window of 1280 by 900. Its only button is "Send back", and she points at it. Just before she presses, Bo saves a 900 mm curve, and moves the tracks at both ends from 100 and 150 mm to 120 and 170.
+   - Right answer: nothing is saved, and she's told that the details have changed. SPEC.md says that a signature covers only what its signer examined, and that signing for details that have since changed is refused (rules 4 and 5). The page does stop her press after the same edit if the curve was 800 mm when she opened the sheet.
+   - What happened: "Approve track inspection" appeared under her pointer, and the press went through. The step read "Approved by Tess", for a curve and tracks that she hadn't examined, and Birch moved on to Walt. That happened with the press 0, 0.3 and 1 s after the sheet was redrawn. She does get "You've signed for the track inspection.", and can then send it back.
+   - It depends on where the new button lands. With just the curve or one end changed, or at a phone's width, the press missed it.
+
+### For the owner to decide
+NOTES.md or the page allows each of these. Each was tried, and could hurt someone. The worst is first.
+
+1. **"Remove the sample club" deletes a sample show that has become a real one.** The coordinator renamed it Autumn Meet and took out its modules. Real members submitted three, and real inspectors and neighbors cleared them. Nothing under Shows marked it as the sample any longer. The question didn't name it, and said "Its show and its members' accounts will be deleted. Your own shows stay as they are." Autumn Meet then went for good. Should the question name the show, and count the real members' modules in it?
+2. **Any member can cancel the approvals at every unlocked joint.** Ed, who had no module, submitted one at each of the two joints and took it out again. The lineup was just as before, but Alder, Birch and Cedar were no longer cleared, and all four joint signatures had to be given again. Should a place between cleared modules need the coordinator's acceptance?
+3. **A second inspector's approval erases the first one's objection.** Tess sent Birch back with "Cracked frog". Una approved it, with no edit and no reply from Bo. Birch was cleared, the reason was gone from the sheet, and nothing told Tess.
+4. **A different module can take over a cleared one's signatures.** Bo changed Birch's name to Quarry, and its length from 1200 to 4000 mm. It stayed cleared, though nobody had inspected Quarry. Should a new length cancel the inspections, or at least show on the sheet?
+5. **The sample's shared password opens the real shows for reading.** Signed in as Hank, anyone who was given it to try the app could read the real show's sheets.
