@@ -35,6 +35,7 @@
 19. Asking for a suggested order or a best place changes nothing.
 20. Only its owner or a coordinator hands a module over.
 21. A handover changes no measurement, place, lock or signature, and no other module's owner.
+22. Nobody signs for details that changed on their open sheet without first being told.
 
 ## Which order is better
 The first of these that differs decides, and fewer is better. A module is never turned around or left out, and only orders that keep every lock count.
@@ -79,7 +80,8 @@ The first of these that differs decides, and fewer is better. A module is never 
 - A module takes its place when it's submitted, without the coordinator's acceptance, even between two cleared modules. The form warns what that cancels.
 - A canceled signature says who made the change, when, and whether they edited a module, submitted one, took one out or reordered the lineup. The module is named as that change left it, or as it was when taken out. Later changes don't alter this, and it goes when the signature is replaced.
 - A signature that was once canceled only for a blank end's height now reads "It was changed, and then changed back", since no screen may show that height.
-- Changing a measurement back doesn't restore a signature. But someone who was looking at the first values all along may still sign, since those are the values that they examined.
+- Once a step's details change on an open sheet, the signer's next decision on that step saves nothing, and says that they've changed. Pressing again works, but the rest of a double click doesn't count. That holds whoever made the change, and even if it brought the button or the whole step, or was changed back.
+- Changing a measurement back doesn't restore a signature. But someone whose sheet showed the first values all along may still sign, since those are the values that they examined.
 - A sheet keeps only the latest signature for each step. A module that's taken out loses them all.
 - Nobody signs for a module's name or length, so changing those cancels nothing.
 - Sending a module back takes a written reason. It then waits on its owner, until they change what was examined or reply and ask for another look.

@@ -74,6 +74,8 @@ No two modules in a lineup share an id. That's proved, except that a new module'
 
 A sheet shows each signer by name. That nobody is given another member's name is checked on every change, and isn't proved. Members choose their own names, and two can still look the same. The check misses look-alike letters, such as a Cyrillic "а" for an "a", and some invisible characters (see REVIEWS.md).
 
+That a signer is told of a change on their open sheet, before they can sign for it, is tested on generated runs of edits and presses (src/open_sheets.tests), and isn't proved. The compiler refuses a button that signs by any other way than site/src/sheet_watch.stet.
+
 That only coordinators see email addresses is tested, and isn't proved. Scenes are played twice with different addresses, and nobody else's replies may differ. The compiler also refuses a lookup of an account outside src/people.stet and src/sample.stet.
 
 Everything else is only tested, including accounts and roles, the whole page, and that a valid request is accepted. src/model.tests compares the server with a plain model of the rules, on generated actions. Other tests cover where each end of a joint is drawn, screens that are out of date, forms that are reloaded, long names on a phone, data that an earlier build saved, people acting at once, lost replies, crashes, strangers, and shows that are over. test/starting_it.sh follows "Starting it" as far as a new member signing in, and test/sixty_modules.mjs times a suggestion for a full lineup. Run them with `stet test --scripts`, which needs Node 22.15 or later, Chromium and curl.

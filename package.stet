@@ -13,6 +13,8 @@ limits src/main.stet
 // The sites that the page may load from or send to. It checks each address against this as it runs (stet doc NEEDS, Pages).
 limits site
   may connect to self
+  // No button signs for details without the sheet's watch on them.
+  only site/src/sheet_watch may use src/signing.sign
 
 ui site/
 shared share/  // Both the server and the page may import these files, so anyone can read them.

@@ -2,6 +2,7 @@
 import calls { Seen }
 import server/backend { Tx }
 import ../share/design { Note }
+import ../share/refusals { details_changed }
 import ../share/subject { Slot, Subject, subject_of }
 import ./access
 import ./lineup { Lineup, Signature, Verdict }
@@ -19,6 +20,8 @@ pub fn review_of(lineup: Lineup, slot: Slot) -> Review? {
   }
 }
 
+// `is_overtaken` says that the details changed while the page was showing them, and that the signer
+// hasn't been told. They may not have noticed, and only the page can know.
 export mutation sign(
   edit db: State,
   edit tx: Tx,
@@ -26,7 +29,10 @@ export mutation sign(
   seen: Seen<Review>,
   verdict: Verdict,
   note: Note,
+  is_overtaken: Bool = false,
 ) {
+  claim if is_overtaken { fails }
+
   // A signature is only saved for the details that its signer saw, and it says what they decided.
   claim if succeeds {
     db.shows.row(show_id)?.lineup.current(seen.value.slot) is some(signature)
@@ -50,6 +56,7 @@ export mutation sign(
   claim if fails { identical(db, old db) }
 
   var show = access.open_show(db, tx, show_id)
+  if is_overtaken { fail details_changed() }
   Review { slot, subject: examined, .. } = unchanged_review(show.lineup, seen)
   if access.signing_refusal(access.actor(tx), show.lineup, slot, verdict) is some(reason) {
     fail calls.forbidden(reason)
@@ -109,7 +116,7 @@ fn unchanged_review(lineup: Lineup, seen: Seen<Review>) -> Review {
     message: if current.subject == seen.value.subject {
       "Someone has signed this since you looked, so nothing was saved. Read what they decided first."
     } else {
-      "These details have changed since you looked, so nothing was saved. Check them again."
+      details_changed().message
     },
   )
 

@@ -14,6 +14,7 @@ import ./joint_drawing { JointDrawing }
 import ./lamps { StepIcon }
 import ./lock_mark { LockMark }
 import ./progress { either, status_tone, status_words }
+import ./sheet_watch
 
 pub view LineCard(board: Board, sheet: Sheet, line: Line) {
   <article id="step-{line.step.name}" class="card stack line is-{line.status.name}" tabindex="-1">
@@ -114,7 +115,7 @@ view Decision(show_id: Text, line: Line) {
   } else if @is_explaining and line.may_send_back {
     <form
       on.submit={
-        await Server.signing.sign(show_id, @decision.seen, :sent_back, form)
+        await sheet_watch.sign(show_id, @decision.seen, :sent_back, form)
         @is_explaining = false
       }
     >
@@ -138,7 +139,7 @@ view Decision(show_id: Text, line: Line) {
         <button
           class="primary"
           on.click={
-            await Server.signing.sign(show_id, @decision.seen, :approved, "")
+            await sheet_watch.sign(show_id, @decision.seen, :approved, "")
             toasts.show("You've signed for the {@step_name}.", kind: :success)
           }
         >

@@ -8,6 +8,7 @@ import ./handover_dialog { HandOverButton }
 import ./layout { MemberLayout }
 import ./line_card { LineCard }
 import ./progress { ModuleBadge }
+import ./sheet_watch { SheetWatch }
 
 view ModuleScreen(show_id: Text, id: Text) at "/shows/{show_id}/modules/{id}" in MemberLayout {
   live board = await Server.boards.one(show_id)
@@ -30,6 +31,7 @@ view ModuleScreen(show_id: Text, id: Text) at "/shows/{show_id}/modules/{id}" in
         <HandOverButton show_id={show_id} sheet={sheet}/>
         if sheet.may_withdraw { <WithdrawButton show_id={show_id} sheet={sheet}/> }
       </header>
+      <SheetWatch lines={sheet.lines}/>
       <div class="pairs">
         for line in sheet.lines { <LineCard board={@board} sheet={sheet} line={line}/> }
       </div>
