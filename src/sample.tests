@@ -1,13 +1,14 @@
-import calls { Seen }
+import calls { Edit, Seen }
 import tasks
-import test_tabs
+import test_tabs { css }
 import server/scenarios { TestClient, anonymous, as_user, wait }
 import ./account { signed_in }
 import ./boards { shown }
 import ./club { Club }
 import ./main { play }
-import ./people
-import ./shows { show_details }
+import ./modules
+import ./people { invited }
+import ./shows { ShowOutline, show_details }
 
 with scenarios
 
@@ -69,6 +70,81 @@ test "each of the sample's approvals was given by the right person" {
         }
       }
     }
+  })
+}
+
+// ## Real members' modules in the sample show
+
+// The club's members are real, and its show is the sample's.
+fn club_in_sample() -> Club {
+  club = Club.with_no_modules()
+  _ = with_sample()
+  Club { ..club, show_id: sample_show_id }
+}
+
+fn rename_show(club: Club, name: Str) {
+  details = club.board(club.coordinator).details
+  renaming = Edit.of(details, ShowDetails { ..details, name })
+  _ = club.coordinator.send(Server.shows.change(club.show_id, renaming))
+}
+
+fn delete_show(club: Club) {
+  board = club.board(club.coordinator)
+  outline = ShowOutline { details: board.details, module_ids: board.sheets.map(it => it.module.id) }
+  club.coordinator.send(Server.shows.delete(club.show_id, Seen.of(outline)))
+}
+
+fn take_out(club: Club, name: Str) {
+  club.coordinator.send(Server.modules.withdraw(club.show_id, Seen.of(club.sheet(name).module)))
+}
+
+test "the sample isn't removed until real members' modules, or its show, have gone" with test_tabs {
+  is_show_deleted = each(false, true)
+  play(() => {
+    (club, _) = (club_in_sample(), invited("Di"))
+    tab = club.coordinator.open_tab("/shows")
+    rename_show(club, "Autumn Meet")
+    club.submit(club.ann, "Alder")
+    club.coordinator.send(club.handing("Horseshoe Bend", "Di"))
+    before = club.board(club.ann)
+    wait(5s)
+
+    tab.click("Remove the sample club")
+    question = tab.texts(css("dialog")).join(" ")
+    tab.click("Remove it")
+    expect club.board(club.ann) == before
+    expect sample_member("gus").send(Server.account.me()).name == "Gus Tanaka"
+    expect question.contains("Autumn Meet")
+    expect tab.is_visible(
+      "Autumn Meet has 2 modules that real members own, so nothing was removed. Take them out or delete the show first."
+    )
+
+    if is_show_deleted {
+      delete_show(club)
+    } else {
+      for name in ["Alder", "Horseshoe Bend"] { take_out(club, name) }
+    }
+
+    wait(5s)
+    tab.click("Remove the sample club")
+    expect tab.has_text(css("dialog"), "Autumn Meet") != is_show_deleted
+    tab.click("Remove it")
+    expect tab.is_visible("Load the sample club")
+    expect club.ann.send(Server.shows.list()).map(it => it.details.name) == ["Spring Meet"]
+  })
+}
+
+test "a module that arrives while the question is up stops the removal" with test_tabs {
+  play(() => {
+    club = club_in_sample()
+    tab = club.coordinator.open_tab("/shows")
+    tab.click("Remove the sample club")
+    club.submit(club.ann, "Alder")
+    tab.click("Remove it")
+    expect club.order().size == 13
+    expect tab.is_visible(
+      "Valley Train Show (sample) has 1 module that a real member owns, so nothing was removed. Take it out or delete the show first."
+    )
   })
 }
 
