@@ -10,10 +10,15 @@ import server/compression
 import server/config
 import server/earlier_pages
 import server/http
+import server/members
 import server/saved_state
 import ./people
 import ./routes
+import ./sample
 import ./state { database }
+
+// No other code can remove the sample club, so the claim there covers every way to do it.
+claim never uses members.remove_account except [sample.remove]
 
 fn main() {
   system.private_file_modes()  // so that this machine's other users can't read what it saves

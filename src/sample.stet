@@ -59,6 +59,14 @@ Loading is backend.Change {
 
 // A sample member's name is only kept if another show still has their module or their signature.
 export mutation remove(staff: Staff, edit db: State, edit tx: Tx) {
+  // A show in which a real member owns a module is left just as it was.
+  claim every id: Text {
+    if (old db).shows.row(id) is some(was)
+        and was.lineup.modules.any(it => not is_sample_member((old tx).members, it.owner_id)) {
+      db.shows.row(id) == was
+    }
+  }
+
   db.shows.remove(sample_show_id)
   for member in sample_accounts(tx.members) {
     members.remove_account(edit tx, member.id, members.as_staff(staff), database)
