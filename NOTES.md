@@ -36,6 +36,7 @@
 20. Only its owner or a coordinator hands a module over.
 21. A handover changes no measurement, place, lock or signature, and no other module's owner.
 22. Nobody signs for details that changed on their open sheet without first being told.
+23. Removing the sample club never deletes a real member's module.
 
 ## Which order is better
 The first of these that differs decides, and fewer is better. A module is never turned around or left out, and only orders that keep every lock count.
@@ -96,5 +97,6 @@ The first of these that differs decides, and fewer is better. A module is never 
 - Members choose their own names. All that they've signed or canceled shows the new name, even in past shows.
 - Names that differ only in case, spacing or invisible characters count as the same. A first coordinator or a sample member whose name is taken gets a number after it.
 - The sample show arrives with its members' modules and signatures already in it, which is the one exception to rules 3, 9 and 12.
+- The question before the sample club is removed names its show as it's called now, if it's still there. Removal is refused, and alters nothing, while anyone but a sample member owns a module in that show, even a coordinator or someone who has left. The refusal names the show, counts those modules, and says to take them out or delete the show first.
 - What sample members did in other shows before rule 14 stays, and a coordinator can hand their modules over or take them out. Until then, a step that needs such a module's owner waits on "an owner who has left".
 - A sample member who's made a coordinator can't add a show, but can still manage people.

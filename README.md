@@ -59,6 +59,7 @@ These are proved for every input, of the function that's named. That the server 
 - None of the four locks a joint, or drops a lock whose modules both stay.
 - A handover gives the module to the member who was chosen, and only if it hasn't changed hands since it was shown. The same modules are cleared afterward, and no other show changes. One that's refused alters nothing (`handovers.hand_over`).
 - Locking or unlocking sets just the joint that was asked for, and alters nothing if it's refused (`locks.set`).
+- Removing the sample club leaves a show just as it was if anyone but a sample member owns a module in it (`sample.remove`). Deleting that show is a separate request, and takes its modules with it.
 - "Best place" picks the unlocked place that rates best, and on a tie, the one furthest east (`Survey.best_place`). Telling which places are locked, and rating them as NOTES.md says, are only tested.
 - A change to the lineup cancels each standing signature whose details it changes, and leaves every other as it was (`Lineup.set_modules`).
 - Someone counts as a signer exactly when they're the person named above, the module isn't theirs, and for an inspection, they haven't passed the other one (`is_signer`).

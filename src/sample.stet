@@ -59,6 +59,8 @@ Loading is backend.Change {
 
 // A sample member's name is only kept if another show still has their module or their signature.
 export mutation remove(staff: Staff, edit db: State, edit tx: Tx) {
+  claim if succeeds { db.shows.row(sample_show_id) is none }
+
   // A show in which a real member owns a module is left just as it was.
   claim every id: Text {
     if (old db).shows.row(id) is some(was)
@@ -67,6 +69,7 @@ export mutation remove(staff: Staff, edit db: State, edit tx: Tx) {
     }
   }
 
+  if db.shows.get(sample_show_id) is some(show) { check_no_real_modules(show, tx.members) }
   db.shows.remove(sample_show_id)
   for member in sample_accounts(tx.members) {
     members.remove_account(edit tx, member.id, members.as_staff(staff), database)
@@ -74,4 +77,19 @@ export mutation remove(staff: Staff, edit db: State, edit tx: Tx) {
       db.names.remove(member.id)
     }
   }
+}
+
+fn check_no_real_modules(show: Show, everyone: Members) {
+  count = show.lineup.modules.count(it => not is_sample_member(everyone, it.owner_id))
+  if count == 0 { return }
+
+  (modules, them) = if count == 1 {
+    ("1 module that a real member owns", "it")
+  } else {
+    ("{count} modules that real members own", "them")
+  }
+
+  fail calls.invalid(
+    "{show.details.name} has {modules}, so nothing was removed. Take {them} out or delete the show first."
+  )
 }

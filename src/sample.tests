@@ -2,12 +2,13 @@ import calls { Edit, Seen }
 import tasks
 import test_tabs { css }
 import server/scenarios { TestClient, anonymous, as_user, wait }
+import ../share/standard { usual_design }
 import ./account { signed_in }
 import ./boards { shown }
 import ./club { Club }
 import ./main { play }
 import ./modules
-import ./people { invited }
+import ./people { id_of, invited }
 import ./shows { ShowOutline, show_details }
 
 with scenarios
@@ -145,6 +146,38 @@ test "a module that arrives while the question is up stops the removal" with tes
     expect tab.is_visible(
       "Valley Train Show (sample) has 1 module that a real member owns, so nothing was removed. Take it out or delete the show first."
     )
+  })
+}
+
+test "anyone but a sample member counts, even a coordinator or someone who has left" {
+  play(() => {
+    club = club_in_sample()
+    club.submit(club.coordinator, "Alder")
+    club.submit(club.bo, "Birch")
+    club.coordinator.send(Server.people.set_disabled(id_of(club.coordinator, "Bo"), true))
+    expect club.coordinator.send(Server.sample.remove()) fails e
+      and e.message.contains(" 2 modules")
+
+    for name in ["Alder", "Birch"] { club.coordinator.send(club.handing(name, "Gus Tanaka")) }
+    club.coordinator.send(Server.sample.remove())
+  })
+}
+
+test "of a submission and a removal at once, just one goes through" {
+  play(() => {
+    club = club_in_sample()
+    submitting = Server.modules.submit(sample_show_id, club.east_end(), usual_design("Alder"))
+    simulate(only: [], () => {
+      replies = tasks.map_index(2, i => {
+        if i == 0 {
+          club.ann.post_call(submitting)
+        } else {
+          club.coordinator.post_call(Server.sample.remove())
+        }
+      })
+
+      expect replies.count(it => it.status() == 200) == 1
+    })
   })
 }
 

@@ -3,12 +3,13 @@ import calls { Edit, Seen }
 import server/backend { Now, Staff, Tx, User }
 import ./access
 import ./lineup_changes
-import ./show { Show, ShowDetails }
+import ./show { Show, ShowDetails, sample_show_id }
 import ./state { State }
 
 pub data ListedShow {
   key id: Text,
   details: ShowDetails,
+  is_sample: Bool,
   is_over: Bool,
   module_count: Int,
   cleared_count: Int,
@@ -18,6 +19,7 @@ export query list(_: User, db: State, now: Now) -> List<ListedShow> {
   access.shows(db).map(((id, Show { details, lineup })) => ListedShow {
     id,
     details,
+    is_sample: id == sample_show_id,
     is_over: details.is_over(now),
     module_count: lineup.modules.size,
     cleared_count: lineup.modules.count(module => lineup.is_cleared(module.id)),

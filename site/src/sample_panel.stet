@@ -1,15 +1,22 @@
 // Where a coordinator loads the sample club, and removes it.
 import widgets/dialog
 import ../../src/sample
+import ../../src/shows { ListedShow }
 import ./layout { Field }
 
-pub view SamplePanel() {
+// `show` is none if the sample's show has been deleted.
+pub view SamplePanel(show: ListedShow?) {
   live is_loaded = Server.sample.is_loaded()
 
   action remove() {
     skip if running
 
-    detail = "Its show and its members' accounts will be deleted. Your own shows stay as they are."
+    detail = if show?.details.name is some(name) {
+      "Its show, {name}, and its members' accounts will be deleted. Other shows stay as they are."
+    } else {
+      "Its members' accounts will be deleted. Your shows stay as they are."
+    }
+
     if await dialog.confirm(
       "Remove the sample club?",
       detail: detail,
