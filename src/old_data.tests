@@ -18,7 +18,7 @@ import ./boards { shown }
 import ./club { Club }
 import ./lineup { Verdict }
 import ./main { play_on }
-import ./sample { kept_to_sample, sample_member }
+import ./sample { expect_only_manages_sample_show, kept_to_sample, sample_member }
 import ./modules
 import ./people
 import ./roles { Role }
@@ -31,8 +31,11 @@ with scenarios
 const first_file: [u8] = embed "old_data/state.0"
 const second_file: [u8] = embed "old_data/state.1"
 
-fn play_old(show_name: Str, scene: fn(Club)) {
-  play_on([("data/state.0", first_file), ("data/state.1", second_file)], () => {
+fn play_old(show_name: Str, scene: fn(Club)) { play_saved(second_file, show_name, scene) }
+
+// The first file is the same whatever has been saved.
+fn play_saved(log: [u8], show_name: Str, scene: fn(Club)) {
+  play_on([("data/state.0", first_file), ("data/state.1", log)], () => {
     coordinator = returning("admin")
     listed = coordinator.send(Server.shows.list()).first_where(it => it.details.name == show_name)
     scene(Club {
@@ -221,5 +224,23 @@ test "no screen shows a height that was saved for a blank end, or compares it" w
     tab.click("Save changes")
     expect club.sheet(name).module.design.length == 900
     expect club.board(club.cy).sheets.all(it => it.is_cleared)
+  })
+}
+
+// ## A later club
+//
+// The program as of saved/0007 wrote old_data/odd_names.1. It has the lineup in club.tests, and the
+// sample club, whose Gus is a coordinator. It also has names that can't be given any more:
+//
+// - Cy is "Tess" and U+2800, Ann is U+202E and "nnA", and di@example.com is invited as "Walt.".
+// - East of Cedar are Ann's "Birch.", Bo's U+00AD, and Ann's "Two", a line break and "lines".
+// - A second show is named U+2800.
+
+const odd_names_file: [u8] = embed "old_data/odd_names.1"
+
+test "a sample member who was already a coordinator has no say over people" with test_tabs {
+  play_saved(odd_names_file, "Spring Meet", club => {
+    gus = TestClient { ..sample_member("gus"), name: "gus again" }
+    expect_only_manages_sample_show(Club { ..club, show_id: sample_show_id }, gus)
   })
 }

@@ -246,6 +246,45 @@ test "a sample member who's made a coordinator manages the sample show" with tes
   })
 }
 
+// Gus is a coordinator, the club's show is the sample's, and di@example.com has been invited.
+pub fn expect_only_manages_sample_show(club: Club, gus: TestClient) {
+  (admin_id, di_id) = (id_of(club.coordinator, "admin"), id_of(club.coordinator, "di"))
+  before = club.coordinator.send(Server.people.list())
+  for reply in [
+    gus.post_call(Server.people.list()),
+    gus.post_call(Server.people.invite("Mal", "mal@example.com", :coordinator)),
+    gus.post_call(Server.people.withdraw(di_id)),
+    gus.post_call(Server.people.set_role(admin_id, :member)),
+    gus.post_call(Server.people.set_disabled(admin_id, true)),
+    gus.post_call(Server.sample.remove()),
+  ] {
+    expect reply.status() == 403
+    expect reply.text_at("message") == "A sample coordinator only manages the sample show."
+  }
+
+  expect club.coordinator.send(Server.people.list()) == before
+
+  tab = gus.open_tab("/shows")
+  expect shown(tab, "nav a") == ["Desk", "Shows"] and shown(tab, "main button").is_empty()
+  expect not tab.has_text(css("body"), "@")
+  tab.visit("/people")
+  expect shown(tab, "h1") == ["A sample coordinator only manages the sample show."]
+
+  gus.send(club.reordering(club.order().reversed()))
+  expect club.order()[0] == "Summit Loop"
+}
+
+test "a sample member who's made a coordinator has no say over people" with test_tabs {
+  play(() => {
+    club = club_in_sample()
+    club.coordinator.send(Server.people.invite("Di", "di@example.com", :member))
+    club.coordinator.send(
+      Server.people.set_role(club.sheet("Cannery Row").module.owner_id, :coordinator)
+    )
+    expect_only_manages_sample_show(club, sample_member("gus"))
+  })
+}
+
 test "a sample member's approval doesn't get in while the sample is being removed" {
   play(() => {
     club = lone_coordinator()

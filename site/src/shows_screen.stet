@@ -29,7 +29,9 @@ view ShowsScreen() at "/shows" in MemberLayout {
     if not @past.is_empty() {
       <section><h2>"Past shows"</h2><ShowList listed={@past}/></section>
     }
-    if @me.role is :coordinator { <SamplePanel show={@listed.first_where(it => it.is_sample)}/> }
+    if @me.role is :coordinator {
+      <SamplePanel show={@listed.first_where(it => it.is_sample)}/>
+    }
   </main>
   if @is_adding { <NewShowDialog on.close={@is_adding = false}/> }
 }
