@@ -8,6 +8,7 @@ import ./club { Club }
 import ./main { play }
 import ./people { invited }
 import ./reset
+import ./sample { sample_coordinator, sample_member, with_sample }
 import ./modules
 import ./handovers
 
@@ -21,13 +22,13 @@ test "each route is only for those who may use it" with scenarios {
 
 // The test above lets a `:shared` route send anything. This one plays a scene twice, changing only
 // a secret, and fails if any route then sends an outsider something different.
-test "only a coordinator can tell what a member's email address is" with scenarios {
+test "only a real coordinator can tell what a member's email address is" with scenarios {
   set_time_limit(5m)
   two_worlds.run(play, except: lineup_mutations, worlds => {
-    (admin, (bo, _)) = (signed_in("admin"), invited("bo"))
+    (admin, (bo, _)) = (with_sample(), invited("bo"))
     _ = worlds.secretly_either(
       owner: admin,
-      outsiders: [bo, anonymous()],
+      outsiders: [bo, sample_coordinator(), anonymous()],
       () => admin.post_call(Server.people.invite("Ann", "ann@example.com", :member)),
       () => admin.post_call(Server.people.invite("Ann", "amy@example.com", :member)),
     )
@@ -146,4 +147,27 @@ fn set_up_users(name: Str) -> Customer {
       (inspector, only_for_coordinators),
     ],
   }
+}
+
+// ## A sample coordinator
+
+test "a sample coordinator is refused every route but a member's and a show's" with scenarios {
+  set_time_limit(5m)
+  access_test.run(play_with_sample, set_up_with_gus, [:shared("/*")])
+}
+
+fn play_with_sample(scene: fn()) {
+  play(() => {
+    _ = (with_sample(), sample_coordinator())
+    scene()
+  })
+}
+
+// What any member may use, and what it takes to manage a show.
+const not_for_sample_members = """
+  /_calls/* except /_calls/account/* /_calls/reset/* /_calls/session /_calls/sign_out /_calls/live /_calls/boards/* /_calls/handovers/* /_calls/locks/* /_calls/modules/* /_calls/signing/* /_calls/shows/*
+  """
+
+fn set_up_with_gus(name: Str) -> Customer {
+  Customer { ..set_up_users(name), refused: [(sample_member("gus"), not_for_sample_members)] }
 }

@@ -25,6 +25,14 @@ pub fn sample_member(name: Str) -> TestClient {
   as_user(name).with_login(anonymous().post_call(signing_in))
 }
 
+// Makes Gus a coordinator.
+pub fn sample_coordinator() -> TestClient {
+  coordinator = signed_in("admin")
+  gus = coordinator.send(Server.people.list()).first_where(it => it.name == "Gus Tanaka")
+  coordinator.send(Server.people.set_role(gus?.id else panic("he isn't listed"), :coordinator))
+  sample_member("gus")
+}
+
 test "the sample club loads once, and removing it shuts its members out" {
   play(() => {
     (coordinator, tess) = (with_sample(), sample_member("tess"))
@@ -278,10 +286,7 @@ test "a sample member who's made a coordinator has no say over people" with test
   play(() => {
     club = club_in_sample()
     club.coordinator.send(Server.people.invite("Di", "di@example.com", :member))
-    club.coordinator.send(
-      Server.people.set_role(club.sheet("Cannery Row").module.owner_id, :coordinator)
-    )
-    expect_only_manages_sample_show(club, sample_member("gus"))
+    expect_only_manages_sample_show(club, sample_coordinator())
   })
 }
 
