@@ -7,8 +7,8 @@
 - **A visitor** can only sign in or reset a password. Members are invited by a coordinator.
 - **Every member** sees every show, module and signature. They submit modules, change, hand over and withdraw their own, sign for the modules next to theirs, and lock or unlock a joint between two of their own.
 - **A track inspector** also signs for curves, track positions and rail heights. **A wiring inspector** signs for wiring.
-- **A coordinator** adds, edits and deletes shows, reorders a lineup, locks or unlocks any joint, hands over or takes out any module, manages people and loads the sample club. Only they see email addresses. They can't change anyone else's measurements, or sign as an inspector.
-- **A sample member** has their role in the sample show alone. They can read other shows, which offer them nothing to do and never wait on them. Real members can act in the sample show.
+- **A coordinator** adds, edits and deletes shows, reorders a lineup, locks or unlocks any joint, hands over or takes out any module, manages people, and loads and removes the sample club. Only they see email addresses. They can't change anyone else's measurements, or sign as an inspector.
+- **A sample member** has their role in the sample show alone. So a sample coordinator manages that show and nothing else. They aren't offered People or the sample club's panel, and their requests for those are refused. They can read other shows, which offer them nothing to do and never wait on them. Real members can act in the sample show.
 
 ## Rules that always hold
 1. A module is cleared exactly when all its signatures are current approvals: track, wiring, and one from the neighbor on each side that has one.
@@ -37,6 +37,7 @@
 21. A handover changes no measurement, place, lock or signature, and no other module's owner.
 22. Nobody signs for details that changed on their open sheet without first being told.
 23. Removing the sample club never deletes a real member's module.
+24. A sample member never sees another member's address, or changes anyone else's account.
 
 ## Which order is better
 The first of these that differs decides, and fewer is better. A module is never turned around or left out, and only orders that keep every lock count.
@@ -99,4 +100,3 @@ The first of these that differs decides, and fewer is better. A module is never 
 - The sample show arrives with its members' modules and signatures already in it, which is the one exception to rules 3, 9 and 12.
 - The question before the sample club is removed names its show as it's called now, if it's still there. Removal is refused, and alters nothing, while anyone but a sample member owns a module in that show, even a coordinator or someone who has left. The refusal names the show, counts those modules, and says to take them out or delete the show first.
 - What sample members did in other shows before rule 14 stays, and a coordinator can hand their modules over or take them out. Until then, a step that needs such a module's owner waits on "an owner who has left".
-- A sample member who's made a coordinator can't add a show, but can still manage people.

@@ -7,7 +7,7 @@ A modular railroad club's approval desk. A member submits a module for a place i
     stet build
     SMTP=log ADMIN_EMAIL=you@example.com ADMIN_PASSWORD=choose-a-long-one tmp/main
 
-Open http://127.0.0.1:8080 and sign in with that address and password, which make you the coordinator. Under Shows, add a show or load the sample club, whose members you can sign in as. They can only change the sample show. Under People, invite members and appoint inspectors. Any coordinator can demote or disable another.
+Open http://127.0.0.1:8080 and sign in with that address and password, which make you the coordinator. Under Shows, add a show or load the sample club, whose members you can sign in as. They can only change the sample show, even if you make one a coordinator. Under People, invite members and appoint inspectors. Any real coordinator can demote or disable another.
 
 `SMTP=log` prints each invitation's link in the server's log, and sends no mail. Whoever reads that log can use the link, so keep it for your own machine, and see "Putting it online" for real mail. With no mail settings at all, nobody can be invited.
 
@@ -28,7 +28,7 @@ These are proved of every change that the server can save, in `State.rules`. Loa
 They take the sign-in's word for who someone is and what role they have, so someone with two accounts counts as two people. "Owner" means whoever owns the module at the time. So a coordinator can hand a module to themselves, edit it or sign for its neighbors, and hand it back, without breaking any of them.
 
 - Nobody signs for their own module, or is handed one on which their approval stands.
-- A sample member changes no show but the sample, whatever their role. One who's made a coordinator can still manage people. Recognizing a sample member by their address is only tested, and so is leaving them out of other shows' buttons and waiting lists.
+- A sample member changes no show but the sample, whatever their role. Recognizing a sample member by their address is only tested, and so is leaving them out of other shows' buttons and waiting lists.
 - A signature is saved under the account that gave it. That's the right kind of inspector, or for a joint, the owner of the module across it. If one member owns both sides, it's a track inspector or a coordinator.
 - A module's two inspections are passed by two different people.
 - A signature is only given for the current details. It stops counting when they change, and nothing else cancels it.
@@ -77,7 +77,9 @@ A sheet shows each signer by name. That nobody is given another member's name is
 
 That a signer is told of a change on their open sheet, before they can sign for it, is tested on generated runs of edits and presses (src/open_sheets.tests), and isn't proved. The compiler refuses a button that signs by any other way than site/src/sheet_watch.stet.
 
-That only coordinators see email addresses is tested, and isn't proved. Scenes are played twice with different addresses, and nobody else's replies may differ. The compiler also refuses a lookup of an account outside src/people.stet and src/sample.stet.
+A sample member can't invite anyone, withdraw an invitation, or change a role, disable, enable or remove an account. Each of those takes a permission that only `access.account_permission` gives, and it's proved to refuse them. That they rename nobody else is checked on every change.
+
+That only real coordinators see email addresses is tested, and isn't proved. Scenes are played twice with different addresses, and nobody else's replies may differ. The compiler also refuses a lookup of an account outside src/people.stet and src/sample.stet.
 
 Everything else is only tested, including accounts and roles, the whole page, and that a valid request is accepted. src/model.tests compares the server with a plain model of the rules, on generated actions. Other tests cover where each end of a joint is drawn, screens that are out of date, forms that are reloaded, long names on a phone, data that an earlier build saved, people acting at once, lost replies, crashes, strangers, and shows that are over. test/starting_it.sh follows "Starting it" as far as a new member signing in, and test/sixty_modules.mjs times a suggestion for a full lineup. Run them with `stet test --scripts`, which needs Node 22.15 or later, Chromium and curl.
 

@@ -2,7 +2,7 @@
 // may not act, or none if they may. The board asks these too, so the page offers only what the
 // server would allow.
 import calls
-import server/backend { Tx, User }
+import server/backend { Staff, Tx, User }
 import server/members { Members }
 import ../share/pair { Pair }
 import ../share/subject { Module, Slot }
@@ -38,7 +38,23 @@ pub fn check_may_change(who: Actor, show_id: Str) {
   if show_refusal(who, show_id) is some(reason) { fail calls.forbidden(reason) }
 }
 
-pub fn may_add_shows(who: Actor) -> Bool { who.role is :coordinator and not who.is_sample }
+// Managing the club is adding shows, and all that's done with people and with the sample club.
+pub fn manages_club(who: Actor) -> Bool { who.role is :coordinator and not who.is_sample }
+
+// `Staff` isn't enough, since anyone may have been given the sample members' password.
+pub fn check_manages_club(everyone: Members, staff: Staff) {
+  if is_sample_member(everyone, staff.id) {
+    fail calls.forbidden("A sample coordinator only manages the sample show.")
+  }
+}
+
+// It takes this to change anyone else's account.
+pub fn account_permission(tx: Tx, staff: Staff) -> members.Permission {
+  claim succeeds == not is_sample_member(tx.members, staff.id)
+
+  check_manages_club(tx.members, staff)
+  members.as_staff(staff)
+}
 
 // Gives the ids and the shows, with the earliest first.
 pub fn shows(db: State) -> List<(Text, Show)> {

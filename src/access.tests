@@ -24,14 +24,21 @@ test "each route is only for those who may use it" with scenarios {
 // a secret, and fails if any route then sends an outsider something different.
 test "only a real coordinator can tell what a member's email address is" with scenarios {
   set_time_limit(5m)
+  is_sample = each(false, true)
   two_worlds.run(play, except: lineup_mutations, worlds => {
-    (admin, (bo, _)) = (with_sample(), invited("bo"))
+    admin = if is_sample { with_sample() } else { signed_in("admin") }
+    (bo, _) = invited("bo")
+    outsiders = [if is_sample { sample_coordinator() } else { bo }, anonymous()]
     _ = worlds.secretly_either(
       owner: admin,
-      outsiders: [bo, sample_coordinator(), anonymous()],
+      outsiders: outsiders,
       () => admin.post_call(Server.people.invite("Ann", "ann@example.com", :member)),
       () => admin.post_call(Server.people.invite("Ann", "amy@example.com", :member)),
     )
+
+    // The sample has too many ids for two_worlds to find this pair of them.
+    listing = Server.handovers.recipients("sample", "cannery-row")
+    for outsider in outsiders { _ = outsider.post_call(listing) }
   })
 }
 

@@ -5,14 +5,14 @@ import ./access
 import ./roles { Role }
 import ./state { database, State, UserName }
 
-pub data Me { name: UserName, role: Role, may_add_shows: Bool }
+pub data Me { name: UserName, role: Role, manages_club: Bool }
 
 export query me(user: User) -> Me {
   viewer = access.viewer(user)
   Me {
     name: database.state().name_of(user.id),
     role: viewer.role,
-    may_add_shows: access.may_add_shows(viewer),
+    manages_club: access.manages_club(viewer),
   }
 }
 

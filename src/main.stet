@@ -12,6 +12,7 @@ import server/earlier_pages
 import server/http
 import server/members
 import server/saved_state
+import ./access
 import ./people
 import ./routes
 import ./sample
@@ -19,6 +20,10 @@ import ./state { database }
 
 // No other code can remove the sample club, so the claim there covers every way to do it.
 claim never uses members.remove_account except [sample.remove]
+
+// A sample member can't get permission to change anyone else's account.
+claim never uses members.as_staff except [access.account_permission]
+claim never uses members.allowed_by_app
 
 fn main() {
   system.private_file_modes()  // so that this machine's other users can't read what it saves

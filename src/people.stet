@@ -1,5 +1,5 @@
-// What a coordinator does to other people's accounts. Coordinators can demote or disable each
-// other, but not themselves, so one is always left.
+// What a real coordinator does to other people's accounts. They can demote or disable each other,
+// but not themselves, so one is always left.
 //
 // Nothing here sets a password or an address, since whoever can do that can sign in as anyone, and
 // read what's private to them. People choose their own passwords, by a link that's mailed to them.
@@ -7,6 +7,7 @@ import fields
 import server/backend { After, Staff, Tx }
 import server/members { Member, Members }
 import server/password_reset
+import ./access
 import ./account_mail
 import ./roles { Role }
 import ./sample { is_sample_account }
@@ -52,6 +53,7 @@ pub data Person {
 pub Person is fields.Fields
 
 export query list(staff: Staff) -> List<Person> {
+  access.check_manages_club(database.members(), staff)
   database.members().list().items.map(member => Person {
     id: member.id,
     name: database.state().name_of(member.id),
@@ -66,7 +68,13 @@ export query list(staff: Staff) -> List<Person> {
 // Adds a member, and mails them a link. Until they've used it, inviting them again sends a new one.
 // Checking the mail settings needs a port, which a transaction can't use. So this returns `After`,
 // and Invitation's `save` is the transaction.
-export mutation invite(_: Staff, name: UserName, email: Text, role: Role) -> After<Invitation, ()> {
+export mutation invite(
+  staff: Staff,
+  name: UserName,
+  email: Text,
+  role: Role,
+) -> After<Invitation, ()> {
+  access.check_manages_club(database.members(), staff)
   account_mail.check_can_send()
   After(Invitation { name, email, role })
 }
@@ -75,20 +83,23 @@ data Invitation { name: UserName, email: Text, role: Role }
 
 Invitation is backend.Change {
   fn save(self, staff: Staff, edit db: State, edit tx: Tx) {
-    member = password_reset.invite(edit tx, @email, members.as_staff(staff), database)
-    members.set_role(edit tx, member.id, @role.rank(), members.as_staff(staff), database)
+    permission = access.account_permission(tx, staff)
+    member = password_reset.invite(edit tx, @email, permission, database)
+    members.set_role(edit tx, member.id, @role.rank(), permission, database)
     db.choose_name(member.id, @name)
   }
 }
 
 // Removes someone who hasn't accepted, which ends their link and frees their address.
 export mutation withdraw(staff: Staff, edit db: State, edit tx: Tx, id: Text) {
-  members.withdraw_invitation(edit tx, id, members.as_staff(staff), database)
+  permission = access.account_permission(tx, staff)
+  members.withdraw_invitation(edit tx, id, permission, database)
   db.names.remove(id)
 }
 
 export mutation set_role(staff: Staff, edit _db: State, edit tx: Tx, id: Text, role: Role) {
-  members.set_role(edit tx, id, role.rank(), members.as_staff(staff), database)
+  permission = access.account_permission(tx, staff)
+  members.set_role(edit tx, id, role.rank(), permission, database)
 }
 
 // For someone who has left. They're signed out and can't sign in, and their rows stay.
@@ -99,9 +110,10 @@ export mutation set_disabled(
   id: Text,
   is_disabled: Bool,
 ) {
+  permission = access.account_permission(tx, staff)
   if is_disabled {
-    members.disable(edit tx, id, members.as_staff(staff), database)
+    members.disable(edit tx, id, permission, database)
   } else {
-    members.enable(edit tx, id, members.as_staff(staff), database)
+    members.enable(edit tx, id, permission, database)
   }
 }

@@ -22,7 +22,10 @@ fn sample_accounts(everyone: Members) -> List<Member> {
   everyone.list().items.filter(is_sample_account)
 }
 
-export query is_loaded(_: Staff) -> Bool { not sample_accounts(database.members()).is_empty() }
+export query is_loaded(staff: Staff) -> Bool {
+  access.check_manages_club(database.members(), staff)
+  not sample_accounts(database.members()).is_empty()
+}
 
 // The sample members all get `password`, so that the coordinator can sign in as each of them.
 export mutation load(_: Staff, password: Text) -> After<Loading, Text> {
@@ -33,6 +36,7 @@ type Loading { password: PasswordHash }
 
 Loading is backend.Change {
   fn save(self, staff: Staff, edit db: State, edit tx: Tx) -> Text {
+    permission = access.account_permission(tx, staff)
     if db.shows.has(sample_show_id) or not sample_accounts(tx.members).is_empty() {
       fail calls.invalid("The sample club is already loaded.")
     }
@@ -40,7 +44,7 @@ Loading is backend.Change {
     var added = List<Actor>()
     for member in SampleMember.all {
       id = members.add_account(edit tx, member.email(), @password, database).id
-      members.set_role(edit tx, id, member.role.rank(), members.as_staff(staff), database)
+      members.set_role(edit tx, id, member.role.rank(), permission, database)
       db.assign_name(id, member.full_name)
       added.push(Actor { id, role: member.role, is_sample: true })
     }
@@ -69,10 +73,11 @@ export mutation remove(staff: Staff, edit db: State, edit tx: Tx) {
     }
   }
 
+  permission = access.account_permission(tx, staff)
   if db.shows.get(sample_show_id) is some(show) { check_no_real_modules(show, tx.members) }
   db.shows.remove(sample_show_id)
   for member in sample_accounts(tx.members) {
-    members.remove_account(edit tx, member.id, members.as_staff(staff), database)
+    members.remove_account(edit tx, member.id, permission, database)
     if not access.shows(db).any(((_, show)) => show.lineup.mentions(member.id)) {
       db.names.remove(member.id)
     }

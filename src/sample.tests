@@ -280,6 +280,9 @@ pub fn expect_only_manages_sample_show(club: Club, gus: TestClient) {
 
   gus.send(club.reordering(club.order().reversed()))
   expect club.order()[0] == "Summit Loop"
+
+  club.coordinator.send(Server.sample.remove())
+  expect gus.send(Server.account.me()) fails e and e.kind is :signed_out
 }
 
 test "a sample member who's made a coordinator has no say over people" with test_tabs {

@@ -57,6 +57,8 @@ pub State is saved_state.Stored {
       tx.keeps_rule("only a coordinator sets someone else's name", is_coordinator or only_own_name)
     proved require kept_names
 
+    tx.guard_rule("a sample member sets nobody else's name", not is_sample or only_own_name)
+
     // A signature is shown under its signer's name, so that has to say who they are.
     are_distinct = names.all_changes(before.names, (member_id, _, new_name) => {
       name = new_name else return true

@@ -92,14 +92,26 @@ test "only a coordinator manages shows" {
   expect is_allowed("ann", role, db => db.shows.remove("spring")) == may_manage
 }
 
-test "a sample member changes no show but the sample" {
+// A change that's made by a coordinator who has this address.
+fn coordinators_tx(email: Str) -> saved_state.Tx {
   var accounts = saved_state.fake_tx("", Moment.epoch())
-  email = each("gus@sample.example", "gus@example.com")
-  gus = members.add_account(edit accounts, email, members.no_password(), database)
-  var tx = saved_state.fake_tx(gus.id, Moment.epoch(), Role.coordinator.rank())
+  member = members.add_account(edit accounts, email, members.no_password(), database)
+  var tx = saved_state.fake_tx(member.id, Moment.epoch(), Role.coordinator.rank())
   tx.members = copy accounts.members
+  tx
+}
 
-  var before = sample_state()
+test "a sample member sets nobody else's name" {
+  (email, is_own) = (each("gus@sample.example", "gus@example.com"), each(true, false))
+  var tx = coordinators_tx(email), after = sample_state()
+  after.names.put(if is_own { tx.user_id } else { "tess" }, "Gus")
+  saved_state.run_rules(sample_state(), after, edit tx)
+  expect (tx.broken_rule is none) == (is_own or email == "gus@example.com")
+}
+
+test "a sample member changes no show but the sample" {
+  email = each("gus@sample.example", "gus@example.com")
+  var tx = coordinators_tx(email), before = sample_state()
   before.shows.insert(sample_show_id, Show { details: show_details("Sample") })
   var after = copy before
   (id, is_deleted) = each((each("spring", sample_show_id), each(true, false)), ("fall", false))

@@ -31,7 +31,7 @@ view DeskScreen() at "/" in MemberLayout {
     } else {
       <div class="empty">
         <p>"No show is planned yet."</p>
-        if @me.may_add_shows { <a href="/shows">"Add a show, or load the sample club"</a> }
+        if @me.manages_club { <a href="/shows">"Add a show, or load the sample club"</a> }
       </div>
     }
   </main>

@@ -42,7 +42,7 @@ pub view MemberLayout(children: view()) in Layout {
         <a href="/shows" aria-current={if @section == "shows" { "page" }}>
           <Icon name={icons.calendar_days}/>"Shows"
         </a>
-        if @me.role is :coordinator {
+        if @me.manages_club {
           <a href="/people" aria-current={if @section == "people" { "page" }}>
             <Icon name={icons.users}/>"People"
           </a>

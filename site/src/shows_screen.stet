@@ -17,7 +17,7 @@ view ShowsScreen() at "/shows" in MemberLayout {
   <main class="flow">
     <header>
       <h1>"Shows"</h1>
-      if @me.may_add_shows {
+      if @me.manages_club {
         <button class="primary" on.click={@is_adding = true}>"Add a show"</button>
       }
     </header>
@@ -29,7 +29,7 @@ view ShowsScreen() at "/shows" in MemberLayout {
     if not @past.is_empty() {
       <section><h2>"Past shows"</h2><ShowList listed={@past}/></section>
     }
-    if @me.role is :coordinator {
+    if @me.manages_club {
       <SamplePanel show={@listed.first_where(it => it.is_sample)}/>
     }
   </main>
