@@ -22,7 +22,7 @@ import ./sample { expect_only_manages_sample_show, kept_to_sample, sample_member
 import ./modules
 import ./people
 import ./roles { Role }
-import ./show { sample_show_id }
+import ./show { ShowDetails, sample_show_id }
 import ./shows { ShowOutline, show_details }
 import ./signing
 
@@ -242,5 +242,51 @@ test "a sample member who was already a coordinator has no say over people" with
   play_saved(odd_names_file, "Spring Meet", club => {
     gus = TestClient { ..sample_member("gus"), name: "gus again" }
     expect_only_manages_sample_show(Club { ..club, show_id: sample_show_id }, gus)
+  })
+}
+
+test "a member whose name would be refused today can still sign, keep it or change it" {
+  play_saved(odd_names_file, "Spring Meet", club => {
+    club.inspect("Birch")
+    club.cy.send(club.deciding("Birch", :east))
+    expect club.line("Birch", :east).signature?.signer == "Tess\u{2800}"
+
+    for member in [club.cy, club.tess, club.ann] {
+      name = member.send(Server.account.me()).name
+      expect member.send(Server.account.rename(Edit.of(name, name))) == name
+    }
+
+    club.coordinator.send(Server.people.invite("Walt.", "di@example.com", :track_inspector))
+    expect club.cy.send(Server.account.rename(Edit.of("Tess\u{2800}", "Cy"))) == "Cy"
+    expect club.cy.send(Server.account.rename(Edit.of("Cy", "Tess\u{2800}"))) fails e
+      and e.message.starts_with("Another member has that name.")
+  })
+}
+
+test "a module whose name would be refused today can be edited, inspected and handed over"
+    with test_tabs {
+  play_saved(odd_names_file, "Spring Meet", club => {
+    for (owner, name) in [
+      (club.bo, "Birch"),
+      (club.ann, "Birch."),
+      (club.bo, "\u{ad}"),
+      (club.ann, "Two\nlines"),
+    ] {
+      tab = owner.open_tab("{club.address(name)}/edit")
+      tab.type("Length (mm)", "900")
+      tab.click("Save changes")
+      expect club.sheet(name).module.design.length == 900
+      club.inspect(name)
+      owner.send(club.handing(name, "Coordinator"))
+    }
+  })
+}
+
+test "a show whose name would be refused today can be moved to another venue" {
+  play_saved(odd_names_file, "\u{2800}", club => {
+    details = club.board(club.ann).details
+    moving = Edit.of(details, ShowDetails { ..details, venue: "Town Hall" })
+    expect club.coordinator.send(Server.shows.change(club.show_id, moving)).venue == "Town Hall"
+    club.submit(club.ann, "Alder")
   })
 }
