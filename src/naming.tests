@@ -1,10 +1,13 @@
 import calls { Edit }
 import test_tabs
+import unicode
 import server/scenarios
 import ./account
 import ./boards { shown }
 import ./club { Club }
 import ./main { play }
+import ./people
+import ./show { ShowDetails }
 import ./shows { show_details }
 
 with scenarios
@@ -53,7 +56,7 @@ test "each form says why a name is refused" with test_tabs {
     tab = club.coordinator.open_tab("/account")
     tab.type("Your name", "\u{2800}")
     tab.click("Save name")
-    expect shown(tab, ".field-error") == [has_no_letter]
+    expect shown(tab, ".form-error") == [has_no_letter]
 
     tab.visit("/shows")
     tab.click("Add a show")
@@ -67,5 +70,91 @@ test "each form says why a name is refused" with test_tabs {
     bo.type("Name", "\u{202e}hcriB")
     bo.click("Save changes")
     expect shown(bo, ".field-error") == [has_control]
+  })
+}
+
+// ## Any character, in any name
+
+// The characters that have this Unicode property, apart from those that are another's form, as ™
+// is.
+fn characters_with(property: Str) -> List<Text> {
+  ranges = unicode.property_ranges(property) else panic("there's no such property")
+  var found = List<Text>()
+  for range in ranges.chunks(2) {
+    for code in range[0]..=range[1] {
+      character = "{Char.of(code) else continue}"
+      if unicode.nfkc(character) == character { found.push(character) }
+    }
+  }
+
+  found
+}
+
+table Filler | property: Str                  | is_barred: Bool {
+  symbol     | "Symbol"                       | false
+  stop       | "Punctuation"                  | false
+  space      | "Space_Separator"              | false
+  format     | "Format"                       | false
+  ignorable  | "Default_Ignorable_Code_Point" | false
+  control    | "Control"                      | true
+  direction  | "Bidi_Control"                 | true
+}
+
+test "nothing but a letter, its accent or a digit tells two names apart" {
+  for filler in characters_with(each(Filler.all).property) {
+    expect read_alike("Tess", "{filler}Te{filler}ss{filler}")
+  }
+
+  // Nor does an accent that has no letter, or a letter that's drawn as a blank.
+  expect read_alike("Tess", "Tess{each(".", " ", "\u{2800}", "\u{3164}")}\u{301}")
+  expect read_alike("Tess", "Tess{each("´", "\u{13441}", "\u{13442}", "\u{16fe4}")}")
+}
+
+test "every letter, accent and digit that shows does" {
+  unseen = Set.of(
+    characters_with("Default_Ignorable_Code_Point") + ["\u{13441}", "\u{13442}", "\u{16fe4}"]
+  )
+  for character in characters_with(each("Letter", "Nonspacing_Mark", "Spacing_Mark", "Number")) {
+    expect read_alike("Bo", "Bo{character}") == unseen.has(character)
+  }
+}
+
+type Naming = rename | invite | submit | edit_module | add_show | edit_show
+
+fn is_accepted(club: Club, naming: Naming, name: Str) -> Bool {
+  details = club.board(club.cy).details
+  named = ShowDetails { ..details, name }
+  {
+    match naming {
+      :rename => _ = club.cy.send(Server.account.rename(Edit.of("Cy", name)))
+      :invite => club.coordinator.send(Server.people.invite(name, "di@example.com", :member))
+      :submit => club.submit(club.cy, name)
+      :edit_module => club.change(club.cy, "Cedar", it => it.name = name)
+      :add_show => _ = club.coordinator.send(Server.shows.add(named))
+      :edit_show =>
+        _ = club.coordinator.send(Server.shows.change(club.show_id, Edit.of(details, named)))
+    }
+  } catch e {
+    expect e.kind is :invalid and e.field == "name"
+    return false
+  }
+
+  true
+}
+
+test "wherever a name is given, it has to show, differ from the others and hold no control" (
+  naming: Naming,
+  kind: Filler,
+  pick: u16,
+) {
+  fillers = characters_with(kind.property)
+  filler = fillers[pick % fillers.size]
+  is_barred = Filler.all.any(it => it.is_barred and characters_with(it.property).has(filler))
+  play(() => {
+    club = Club()
+    if not filler.is_blank() { expect not is_accepted(club, naming, filler) }
+    if naming is :rename | :invite { expect not is_accepted(club, naming, "Te{filler}ss") }
+    if naming is :submit | :edit_module { expect not is_accepted(club, naming, "Birch{filler}") }
+    expect is_accepted(club, naming, "Di{filler}ll") != is_barred
   })
 }
