@@ -94,9 +94,11 @@ The first of these that differs decides, and fewer is better. A module is never 
 - A signature stands if its signer later loses their role or leaves.
 - A step can wait on someone who hasn't accepted their invitation. Only People says that they can't sign in yet.
 - A show is over when its last day has ended in every time zone. A coordinator can still rename or delete it, or reopen it by moving its dates. New dates can't end on a day that has passed.
-- A lineup holds up to 60 modules, and an end up to 4 tracks, at least 30 mm apart. Two modules in a show can't share a name.
+- A lineup holds up to 60 modules, and an end up to 4 tracks, at least 30 mm apart. A module isn't given a name that another in its show has.
 - Members choose their own names. All that they've signed or canceled shows the new name, even in past shows.
-- Names that differ only in case, spacing or invisible characters count as the same. A first coordinator or a sample member whose name is taken gets a number after it.
+- Only visible letters, with their accents, and digits tell one name from another. Case, a letter's form, spaces, punctuation and symbols don't, so "Birch 1.2" is the same as "birch 12". A first coordinator or a sample member whose name is taken gets a number after it.
+- A member's, module's or show's name is refused if it has no visible letter or digit, or has a control character, or one that sets the direction of text.
+- A name that's already saved stays, and never stops a change that leaves it as it is. If two saved names count as the same, either can only be changed to one that's free, even if just its case would change.
 - The sample show arrives with its members' modules and signatures already in it, which is the one exception to rules 3, 9 and 12.
 - The question before the sample club is removed names its show as it's called now, if it's still there. Removal is refused, and alters nothing, while anyone but a sample member owns a module in that show, even a coordinator or someone who has left. The refusal names the show, counts those modules, and says to take them out or delete the show first.
 - What sample members did in other shows before rule 14 stays, and a coordinator can hand their modules over or take them out. Until then, a step that needs such a module's owner waits on "an owner who has left".

@@ -73,7 +73,7 @@ An end has a rail height exactly when it has tracks. That's part of its type, wh
 
 No two modules in a lineup share an id. That's proved, except that a new module's id, and the sample's, are checked at run time.
 
-A sheet shows each signer by name. That nobody is given another member's name is checked on every change, and isn't proved. Members choose their own names, and two can still look the same. The check misses look-alike letters, such as a Cyrillic "а" for an "a", and some invisible characters (see REVIEWS.md).
+A sheet shows each signer by name. That nobody is given another member's name is checked on every change, and isn't proved. So is that a new name, for a member, a module or a show, has a visible letter or digit, and no control or direction character. Which characters count is tested against Unicode's lists. Members choose their own names, and two can still look the same: the check misses look-alike letters, such as a Cyrillic "а" for an "a", and names that were already saved stay as they are.
 
 That a signer is told of a change on their open sheet, before they can sign for it, is tested on generated runs of edits and presses (src/open_sheets.tests), and isn't proved. The compiler refuses a button that signs by any other way than site/src/sheet_watch.stet.
 

@@ -56,8 +56,9 @@ export mutation change(
 
   var show = access.open_show(db, tx, show_id)
   var module = access.module_for(show, access.actor(tx), id, :change)
+  old_name = copy module.design.name
   module.design = design.over(module.design)
-  check_name(show.lineup, module)
+  if module.design.name != old_name { check_name(show.lineup, module) }
 
   cause = access.cause(tx, :edited(module.design.name))
   spec was = show.lineup
@@ -79,6 +80,7 @@ export mutation withdraw(edit db: State, edit tx: Tx, show_id: Text, seen: Seen<
 
 fn check_name(lineup: Lineup, module: Module) {
   name = module.design.name
+  naming.check(name)
   if lineup.modules.any(it => it.id != module.id and naming.read_alike(it.design.name, name)) {
     fail calls.invalid("Another module in this show has that name.", field: "name")
   }

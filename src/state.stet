@@ -60,12 +60,13 @@ pub State is saved_state.Stored {
     tx.guard_rule("a sample member sets nobody else's name", not is_sample or only_own_name)
 
     // A signature is shown under its signer's name, so that has to say who they are.
-    are_distinct = names.all_changes(before.names, (member_id, _, new_name) => {
+    are_distinct = names.all_changes(before.names, (member_id, old_name, new_name) => {
       name = new_name else return true
-      after.is_name_free(name, member_id)
+      old_name == name or after.is_name_free(name, member_id)
     })
 
     tx.guard_rule("nobody is given another member's name", are_distinct)
+    tx.guard_rule("a name that's given can be read", gives_readable_names(before, after))
 
     same_shows = shows.all_changes(before.shows, (_, was, now) => was?.details == now?.details)
     kept_shows = tx.keeps_rule("only a coordinator manages shows", is_coordinator or same_shows)
@@ -242,6 +243,19 @@ fn all_given(before: State, after: State, is_allowed: fn(Lineup, Slot, Signature
   })
 }
 
+fn gives_readable_names(before: State, after: State) -> Bool {
+  after.names.all_new_values(before.names, name => name, name => naming.fault(name) is none)
+    and after.shows.all_new_values(
+      before.shows,
+      show => show.details.name,
+      name => naming.fault(name) is none,
+    )
+    and all_lineups(before, after, (was, now) => now.modules.all(module => {
+      name = module.design.name
+      was.module(module.id)?.design.name == name or naming.fault(name) is none
+    }))
+}
+
 pub fn State.name_of(self, member_id: Str) -> UserName {
   @names.get(member_id) else "A former member"
 }
@@ -256,6 +270,8 @@ fn State.is_name_free(self, name: Str, member_id: Str) -> Bool {
 }
 
 pub fn State.choose_name(edit self, member_id: Str, name: UserName) {
+  if @names.get(member_id) == name { return }
+  naming.check(name)
   if not @is_name_free(name, member_id) {
     fail calls.invalid(
       "Another member has that name. Add an initial, or a nickname.",

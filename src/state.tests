@@ -85,6 +85,15 @@ test "nobody is given another member's name" {
   })
 }
 
+test "a name that's given can be read" {
+  (rule, name) = ("a name that's given can be read", each("\u{2800}", "Di\u{202e}"))
+  expect broken_rule("ann", :member, Moment.epoch(), db => db.names.put("ann", name)) == rule
+  expect tampering_breaks("bo", :member, it => it[1].design.name = name) == rule
+  expect broken_rule("di", :coordinator, Moment.epoch(), db => {
+    db.shows.put(each("spring", "fall"), Show { details: show_details(name) })
+  }) == rule
+}
+
 test "only a coordinator manages shows" {
   (role, fall) = (each(Role.all), Show { details: show_details("Fall Meet") })
   may_manage = role is :coordinator
