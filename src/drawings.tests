@@ -3,7 +3,7 @@
 import calls { Edit }
 import test_tabs { BrowserTab, css }
 import server/scenarios { TestClient }
-import ../share/design { End }
+import ../share/design { End, Tracks }
 import ./account
 import ./boards { shown }
 import ./club { Club }
@@ -97,6 +97,78 @@ test "a mismatch is marked once it's past its own tolerance" with test_tabs {
     tab.reload()
     expect shown(tab, "#step-east .gap.misfit") == ["1.1 mm", "0.6 mm"]
     expect shown(tab, "#step-east .gap.is-approved") == ["1.0 mm"]
+  })
+}
+
+test "tracks that meet are drawn in line, whatever the others do" with test_tabs {
+  miss = "The tracks at"
+  cases: List<(Tracks, Tracks, List<Text>, List<Text>, Text)> = [
+    (
+      [100, 150],
+      [150, 200],
+      ["No mate", "In line", "No mate"],
+      [unmet("100.0"), unmet("200.0")],
+      "2 unmatched",
+    ),
+    (
+      [100, 150],
+      [151, 200],
+      ["No mate", "1.0 mm", "No mate"],
+      [unmet("100.0"), unmet("200.0")],
+      "2 unmatched",
+    ),
+    (
+      [100, 150],
+      [151.1, 200],
+      ["50.0 mm", "51.1 mm"],
+      ["{miss} 100.0 and 151.1 mm miss by 51.1 mm.", "{miss} 150.0 and 200.0 mm miss by 50.0 mm."],
+      "51.1 mm off",
+    ),
+    (
+      [100, 150],
+      [100.5, 160],
+      ["10.0 mm", "0.5 mm"],
+      ["{miss} 150.0 and 160.0 mm miss by 10.0 mm."],
+      "10.0 mm off",
+    ),
+    (
+      [100, 150, 400],
+      [150, 200],
+      ["200.0 mm", "In line", "No mate"],
+      [unmet("100.0"), "{miss} 400.0 and 200.0 mm miss by 200.0 mm."],
+      "Tracks: 3 to 2",
+    ),
+    (
+      [100, 150, 400],
+      [150, 200, 300],
+      ["100.0 mm", "No mate", "In line", "No mate"],
+      [unmet("100.0"), unmet("200.0"), "{miss} 400.0 and 300.0 mm miss by 100.0 mm."],
+      "2 unmatched",
+    ),
+  ]
+
+  (birchs, cedars, gaps, faults, tag) = each(cases)
+  play(() => {
+    club = Club()
+    club.change(club.bo, "Birch", it => it.east.tracks = birchs)
+    club.change(club.cy, "Cedar", it => it.west.tracks = cedars)
+    tab = club.cy.open_tab(club.address("Birch"))
+    expect shown(tab, "#step-east .gap") == gaps + ["Level"]
+    expect shown(tab, "#step-east .faults p") == faults
+    tab.visit("/shows/{club.show_id}")
+    expect shown(tab, ".joint-tag.misfit b") == [tag]
+  })
+}
+
+fn unmet(track: Str) -> Text { "The track at {track} mm has nothing to meet." }
+
+test "a module's own tracks run through it, even if they shift by a track's spacing"
+    with test_tabs {
+  play(() => {
+    club = Club()
+    club.change(club.cy, "Cedar", it => it.east.tracks = [150, 200])
+    tab = club.cy.open_tab("/shows/{club.show_id}")
+    expect tab.count(css(".strip > li:last-child .track-plan .rails")) == 2
   })
 }
 
