@@ -52,6 +52,13 @@ pub fn Joint.fits(self) -> Bool {
 pub fn Joint.crossings(self) -> List<Crossing> {
   claim result.all(crossing => crossing.fits()) == line_up(@west.tracks, @east.tracks)
 
+  // Two tracks that meet are shown as a pair, whatever the others do.
+  claim every here in @west.tracks {
+    every there in @east.tracks {
+      if -1.0 <= here - there <= 1.0 { result.has(:pair(here, there)) }
+    }
+  }
+
   pair_up(@west.tracks, @east.tracks)
 }
 

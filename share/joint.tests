@@ -45,3 +45,21 @@ test "every track is drawn once, and a joint has faults exactly when it doesn't 
   expect tried.crossings().count(it => it is not :east_only(_)) == tried.west.tracks.size
   expect tried.crossings().count(it => it is not :west_only(_)) == tried.east.tracks.size
 }
+
+test "tracks are drawn in order, and are only left over if nothing between two that meet is free" (
+  west: [Nudge?; 4],
+  east: [Nudge?; 4],
+) {
+  tried = joint(nudged_tracks(west), nudged_tracks(east))
+  var wests = List<TrackPosition>(), easts = List<TrackPosition>()
+  var is_west_over = false, is_east_over = false
+  for crossing in tried.crossings() {
+    if crossing is :pair(track, _) | :west_only(track) { wests.push(track) }
+    if crossing is :pair(_, track) | :east_only(track) { easts.push(track) }
+    is_west_over = crossing is :west_only(_) or (is_west_over and not crossing.fits())
+    is_east_over = crossing is :east_only(_) or (is_east_over and not crossing.fits())
+    expect not (is_west_over and is_east_over)
+  }
+
+  expect wests == tried.west.tracks and easts == tried.east.tracks
+}
