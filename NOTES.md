@@ -78,6 +78,8 @@ The first of these that differs decides, and fewer is better. A module is never 
 - Nothing out of tolerance is waved through. A signer can only send it back. Once its turn has come, such a step reads "Out of tolerance" in place of "Ready to sign", and waits on its signer.
 - Approvals stand when a tolerance is tightened, so a module that's now outside it still says "Cleared".
 - An end with no tracks has no rail height, and one that was saved for it earlier counts for nothing. Two blank ends always fit, and still take both signatures. A blank end against tracks doesn't fit, and the only faults are the tracks with nothing to meet.
+- At a joint, two tracks within 1.0 mm of each other are always paired, in the drawing and in the words. The others are paired from front to back, but never across such a pair. Where one side has more, those that line up worst are left over, and have nothing to meet.
+- If tracks are left over at a joint whose ends have equally many, the strip's tag and the reorder dialog count them, as in "2 unmatched", even if others miss too.
 - When a blank end gets its first track, the form suggests a rail height of 8.0 mm, unless one was typed there before.
 - A module takes its place when it's submitted, without the coordinator's acceptance, even between two cleared modules. The form warns what that cancels.
 - A canceled signature says who made the change, when, and whether they edited a module, submitted one, took one out or reordered the lineup. The module is named as that change left it, or as it was when taken out. Later changes don't alter this, and it goes when the signature is replaced.

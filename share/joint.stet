@@ -47,27 +47,60 @@ pub fn Joint.fits(self) -> Bool {
   }
 }
 
-// Pairs the tracks from front to back. If one end has more, those that are left over are chosen so
-// that the rest line up best.
+// From front to back. Two tracks that meet are always a pair, and no other pair reaches across
+// them.
 pub fn Joint.crossings(self) -> List<Crossing> {
   claim result.all(crossing => crossing.fits()) == line_up(@west.tracks, @east.tracks)
 
   // Two tracks that meet are shown as a pair, whatever the others do.
-  claim every here in @west.tracks {
-    every there in @east.tracks {
-      if -1.0 <= here - there <= 1.0 { result.has(:pair(here, there)) }
+  claim pairs_all_mates(result, @west.tracks, @east.tracks)
+
+  pair_around_mates(@west.tracks, @east.tracks)
+}
+
+// allow(deep-input): an end has at most four tracks.
+fn pair_around_mates(west: [TrackPosition], east: [TrackPosition]) -> List<Crossing> {
+  require west.size <= max_tracks and east.size <= max_tracks
+  proved require are_apart(west) and are_apart(east)
+  claim terminates
+  claim result.all(crossing => crossing.fits()) == line_up(west, east)
+  claim pairs_all_mates(result, west, east)
+
+  i = west.find_where(here => east.any(there => meet(here, there))) else return pair_up(west, east)
+  j = east.find_where(there => meet(west[i], there)) else panic("it was just found")
+  pair_up(west[..i], east[..j])
+    + [Crossing.pair(west[i], east[j])]
+    + pair_around_mates(west[i + 1..], east[j + 1..])
+}
+
+fn meet(west: TrackPosition, east: TrackPosition) -> Bool { Crossing.pair(west, east).fits() }
+
+spec fn are_apart(tracks: [TrackPosition]) -> Bool {
+  every i in 0..tracks.size {
+    every j in 0..i { tracks[i] - tracks[j] >= 30 }
+  }
+}
+
+spec fn pairs_all_mates(
+  crossings: [Crossing],
+  west: [TrackPosition],
+  east: [TrackPosition],
+) -> Bool {
+  every here in west {
+    every there in east {
+      if -1.0 <= here - there <= 1.0 { crossings.has(:pair(here, there)) }
     }
   }
-
-  pair_up(@west.tracks, @east.tracks)
 }
 
 spec fn line_up(west: [TrackPosition], east: [TrackPosition]) -> Bool {
   west.size == east.size and every i in 0..west.size { -1.0 <= west[i] - east[i] <= 1.0 }
 }
 
+// Pairs the tracks from front to back. If one end has more, those that are left over are chosen so
+// that the rest line up best.
 // allow(deep-input): an end has at most four tracks.
-fn pair_up(west: [TrackPosition], east: [TrackPosition]) -> List<Crossing> {
+pub fn pair_up(west: [TrackPosition], east: [TrackPosition]) -> List<Crossing> {
   require west.size <= max_tracks and east.size <= max_tracks
   claim terminates
   claim result.all(crossing => crossing.fits()) == line_up(west, east)
