@@ -1,7 +1,7 @@
 # Notes
 
 ## Open questions
-**Should a module be handed to someone who has approved it, such as its inspector or its neighbor?** The ticket lets any member have it, but they'd then own a module that's cleared on their own approval, against rule 2. Canceling that approval would go against rule 4, since nothing that they examined has changed. So today that handover is refused, and says which steps are in the way. Once those have been sent back it goes through, and someone else signs them. If you'd rather a handover canceled just those approvals by itself, rule 4 needs that exception.
+None.
 
 ## Who may do what
 - **A visitor** can only sign in or reset a password. Members are invited by a coordinator.
@@ -65,6 +65,7 @@ The first of these that differs decides, and fewer is better. A module is never 
 ## Handovers
 - "Hand over" is on a module's sheet, and makes another member its owner at once, in that show alone. They aren't asked. From then on they do all that an owner does, and whatever waited on the owner waits on them.
 - It lists by name everyone but the owner who can act in that show. So it leaves out those who have left, those who haven't accepted their invitation, and outside the sample show, the sample members. A request that names one of them is refused.
+- A handover to someone whose approval stands on the module is refused, and says which steps are in the way. Once those have been sent back it goes through, and someone else signs them.
 - A coordinator may hand a module to themselves, and is then its owner like any other.
 - What the former owner signed for the modules next door stands, in their name. So does what a stand-in signed while one member owned both sides. Only whoever signs for that step now can send it back.
 - Having sent a module back doesn't keep anyone from being handed it. That step then waits on their reply, and someone else signs it.
