@@ -31,7 +31,7 @@
 main > form { max-width: none }
 
 /* A name may have no spaces, so whatever can hold one breaks it rather than run off a phone. */
-h1, h2, h3, hgroup, main > a, main > nav, dialog, .waiting, .consequences { overflow-wrap: anywhere }
+h1, h2, h3, hgroup, main > a, main > nav, dialog, #notices, .waiting, .consequences { overflow-wrap: anywhere }
 
 h1 .badge { font-family: var(--font-sans); letter-spacing: 0 }
 

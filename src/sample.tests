@@ -157,6 +157,20 @@ test "a module that arrives while the question is up stops the removal" with tes
   })
 }
 
+test "the question and the refusal fit a phone, however long the show's name is" with test_tabs {
+  play(() => {
+    club = club_in_sample()
+    rename_show(club, "W".repeat(60))
+    club.submit(club.ann, "Alder")
+    tab = club.coordinator.open_tab("/shows")
+    tab.resize(390, 800)
+    tab.click("Remove the sample club")
+    expect not tab.overflows_horizontally(css("html, dialog"))
+    tab.click("Remove it")
+    expect not tab.overflows_horizontally(css("html, #notices, #notices > *"))
+  })
+}
+
 test "anyone but a sample member counts, even a coordinator or someone who has left" {
   play(() => {
     club = club_in_sample()

@@ -12,9 +12,9 @@ pub view SamplePanel(show: ListedShow?) {
     skip if running
 
     detail = if show?.details.name is some(name) {
-      "Its show, {name}, and its members' accounts will be deleted. Other shows stay as they are."
+      "{name} and the sample members' accounts will be deleted. Other shows stay as they are."
     } else {
-      "Its members' accounts will be deleted. Your shows stay as they are."
+      "The sample members' accounts will be deleted. Your shows stay as they are."
     }
 
     if await dialog.confirm(
