@@ -59,7 +59,7 @@ These are proved for every input, of the function that's named. That the server 
 - None of the four locks a joint, or drops a lock whose modules both stay.
 - A handover gives the module to the member who was chosen, and only if it hasn't changed hands since it was shown. The same modules are cleared afterward, and no other show changes. One that's refused alters nothing (`handovers.hand_over`).
 - Locking or unlocking sets just the joint that was asked for, and alters nothing if it's refused (`locks.set`).
-- Removing the sample club leaves a show just as it was if anyone but a sample member owns a module in it (`sample.remove`). Deleting that show is a separate request, and takes its modules with it.
+- Removing the sample club leaves a show just as it was if anyone but a sample member owns a module in it (`sample.remove`). Telling who's a sample member is only tested. Deleting that show is a separate request, and takes its modules with it.
 - "Best place" picks the unlocked place that rates best, and on a tie, the one furthest east (`Survey.best_place`). Telling which places are locked, and rating them as NOTES.md says, are only tested.
 - A change to the lineup cancels each standing signature whose details it changes, and leaves every other as it was (`Lineup.set_modules`).
 - Someone counts as a signer exactly when they're the person named above, the module isn't theirs, and for an inspection, they haven't passed the other one (`is_signer`).
@@ -76,9 +76,9 @@ No two modules in a lineup share an id. That's proved, except that a new module'
 
 A sheet shows each signer by name. That nobody is given another member's name is checked on every change, and isn't proved. So is that a new name, for a member, a module or a show, has a visible letter or digit, and no control or direction character. Which characters count is tested against Unicode's lists. Members choose their own names, and two can still look the same: the check misses look-alike letters, such as a Cyrillic "а" for an "a", and names that were already saved stay as they are.
 
-That a signer is told of a change on their open sheet, before they can sign for it, is tested on generated runs of edits and presses (src/open_sheets.tests), and isn't proved. The compiler refuses a button that signs by any other way than site/src/sheet_watch.stet.
+That a signer is told of a change on their open sheet, before they can sign for it, is tested on generated runs of edits and presses (src/open_sheets.tests), and isn't proved. The compiler refuses a button that signs without going through site/src/sheet_watch.stet.
 
-A sample member can't invite anyone, withdraw an invitation, or change a role, disable, enable or remove an account. Each of those takes a permission that only `access.account_permission` gives, and it's proved to refuse them. That they rename nobody else is checked on every change.
+Inviting someone, withdrawing an invitation, and disabling, enabling, removing or giving a role to someone else all take a permission that only `access.account_permission` gives. That function is proved to refuse a sample member. That a sample member renames nobody else is checked on every change.
 
 That only real coordinators see email addresses is tested, and isn't proved. Scenes are played twice with different addresses, and nobody else's replies may differ. The compiler also refuses a lookup of an account outside src/people.stet and src/sample.stet.
 
