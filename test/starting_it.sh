@@ -46,5 +46,5 @@ code=$(sed -n 's|.*/reset#\([0-9a-z]*\).*|\1|p' server.log)
 call ann reset/set_password "{\"code\":\"$code\",\"password\":\"all-aboard-now\"}"
 call ann account/sign_in '{"email":"ann@example.com","password":"all-aboard-now"}'
 call ann account/me '{}'
-[ "$(cat reply)" = '{"name":"Ann","role":"track_inspector","may_add_shows":false}' ] \
+[ "$(cat reply)" = '{"name":"Ann","role":"track_inspector","manages_club":false}' ] \
   || fail "Ann is $(cat reply)."
