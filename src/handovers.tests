@@ -361,6 +361,20 @@ test "the former owner's screens are refused, and the work moves to the new owne
   })
 }
 
+test "the former owner's reply is still on the sheet, and the step waits on its signer"
+    with test_tabs {
+  play(() => {
+    (club, di, _) = club_and_buyers()
+    club.tess.send(club.deciding("Birch", :track, :sent_back, "Cracked frog"))
+    club.bo.send(club.asking_again("Birch", :track, "Mended"))
+    club.bo.send(club.handing("Birch", "Di"))
+    tab = di.open_tab(club.address("Birch"))
+    expect shown(tab, "#step-track .signature > :not(.signed-by)")
+      == ["Cracked frog", "The owner replied:", "Mended"]
+    expect shown(tab, "#step-track .waiting") == ["Waiting on Tess."]
+  })
+}
+
 test "a dialog that was opened before another handover is refused, and says why" with test_tabs {
   (presses_after, is_owner_first) = (each(0, 1, 2), each(true, false))
   play(() => {

@@ -234,3 +234,23 @@ test "a dialog that was opened before the lock is refused, and keeps its order" 
     expect club.order() == ["Cedar", "Alder", "Birch"] and club.locked() == ["Alder-Birch"]
   })
 }
+
+test "an order that parts two locks is warned of both, and refused for the westernmost"
+    with test_tabs {
+  play(() => {
+    club = Club()
+    club.coordinator.send(club.locking("Birch", "Cedar"))
+    club.coordinator.send(club.locking("Alder", "Birch"))
+    tab = reorder_dialog(club)
+    drag_east(tab, 2, 1)
+    expect shown(tab, ".order-row > div") == ["Alder", "Cedar", "Birch"]
+    expect shown(tab, ".parted p")
+      == ["Alder and Birch are locked together.", "Birch and Cedar are locked together."]
+
+    tab.click("Save order")
+    expect tab.is_visible(
+      "Alder and Birch are locked together. This order parts them, so nothing was saved."
+    )
+    expect club.order() == ["Alder", "Birch", "Cedar"]
+  })
+}

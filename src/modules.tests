@@ -201,6 +201,20 @@ test "an edit can still be read if its module is taken out" with test_tabs {
   })
 }
 
+test "a module isn't taken out if it's edited while that request is on its way" with test_tabs {
+  play(() => {
+    club = Club()
+    tab = club.coordinator.open_tab(club.address("Birch"))
+    tab.click("Take out")
+    tab.set_network(:late_request(2s))
+    tab.click("Take it out")
+    club.change(club.bo, "Birch", it => it.length = 900)
+    wait(10s)
+    expect tab.has_text(css("#notices"), "this has changed since you saw it")
+    expect club.order() == ["Alder", "Birch", "Cedar"]
+  })
+}
+
 test "a form starts afresh once it's been saved or canceled" with test_tabs {
   play(() => {
     club = Club()

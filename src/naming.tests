@@ -6,7 +6,7 @@ import ./account
 import ./boards { shown }
 import ./club { Club }
 import ./main { play }
-import ./people
+import ./people { invited }
 import ./show { ShowDetails }
 import ./shows { show_details }
 
@@ -47,6 +47,16 @@ test "nor can a module or a show" {
     club.submit(club.cy, "Birch 2")
     expect club.coordinator.send(Server.shows.add(show_details("\u{2800}"))) fails e
       and e.message == has_no_letter
+  })
+}
+
+test "spaces and stops don't tell modules apart, but a module may respell its own name" {
+  play(() => {
+    (club, (di, _)) = (Club(), invited("Di"))
+    club.submit(di, "Birch 1.2")
+    expect club.submit(each(di, club.cy), "birch 12") fails e and e.message == modules_name_taken
+    club.change(di, "Birch 1.2", it => it.name = "birch 12")
+    expect club.order() == ["Alder", "Birch", "Cedar", "birch 12"]
   })
 }
 

@@ -1,6 +1,8 @@
+import calls { Edit }
 import test_tabs { open_tab }
 import server/scenarios { TestClient, anonymous, checkpoint, kill, start }
 import ./account { mailed_code, signed_in }
+import ./club { Club }
 import ./main { play }
 import ./people
 import ./reset
@@ -70,5 +72,38 @@ test "a coordinator who's added by a new ADMIN_EMAIL can be told from the first"
     start(["ADMIN_EMAIL=next@example.com"])
     expect signed_in("next").send(Server.people.list()).map(it => it.name)
       == ["Coordinator", "Coordinator 2"]
+  })
+}
+
+test "someone who's invited is waited on and holds their name, until that's withdrawn"
+    with scenarios {
+  play(() => {
+    (club, since) = (Club(), checkpoint())
+    club.coordinator.send(Server.people.invite("Una", "una@example.com", :track_inspector))
+    (code, renaming) = (mailed_code("una", since), Server.account.rename(Edit.of("Cy", "Una")))
+    expect club.line("Birch", :track).waiting_on == ["Tess", "Una"]
+    expect club.cy.send(renaming) fails e and e.message.starts_with("Another member has that name.")
+
+    club.coordinator.send(Server.people.withdraw(id_of(club.coordinator, "Una")))
+    expect club.line("Birch", :track).waiting_on == ["Tess"]
+    expect anonymous().send(Server.reset.set_password(code, "a-password")) fails _
+    expect club.cy.send(renaming) == "Una"
+  })
+}
+
+test "an owner who's disabled keeps their name, and can reply once they're enabled again"
+    with scenarios {
+  play(() => {
+    club = Club()
+    club.tess.send(club.deciding("Birch", :track, :sent_back, "A rail is loose."))
+    club.coordinator.send(Server.people.set_disabled(id_of(club.coordinator, "Bo"), true))
+    expect club.line("Birch", :track).waiting_on == ["an owner who has left"]
+    expect club.cy.send(Server.account.rename(Edit.of("Cy", "Bo"))) fails e
+      and e.message.starts_with("Another member has that name.")
+
+    club.coordinator.send(Server.people.set_disabled(id_of(club.coordinator, "Bo"), false))
+    expect club.line("Birch", :track).waiting_on == ["Bo"]
+    signed_in("bo").send(club.asking_again("Birch", :track, "It's spiked down."))
+    expect club.line("Birch", :track).waiting_on == ["Tess"]
   })
 }

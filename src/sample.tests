@@ -185,6 +185,20 @@ test "anyone but a sample member counts, even a coordinator or someone who has l
   })
 }
 
+test "a sample coordinator can take a real member's module out, or delete the show with it" {
+  play(() => {
+    club = club_in_sample()
+    club.submit(club.ann, "Alder")
+    club.submit(club.bo, "Birch")
+    under_gus = Club { ..club, coordinator: sample_coordinator() }
+    take_out(under_gus, "Alder")
+    expect club.order()[12..] == ["Birch"]
+
+    delete_show(under_gus)
+    expect club.bo.send(Server.shows.list()).map(it => it.details.name) == ["Spring Meet"]
+  })
+}
+
 test "of a submission and a removal at once, just one goes through" {
   play(() => {
     club = club_in_sample()

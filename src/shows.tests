@@ -217,6 +217,17 @@ test "the dialog marks and counts the joints that wouldn't fit, as it's dragged"
   })
 }
 
+test "the dialog counts the tracks that are left over at a joint" with test_tabs {
+  play(() => {
+    club = Club()
+    club.change(club.cy, "Cedar", it => it.west.tracks = [150, 200])
+    tab = reorder_dialog(club)
+    expect shown(tab, ".order-row")
+      == ["Alder", "Birch Doesn't fit the next module. 2 unmatched", "Cedar"]
+    expect tab.is_visible("Joints that don't fit: 1 now, and 1 afterward.")
+  })
+}
+
 test "a coordinator's new order outlasts a module that arrives while they're working"
     with test_tabs {
   play(() => {
