@@ -7,7 +7,8 @@ import ../share/subject { Module, Slot, subject_of }
 import ./lineup { Cause, Lineup, have_distinct_ids }
 import ./outcomes
 import ./readiness { is_sound }
-import ./show_rules
+import ./rules/owner_rules
+import ./rules/place_rules
 import ./signers { Actor }
 
 // Returns false if the modules on either side of that place are no longer next to each other, or
@@ -30,8 +31,8 @@ pub fn add(edit lineup: Lineup, at: Place, added: Module, cause: Cause) -> Bool 
   claim if result { outcomes.only_cancels(old lineup, lineup, cause) }
   claim outcomes.keeps_locks(old lineup, lineup)
   claim every kept in lineup.modules { kept == added or (old lineup).module(kept.id) == kept }
-  claim show_rules.keeps_places(old lineup, lineup, added.owner_id)
-  claim show_rules.follows_lock_rules(old lineup, lineup)
+  claim place_rules.keeps_places(old lineup, lineup, added.owner_id)
+  claim place_rules.follows_lock_rules(old lineup, lineup)
   claim if is_sound(old lineup) { is_sound(lineup) }
 
   position = place.all_in(lineup.modules).find(at) else return false
@@ -43,7 +44,7 @@ pub fn add(edit lineup: Lineup, at: Place, added: Module, cause: Cause) -> Bool 
   lineup.set_modules(modules, cause)
   prove every kept in lineup.modules { kept == added or was.module(kept.id) == kept }
   proof outcomes.submitting(was, lineup, cause, at, position, added)
-  proof show_rules.adding_keeps_places(was, lineup, position, added, added.owner_id)
+  proof place_rules.adding_keeps_places(was, lineup, position, added, added.owner_id)
   proof readiness.stays_sound(was, lineup)
   true
 }
@@ -54,10 +55,10 @@ pub fn redesign(edit lineup: Lineup, id: Str, design: Design, cause: Cause) {
   claim outcomes.is_edit(old lineup, lineup, cause, id, design)
   claim outcomes.only_cancels(old lineup, lineup, cause)
   claim outcomes.keeps_locks(old lineup, lineup)
-  claim every member_id: Text { show_rules.keeps_places(old lineup, lineup, member_id) }
+  claim every member_id: Text { place_rules.keeps_places(old lineup, lineup, member_id) }
   claim every actor: Actor {
     if (old lineup).module(id)?.owner_id == actor.id {
-      show_rules.only_owners_write(old lineup, lineup, actor)
+      owner_rules.only_owners_write(old lineup, lineup, actor)
     }
   }
 
@@ -75,8 +76,8 @@ pub fn take_out(edit lineup: Lineup, module: Module, cause: Cause) {
   claim outcomes.is_withdrawal(old lineup, lineup, cause, module.id)
   claim outcomes.only_cancels(old lineup, lineup, cause)
   claim outcomes.keeps_locks(old lineup, lineup)
-  claim show_rules.keeps_places(old lineup, lineup, module.owner_id)
-  claim show_rules.follows_lock_rules(old lineup, lineup)
+  claim place_rules.keeps_places(old lineup, lineup, module.owner_id)
+  claim place_rules.follows_lock_rules(old lineup, lineup)
   claim every kept in lineup.modules { (old lineup).module(kept.id) == kept }
   claim if is_sound(old lineup) { is_sound(lineup) }
 
@@ -85,7 +86,7 @@ pub fn take_out(edit lineup: Lineup, module: Module, cause: Cause) {
   lineup.set_modules(lineup.modules.filter(it => it.id != module.id), cause)
   prove every kept in lineup.modules { was.module(kept.id) == kept }
   proof outcomes.withdrawing(was, lineup, cause, module.id)
-  proof show_rules.removing_keeps_places(was, lineup, module)
+  proof place_rules.removing_keeps_places(was, lineup, module)
   proof readiness.stays_sound(was, lineup)
 }
 
@@ -104,13 +105,13 @@ pub fn hand_over(edit lineup: Lineup, module: Module, owner_id: Str) {
   }
 
   claim every id: Text { lineup.is_cleared(id) == (old lineup).is_cleared(id) }
-  claim every actor: Actor { show_rules.only_owners_write(old lineup, lineup, actor) }
-  claim every member_id: Text { show_rules.keeps_places(old lineup, lineup, member_id) }
-  claim show_rules.follows_lock_rules(old lineup, lineup)
-  claim show_rules.keeps_others_owners(old lineup, lineup, module.owner_id)
-  claim show_rules.hands_over_alone(old lineup, lineup)
-  claim show_rules.hands_to_no_approver(old lineup, lineup)
-  claim show_rules.counts_handovers(old lineup, lineup)
+  claim every actor: Actor { owner_rules.only_owners_write(old lineup, lineup, actor) }
+  claim every member_id: Text { place_rules.keeps_places(old lineup, lineup, member_id) }
+  claim place_rules.follows_lock_rules(old lineup, lineup)
+  claim owner_rules.keeps_others_owners(old lineup, lineup, module.owner_id)
+  claim owner_rules.hands_over_alone(old lineup, lineup)
+  claim owner_rules.hands_to_no_approver(old lineup, lineup)
+  claim owner_rules.counts_handovers(old lineup, lineup)
   claim if is_sound(old lineup) { is_sound(lineup) }
 
   lineup.hand_over(module.id, owner_id)

@@ -8,7 +8,7 @@ import ./access
 import ./lineup { Lineup }
 import ./lineup_changes
 import ./naming
-import ./show_rules
+import ./rules/place_rules
 import ./state { State }
 
 const max_modules = 60
@@ -63,7 +63,7 @@ export mutation change(
   cause = access.cause(tx, :edited(module.design.name))
   spec was = show.lineup
   lineup_changes.redesign(edit show.lineup, id, module.design, cause)
-  prove show_rules.keeps_places(was, show.lineup, tx.user_id)
+  prove place_rules.keeps_places(was, show.lineup, tx.user_id)
   db.shows.put(show_id, show)
   module.design
 }

@@ -1,8 +1,8 @@
 // These tests break each rule in `State.rules` on purpose. The mutations never do, so nothing else
 // would notice if a rule were weakened or removed.
 import ../share/pair { Pair }
-import ../share/subject { Module, Step }
-import ./lineup { Cause, Standing, approval, plain_module, tamper }
+import ../share/subject { Module, Slot, Step }
+import ./lineup { Cause, Lineup, Signature, Standing, approval, plain_module, tamper }
 import ./shows { show_details }
 
 // Ann's module has passed both inspections. Bo's has passed none, and its approval for the west
