@@ -3,7 +3,8 @@ import calls { Edit }
 import server/backend { Password, Session, User }
 import ./access
 import ./roles { Role }
-import ./state { database, State, UserName }
+import ./rules/name_rules { UserName }
+import ./state { database, State }
 
 pub data Me { name: UserName, role: Role, manages_club: Bool }
 
@@ -18,7 +19,7 @@ export query me(user: User) -> Me {
 
 export mutation rename(user: User, edit db: State, name: Edit<UserName>) -> UserName {
   new_name = name.over(db.name_of(user.id))
-  db.choose_name(user.id, new_name)
+  name_rules.choose(edit db.names, user.id, new_name)
   new_name
 }
 

@@ -5,9 +5,8 @@ import ../share/design { Design }
 import ../share/place { Place }
 import ../share/subject { Module }
 import ./access
-import ./lineup { Lineup }
 import ./lineup_changes
-import ./naming
+import ./rules/name_rules
 import ./rules/place_rules
 import ./state { State }
 
@@ -40,7 +39,7 @@ export mutation submit(
     )
   }
 
-  check_name(show.lineup, module)
+  name_rules.check_module(show.lineup, module)
   db.shows.put(show_id, show)
   module.id
 }
@@ -58,7 +57,7 @@ export mutation change(
   var module = access.module_for(show, access.actor(tx), id, :change)
   old_name = copy module.design.name
   module.design = design.over(module.design)
-  if module.design.name != old_name { check_name(show.lineup, module) }
+  if module.design.name != old_name { name_rules.check_module(show.lineup, module) }
 
   cause = access.cause(tx, :edited(module.design.name))
   spec was = show.lineup
@@ -76,12 +75,4 @@ export mutation withdraw(edit db: State, edit tx: Tx, show_id: Text, seen: Seen<
   cause = access.cause(tx, :taken_out(module.design.name))
   lineup_changes.take_out(edit show.lineup, module, cause)
   db.shows.put(show_id, show)
-}
-
-fn check_name(lineup: Lineup, module: Module) {
-  name = module.design.name
-  naming.check(name)
-  if lineup.modules.any(it => it.id != module.id and naming.read_alike(it.design.name, name)) {
-    fail calls.invalid("Another module in this show has that name.", field: "name")
-  }
 }

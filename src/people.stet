@@ -10,9 +10,10 @@ import server/password_reset
 import ./access
 import ./account_mail
 import ./roles { Role }
+import ./rules/name_rules { UserName }
 import ./sample { is_sample_account }
 import ./signers { Actor }
-import ./state { database, State, UserName }
+import ./state { database, State }
 
 // If no coordinator can sign in, a new ADMIN_EMAIL adds another, who can then disable the old ones.
 pub fn add_first_coordinator() {
@@ -21,7 +22,9 @@ pub fn add_first_coordinator() {
     "ADMIN_PASSWORD",
     database,
     Role.coordinator.rank(),
-    (draft, coordinator) => { draft.state.assign_name(coordinator.id, "Coordinator") },
+    (draft, coordinator) => {
+      name_rules.assign(edit draft.state.names, coordinator.id, "Coordinator")
+    },
   )
 }
 
@@ -86,7 +89,7 @@ Invitation is backend.Change {
     permission = access.account_permission(tx, staff)
     member = password_reset.invite(edit tx, @email, permission, database)
     members.set_role(edit tx, member.id, @role.rank(), permission, database)
-    db.choose_name(member.id, @name)
+    name_rules.choose(edit db.names, member.id, @name)
   }
 }
 

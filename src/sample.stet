@@ -4,6 +4,7 @@ import time
 import server/backend { After, Staff, Tx }
 import server/members { Member, Members, PasswordHash }
 import ./access
+import ./rules/name_rules
 import ./sample_club { SampleMember, sample_lineup }
 import ./show { Show, ShowDetails, sample_show_id }
 import ./signers { Actor }
@@ -45,7 +46,7 @@ Loading is backend.Change {
     for member in SampleMember.all {
       id = members.add_account(edit tx, member.email(), @password, database).id
       members.set_role(edit tx, id, member.role.rank(), permission, database)
-      db.assign_name(id, member.full_name)
+      name_rules.assign(edit db.names, id, member.full_name)
       added.push(Actor { id, role: member.role, is_sample: true })
     }
 

@@ -3,7 +3,7 @@ import calls { Edit, Seen }
 import server/backend { Now, Staff, Tx, User }
 import ./access
 import ./lineup_changes
-import ./naming
+import ./rules/name_rules
 import ./show { Show, ShowDetails, sample_show_id }
 import ./state { State }
 
@@ -30,7 +30,7 @@ export query list(_: User, db: State, now: Now) -> List<ListedShow> {
 export mutation add(_: Staff, edit db: State, edit tx: Tx, details: ShowDetails) -> Text {
   id = tx.new_id()
   access.check_may_change(access.actor(tx), id)
-  naming.check(details.name)
+  name_rules.check_readable(details.name)
   check_dates(details, tx.now)
   db.shows.insert(id, Show { details })
   id
@@ -45,7 +45,7 @@ export mutation change(
 ) -> ShowDetails {
   var saved = access.show_to_change(db, tx, id)
   edited = details.over(saved.details)
-  if edited.name != saved.details.name { naming.check(edited.name) }
+  if edited.name != saved.details.name { name_rules.check_readable(edited.name) }
   if edited.first_day != saved.details.first_day or edited.last_day != saved.details.last_day {
     check_dates(edited, tx.now)
   }

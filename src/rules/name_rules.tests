@@ -2,13 +2,13 @@ import calls { Edit }
 import test_tabs
 import unicode
 import server/scenarios
-import ./account
-import ./boards { shown }
-import ./club { Club }
-import ./main { play }
-import ./people { invited }
-import ./show { ShowDetails }
-import ./shows { show_details }
+import ../account
+import ../boards { shown }
+import ../club { Club }
+import ../main { play }
+import ../people { invited }
+import ../show { ShowDetails }
+import ../shows { show_details }
 
 with scenarios
 
