@@ -3,12 +3,11 @@ import server/access_test { Customer }
 import server/scenarios { TestClient, anonymous, checkpoint }
 import server/two_worlds
 import ../share/standard { usual_design }
-import ./account { mailed_code, signed_in }
+import ./clients { invited, mailed_code, sample_coordinator, sample_member, signed_in, with_sample }
 import ./club { Club }
 import ./main { play }
-import ./people { invited }
+import ./people
 import ./reset
-import ./sample { sample_coordinator, sample_member, with_sample }
 import ./modules
 import ./handovers
 

@@ -1,17 +1,13 @@
 // These read back a show's screen. The answers were worked out by hand from sample_club.stet.
 import test_tabs { BrowserTab, css }
 import server/scenarios { becomes_true, wait }
-import ./club { Club }
+import ./clients { sample_member, with_sample }
+import ./club { Club, show_details }
 import ./main { play }
-import ./sample { sample_member, with_sample }
-import ./shows { show_details }
+import ./shows
+import ./tabs { shown }
 
 with scenarios
-
-// The text of each element that matches, on one line.
-pub fn shown(tab: BrowserTab, selector: Str) -> List<Text> {
-  tab.texts(css(selector)).map(text => text.replace("\n", " "))
-}
 
 test "the strip shows every joint, and whom it's waiting on" with test_tabs {
   play(() => {

@@ -1,20 +1,22 @@
 // A small club for scenes to start from. Its helpers find a module by its name.
 import calls { Edit, ExportCall, Seen }
+import time
 import server/scenarios { TestClient }
 import ../share/design { Design, End }
 import ../share/pair { Pair }
 import ../share/place { Place }
 import ../share/standard { usual_design }
 import ../share/subject { Step }
-import ./account { signed_in }
 import ./boards { Board, Sheet }
+import ./clients { invited, signed_in }
 import ./handovers { ownership_of }
 import ./lines { Line }
 import ./lineup { Verdict }
 import ./locks
 import ./modules
-import ./people { invited }
-import ./shows { show_details }
+import ./people
+import ./show { ShowDetails }
+import ./shows
 import ./signing
 
 // Tess inspects track, and Walt inspects wiring.
@@ -31,6 +33,13 @@ pub data Club {
 pub const double_end = End { tracks: [100, 150], rail_height: 8 }
 pub const single_end = End { tracks: [100], rail_height: 8 }
 pub const blank_end = End { tracks: [], rail_height: none }
+
+// A scene starts on March 1, 2027.
+pub fn show_details(name: Str, first: Str = "2027-04-10", last: Str = "2027-04-11") -> ShowDetails {
+  ShowDetails { name, venue: "Grange Hall", first_day: day(first), last_day: day(last) }
+}
+
+pub fn day(text: Str) -> time.Date { time.Date.parse(text) else panic("that isn't a date") }
 
 pub fn Club.with_no_modules() -> Club {
   coordinator = signed_in("admin")

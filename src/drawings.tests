@@ -5,12 +5,13 @@ import test_tabs { BrowserTab, css }
 import server/scenarios { TestClient }
 import ../share/design { End, Tracks }
 import ./account
-import ./boards { shown }
+import ./clients { id_of }
 import ./club { Club }
 import ./main { play }
-import ./people { id_of }
+import ./people
 import ./show { ShowDetails }
-import ./shows { drag_east }
+import ./shows
+import ./tabs { drag_east, shown }
 
 with scenarios
 

@@ -2,13 +2,13 @@ import tasks
 import test_tabs { BrowserTab, css }
 import server/scenarios { TestClient, becomes_true, kill, start, wait }
 import ../share/subject { Step }
-import ./boards { shown }
-import ./club { Club }
+import ./clients { id_of, invited, sample_member, with_sample }
+import ./club { Club, show_details }
 import ./main { play }
-import ./people { id_of, invited }
-import ./sample { sample_member, with_sample }
+import ./people
 import ./show { sample_show_id }
-import ./shows { show_details }
+import ./shows
+import ./tabs { shown }
 
 with scenarios
 

@@ -6,11 +6,11 @@ import ../share/place { Place }
 import ../share/standard { usual_design }
 import ../share/subject { Step }
 import ./account
-import ./boards { shown }
 import ./club { Club }
 import ./main { play }
 import ./modules
 import ./shows
+import ./tabs { shown }
 
 with scenarios
 

@@ -3,11 +3,10 @@ import test_tabs { css }
 import server/scenarios { becomes_true, kill, start, wait }
 import ../share/place { Place }
 import ../share/standard { usual_design }
-import ./boards { shown }
 import ./club { Club }
 import ./main { play }
 import ./modules
-import ./shows { drag_east, reorder_dialog }
+import ./tabs { drag_east, reorder_dialog, shown }
 
 with scenarios
 

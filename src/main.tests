@@ -1,6 +1,8 @@
 // Scenes run the real main on a simulated network, disk and clock.
 import server/scenarios
-import ./sample { sample_member, with_sample }  // so that stet eval has them
+
+// allow(unread): stet eval has what's imported here.
+import ./clients { sample_member, with_sample }
 
 // Starts the server and runs a scene.
 pub fn play(scene: fn()) { play_on([], scene) }

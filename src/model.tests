@@ -8,12 +8,13 @@ import ../share/pair { Pair }
 import ../share/place { Place }
 import ../share/standard { usual_design }
 import ../share/subject { Step }
+import ./clients { id_of }
 import ./club { Club }
 import ./lineup { LineupChange, Verdict }
 import ./locks
 import ./main { play }
 import ./modules
-import ./people { id_of }
+import ./people
 import ./roles { Role }
 import ./shows
 

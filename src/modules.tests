@@ -3,10 +3,10 @@ import test_tabs { BrowserTab, css }
 import server/scenarios { becomes_true, kill, start, wait }
 import ../share/design { End }
 import ../share/standard { usual_design }
-import ./boards { shown }
-import ./club { Club }
+import ./club { Club, show_details }
 import ./main { play }
-import ./shows { show_details }
+import ./shows
+import ./tabs { shown }
 
 with scenarios
 

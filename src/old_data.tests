@@ -13,18 +13,20 @@ import test_tabs { css }
 import server/scenarios { Reply, TestClient }
 import ../share/design { Design }
 import ../share/standard { usual_design }
-import ./account { signed_in }
-import ./boards { shown }
-import ./club { Club }
+import ./account
+import ./boards
+import ./clients { sample_member, signed_in }
+import ./club { Club, show_details }
 import ./lineup { Verdict }
 import ./main { play_on }
-import ./sample { expect_only_manages_sample_show, kept_to_sample, sample_member }
+import ./sample { expect_only_manages_sample_show, kept_to_sample }
 import ./modules
 import ./people
 import ./roles { Role }
 import ./show { ShowDetails, sample_show_id }
-import ./shows { ShowOutline, show_details }
+import ./shows { ShowOutline }
 import ./signing
+import ./tabs { shown }
 
 with scenarios
 

@@ -4,12 +4,12 @@ import test_tabs { BrowserTab, css }
 import server/scenarios { TestClient, wait }
 import ../share/design { Millimeters }
 import ../share/subject { Step }
-import ./boards { shown }
+import ./clients { invited }
 import ./club { Club }
 import ./lineup { Verdict }
 import ./main { play }
 import ./modules
-import ./people { invited }
+import ./tabs { shown }
 
 with scenarios
 

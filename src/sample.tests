@@ -3,35 +3,17 @@ import tasks
 import test_tabs { css }
 import server/scenarios { TestClient, anonymous, as_user, wait }
 import ../share/standard { usual_design }
-import ./account { signed_in }
-import ./boards { shown }
-import ./club { Club }
+import ./account
+import ./boards
+import ./clients { id_of, invited, sample_coordinator, sample_member, signed_in, with_sample }
+import ./club { Club, show_details }
 import ./main { play }
 import ./modules
-import ./people { id_of, invited }
-import ./shows { ShowOutline, show_details }
+import ./people
+import ./shows { ShowOutline }
+import ./tabs { shown }
 
 with scenarios
-
-// Gives the coordinator.
-pub fn with_sample() -> TestClient {
-  coordinator = signed_in("admin")
-  _ = coordinator.send(Server.sample.load("all-aboard-now"))
-  coordinator
-}
-
-pub fn sample_member(name: Str) -> TestClient {
-  signing_in = Server.account.sign_in("{name}@sample.example", "all-aboard-now")
-  as_user(name).with_login(anonymous().post_call(signing_in))
-}
-
-// Makes Gus a coordinator.
-pub fn sample_coordinator() -> TestClient {
-  coordinator = signed_in("admin")
-  gus = coordinator.send(Server.people.list()).first_where(it => it.name == "Gus Tanaka")
-  coordinator.send(Server.people.set_role(gus?.id else panic("he isn't listed"), :coordinator))
-  sample_member("gus")
-}
 
 test "the sample club loads once, and removing it shuts its members out" {
   play(() => {

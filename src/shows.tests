@@ -1,23 +1,14 @@
 import test_tabs { BrowserTab, css }
-import time
 import server/scenarios { wait }
 import ../share/place { Place }
 import ../share/standard { usual_design }
-import ./account { signed_in }
-import ./boards { shown }
-import ./club { Club }
+import ./clients { invited, signed_in }
+import ./club { Club, day, show_details }
 import ./main { play }
 import ./modules
-import ./people { invited }
+import ./tabs { drag_east, reorder_dialog, shown }
 
 with scenarios
-
-// A scene starts on March 1, 2027.
-pub fn show_details(name: Str, first: Str = "2027-04-10", last: Str = "2027-04-11") -> ShowDetails {
-  ShowDetails { name, venue: "Grange Hall", first_day: day(first), last_day: day(last) }
-}
-
-fn day(text: Str) -> time.Date { time.Date.parse(text) else panic("that isn't a date") }
 
 test "only a coordinator adds a show, and every member sees them by date" {
   play(() => {
@@ -163,20 +154,6 @@ test "shows with different dates never read the same" with test_tabs {
 
     expect Set.of(shown(coordinator.open_tab("/shows"), ".list small")).size == 21
   })
-}
-
-pub fn reorder_dialog(club: Club) -> BrowserTab {
-  tab = club.coordinator.open_tab("/shows/{club.show_id}")
-  tab.click("Manage")
-  tab.click("Reorder the lineup")
-  tab
-}
-
-// Rows are counted from 1.
-pub fn drag_east(tab: BrowserTab, row: Int, places: Int) {
-  tab.press_in(css("dialog li:nth-child({row}) button"), "space")
-  for _ in 0..places { tab.press("arrowdown") }
-  tab.press("space")
 }
 
 // Leaves the dialog open, with Birch, Cedar and Alder in it.

@@ -1,10 +1,11 @@
 import calls { Edit }
 import tasks
 import server/scenarios { anonymous, wait }
-import ./club { Club }
+import ./clients { id_of, invited }
+import ./club { Club, show_details }
 import ./main { play }
-import ./people { id_of, invited }
-import ./shows { show_details }
+import ./people
+import ./shows
 import ./modules
 
 with scenarios

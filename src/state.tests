@@ -2,8 +2,8 @@
 // would notice if a rule were weakened or removed.
 import ../share/pair { Pair }
 import ../share/subject { Module, Slot, Step }
+import ./club { show_details }
 import ./lineup { Cause, Lineup, Signature, Standing, approval, plain_module, tamper }
-import ./shows { show_details }
 
 // Ann's module has passed both inspections. Bo's has passed none, and its approval for the west
 // joint has been canceled. Cy's was sent back for too tight a curve.

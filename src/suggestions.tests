@@ -3,11 +3,10 @@
 import test_tabs { BrowserTab, css }
 import server/scenarios { becomes_true }
 import ../share/design { End, Millimeters }
-import ./boards { shown }
+import ./clients { with_sample }
 import ./club { Club, blank_end, single_end }
 import ./main { play }
-import ./sample { with_sample }
-import ./shows { drag_east, reorder_dialog }
+import ./tabs { drag_east, reorder_dialog, shown }
 
 with scenarios
 

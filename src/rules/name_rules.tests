@@ -3,12 +3,13 @@ import test_tabs
 import unicode
 import server/scenarios
 import ../account
-import ../boards { shown }
-import ../club { Club }
+import ../clients { invited }
+import ../club { Club, show_details }
 import ../main { play }
-import ../people { invited }
+import ../people
 import ../show { ShowDetails }
-import ../shows { show_details }
+import ../shows
+import ../tabs { shown }
 
 with scenarios
 
