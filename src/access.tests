@@ -1,14 +1,11 @@
-import calls { Seen }
 import server/access_test { Customer }
 import server/scenarios { TestClient, anonymous, checkpoint }
 import server/two_worlds
-import ../share/standard { usual_design }
 import ./clients { invited, mailed_code, sample_coordinator, sample_member, signed_in, with_sample }
 import ./club { Club }
 import ./main { play }
 import ./people
 import ./reset
-import ./modules
 import ./handovers
 
 // All the members work on the same shows, so everything is shared among them. This finds each
@@ -90,7 +87,7 @@ test "working on a lineup with someone doesn't give away their email address" wi
 fn deal_with_di(club: Club, di: TestClient) {
   (show_id, cy, taken_place) = (club.show_id, club.cy, club.east_end())
   club.submit(di, "Dogwood")
-  expect cy.send(Server.modules.submit(show_id, taken_place, usual_design("Elm"))) fails _
+  expect cy.send(club.submitting("Elm", taken_place)) fails _
   expect club.submit(cy, "Dogwood") fails _
   club.submit(cy, "Elm")
 
@@ -114,8 +111,8 @@ fn deal_with_di(club: Club, di: TestClient) {
 
   di.send(club.deciding("Elm", :track))
   club.change(cy, "Elm", it => it.west.rail_height = 8.2)
-  expect cy.send(Server.modules.withdraw(show_id, Seen.of(club.sheet("Dogwood").module))) fails _
-  cy.send(Server.modules.withdraw(show_id, Seen.of(club.sheet("Elm").module)))
+  expect cy.send(club.taking_out("Dogwood")) fails _
+  cy.send(club.taking_out("Elm"))
 
   listing = Server.handovers.recipients(show_id, club.id("Fir"))
   for outsider in [cy, club.tess] { expect outsider.send(listing).any(it => it.name == "Di") }

@@ -1,10 +1,9 @@
 // These read back a show's screen. The answers were worked out by hand from sample_club.stet.
-import test_tabs { BrowserTab, css }
+import test_tabs { css }
 import server/scenarios { becomes_true, wait }
 import ./clients { sample_member, with_sample }
-import ./club { Club, show_details }
+import ./club { Club, until_show_is_over }
 import ./main { play }
-import ./shows
 import ./tabs { shown }
 
 with scenarios
@@ -61,7 +60,7 @@ test "a member's desk lists what's waiting on them, and their own modules" with 
 test "a show leaves the desk once it's over" with test_tabs {
   play(() => {
     club = Club()
-    wait(76h)
+    wait(until_show_is_over)
     tab = club.tess.open_tab("/")
     expect tab.is_visible("Nothing is waiting on you.")
       and tab.is_visible("No show is planned yet.")
@@ -106,11 +105,7 @@ test "the table says how far each module has come, and can be sorted by that" wi
 test "a desk adds up all the coming shows, and marks what's out of tolerance" with test_tabs {
   play(() => {
     spring = Club()
-    fall = Club {
-      ..spring,
-      show_id: spring.coordinator.send(Server.shows.add(show_details("Fall Meet"))),
-    }
-
+    fall = spring.in_new_show("Fall Meet")
     fall.submit(fall.ann, "Aspen")
     spring.change(spring.bo, "Birch", it => it.tightest_curve = 600)
     tab = spring.tess.open_tab("/")
@@ -144,7 +139,7 @@ test "only a coordinator is offered a show's menu, and nobody a place once it's 
     tess = club.tess.open_tab(address)
     expect tess.is_visible("Submit a module") and not tess.is_visible("Manage")
     tess.close()
-    wait(76h)
+    wait(until_show_is_over)
     coordinator = club.coordinator.open_tab(address)
     expect coordinator.is_visible("Manage") and not coordinator.is_visible("Submit a module")
   })

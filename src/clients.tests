@@ -30,10 +30,16 @@ pub fn mailed_code(name: Str, since: Checkpoint) -> Text {
   Text(line.cut('#').1 else line)
 }
 
+// This goes by their address, so it finds them whatever they're called.
 pub fn id_of(staff: TestClient, name: Str) -> Text {
   everyone = staff.send(Server.people.list())
   copy (everyone.first_where(it => it.email == "{name.lower_ascii()}@example.com")
     else panic("not listed")).id
+}
+
+pub fn id_named(staff: TestClient, name: Str) -> Text {
+  staff.send(Server.people.list()).first_where(it => it.name == name)?.id
+    else panic("they aren't listed")
 }
 
 // ## The sample club
@@ -53,7 +59,6 @@ pub fn sample_member(name: Str) -> TestClient {
 // Makes Gus a coordinator.
 pub fn sample_coordinator() -> TestClient {
   coordinator = signed_in("admin")
-  gus = coordinator.send(Server.people.list()).first_where(it => it.name == "Gus Tanaka")
-  coordinator.send(Server.people.set_role(gus?.id else panic("he isn't listed"), :coordinator))
+  coordinator.send(Server.people.set_role(id_named(coordinator, "Gus Tanaka"), :coordinator))
   sample_member("gus")
 }

@@ -5,12 +5,8 @@ import test_tabs { BrowserTab, css }
 import server/scenarios { TestClient }
 import ../share/design { End, Tracks }
 import ./account
-import ./clients { id_of }
 import ./club { Club }
 import ./main { play }
-import ./people
-import ./show { ShowDetails }
-import ./shows
 import ./tabs { drag_east, shown }
 
 with scenarios
@@ -242,10 +238,12 @@ fn club_with_widest_names() -> (Club, Text) {
   })
 
   _ = club.bo.send(Server.account.rename(Edit.of("Bo", name)))
-  club.coordinator.send(Server.people.set_role(id_of(club.coordinator, "Bo"), :coordinator))
-  details = club.board(club.bo).details
-  widest = ShowDetails { ..details, name: "W".repeat(60), venue: "W".repeat(100) }
-  _ = club.bo.send(Server.shows.change(club.show_id, Edit.of(details, widest)))
+  club.appoint(name, :coordinator)
+  _ = club.bo.send(club.editing_show(it => {
+    it.name = "W".repeat(60)
+    it.venue = "W".repeat(100)
+  }))
+
   (club, name)
 }
 

@@ -2,12 +2,11 @@ import tasks
 import test_tabs { BrowserTab, css }
 import server/scenarios { TestClient, becomes_true, kill, start, wait }
 import ../share/subject { Step }
-import ./clients { id_of, invited, sample_member, with_sample }
-import ./club { Club, show_details }
+import ./clients { invited, sample_member, with_sample }
+import ./club { Club, until_show_is_over }
 import ./main { play }
 import ./people
 import ./show { sample_show_id }
-import ./shows
 import ./tabs { shown }
 
 with scenarios
@@ -99,7 +98,7 @@ test "whatever waited on the owner waits on the new one" {
 test "a coordinator hands over a leaver's module, and only its owner hands over any other" {
   play(() => {
     (club, _, _) = club_and_buyers()
-    club.coordinator.send(Server.people.set_disabled(id_of(club.coordinator, "Bo"), true))
+    club.set_disabled("Bo", true)
     club.coordinator.send(club.handing("Birch", "Di"))
     expect owners(club) == ["Ann", "Di", "Cy"]
 
@@ -147,8 +146,7 @@ test "a sample member is only handed a module in the sample show" {
 test "a handover is for one show alone" {
   play(() => {
     spring = Club()
-    fall_id = spring.coordinator.send(Server.shows.add(show_details("Fall Meet")))
-    fall = Club { ..spring, show_id: fall_id }
+    fall = spring.in_new_show("Fall Meet")
     fall.submit(fall.bo, "Birch")
     spring.bo.send(spring.handing("Birch", "Cy"))
     expect owners(spring) == ["Ann", "Cy", "Cy"] and owners(fall) == ["Bo"]
@@ -175,7 +173,7 @@ test "an edit or a move doesn't stop a handover, but the end of the show does" {
     club.coordinator.send(to_di)
     expect owners(club) == ["Di", "Ann", "Cy"] and club.sheet("Birch").module.design.length == 900
 
-    wait(76h)
+    wait(until_show_is_over)
     for member in [di, club.coordinator] {
       expect refusal(club, member, club.handing("Birch", "Ed")).starts_with("That show is over")
     }
@@ -413,7 +411,7 @@ test "the dialog says why an approver can't have the module" with test_tabs {
 test "a show that's over offers no handover" with test_tabs {
   play(() => {
     club = Club()
-    wait(76h)
+    wait(until_show_is_over)
     for member in [club.bo, club.coordinator] {
       expect buttons(member.open_tab(club.address("Birch"))).is_empty()
     }

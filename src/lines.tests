@@ -1,15 +1,11 @@
 // These use a module's sheet, as its signers and its owner would.
-import calls { Edit, Seen }
+import calls { Edit }
 import test_tabs { css }
-import server/scenarios { TestClient, becomes_true, wait }
-import ../share/place { Place }
-import ../share/standard { usual_design }
+import server/scenarios { becomes_true, wait }
 import ../share/subject { Step }
 import ./account
 import ./club { Club }
 import ./main { play }
-import ./modules
-import ./shows
 import ./tabs { shown }
 
 with scenarios
@@ -212,8 +208,7 @@ test "a canceled joint says which side has changed, or that it's a new neighbor"
       == ["West side's rail height used to be: 8.0 mm"]
 
     club.change(club.ann, "Alder", it => it.east.rail_height = 8)
-    between = Place { west_id: club.id("Birch"), east_id: club.id("Cedar") }
-    _ = club.ann.send(Server.modules.submit(club.show_id, between, usual_design("Aspen")))
+    _ = club.ann.send(club.submitting("Aspen", club.between("Birch", "Cedar")))
     tab.reload()
     expect shown(tab, ".signature.canceled .change")
       == ["It was changed, and then changed back.", "A different module is on this side now."]
@@ -239,19 +234,14 @@ fn causes(club: Club) -> List<Text> {
   found
 }
 
-fn take_out(club: Club, who: TestClient, name: Str) {
-  who.send(Server.modules.withdraw(club.show_id, Seen.of(club.sheet(name).module)))
-}
-
 test "a module that came and went is named, until the joint is signed again" with test_tabs {
   play(() => {
     club = Club()
     club.clear_all()
     wait(1h)
-    between = Place { west_id: club.id("Alder"), east_id: club.id("Birch") }
-    _ = club.cy.send(Server.modules.submit(club.show_id, between, usual_design("Dogwood")))
+    _ = club.cy.send(club.submitting("Dogwood", club.between("Alder", "Birch")))
     wait(2h)
-    take_out(club, club.cy, "Dogwood")
+    club.cy.send(club.taking_out("Dogwood"))
     expect causes(club) == [
       "Alder east: Cy submitted Dogwood, 2 hours ago",
       "Birch west: Cy submitted Dogwood, 2 hours ago",
@@ -292,19 +282,14 @@ test "a new order names the coordinator, even after a later change" with test_ta
     club = Club()
     club.clear_all()
     _ = club.coordinator.send(Server.account.rename(Edit.of("Coordinator", "Di")))
-    ids = club.order().map(name => club.id(name))
-    club.coordinator.send(Server.shows.reorder(club.show_id, Seen.of(ids), [
-      ids[0],
-      ids[2],
-      ids[1],
-    ]))
+    club.coordinator.send(club.reordering(["Alder", "Cedar", "Birch"]))
     expect causes(club) == [
       "Alder east: Di reordered the lineup, now",
       "Cedar west: Di reordered the lineup, now",
       "Birch west: Di reordered the lineup, now",
     ]
 
-    take_out(club, club.coordinator, "Cedar")
+    club.coordinator.send(club.taking_out("Cedar"))
     expect causes(club)
       == ["Alder east: Di reordered the lineup, now", "Birch west: Di reordered the lineup, now"]
   })
@@ -315,7 +300,7 @@ test "whoever takes a module out is named, and can't shed that by changing their
   play(() => {
     club = Club()
     club.clear_all()
-    take_out(club, club.coordinator, "Birch")
+    club.coordinator.send(club.taking_out("Birch"))
     _ = club.coordinator.send(Server.account.rename(Edit.of("Coordinator", "Di")))
     _ = club.ann.send(Server.account.rename(Edit.of("Ann", "Coordinator")))
     expect causes(club)

@@ -1,11 +1,8 @@
 import tasks
 import test_tabs { css }
 import server/scenarios { becomes_true, kill, start, wait }
-import ../share/place { Place }
-import ../share/standard { usual_design }
-import ./club { Club }
+import ./club { Club, until_show_is_over }
 import ./main { play }
-import ./modules
 import ./tabs { drag_east, reorder_dialog, shown }
 
 with scenarios
@@ -33,17 +30,12 @@ test "a coordinator locks any joint, and a member just one between two of their 
   })
 }
 
-fn between(club: Club, west: Str, east: Str) -> Place {
-  Place { west_id: club.id(west), east_id: club.id(east) }
-}
-
 test "nobody parts a locked joint, but its modules may move together" {
   play(() => {
     club = Club.with_misfits()
     club.ann.send(club.locking("Alder", "Birch"))
     before = club.board(club.ann)
-    submitting =
-      Server.modules.submit(club.show_id, between(club, "Alder", "Birch"), usual_design("Elm"))
+    submitting = club.submitting("Elm", club.between("Alder", "Birch"))
     for member in [club.bo, club.ann, club.coordinator] {
       expect member.send(submitting) fails e
         and e.message
@@ -80,7 +72,7 @@ test "locks cancel nothing, outlast an edit, and go with their module" {
     line = club.line("Alder", :east)
     expect line.status is :out_of_tolerance and line.waiting_on == ["Bo"]
 
-    club.bo.send(Server.modules.withdraw(club.show_id, Seen.of(club.sheet("Birch").module)))
+    club.bo.send(club.taking_out("Birch"))
     for call in [out_of_date, club.locking("Cedar", "Alder"), club.locking("Alder", "Alder")] {
       expect club.coordinator.send(call) fails e and e.message.contains("no longer meet there")
     }
@@ -97,7 +89,7 @@ test "a lock outlasts a restart, and doesn't change once the show is over" {
     start([])
     expect club.locked() == ["Alder-Birch"]
 
-    wait(76h)
+    wait(until_show_is_over)
     for call in [club.locking("Alder", "Birch", is_locked: false), club.locking("Birch", "Cedar")] {
       expect club.coordinator.send(call) fails e and e.message.starts_with("That show is over")
     }
@@ -111,8 +103,7 @@ test "of a lock, a submission and a reorder at one joint at once, just one goes 
     club = Club.with_misfits()
     locking = club.locking("Alder", "Birch")
     reordering = club.reordering(["Birch", "Alder", "Cedar", "Dogwood"])
-    submitting =
-      Server.modules.submit(club.show_id, between(club, "Alder", "Birch"), usual_design("Elm"))
+    submitting = club.submitting("Elm", club.between("Alder", "Birch"))
     replies = simulate(only: [], () => {
       tasks.map_index(3, i => match i {
         0 => club.ann.post_call(locking)
@@ -158,7 +149,7 @@ test "a show that's over still shows its locks, and offers no way to change them
   play(() => {
     club = Club()
     club.coordinator.send(club.locking("Alder", "Birch"))
-    wait(76h)
+    wait(until_show_is_over)
     tab = club.coordinator.open_tab(club.address("Birch"))
     expect shown(tab, ".line:has(.lock-mark) h2") == ["West joint"]
     expect tab.count(css(".lock button")) == 0
@@ -175,7 +166,7 @@ test "a press of Lock doesn't lock a neighbor that has only just arrived" with t
       tab.click("Lock east joint")
     }
 
-    club.bo.send(Server.modules.withdraw(club.show_id, Seen.of(club.sheet("Birch").module)))
+    club.bo.send(club.taking_out("Birch"))
     wait(10s)
     if not is_late { tab.click("Lock east joint") }
     expect tab.has_text(css("body"), "no longer meet there") == is_late

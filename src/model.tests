@@ -5,18 +5,14 @@ import calls { Edit, Seen }
 import server/scenarios { TestClient, kill, start }
 import ../share/design { Design, End, Millimeters }
 import ../share/pair { Pair }
-import ../share/place { Place }
 import ../share/standard { usual_design }
 import ../share/subject { Step }
-import ./clients { id_of }
 import ./club { Club }
 import ./lineup { LineupChange, Verdict }
 import ./locks
 import ./main { play }
 import ./modules
-import ./people
 import ./roles { Role }
-import ./shows
 
 // ## The model, which calls none of the server's code
 
@@ -303,11 +299,10 @@ fn take_action(club: Club, edit model: Model, action: Action, new_name: Str) {
     }
     :submit(owner, pick) => {
       at = pick % (size + 1)
-      place = Place { west_id: ids.get(at - 1), east_id: ids.get(at) }
       var entries = copy model.entries
       entries.insert(at, Entry { owner, design: usual_design(new_name) })
       is_allowed = model.keeps_locks(entries)
-      call = Server.modules.submit(club.show_id, place, usual_design(new_name))
+      call = club.submitting(new_name, club.place(at))
       expect goes_through(() => _ = client(club, owner).send(call)) == is_allowed
       if is_allowed { model.entries = entries }
       model.cancel_what_changed(owner, :submitted(new_name))
@@ -316,7 +311,7 @@ fn take_action(club: Club, edit model: Model, action: Action, new_name: Str) {
       entry = copy model.entries[module % size]
       who = stranger else entry.owner
       is_allowed = who == entry.owner or model.roles[Int(who)] is :coordinator
-      call = Server.modules.withdraw(club.show_id, Seen.of(club.sheet(entry.design.name).module))
+      call = club.taking_out(entry.design.name)
       expect goes_through(() => client(club, who).send(call)) == is_allowed
       if is_allowed {
         _ = model.entries.remove(module % size)
@@ -336,12 +331,12 @@ fn take_action(club: Club, edit model: Model, action: Action, new_name: Str) {
       if is_allowed { model.entries[at].owner = recipient }
     }
     :swap(first, second, stranger) if size > 0 => {
-      var order = copy ids, entries = copy model.entries
-      order.swap(first % size, second % size)
+      var entries = copy model.entries
       entries.swap(first % size, second % size)
       who = stranger else :coordinator
       is_allowed = model.roles[Int(who)] is :coordinator and model.keeps_locks(entries)
-      call = Server.shows.reorder(club.show_id, Seen.of(ids), order)
+      names = entries.map(it => Text(it.design.name))
+      call = club.reordering(names)
       expect goes_through(() => client(club, who).send(call)) == is_allowed
       if is_allowed { model.entries = entries }
       model.cancel_what_changed(who, :reordered)
@@ -358,7 +353,7 @@ fn take_action(club: Club, edit model: Model, action: Action, new_name: Str) {
       }
     }
     :appoint(who, role) if who is not :coordinator => {
-      club.coordinator.send(Server.people.set_role(id_of(club.coordinator, who.title), role))
+      club.appoint(who.title, role)
       model.roles[Int(who)] = role
     }
     :restart => {

@@ -2,10 +2,8 @@ import tasks
 import test_tabs { BrowserTab, css }
 import server/scenarios { becomes_true, kill, start, wait }
 import ../share/design { End }
-import ../share/standard { usual_design }
-import ./club { Club, show_details }
+import ./club { Club, blank_end }
 import ./main { play }
-import ./shows
 import ./tabs { shown }
 
 with scenarios
@@ -13,10 +11,10 @@ with scenarios
 test "a module takes the place that was asked for, under a name of its own" {
   play(() => {
     club = Club()
-    between = Place { west_id: club.id("Alder"), east_id: club.id("Birch") }
-    expect club.cy.send(Server.modules.submit(club.show_id, between, usual_design("BIRCH"))) fails e
+    between = club.between("Alder", "Birch")
+    expect club.cy.send(club.submitting("BIRCH", between)) fails e
       and e.message == "Another module in this show has that name."
-    _ = club.cy.send(Server.modules.submit(club.show_id, between, usual_design("Dogwood")))
+    _ = club.cy.send(club.submitting("Dogwood", between))
     expect club.order() == ["Alder", "Dogwood", "Birch", "Cedar"]
   })
 }
@@ -36,7 +34,7 @@ test "of three members who ask for one place at once, just one gets it" {
     (end, members) = (club.east_end(), [club.ann, club.bo, club.cy])
     simulate(only: [], () => {
       replies = tasks.map_index(members.size, i => {
-        members[i].post_call(Server.modules.submit(club.show_id, end, usual_design("New {i}")))
+        members[i].post_call(club.submitting("New {i}", end))
       })
 
       expect replies.count(reply => reply.contains("The lineup has changed")) == 2
@@ -50,7 +48,7 @@ test "a module is submitted once, even if it's sent again after the server is ki
   play(() => {
     club = Club()
     same_call = club.ann.with_header("idempotency-key", "k1")
-    submitting = Server.modules.submit(club.show_id, club.east_end(), usual_design("Dogwood"))
+    submitting = club.submitting("Dogwood", club.east_end())
     id = same_call.send(submitting)
     kill()
     start([])
@@ -67,13 +65,11 @@ test "only its owner changes a module, and only they or a coordinator take it ou
       expect club.change(other, "Birch", it => it.length = 900) fails e and e.kind is :forbidden
     }
 
-    withdrawing = Server.modules.withdraw(club.show_id, Seen.of(club.sheet("Birch").module))
+    withdrawing = club.taking_out("Birch")
     expect not club.sheet_for(club.tess, "Birch").may_withdraw
     expect club.tess.send(withdrawing) fails e and e.kind is :forbidden
     club.bo.send(withdrawing)
-    club.coordinator.send(
-      Server.modules.withdraw(club.show_id, Seen.of(club.sheet("Alder").module))
-    )
+    club.coordinator.send(club.taking_out("Alder"))
     expect club.order() == ["Cedar"]
   })
 }
@@ -151,12 +147,7 @@ test "a half-filled submission comes back after a reload, with its place" with t
 
 test "a reloaded form keeps a place that has no neighbor on one side, or on either" with test_tabs {
   play(() => {
-    spring = Club()
-    club = Club {
-      ..spring,
-      show_id: spring.coordinator.send(Server.shows.add(show_details("Fall Meet"))),
-    }
-
+    club = Club().in_new_show("Fall Meet")
     for (name, words) in [
       ("Elm", "The first module"),
       ("Fir", "At the west end, before Elm"),
@@ -193,9 +184,7 @@ test "an edit can still be read if its module is taken out" with test_tabs {
     club = Club()
     tab = club.bo.open_tab("{club.address("Birch")}/edit")
     tab.type("West track 2 (mm)", "152.5")
-    club.coordinator.send(
-      Server.modules.withdraw(club.show_id, Seen.of(club.sheet("Birch").module))
-    )
+    club.coordinator.send(club.taking_out("Birch"))
     wait(5s)
     expect tab.is_visible("That module is no longer in the lineup.") and tab.is_visible("152.5")
   })
@@ -375,7 +364,7 @@ test "a height that's being typed goes if the end's tracks are removed elsewhere
     tab = club.bo.open_tab("{club.address("Birch")}/edit")
     tab.type("West rail height (mm)", "8.4")
     tab.type("Length (mm)", "900")
-    club.change(club.bo, "Birch", it => it.west = End { tracks: [], rail_height: none })
+    club.change(club.bo, "Birch", it => it.west = blank_end)
     wait(5s)
 
     // The first press only tells them that the module has changed.
@@ -383,7 +372,7 @@ test "a height that's being typed goes if the end's tracks are removed elsewhere
     wait(1s)
     tab.click("Save changes")
     saved = club.sheet("Birch").module.design
-    expect saved.length == 900 and saved.west == End { tracks: [], rail_height: none }
+    expect saved.length == 900 and saved.west == blank_end
   })
 }
 
@@ -402,8 +391,7 @@ test "a height is kept while an end's tracks are removed and added again" with t
 test "a request can't leave out the height of an end that has tracks" {
   play(() => {
     club = Club()
-    call =
-      club.ann.new_call(Server.modules.submit(club.show_id, club.east_end(), usual_design("Elm")))
+    call = club.ann.new_call(club.submitting("Elm", club.east_end()))
     reply = club.ann.post(
       "/_calls/modules/submit",
       call.body.replace(`"rail_height":8.0`, `"rail_height":null`),

@@ -12,7 +12,6 @@ import calls { Edit, Seen }
 import test_tabs { css }
 import server/scenarios { Reply, TestClient }
 import ../share/design { Design }
-import ../share/standard { usual_design }
 import ./account
 import ./boards
 import ./clients { sample_member, signed_in }
@@ -23,8 +22,8 @@ import ./sample { expect_only_manages_sample_show, kept_to_sample }
 import ./modules
 import ./people
 import ./roles { Role }
-import ./show { ShowDetails, sample_show_id }
-import ./shows { ShowOutline }
+import ./show { sample_show_id }
+import ./shows
 import ./signing
 import ./tabs { shown }
 
@@ -98,7 +97,7 @@ test "what sample members did in another show keeps their names, and the rest ar
 // Gus has a module here, which has been sent back, and Aspen's east joint is ready for his
 // signature.
 fn gus_as(club: Club, role: Role) -> TestClient {
-  club.coordinator.send(Server.people.set_role(club.sheet("Gum").module.owner_id, role))
+  club.appoint("Gus Tanaka", role)
   TestClient { ..sample_member("gus"), name: "gus again" }
 }
 
@@ -106,9 +105,9 @@ test "whatever their role, a sample member is refused each change to a real show
   role = each(Role.all)
   play_old("Fall Meet", club => {
     (gus, before) = (gus_as(club, role), club.board(club.ann))
-    (id, ids, details) = (club.show_id, before.sheets.map(it => it.module.id), before.details)
+    id = club.show_id
     var replies: List<Reply> = [
-      gus.post_call(Server.modules.submit(id, club.east_end(), usual_design("Hazel"))),
+      gus.post_call(club.submitting("Hazel", club.east_end())),
       gus.post_call(club.asking_again("Gum", :track, "It's spiked down.")),
       gus.post_call(club.handing("Gum", "Bo")),
       gus.post_call(club.locking("Aspen", "Gum")),
@@ -119,7 +118,7 @@ test "whatever their role, a sample member is refused each change to a real show
       module = sheet.module
       longer = Edit.of(module.design, Design { ..module.design, length: 2400 })
       replies.push(gus.post_call(Server.modules.change(id, module.id, longer)))
-      replies.push(gus.post_call(Server.modules.withdraw(id, Seen.of(module))))
+      replies.push(gus.post_call(club.taking_out(module.design.name)))
       for line in sheet.lines {
         for verdict in Verdict.all {
           replies.push(
@@ -131,14 +130,10 @@ test "whatever their role, a sample member is refused each change to a real show
 
     // The other roles can't call these at all.
     if role is :coordinator {
-      renaming = Edit.of(details, show_details("Gus's Meet"))
-      replies.push(gus.post_call(Server.shows.add(details)))
-      replies.push(gus.post_call(Server.shows.change(id, renaming)))
-      replies.push(gus.post_call(Server.shows.reorder(id, Seen.of(ids), ids.reversed())))
-      replies.push(gus.post_call(Server.shows.delete(id, Seen.of(ShowOutline {
-        details,
-        module_ids: ids,
-      }))))
+      replies.push(gus.post_call(Server.shows.add(before.details)))
+      replies.push(gus.post_call(club.editing_show(it => it = show_details("Gus's Meet"))))
+      replies.push(gus.post_call(club.reordering(club.order().reversed())))
+      replies.push(gus.post_call(club.deleting_show()))
     }
 
     for reply in replies { expect reply.text_at("message") == kept_to_sample }
@@ -182,7 +177,7 @@ test "whatever their role, a real show offers a sample member nothing, and never
 
 test "a coordinator can take a sample member's module out of a real show" {
   play_old("Fall Meet", club => {
-    club.coordinator.send(Server.modules.withdraw(club.show_id, Seen.of(club.sheet("Gum").module)))
+    club.coordinator.send(club.taking_out("Gum"))
     expect club.order() == ["Aspen"] and club.sheet("Aspen").is_cleared
   })
 }
@@ -286,9 +281,8 @@ test "a module whose name would be refused today can be edited, inspected and ha
 
 test "a show whose name would be refused today can be moved to another venue" {
   play_saved(odd_names_file, "\u{2800}", club => {
-    details = club.board(club.ann).details
-    moving = Edit.of(details, ShowDetails { ..details, venue: "Town Hall" })
-    expect club.coordinator.send(Server.shows.change(club.show_id, moving)).venue == "Town Hall"
+    moving = club.editing_show(it => it.venue = "Town Hall")
+    expect club.coordinator.send(moving).venue == "Town Hall"
     club.submit(club.ann, "Alder")
   })
 }

@@ -1,5 +1,4 @@
 // Things change while a signer has a module's sheet open.
-import calls { Seen }
 import test_tabs { BrowserTab, css }
 import server/scenarios { TestClient, wait }
 import ../share/design { Millimeters }
@@ -8,7 +7,6 @@ import ./clients { invited }
 import ./club { Club }
 import ./lineup { Verdict }
 import ./main { play }
-import ./modules
 import ./tabs { shown }
 
 with scenarios
@@ -211,8 +209,7 @@ fn Sitting.watch(edit self, happening: Happening) {
   before = Step.all.map(step => @details(step))
   match happening {
     :altered(alteration) => @alter(alteration)
-    :neighbor_comes_or_goes if @club.order().has("Cedar") =>
-      @signer.send(Server.modules.withdraw(@club.show_id, Seen.of(@club.sheet("Cedar").module)))
+    :neighbor_comes_or_goes if @club.order().has("Cedar") => @signer.send(@club.taking_out("Cedar"))
     :neighbor_comes_or_goes => @club.submit(@signer, "Cedar")
     :long_pause => wait(11m)
   }

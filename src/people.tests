@@ -1,6 +1,6 @@
 import calls { Edit }
 import test_tabs { open_tab }
-import server/scenarios { TestClient, anonymous, checkpoint, kill, start }
+import server/scenarios { anonymous, checkpoint, kill, start }
 import ./account
 import ./clients { id_of, invited, mailed_code, signed_in }
 import ./club { Club }
@@ -82,12 +82,12 @@ test "an owner who's disabled keeps their name, and can reply once they're enabl
   play(() => {
     club = Club()
     club.tess.send(club.deciding("Birch", :track, :sent_back, "A rail is loose."))
-    club.coordinator.send(Server.people.set_disabled(id_of(club.coordinator, "Bo"), true))
+    club.set_disabled("Bo", true)
     expect club.line("Birch", :track).waiting_on == ["an owner who has left"]
     expect club.cy.send(Server.account.rename(Edit.of("Cy", "Bo"))) fails e
       and e.message.starts_with("Another member has that name.")
 
-    club.coordinator.send(Server.people.set_disabled(id_of(club.coordinator, "Bo"), false))
+    club.set_disabled("Bo", false)
     expect club.line("Birch", :track).waiting_on == ["Bo"]
     signed_in("bo").send(club.asking_again("Birch", :track, "It's spiked down."))
     expect club.line("Birch", :track).waiting_on == ["Tess"]

@@ -1,16 +1,13 @@
-import calls { Edit, Seen }
 import tasks
 import test_tabs { css }
-import server/scenarios { TestClient, anonymous, as_user, wait }
-import ../share/standard { usual_design }
+import server/scenarios { TestClient, wait }
 import ./account
 import ./boards
-import ./clients { id_of, invited, sample_coordinator, sample_member, signed_in, with_sample }
+import ./clients { id_of, invited, sample_coordinator, sample_member, with_sample }
 import ./club { Club, show_details }
 import ./main { play }
-import ./modules
 import ./people
-import ./shows { ShowOutline }
+import ./shows
 import ./tabs { shown }
 
 with scenarios
@@ -73,28 +70,12 @@ fn club_in_sample() -> Club {
   Club { ..club, show_id: sample_show_id }
 }
 
-fn rename_show(club: Club, name: Str) {
-  details = club.board(club.coordinator).details
-  renaming = Edit.of(details, ShowDetails { ..details, name })
-  _ = club.coordinator.send(Server.shows.change(club.show_id, renaming))
-}
-
-fn delete_show(club: Club) {
-  board = club.board(club.coordinator)
-  outline = ShowOutline { details: board.details, module_ids: board.sheets.map(it => it.module.id) }
-  club.coordinator.send(Server.shows.delete(club.show_id, Seen.of(outline)))
-}
-
-fn take_out(club: Club, name: Str) {
-  club.coordinator.send(Server.modules.withdraw(club.show_id, Seen.of(club.sheet(name).module)))
-}
-
 test "the sample isn't removed until real members' modules, or its show, have gone" with test_tabs {
   is_show_deleted = each(false, true)
   play(() => {
     (club, _) = (club_in_sample(), invited("Di"))
     tab = club.coordinator.open_tab("/shows")
-    rename_show(club, "Autumn Meet")
+    _ = club.coordinator.send(club.editing_show(it => it.name = "Autumn Meet"))
     club.submit(club.ann, "Alder")
     club.coordinator.send(club.handing("Horseshoe Bend", "Di"))
     before = club.board(club.ann)
@@ -111,9 +92,9 @@ test "the sample isn't removed until real members' modules, or its show, have go
     )
 
     if is_show_deleted {
-      delete_show(club)
+      club.coordinator.send(club.deleting_show())
     } else {
-      for name in ["Alder", "Horseshoe Bend"] { take_out(club, name) }
+      for name in ["Alder", "Horseshoe Bend"] { club.coordinator.send(club.taking_out(name)) }
     }
 
     wait(5s)
@@ -142,7 +123,7 @@ test "a module that arrives while the question is up stops the removal" with tes
 test "the question and the refusal fit a phone, however long the show's name is" with test_tabs {
   play(() => {
     club = club_in_sample()
-    rename_show(club, "W".repeat(60))
+    _ = club.coordinator.send(club.editing_show(it => it.name = "W".repeat(60)))
     club.submit(club.ann, "Alder")
     tab = club.coordinator.open_tab("/shows")
     tab.resize(390, 800)
@@ -158,7 +139,7 @@ test "anyone but a sample member counts, even a coordinator or someone who has l
     club = club_in_sample()
     club.submit(club.coordinator, "Alder")
     club.submit(club.bo, "Birch")
-    club.coordinator.send(Server.people.set_disabled(id_of(club.coordinator, "Bo"), true))
+    club.set_disabled("Bo", true)
     expect club.coordinator.send(Server.sample.remove()) fails e
       and e.message.contains(" 2 modules")
 
@@ -172,11 +153,11 @@ test "a sample coordinator can take a real member's module out, or delete the sh
     club = club_in_sample()
     club.submit(club.ann, "Alder")
     club.submit(club.bo, "Birch")
-    under_gus = Club { ..club, coordinator: sample_coordinator() }
-    take_out(under_gus, "Alder")
+    gus = sample_coordinator()
+    gus.send(club.taking_out("Alder"))
     expect club.order()[12..] == ["Birch"]
 
-    delete_show(under_gus)
+    gus.send(club.deleting_show())
     expect club.bo.send(Server.shows.list()).map(it => it.details.name) == ["Spring Meet"]
   })
 }
@@ -184,7 +165,7 @@ test "a sample coordinator can take a real member's module out, or delete the sh
 test "of a submission and a removal at once, just one goes through" {
   play(() => {
     club = club_in_sample()
-    submitting = Server.modules.submit(sample_show_id, club.east_end(), usual_design("Alder"))
+    submitting = club.submitting("Alder", club.east_end())
     simulate(only: [], () => {
       replies = tasks.map_index(2, i => {
         if i == 0 {
@@ -252,12 +233,9 @@ test "a sample inspector can read a real module's sheet, and has nothing to do a
 test "a sample member who's made a coordinator manages the sample show" with test_tabs {
   play(() => {
     club = Club { ..lone_coordinator(), show_id: sample_show_id }
-    club.coordinator.send(
-      Server.people.set_role(club.sheet("Cannery Row").module.owner_id, :coordinator)
-    )
-    (gus, ids) = (sample_member("gus"), club.board(club.coordinator).sheets.map(it => it.module.id))
+    gus = sample_coordinator()
     expect gus.open_tab("/shows/sample").is_visible("Manage")
-    gus.send(Server.shows.reorder(sample_show_id, Seen.of(ids), ids.reversed()))
+    gus.send(club.reordering(club.order().reversed()))
     expect club.order()[0] == "Summit Loop"
     gus.send(club.locking("Summit Loop", "Sawmill Spur"))
     expect club.locked() == ["Summit Loop-Sawmill Spur"]

@@ -1,11 +1,8 @@
 import test_tabs { BrowserTab, css }
 import server/scenarios { wait }
-import ../share/place { Place }
-import ../share/standard { usual_design }
 import ./clients { invited, signed_in }
-import ./club { Club, day, show_details }
+import ./club { Club, day, show_details, until_show_is_over }
 import ./main { play }
-import ./modules
 import ./tabs { drag_east, reorder_dialog, shown }
 
 with scenarios
@@ -46,10 +43,8 @@ test "a show is over once its last day has ended everywhere" {
 test "a show that's over can be renamed, and stays over" {
   play(() => {
     club = Club()
-    wait(76h)
-    saved = club.board(club.coordinator).details
-    renaming = Edit.of(saved, ShowDetails { ..saved, name: "Spring Meet 2027" })
-    _ = club.coordinator.send(Server.shows.change(club.show_id, renaming))
+    wait(until_show_is_over)
+    _ = club.coordinator.send(club.editing_show(it => it.name = "Spring Meet 2027"))
     expect club.board(club.ann).details.name == "Spring Meet 2027" and club.board(club.ann).is_over
   })
 }
@@ -59,7 +54,7 @@ test "an edit is refused just when it moves a show's dates into the past" {
     coordinator = signed_in("admin")
     saved = show_details("Spring Meet", "2027-03-02", "2027-03-03")
     id = coordinator.send(Server.shows.add(saved))
-    wait(each(0h, 76h))
+    wait(each(0h, until_show_is_over))
 
     (first, last) =
       each(("2027-03-02", "2027-03-03"), ("2027-02-20", "2027-02-21"), ("2027-02-20", "2027-04-11"))
@@ -76,17 +71,14 @@ test "an edit is refused just when it moves a show's dates into the past" {
 test "a new order has to list each module of the lineup as it is now" {
   play(() => {
     club = Club()
-    ids = club.order().map(name => club.id(name))
-    doubling = Server.shows.reorder(club.show_id, Seen.of(ids), [ids[0], ids[0], ids[1]])
+    doubling = club.reordering(["Alder", "Alder", "Birch"])
     expect club.coordinator.send(doubling) fails e and e.message == "List each module once."
 
+    (reversing, deleting) = (club.reordering(club.order().reversed()), club.deleting_show())
     club.submit(club.ann, "Aspen")
-    reversing = Server.shows.reorder(club.show_id, Seen.of(ids), ids.reversed())
     expect club.coordinator.send(reversing) fails e
       and e.message.starts_with("The lineup has changed")
-    outline = ShowOutline { details: club.board(club.ann).details, module_ids: ids }
-    expect club.coordinator.send(Server.shows.delete(club.show_id, Seen.of(outline))) fails e
-      and e.message.starts_with("The show has changed")
+    expect club.coordinator.send(deleting) fails e and e.message.starts_with("The show has changed")
   })
 }
 
@@ -124,8 +116,7 @@ test "a show isn't deleted if it's made into another while the question is up" w
     tab = club.coordinator.open_tab("/shows/{club.show_id}")
     tab.click("Manage")
     tab.click("Delete the show")
-    reusing = Edit.of(club.board(other).details, show_details("Easter Meet"))
-    _ = other.send(Server.shows.change(club.show_id, reusing))
+    _ = other.send(club.editing_show(it => it = show_details("Easter Meet")))
     wait(5s)
     expect tab.is_visible("Delete Spring Meet?")
     tab.click("Delete it")
@@ -232,20 +223,12 @@ type Interruption =
   | new_details(ShowDetails)
 
 fn interrupt(club: Club, interruption: Interruption) {
-  ids = club.order().map(name => club.id(name))
   match interruption {
-    :submission(at) => {
-      between = Place { west_id: ids.get(at - 1), east_id: ids.get(at) }
-      _ = club.ann.send(Server.modules.submit(club.show_id, between, usual_design("Dogwood")))
-    }
-    :withdrawal(name) =>
-      club.coordinator.send(Server.modules.withdraw(club.show_id, Seen.of(club.sheet(name).module)))
-    :move => club.coordinator.send(Server.shows.reorder(club.show_id, Seen.of(ids), ids.reversed()))
+    :submission(at) => _ = club.ann.send(club.submitting("Dogwood", club.place(at)))
+    :withdrawal(name) => club.coordinator.send(club.taking_out(name))
+    :move => club.coordinator.send(club.reordering(club.order().reversed()))
     :signatures => club.clear_all()
-    :new_details(details) => {
-      editing = Edit.of(club.board(club.coordinator).details, details)
-      _ = club.coordinator.send(Server.shows.change(club.show_id, editing))
-    }
+    :new_details(details) => _ = club.coordinator.send(club.editing_show(it => it = details))
   }
 }
 

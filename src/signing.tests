@@ -1,12 +1,8 @@
-import calls { Edit }
 import tasks
 import server/scenarios { anonymous, wait }
-import ./clients { id_of, invited }
-import ./club { Club, show_details }
+import ./clients { invited }
+import ./club { Club, show_details, until_show_is_over }
 import ./main { play }
-import ./people
-import ./shows
-import ./modules
 
 with scenarios
 
@@ -134,9 +130,7 @@ test "one person can't pass both inspections by changing roles" {
   play(() => {
     club = Club()
     club.tess.send(club.deciding("Birch", :track))
-    club.coordinator.send(
-      Server.people.set_role(id_of(club.coordinator, "Tess"), :wiring_inspector)
-    )
+    club.appoint("Tess", :wiring_inspector)
     expect club.tess.send(club.deciding("Birch", :wiring)) fails e
       and e.message.contains("needs two inspectors")
   })
@@ -154,7 +148,7 @@ test "a joint that's out of tolerance can only be sent back, with a reason" {
       and e.message == "Tell the owner what needs to change."
     club.ann.send(club.deciding("Birch", :west, :sent_back, "Move the back track."))
     expect club.line("Birch", :west).waiting_on == ["Bo"]
-    club.coordinator.send(Server.people.set_disabled(id_of(club.coordinator, "Bo"), true))
+    club.set_disabled("Bo", true)
     expect club.line("Birch", :west).waiting_on == ["an owner who has left"]
   })
 }
@@ -163,17 +157,12 @@ test "an approval can be taken back, and only the owner can then ask for another
   play(() => {
     club = Club()
     club.clear_all()
-    too_soon = Seen.of(club.line("Birch", :wiring).review)
-    expect club.bo.send(Server.signing.ask_again(club.show_id, too_soon, "Why?")) fails e
+    expect club.bo.send(club.asking_again("Birch", :wiring, "Why?")) fails e
       and e.message == "That step isn't waiting on you."
     club.walt.send(club.deciding("Birch", :wiring, :sent_back, "A feeder is loose."))
     expect not club.sheet("Birch").is_cleared
 
-    asking = Server.signing.ask_again(
-      club.show_id,
-      Seen.of(club.line("Birch", :wiring).review),
-      "Soldered.",
-    )
+    asking = club.asking_again("Birch", :wiring, "Soldered.")
     expect club.ann.send(asking) fails e and e.kind is :forbidden
     expect club.bo.send(club.asking_again("Birch", :wiring, " ")) fails e
       and e.message == "Say what you've done about it."
@@ -185,7 +174,7 @@ test "an approval can be taken back, and only the owner can then ask for another
 test "nothing is signed, changed or submitted once the show is over" {
   play(() => {
     club = Club()
-    wait(76h)
+    wait(until_show_is_over)
     expect not club.line_for(club.tess, "Birch", :track).may_approve
     expect club.tess.send(club.deciding("Birch", :track)) fails e
       and e.message.starts_with("That show is over")
@@ -198,19 +187,17 @@ test "a show that's over can't be answered, cut or reordered, until it's reopene
   play(() => {
     club = Club()
     club.tess.send(club.deciding("Birch", :track, :sent_back, "A rail is loose."))
-    ids = club.order().map(name => club.id(name))
     attempts = [
       (club.bo, club.asking_again("Birch", :track, "It's spiked down.")),
-      (club.coordinator, Server.shows.reorder(club.show_id, Seen.of(ids), ids.reversed())),
-      (club.ann, Server.modules.withdraw(club.show_id, Seen.of(club.sheet("Alder").module))),
+      (club.coordinator, club.reordering(club.order().reversed())),
+      (club.ann, club.taking_out("Alder")),
     ]
-    wait(76h)
+    wait(until_show_is_over)
     for (member, call) in attempts {
       expect member.send(call) fails e and e.message.starts_with("That show is over")
     }
 
-    postponing = Edit.of(club.board(club.coordinator).details, show_details("Spring Meet"))
-    _ = club.coordinator.send(Server.shows.change(club.show_id, postponing))
+    _ = club.coordinator.send(club.editing_show(it => it = show_details("Spring Meet")))
     for (member, call) in attempts { member.send(call) }
     expect club.order() == ["Cedar", "Birch"]
   })
@@ -220,7 +207,7 @@ test "a signature stands when its signer leaves, and the club is told whom it no
   play(() => {
     club = Club()
     club.clear_all()
-    club.coordinator.send(Server.people.set_disabled(id_of(club.coordinator, "Walt"), true))
+    club.set_disabled("Walt", true)
     expect club.sheet("Birch").is_cleared
       and club.line("Birch", :wiring).signature?.signer == "Walt"
     club.change(club.bo, "Birch", it => it.wiring.bus_gauge = 12)

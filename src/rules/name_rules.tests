@@ -7,7 +7,6 @@ import ../clients { invited }
 import ../club { Club, show_details }
 import ../main { play }
 import ../people
-import ../show { ShowDetails }
 import ../shows
 import ../tabs { shown }
 
@@ -133,17 +132,14 @@ test "every letter, accent and digit that shows does" {
 type Naming = rename | invite | submit | edit_module | add_show | edit_show
 
 fn is_accepted(club: Club, naming: Naming, name: Str) -> Bool {
-  details = club.board(club.cy).details
-  named = ShowDetails { ..details, name }
   {
     match naming {
       :rename => _ = club.cy.send(Server.account.rename(Edit.of("Cy", name)))
       :invite => club.coordinator.send(Server.people.invite(name, "di@example.com", :member))
       :submit => club.submit(club.cy, name)
       :edit_module => club.change(club.cy, "Cedar", it => it.name = name)
-      :add_show => _ = club.coordinator.send(Server.shows.add(named))
-      :edit_show =>
-        _ = club.coordinator.send(Server.shows.change(club.show_id, Edit.of(details, named)))
+      :add_show => _ = club.coordinator.send(Server.shows.add(show_details(name)))
+      :edit_show => _ = club.coordinator.send(club.editing_show(it => it.name = name))
     }
   } catch e {
     expect e.kind is :invalid and e.field == "name"
