@@ -8,23 +8,11 @@ import ./tabs { shown }
 
 with scenarios
 
-test "a module takes the place that was asked for, under a name of its own" {
+test "a module takes the place that was asked for" {
   play(() => {
     club = Club()
-    between = club.between("Alder", "Birch")
-    expect club.cy.send(club.submitting("BIRCH", between)) fails e
-      and e.message == "Another module in this show has that name."
-    _ = club.cy.send(club.submitting("Dogwood", between))
+    _ = club.cy.send(club.submitting("Dogwood", club.between("Alder", "Birch")))
     expect club.order() == ["Alder", "Dogwood", "Birch", "Cedar"]
-  })
-}
-
-test "two modules can't have names that read the same" {
-  play(() => {
-    club = Club()
-    club.submit(club.ann, "Dry Gulch")
-    expect club.submit(club.bo, "Dry  Gulch") fails e
-      and e.message == "Another module in this show has that name."
   })
 }
 

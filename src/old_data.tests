@@ -22,6 +22,7 @@ import ./sample { expect_only_manages_sample_show, kept_to_sample }
 import ./modules
 import ./people
 import ./roles { Role }
+import ./rules/name_rules { members_name_taken }
 import ./show { sample_show_id }
 import ./shows
 import ./signing
@@ -256,7 +257,7 @@ test "a member whose name would be refused today can still sign, keep it or chan
     club.coordinator.send(Server.people.invite("Walt.", "di@example.com", :track_inspector))
     expect club.cy.send(Server.account.rename(Edit.of("Tess\u{2800}", "Cy"))) == "Cy"
     expect club.cy.send(Server.account.rename(Edit.of("Cy", "Tess\u{2800}"))) fails e
-      and e.message.starts_with("Another member has that name.")
+      and e.message == members_name_taken
   })
 }
 

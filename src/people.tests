@@ -7,6 +7,7 @@ import ./club { Club }
 import ./main { play }
 import ./people
 import ./reset
+import ./rules/name_rules { members_name_taken }
 
 test "a coordinator invites an inspector, changes their role, and disables them"
     with scenarios, test_tabs {
@@ -68,7 +69,7 @@ test "someone who's invited is waited on and holds their name, until that's with
     club.coordinator.send(Server.people.invite("Una", "una@example.com", :track_inspector))
     (code, renaming) = (mailed_code("una", since), Server.account.rename(Edit.of("Cy", "Una")))
     expect club.line("Birch", :track).waiting_on == ["Tess", "Una"]
-    expect club.cy.send(renaming) fails e and e.message.starts_with("Another member has that name.")
+    expect club.cy.send(renaming) fails e and e.message == members_name_taken
 
     club.coordinator.send(Server.people.withdraw(id_of(club.coordinator, "Una")))
     expect club.line("Birch", :track).waiting_on == ["Tess"]
@@ -85,7 +86,7 @@ test "an owner who's disabled keeps their name, and can reply once they're enabl
     club.set_disabled("Bo", true)
     expect club.line("Birch", :track).waiting_on == ["an owner who has left"]
     expect club.cy.send(Server.account.rename(Edit.of("Cy", "Bo"))) fails e
-      and e.message.starts_with("Another member has that name.")
+      and e.message == members_name_taken
 
     club.set_disabled("Bo", false)
     expect club.line("Birch", :track).waiting_on == ["Bo"]

@@ -1,5 +1,5 @@
 // These tests break each rule in `State.rules` on purpose. The mutations never do, so nothing else
-// would notice if a rule were weakened or removed.
+// would notice if a rule were weakened or removed. There's a heading for each file in rules/.
 import ../share/pair { Pair }
 import ../share/subject { Module, Slot, Step }
 import ./club { show_details }
@@ -44,16 +44,33 @@ fn send_back(edit lineup: Lineup, module_id: Str, step: Step, signer_id: Str, no
 }
 
 // Gives the name of the first rule that the edit breaks.
-fn broken_rule(user_id: Str, role: Role, now: Moment, make_edit: fn(edit State)) -> Text? {
-  before = sample_state()
-  var after = copy before, tx = saved_state.fake_tx(user_id, now, role.rank())
+fn broken_rule(before: State, take tx: saved_state.Tx, make_edit: fn(edit State)) -> Text? {
+  var after = copy before
   make_edit(edit after)
   saved_state.run_rules(before, after, edit tx)
   tx.broken_rule.map(rule => "{rule.text()}")
 }
 
+fn tx_by(user_id: Str, role: Role, now: Moment = Moment.epoch()) -> saved_state.Tx {
+  saved_state.fake_tx(user_id, now, role.rank())
+}
+
+// A change that's made by a coordinator who has this address.
+fn coordinators_tx(email: Str) -> saved_state.Tx {
+  var accounts = tx_by("", :member)
+  member = members.add_account(edit accounts, email, members.no_password(), database)
+  var tx = tx_by(member.id, :coordinator)
+  tx.members = copy accounts.members
+  tx
+}
+
+fn edit_spring(edit db: State, make_edit: fn(edit Lineup)) {
+  _ = db.shows.update("spring", show => make_edit(edit show.lineup))
+}
+
+// The next three start from `sample_state`.
 fn is_allowed(user_id: Str, role: Role, make_edit: fn(edit State)) -> Bool {
-  broken_rule(user_id, role, Moment.epoch(), make_edit) is none
+  broken_rule(sample_state(), tx_by(user_id, role), make_edit) is none
 }
 
 fn breaks(
@@ -62,19 +79,27 @@ fn breaks(
   now: Moment = Moment.epoch(),
   make_edit: fn(edit Lineup),
 ) -> Text? {
-  broken_rule(user_id, role, now, db => {
-    _ = db.shows.update("spring", show => make_edit(edit show.lineup))
-  })
+  broken_rule(sample_state(), tx_by(user_id, role, now: now), db => edit_spring(edit db, make_edit))
 }
 
 fn tampering_breaks(user_id: Str, role: Role, make_edit: fn(edit List<Module>)) -> Text? {
   breaks(user_id, role, lineup => tamper(edit lineup, make_edit))
 }
 
+// ## Names
+
 test "only a coordinator sets someone else's name" {
   expect is_allowed("ann", :member, db => db.names.put("ann", "Ann"))
   expect not is_allowed("bo", :track_inspector, db => db.names.put("ann", "Ann"))
   expect is_allowed("bo", :coordinator, db => db.names.put("ann", "Ann"))
+}
+
+test "a sample member sets nobody else's name" {
+  (email, is_own) = (each("gus@sample.example", "gus@example.com"), each(true, false))
+  tx = coordinators_tx(email)
+  member_id: Text = if is_own { tx.user_id } else { "tess" }
+  expect (broken_rule(sample_state(), tx, db => db.names.put(member_id, "Gus")) is none)
+    == (is_own or email == "gus@example.com")
 }
 
 test "nobody is given another member's name" {
@@ -87,12 +112,14 @@ test "nobody is given another member's name" {
 
 test "a name that's given can be read" {
   (rule, name) = ("a name that's given can be read", each("\u{2800}", "Di\u{202e}"))
-  expect broken_rule("ann", :member, Moment.epoch(), db => db.names.put("ann", name)) == rule
+  expect broken_rule(sample_state(), tx_by("ann", :member), db => db.names.put("ann", name)) == rule
   expect tampering_breaks("bo", :member, it => it[1].design.name = name) == rule
-  expect broken_rule("di", :coordinator, Moment.epoch(), db => {
+  expect broken_rule(sample_state(), tx_by("di", :coordinator), db => {
     db.shows.put(each("spring", "fall"), Show { details: show_details(name) })
   }) == rule
 }
+
+// ## Shows
 
 test "only a coordinator manages shows" {
   (role, fall) = (each(Role.all), Show { details: show_details("Fall Meet") })
@@ -101,42 +128,35 @@ test "only a coordinator manages shows" {
   expect is_allowed("ann", role, db => db.shows.remove("spring")) == may_manage
 }
 
-// A change that's made by a coordinator who has this address.
-fn coordinators_tx(email: Str) -> saved_state.Tx {
-  var accounts = saved_state.fake_tx("", Moment.epoch())
-  member = members.add_account(edit accounts, email, members.no_password(), database)
-  var tx = saved_state.fake_tx(member.id, Moment.epoch(), Role.coordinator.rank())
-  tx.members = copy accounts.members
-  tx
-}
-
-test "a sample member sets nobody else's name" {
-  (email, is_own) = (each("gus@sample.example", "gus@example.com"), each(true, false))
-  var tx = coordinators_tx(email), after = sample_state()
-  after.names.put(if is_own { tx.user_id } else { "tess" }, "Gus")
-  saved_state.run_rules(sample_state(), after, edit tx)
-  expect (tx.broken_rule is none) == (is_own or email == "gus@example.com")
-}
-
 test "a sample member changes no show but the sample" {
   email = each("gus@sample.example", "gus@example.com")
-  var tx = coordinators_tx(email), before = sample_state()
+  var before = sample_state()
   before.shows.insert(sample_show_id, Show { details: show_details("Sample") })
-  var after = copy before
   (id, is_deleted) = each((each("spring", sample_show_id), each(true, false)), ("fall", false))
 
-  if is_deleted {
-    after.shows.remove(id)
-  } else {
-    after.shows.put(id, Show { details: show_details("Fall Meet") })
-  }
+  broken = broken_rule(before, coordinators_tx(email), db => {
+    if is_deleted {
+      db.shows.remove(id)
+    } else {
+      db.shows.put(id, Show { details: show_details("Fall Meet") })
+    }
+  })
 
-  saved_state.run_rules(before, after, edit tx)
   is_barred = email == "gus@sample.example" and id != sample_show_id
-  expect (tx.broken_rule.map(rule => "{rule.text()}")
-      == "a sample member changes no show but the sample")
-    == is_barred
-  expect (tx.broken_rule is not none) == is_barred
+  expect (broken == "a sample member changes no show but the sample") == is_barred
+  expect (broken is not none) == is_barred
+}
+
+test "only a show that's new, and has the sample's id, may arrive with others' modules in it" {
+  signed = sample_state().shows.get("spring") else panic("it's listed")
+  expect is_allowed("di", :coordinator, db => db.shows.put(sample_show_id, signed))
+  expect not is_allowed("di", :coordinator, db => db.shows.put("fall", signed))
+  expect not is_allowed("di", :track_inspector, db => db.shows.put(sample_show_id, signed))
+
+  var before = State {}
+  before.shows.put(sample_show_id, Show { details: signed.details })
+  expect broken_rule(before, tx_by("di", :coordinator), db => db.shows.put(sample_show_id, signed))
+    is not none
 }
 
 test "a show that's over keeps its lineup" {
@@ -144,6 +164,8 @@ test "a show that's over keeps its lineup" {
   expect breaks("tess", :track_inspector, now: later, it => approve(edit it, "bo", :track, "tess"))
     == "a show that's over keeps its lineup"
 }
+
+// ## Owners
 
 test "only its owner submits or changes a module" {
   rule = "only its owner submits or changes a module"
@@ -194,6 +216,8 @@ test "a module counts its handovers" {
   })) == rule
 }
 
+// ## Places
+
 test "only a coordinator moves modules, or takes out another's" {
   rule = "only a coordinator moves modules, or takes out another's"
   expect tampering_breaks("di", :coordinator, it => it.swap(1, 2)) is none
@@ -220,11 +244,7 @@ fn locking_breaks(user_id: Str, role: Role, make_edit: fn(edit Lineup)) -> Text?
   lineup.set_modules(modules, cause_by("ann"))
   lineup.set_lock(locked_joint, true)
   before.shows.insert("spring", Show { details: show_details("Spring Meet"), lineup })
-
-  var after = copy before, tx = saved_state.fake_tx(user_id, Moment.epoch(), role.rank())
-  _ = after.shows.update("spring", show => make_edit(edit show.lineup))
-  saved_state.run_rules(before, after, edit tx)
-  tx.broken_rule.map(rule => "{rule.text()}")
+  broken_rule(before, tx_by(user_id, role), db => edit_spring(edit db, make_edit))
 }
 
 test "two locked modules stay side by side, until one is taken out" {
@@ -267,6 +287,8 @@ test "only a coordinator or the owner of both sides locks or unlocks" {
     == if may_lock { none } else { some(Text(rule)) }
 }
 
+// ## Signing
+
 test "nobody signs for their own module" {
   expect breaks("bo", :track_inspector, it => approve(edit it, "bo", :track, "bo"))
     == "nobody signs for their own module"
@@ -299,17 +321,26 @@ test "approvals come in order, and within the tolerances" {
     == "nothing out of tolerance is approved"
 }
 
-test "a signature is canceled when what it examined changes, and only then" {
-  expect tampering_breaks("ann", :member, it => it[0].design.west.tracks = [104])
-    == "a signature is canceled when what it examined changes"
-  expect breaks("di", :coordinator, it => it.signatures = Map()) == "the other approvals stand"
-}
-
 test "sending a module back takes a reason" {
   expect breaks("tess", :track_inspector, it => send_back(edit it, "bo", :track, "tess", "Loose"))
     is none
   expect breaks("tess", :track_inspector, it => send_back(edit it, "bo", :track, "tess", " "))
     == "sending a module back takes a reason"
+}
+
+test "bringing a canceled signature back counts as signing again" {
+  expect breaks("bo", :member, it => it.signatures[canceled_slot].standing = :current)
+    == "only the right person signs, in their own name"
+  expect breaks("ann", :member, it => it.signatures[canceled_slot].standing = :current)
+    == "approvals come in order"
+}
+
+// ## Signatures
+
+test "a signature is canceled when what it examined changes, and only then" {
+  expect tampering_breaks("ann", :member, it => it[0].design.west.tracks = [104])
+    == "a signature is canceled when what it examined changes"
+  expect breaks("di", :coordinator, it => it.signatures = Map()) == "the other approvals stand"
 }
 
 test "nobody drops a signature that sent a module back, or one that's canceled" {
@@ -358,13 +389,6 @@ test "a canceled signature names whoever canceled it, for good" {
   }) == rule
 }
 
-test "bringing a canceled signature back counts as signing again" {
-  expect breaks("bo", :member, it => it.signatures[canceled_slot].standing = :current)
-    == "only the right person signs, in their own name"
-  expect breaks("ann", :member, it => it.signatures[canceled_slot].standing = :current)
-    == "approvals come in order"
-}
-
 test "only its owner answers for a module that was sent back" {
   rule = "only its owner answers for a module that was sent back"
   (role, answered) = (each(Role.all), Standing.answered("It's been relaid."))
@@ -387,32 +411,13 @@ test "only its owner answers for a module that was sent back" {
 }
 
 test "an owner's reply stays until the next signature" {
-  var before = sample_state(), tx = saved_state.fake_tx("cy", Moment.epoch(), Role.member.rank())
-  _ = before.shows.update("spring", show => {
-    show.lineup.signatures[sent_back_slot].standing = :answered("It's been relaid.")
-  })
-
-  var after = copy before
-  _ = after.shows.update("spring", show => {
-    ease_the_curve(edit show.lineup)
-    show.lineup.signatures[sent_back_slot].standing = :canceled
-  })
-
-  saved_state.run_rules(before, after, edit tx)
-  expect tx.broken_rule.map(rule => "{rule.text()}")
-    == "an owner's reply stays until the next signature"
-}
-
-test "only a show that's new, and has the sample's id, may arrive with others' modules in it" {
-  signed = sample_state().shows.get("spring") else panic("it's listed")
-  expect is_allowed("di", :coordinator, db => db.shows.put(sample_show_id, signed))
-  expect not is_allowed("di", :coordinator, db => db.shows.put("fall", signed))
-  expect not is_allowed("di", :track_inspector, db => db.shows.put(sample_show_id, signed))
-
-  var before = State {}, tx = saved_state.fake_tx("di", Moment.epoch(), Role.coordinator.rank())
-  before.shows.put(sample_show_id, Show { details: signed.details })
-  var after = copy before
-  after.shows.put(sample_show_id, signed)
-  saved_state.run_rules(before, after, edit tx)
-  expect tx.broken_rule is not none
+  var before = sample_state()
+  edit_spring(
+    edit before,
+    it => it.signatures[sent_back_slot].standing = :answered("It's been relaid."),
+  )
+  expect broken_rule(before, tx_by("cy", :member), db => edit_spring(edit db, it => {
+    ease_the_curve(edit it)
+    it.signatures[sent_back_slot].standing = :canceled
+  })) == "an owner's reply stays until the next signature"
 }

@@ -1,4 +1,6 @@
+// These give names as members do. ../state.tests breaks the rules in `enforce`.
 import calls { Edit }
+import tasks
 import test_tabs
 import unicode
 import server/scenarios
@@ -12,10 +14,36 @@ import ../tabs { shown }
 
 with scenarios
 
-const members_name_taken = "Another member has that name. Add an initial, or a nickname."
+pub const members_name_taken = "Another member has that name. Add an initial, or a nickname."
 const modules_name_taken = "Another module in this show has that name."
 const has_no_letter = "A name needs a letter or a digit that can be seen."
 const has_control = "A name can't have a control character, or one that sets the direction of text."
+
+test "nobody can sign under another member's name" {
+  play(() => {
+    club = Club()
+    club.clear_all()
+    for name in ["Tess", " tess", "Te\u{ad}ss", "Ｔｅｓｓ"] {
+      expect club.walt.send(Server.account.rename(Edit.of("Walt", name))) fails e
+        and e.message == members_name_taken
+    }
+
+    inviting = Server.people.invite("Tess", "another@example.com", :member)
+    expect club.coordinator.send(inviting) fails e and e.message == members_name_taken
+    expect club.line("Birch", :wiring).signature?.signer == "Walt"
+    expect club.walt.send(Server.account.rename(Edit.of("Walt", "WALT"))) == "WALT"
+  })
+}
+
+test "of two members who ask for one name at once, just one gets it" {
+  play(() => {
+    members = ["ann", "bo"].map(name => (invited(name).0, Edit<UserName>.of(name, "Sam")))
+    simulate(only: [], () => {
+      replies = tasks.map_index(2, i => members[i].0.post_call(Server.account.rename(members[i].1)))
+      expect replies.count(reply => reply.contains(members_name_taken)) == 1
+    })
+  })
+}
 
 test "a member can't take a name that only looks like another's, or like nothing" {
   play(() => {
@@ -50,6 +78,17 @@ test "nor can a module or a show" {
   })
 }
 
+test "two modules can't have names that read the same" {
+  play(() => {
+    club = Club()
+    expect club.cy.send(club.submitting("BIRCH", club.between("Alder", "Birch"))) fails e
+      and e.message == modules_name_taken
+    expect club.order() == ["Alder", "Birch", "Cedar"]
+    club.submit(club.ann, "Dry Gulch")
+    expect club.submit(club.bo, "Dry  Gulch") fails e and e.message == modules_name_taken
+  })
+}
+
 test "spaces and stops don't tell modules apart, but a module may respell its own name" {
   play(() => {
     (club, (di, _)) = (Club(), invited("Di"))
@@ -57,6 +96,15 @@ test "spaces and stops don't tell modules apart, but a module may respell its ow
     expect club.submit(each(di, club.cy), "birch 12") fails e and e.message == modules_name_taken
     club.change(di, "Birch 1.2", it => it.name = "birch 12")
     expect club.order() == ["Alder", "Birch", "Cedar", "birch 12"]
+  })
+}
+
+test "the account screen says when a name is taken" with test_tabs {
+  play(() => {
+    tab = invited("ann").0.open_tab("/account")
+    tab.type("Your name", "Coordinator")
+    tab.click("Save name")
+    expect tab.is_visible(members_name_taken)
   })
 }
 
