@@ -8,7 +8,7 @@ limits src/main.stet
   // `including` lets an operator link a subfolder to another disk, which they name in MORE_DATA.
   may edit ($DATA or data) including $MORE_DATA
   // An account has its member's email address, so the code for shows and modules can't look one up.
-  only src/people, src/sample, deps/server may use members.Members.get, members.Members.list, members.Members.by_name, members.Members.any_by_name
+  only src/people, src/sample_members, deps/server may use members.Members.get, members.Members.list, members.Members.by_name, members.Members.any_by_name
 
 // The sites that the page may load from or send to. It checks each address against this as it runs (stet doc NEEDS, Pages).
 limits site

@@ -6,42 +6,40 @@ import server/backend { Staff, Tx, User }
 import server/members { Members }
 import ../share/pair { Pair }
 import ../share/subject { Module, Slot }
+import ./actors { Actor }
 import ./lineup { Cause, Lineup, LineupChange, Verdict }
 import ./people
 import ./roles
-import ./sample { is_sample_member }
+import ./sample_members { is_sample_member }
 import ./show { Show, sample_show_id }
-import ./signers { Actor }
+import ./signers
 import ./state { database, State }
 
-pub fn viewer(user: User) -> Actor {
-  is_sample = is_sample_member(database.members(), user.id)
-  Actor { id: user.id, role: roles.with_rank(user.role), is_sample }
-}
-
-pub fn actor(tx: Tx) -> Actor {
-  is_sample = is_sample_member(tx.members, tx.user_id)
-  Actor { id: tx.user_id, role: roles.with_rank(tx.role), is_sample }
-}
+pub fn viewer(user: User) -> Actor { Actor(database.members(), user.id, user.role) }
+pub fn actor(tx: Tx) -> Actor { Actor(tx.members, tx.user_id, tx.role) }
 
 pub fn cause(tx: Tx, change: LineupChange) -> Cause {
   Cause { member_id: tx.user_id, at: tx.now, change }
 }
 
+const kept_to_sample = "A sample member can't change any show but the sample."
+
 // This comes before the other refusals, whatever the change to the show would be.
 pub fn show_refusal(who: Actor, show_id: Str) -> Str? {
-  if not who.is_sample or show_id == sample_show_id { return none }
-  "A sample member can't change any show but the sample."
+  if who.is_sample and show_id != sample_show_id { kept_to_sample } else { none }
 }
 
-pub fn check_may_change(who: Actor, show_id: Str) {
-  if show_refusal(who, show_id) is some(reason) { fail calls.forbidden(reason) }
+// A new show is never the sample, so a sample coordinator can't add one.
+pub fn check_may_add_show(who: Actor) {
+  if who.is_sample { fail calls.forbidden(kept_to_sample) }
 }
 
-// Managing the club is adding shows, and all that's done with people and with the sample club.
+// Whether the page offers to add a show, and offers People and the sample club's panel. The server
+// refuses the first in `check_may_add_show`, and the other two in `check_manages_club`.
 pub fn manages_club(who: Actor) -> Bool { who.role is :coordinator and not who.is_sample }
 
-// `Staff` isn't enough, since anyone may have been given the sample members' password.
+// For all that's done with people and with the sample club. `Staff` isn't enough, since anyone may
+// have been given the sample members' password.
 pub fn check_manages_club(everyone: Members, staff: Staff) {
   if is_sample_member(everyone, staff.id) {
     fail calls.forbidden("A sample coordinator only manages the sample show.")
@@ -66,7 +64,7 @@ pub fn show(db: State, id: Str) -> Show {
 }
 
 pub fn show_to_change(db: State, tx: Tx, id: Str) -> Show {
-  check_may_change(actor(tx), id)
+  if show_refusal(actor(tx), id) is some(reason) { fail calls.forbidden(reason) }
   show(db, id)
 }
 

@@ -4,11 +4,11 @@ import server/http { Request }
 import ../share/pair { Pair }
 import ../share/subject { Module, slots_of }
 import ./access
+import ./actors { Actor }
 import ./handovers { Ownership, ownership_of }
 import ./lines { Line }
 import ./people
 import ./show { Show, ShowDetails }
-import ./signers { Actor }
 import ./state { database, State }
 
 pub data Sheet {

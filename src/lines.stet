@@ -2,8 +2,9 @@
 import ../share/pair
 import ../share/subject { Slot, Step, Subject, subject_of }
 import ./access
+import ./actors { Actor }
 import ./lineup { Lineup, LineupChange, Standing, Verdict }
-import ./signers { Actor }
+import ./signers
 import ./signing { Review }
 import ./state { State }
 

@@ -4,12 +4,12 @@
 import ../share/design { Design }
 import ../share/place { Place }
 import ../share/subject { Module, Slot, subject_of }
+import ./actors { Actor }
 import ./lineup { Cause, Lineup, have_distinct_ids }
 import ./outcomes
 import ./readiness { is_sound }
 import ./rules/owner_rules
 import ./rules/place_rules
-import ./signers { Actor }
 
 // Returns false if the modules on either side of that place are no longer next to each other, or
 // are locked together.

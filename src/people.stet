@@ -5,14 +5,13 @@
 // read what's private to them. People choose their own passwords, by a link that's mailed to them.
 import fields
 import server/backend { After, Staff, Tx }
-import server/members { Member, Members }
+import server/members { Members }
 import server/password_reset
 import ./access
 import ./account_mail
+import ./actors { Actor }
 import ./roles { Role }
 import ./rules/name_rules { UserName }
-import ./sample { is_sample_account }
-import ./signers { Actor }
 import ./state { database, State }
 
 // If no coordinator can sign in, a new ADMIN_EMAIL adds another, who can then disable the old ones.
@@ -30,17 +29,13 @@ pub fn add_first_coordinator() {
 
 // Everyone who hasn't been disabled, and so could be asked to sign.
 pub fn roster() -> List<Actor> {
-  database.members().list().items.filter(member => not member.disabled).map(actor_of)
+  database.members().list().items.filter(member => not member.disabled).map(Actor.of)
 }
 
 // This is none unless they have an account that they can sign in to.
 pub fn active_member(everyone: Members, id: Str) -> Actor? {
   member = try everyone.get(id)
-  if member.disabled or member.invited { none } else { actor_of(member) }
-}
-
-fn actor_of(member: Member) -> Actor {
-  Actor { id: member.id, role: roles.with_rank(member.role), is_sample: is_sample_account(member) }
+  if member.disabled or member.invited { none } else { Actor.of(member) }
 }
 
 pub data Person {

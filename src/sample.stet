@@ -2,26 +2,14 @@
 import calls
 import time
 import server/backend { After, Staff, Tx }
-import server/members { Member, Members, PasswordHash }
+import server/members { Members, PasswordHash }
 import ./access
+import ./actors { Actor }
 import ./rules/name_rules
-import ./sample_club { SampleMember, sample_lineup }
+import ./sample_club { sample_lineup }
+import ./sample_members { SampleMember, is_sample_member, sample_accounts }
 import ./show { Show, ShowDetails, sample_show_id }
-import ./signers { Actor }
 import ./state { database, State }
-
-// An account's address never changes, so this holds whatever name or role it's given.
-pub fn is_sample_account(member: Member) -> Bool {
-  SampleMember.all.any(it => it.email() == member.name)
-}
-
-pub fn is_sample_member(everyone: Members, id: Str) -> Bool {
-  everyone.get(id) is some(member) and is_sample_account(member)
-}
-
-fn sample_accounts(everyone: Members) -> List<Member> {
-  everyone.list().items.filter(is_sample_account)
-}
 
 export query is_loaded(staff: Staff) -> Bool {
   access.check_manages_club(database.members(), staff)
@@ -47,7 +35,7 @@ Loading is backend.Change {
       id = members.add_account(edit tx, member.email(), @password, database).id
       members.set_role(edit tx, id, member.role.rank(), permission, database)
       name_rules.assign(edit db.names, id, member.full_name)
-      added.push(Actor { id, role: member.role, is_sample: true })
+      added.push(Actor(tx.members, id, member.role.rank()))
     }
 
     details = ShowDetails {

@@ -1,25 +1,11 @@
-// The sample club: nine members, and a lineup that has every kind of joint and hold-up in it.
+// The sample show's lineup, which has every kind of joint and hold-up in it.
 import ../share/design { Design, End, Radius, Tracks }
 import ../share/standard { usual_design, usual_rail }
 import ../share/subject { Module, Slot, slots_of, subject_of }
+import ./actors { Actor }
 import ./lineup { Cause, Lineup, Signature, Verdict, have_distinct_ids }
-import ./roles { Role }
-import ./signers { Actor }
-
-pub table SampleMember | full_name: Str   | role: Role {
-  tess                 | "Tess Okafor"    | :track_inspector
-  ivan                 | "Ivan Petrov"    | :track_inspector
-  walt                 | "Walt Lindqvist" | :wiring_inspector
-  ruth                 | "Ruth Delgado"   | :member
-  gus                  | "Gus Tanaka"     | :member
-  priya                | "Priya Nair"     | :member
-  hank                 | "Hank Moreau"    | :member
-  june                 | "June Whitlock"  | :member
-  omar                 | "Omar Haddad"    | :member
-}
-
-// No mail can reach this domain.
-pub fn SampleMember.email(self) -> Text { "{@name}@sample.example" }
+import ./sample_members { SampleMember }
+import ./signers
 
 const main_line: Tracks = [100, 150]
 const with_siding: Tracks = [100, 150, 200]

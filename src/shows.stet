@@ -28,10 +28,10 @@ export query list(_: User, db: State, now: Now) -> List<ListedShow> {
 }
 
 export mutation add(_: Staff, edit db: State, edit tx: Tx, details: ShowDetails) -> Text {
-  id = tx.new_id()
-  access.check_may_change(access.actor(tx), id)
+  access.check_may_add_show(access.actor(tx))
   name_rules.check_readable(details.name)
   check_dates(details, tx.now)
+  id = tx.new_id()
   db.shows.insert(id, Show { details })
   id
 }

@@ -1,9 +1,7 @@
 // Who may sign in a slot. The mutations and `State.rules` both go by this.
 import ../share/subject { Module, Slot, Step, neighbor_of }
+import ./actors { Actor }
 import ./lineup { Lineup }
-import ./roles { Role }
-
-pub data Actor { id: Text, role: Role, is_sample: Bool }
 
 // Whether the slot is one for this person's signature, now or when its turn comes.
 pub fn is_signer(lineup: Lineup, slot: Slot, actor: Actor) -> Bool {

@@ -3,6 +3,7 @@
 import server/members
 import server/saved_state
 import server/store
+import ./actors { Actor }
 import ./readiness { is_sound }
 import ./roles { Role }
 import ./rules/change { Change }
@@ -12,9 +13,7 @@ import ./rules/place_rules
 import ./rules/show_rules
 import ./rules/signature_rules
 import ./rules/signing_rules
-import ./sample { is_sample_member }
 import ./show { Show, sample_show_id }
-import ./signers { Actor }
 
 // Every member may see all of these rows. Email addresses are kept with the accounts, and not here.
 pub type State {
@@ -46,10 +45,12 @@ pub State is saved_state.Stored {
   // A rule that's followed by a `proved require` is also proved of every change.
   fn rules(before: State, after: State, edit tx: saved_state.Tx) {
     State { names, shows } = after
-    is_coordinator = tx.role >= Role.coordinator.rank()
-    is_sample = is_sample_member(tx.members, tx.user_id)
-    actor = Actor { id: tx.user_id, role: roles.with_rank(tx.role), is_sample }
-    change = Change { before: before.shows, after: shows, actor, is_by_coordinator: is_coordinator }
+    change = Change {
+      before: before.shows,
+      after: shows,
+      actor: Actor(tx.members, tx.user_id, tx.role),
+      is_by_coordinator: tx.role >= Role.coordinator.rank(),
+    }
 
     name_rules.enforce(change, before.names, names, edit tx)
     show_rules.enforce(change, edit tx)

@@ -1,8 +1,8 @@
 // One change to the shows, as the rules in this folder see it.
 import server/store
+import ../actors { Actor }
 import ../lineup { Lineup }
 import ../show { Show, sample_show_id }
-import ../signers { Actor }
 
 pub data Change {
   before: read store.Table<Text, Show>,

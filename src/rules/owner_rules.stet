@@ -1,8 +1,8 @@
 // What only a module's owner may do, and how a module changes hands.
 import server/saved_state { Tx }
 import ../../share/subject { Module, Slot, Step }
+import ../actors { Actor }
 import ../lineup { Lineup }
-import ../signers { Actor }
 import ./change { Change }
 
 pub fn enforce(change: Change, edit tx: Tx) {

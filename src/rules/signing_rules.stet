@@ -1,8 +1,9 @@
 // What it takes to give a signature. signature_rules.stet says what may happen to it afterward.
 import server/saved_state { Tx }
 import ../../share/subject { Slot }
+import ../actors { Actor }
 import ../lineup { Lineup, Signature }
-import ../signers { Actor }
+import ../signers
 import ./change { Change }
 
 pub fn enforce(change: Change, edit tx: Tx) {
