@@ -1,7 +1,7 @@
 // Two ends drawn face to face, from above and from the front, with each mismatch measured.
 import ../../share/design { End, Millimeters }
 import ../../share/joint { Crossing, Joint, max_rail_step, max_track_offset }
-import ./progress { fit_words }
+import ./progress { joint_fit_words }
 import ./track_plan { as_float }
 
 const plan_top = 44
@@ -19,7 +19,7 @@ pub view JointDrawing(joint: Joint, west_name: Str, east_name: Str) {
     <svg
       viewBox="0 24 480 {@plan_bottom + if @has_tracks { 76 } else { -20 }}"
       role="img"
-      aria-label="{west_name} meets {east_name}. {fit_words(joint)}."
+      aria-label="{west_name} meets {east_name}. {joint_fit_words(joint)}."
     >
       <text class="caption" x="240" y="36">"From above, in mm from the front edge"</text>
       for x in [0, 290] {

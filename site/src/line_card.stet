@@ -9,6 +9,7 @@ import ../../src/lines { Line, ShownSignature }
 import ../../src/lineup { LineupChange }
 import ../../src/locks
 import ../../src/signing
+import ./board_parts { lineup_of }
 import ./facts { Facts, Faults, changes_between }
 import ./joint_drawing { JointDrawing }
 import ./lamps { StepIcon }
@@ -32,7 +33,7 @@ pub view LineCard(board: Board, sheet: Sheet, line: Line) {
       <p class="muted waiting">{waiting_words(line, sheet.owner)}</p>
     }
     <Decision show_id={board.id} line={line}/>
-    if pair.at_slot(board.sheets.map(it => it.module), line.review.slot) is some(joint) {
+    if pair.at_slot(lineup_of(board), line.review.slot) is some(joint) {
       <JointLock board={board} line={line} joint={joint}/>
     }
   </article>
@@ -50,7 +51,7 @@ fn waiting_words(line: Line, owner: Str) -> Text {
 }
 
 view Examined(board: Board, sheet: Sheet, line: Line) {
-  live neighbor = neighbor_of(board.sheets.map(it => it.module), line.review.slot)
+  live neighbor = neighbor_of(lineup_of(board), line.review.slot)
 
   if line.review.subject is :meeting(meeting) and @neighbor is some(other) {
     (ours, theirs) = (sheet.module.design.name[..], other.design.name[..])

@@ -9,6 +9,7 @@ import ../../share/standard { usual_design }
 import ../../share/subject { Module }
 import ../../src/boards { Board }
 import ../../src/modules
+import ./board_parts { lineup_of }
 import ./consequences { Consequences }
 import ./design_fields { DesignFields }
 import ./layout { MemberLayout }
@@ -36,7 +37,7 @@ view SubmitScreen(show_id: Text) at "/shows/{show_id}/submit" in MemberLayout {
 data Submission { at: Place, design: Design }
 
 view SubmitForm(board: Board) {
-  live lineup = board.sheets.map(sheet => sheet.module)
+  live lineup = lineup_of(board)
   var draft = Draft<Submission>.blank().preset((edit new) => {
     new.at.set(Place { west_id: board.sheets.last()?.module.id, east_id: none })
     new.design.set(usual_design("Unnamed"))
@@ -112,7 +113,7 @@ view EditScreen(show_id: Text, id: Text) at "/shows/{show_id}/modules/{id}/edit"
 }
 
 view EditForm(board: Board, module: Module, at: Int) {
-  live lineup = board.sheets.map(sheet => sheet.module)
+  live lineup = lineup_of(board)
   var draft = Draft.of(module.design)
 
   fn leave() { router.push("/shows/{board.id}/modules/{module.id}") }

@@ -4,6 +4,7 @@ import ../../share/pair { Pair }
 import ../../share/place { Place }
 import ../../share/subject { Module }
 import ../../src/boards { Board }
+import ./board_parts { lineup_of }
 import ./surveys { survey_of }
 
 fn lock_at(board: Board, at: Place) -> Pair? { board.locks.first_where(lock => lock == at.joint()) }
@@ -11,19 +12,19 @@ fn lock_at(board: Board, at: Place) -> Pair? { board.locks.first_where(lock => l
 // This is none if the place has gone, or has been locked.
 pub fn offered_position(board: Board, at: Place) -> Int? {
   if lock_at(board, at) is not none { return none }
-  place.all_in(board.sheets.map(sheet => sheet.module)).find(at)
+  place.all_in(lineup_of(board)).find(at)
 }
 
 // `ends` is none while what's typed for either isn't valid.
 pub view PlacePicker(board: Board, chosen: Place, ends: Ends?, on.pick: Place) {
-  live lineup = board.sheets.map(sheet => sheet.module)
+  live lineup = lineup_of(board)
   live places = place.all_in(@lineup)
   live position = offered_position(board, chosen)
   live survey = survey_of(board)
 
   fn words_for(at: Int) -> Text {
     typed = ends else return place_words(@lineup, at)
-    "{place_words(@lineup, at)}: {fit_words(@survey.misfits_at(typed, at))}"
+    "{place_words(@lineup, at)}: {place_fit_words(@survey.misfits_at(typed, at))}"
   }
 
   fn pick(at: Int) {
@@ -66,7 +67,8 @@ fn place_words(lineup: [Module], at: Int) -> Text {
   "Between {lineup[at - 1].design.name} and {lineup[at].design.name}"
 }
 
-fn fit_words(misfits: Int) -> Text {
+// `misfits` is how many of the new module's joints wouldn't fit there.
+fn place_fit_words(misfits: Int) -> Text {
   match misfits {
     0 => "fits"
     1 => "1 doesn't fit"

@@ -1,7 +1,6 @@
 // How far a module or a joint has come, in the words and colors that every screen uses.
 import locale
 import ../../share/joint { Joint }
-import ../../share/subject { joint_between }
 import ../../src/boards { Sheet }
 import ../../src/lines { Line, Status }
 
@@ -40,18 +39,8 @@ pub fn waiting_on(lines: [Line]) -> List<Text> {
   names
 }
 
-pub data SignedJoint { joint: Joint, lines: List<Line> }
-
-// A joint has a line on each of its modules' sheets.
-pub fn SignedJoint.new(west: Sheet, east: Sheet) -> SignedJoint {
-  SignedJoint {
-    joint: joint_between(west.module, east.module),
-    lines: west.lines.filter(it => it.step is :east) + east.lines.filter(it => it.step is :west),
-  }
-}
-
 // The worst thing about a joint, in a word or two.
-pub fn fit_words(joint: Joint) -> Text {
+pub fn joint_fit_words(joint: Joint) -> Text {
   if joint.fits() { return "Fits" }
   if joint.west.tracks.size != joint.east.tracks.size {
     return "Tracks: {joint.west.tracks.size} to {joint.east.tracks.size}"

@@ -4,12 +4,13 @@ import extra/sortable { Sortable }
 import widgets/dialog
 import ../../share/joint { Joint }
 import ../../share/ordering { Survey, is_dead_end, max_exact }
-import ../../share/subject { Module, joint_between, position_of }
+import ../../share/subject { Module }
 import ../../src/boards { Board }
 import ../../src/shows
+import ./board_parts { joints_in, lineup_of }
 import ./consequences { Consequences }
 import ./lock_mark { LockMark }
-import ./progress { fit_words }
+import ./progress { joint_fit_words }
 import ./surveys { survey_of }
 
 // Puts the modules in `order`. One that isn't listed there follows its west neighbor.
@@ -22,20 +23,6 @@ fn arranged(lineup: [Module], order: [Text]) -> List<Module> {
   }
 
   modules
-}
-
-// This is none for the last module.
-fn joint_east_of(modules: [Module], id: Str) -> Joint? {
-  at = try position_of(modules, id)
-  joint_between(modules[at], try modules.get(at + 1))
-}
-
-fn count_misfits(modules: [Module]) -> Int {
-  modules.count(module => joint_east_of(modules, module.id)?.fits() == false)
-}
-
-fn count_dead_ends(modules: [Module]) -> Int {
-  modules.count(module => joint_east_of(modules, module.id) is some(joint) and is_dead_end(joint))
 }
 
 // What the dialog said of a suggestion only holds while all of this is the same.
@@ -54,7 +41,7 @@ fn Suggested.words(self) -> Text {
 
 // Modules may come and go while this is open, and what has been dragged stays as it is.
 pub view ReorderDialog(board: Board, on.close) {
-  live lineup = board.sheets.map(sheet => sheet.module)
+  live lineup = lineup_of(board)
   live saved = @lineup.map(module => module.id)
   live decision = calls.deciding_on(@saved)
   var dragged: List<Text> = []
@@ -62,8 +49,9 @@ pub view ReorderDialog(board: Board, on.close) {
   live order = @proposed.map(module => module.id)
   live as_shown = Suggested { survey: survey_of(board), saved: @saved, order: @order }
   var suggested: Suggested? = none
-  live dead_ends_now = count_dead_ends(@lineup)
-  live dead_ends_afterward = count_dead_ends(@proposed)
+  live joints = joints_in(@proposed)
+
+  fn joint_after(module: Module) -> Joint? { @joints.get(try @order.find(module.id)) }
 
   fn suggest() {
     @dragged = survey_of(board).suggestion().map(at => @saved[at])
@@ -83,14 +71,7 @@ pub view ReorderDialog(board: Board, on.close) {
       <div class="row"><button type="button" on.click={suggest()}>"Suggest an order"</button></div>
       <div role="status">
         if @suggested == @as_shown { <p class="suggested">{@as_shown.words()}</p> }
-        <p>
-          "Joints that don't fit: {count_misfits(@lineup)} now, and {count_misfits(@proposed)} afterward."
-        </p>
-        if @dead_ends_now > 0 or @dead_ends_afterward > 0 {
-          <p>
-            "Joints that no train can cross: {@dead_ends_now} now, and {@dead_ends_afterward} afterward."
-          </p>
-        }
+        <JointCounts now={joints_in(@lineup)} afterward={@joints}/>
       </div>
       <Sortable
         items={@proposed}
@@ -103,7 +84,7 @@ pub view ReorderDialog(board: Board, on.close) {
         }
       >
         view row(module) {
-          <OrderRow board={board} proposed={@proposed} module={module}/>
+          <OrderRow board={board} module={module} east_joint={joint_after(module)}/>
         }
       </Sortable>
       <PartedLocks board={board} proposed={@proposed}/>
@@ -116,15 +97,29 @@ pub view ReorderDialog(board: Board, on.close) {
   </dialog.Dialog>
 }
 
+view JointCounts(now: List<Joint>, afterward: List<Joint>) {
+  live misfits_now = now.count(joint => not joint.fits())
+  live misfits_afterward = afterward.count(joint => not joint.fits())
+  live dead_ends_now = now.count(is_dead_end)
+  live dead_ends_afterward = afterward.count(is_dead_end)
+
+  <p>"Joints that don't fit: {@misfits_now} now, and {@misfits_afterward} afterward."</p>
+  if @dead_ends_now > 0 or @dead_ends_afterward > 0 {
+    <p>
+      "Joints that no train can cross: {@dead_ends_now} now, and {@dead_ends_afterward} afterward."
+    </p>
+  }
+}
+
 // A module in the list, and under its name, what there is to say about its east end.
-view OrderRow(board: Board, proposed: List<Module>, module: Module) {
+view OrderRow(board: Board, module: Module, east_joint: Joint?) {
   live partner_id = board.locks.first_where(lock => lock.west_id == module.id)?.east_id
 
   <div class="order-row">
     <div>{module.design.name}</div>
-    if joint_east_of(proposed, module.id) is some(joint) {
+    if east_joint is some(joint) {
       if not joint.fits() {
-        <small class="misfit">"Doesn't fit the next module. {fit_words(joint)}"</small>
+        <small class="misfit">"Doesn't fit the next module. {joint_fit_words(joint)}"</small>
       } else if is_dead_end(joint) {
         <small class="warning">"No train can cross"</small>
       }

@@ -7,6 +7,7 @@ import widgets/menus
 import ../../src/boards { Board }
 import ../../src/show { ShowDetails }
 import ../../src/shows { ShowOutline }
+import ./board_parts { lineup_of }
 import ./layout { Field }
 import ./reorder_dialog { ReorderDialog }
 
@@ -40,7 +41,7 @@ view ShowFields(edit details: Draft<ShowDetails>, on.cancel) {
 }
 
 pub view ShowMenu(board: Board) {
-  live module_ids = board.sheets.map(sheet => sheet.module.id)
+  live module_ids = lineup_of(board).map(module => module.id)
   live decision = calls.deciding_on(ShowOutline { details: board.details, module_ids: @module_ids })
   var is_editing = false
   var is_reordering = false

@@ -3,10 +3,11 @@ import locale
 import ../../src/account
 import ../../src/boards { Board }
 import ../../src/show { ShowDetails }
+import ./board_parts { signed_joints_of }
 import ./lamps { LampKey }
 import ./layout { MemberLayout }
 import ./module_table { ModuleTable }
-import ./progress { SignedJoint, overall_status }
+import ./progress { overall_status }
 import ./show_forms { ShowMenu }
 import ./strip { Strip }
 
@@ -58,8 +59,7 @@ pub fn when_and_where(details: ShowDetails) -> Text {
 
 view Totals(board: Board) {
   live sheets = board.sheets
-  live joints =
-    List.filled_by(max(0, @sheets.size - 1), i => SignedJoint(@sheets[i], @sheets[i + 1]))
+  live joints = signed_joints_of(board)
   live misfits = @joints.count(it => not it.joint.fits())
   live meters = @sheets.sum(it => F64(it.module.design.length)) / 1000.0
 

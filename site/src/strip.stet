@@ -1,23 +1,21 @@
 // The whole layout from west to east. It wraps as a line of text does, and each joint has a tag
 // hanging under it.
-import ../../share/pair { Pair }
 import ../../src/boards { Board, Sheet }
+import ./board_parts { SignedJoint, signed_joints_of }
 import ./lamps { Lamps }
 import ./lock_mark { LockMark }
-import ./progress { SignedJoint, fit_words, overall_status, waiting_on }
+import ./progress { joint_fit_words, overall_status, waiting_on }
 import ./track_plan { Depth, TrackPlan, tracks_of }
 
 pub view Strip(board: Board) {
   live depth = Depth.around(board.sheets.flat_map(sheet => tracks_of(sheet.module.design)))
+  live joints = signed_joints_of(board)
 
   <ol class="strip" aria-label="The layout, from west to east">
     for i, sheet in board.sheets key sheet.module.id {
       <li>
         <Tile show_id={board.id} sheet={sheet} number={i + 1} depth={@depth}/>
-        if board.sheets.get(i + 1) is some(next) {
-          is_locked = board.locks.has(Pair { west_id: sheet.module.id, east_id: next.module.id })
-          <JointTag show_id={board.id} west={sheet} east={next} is_locked={is_locked}/>
-        }
+        if @joints.get(i) is some(signed) { <JointTag show_id={board.id} signed={signed}/> }
       </li>
     }
   </ol>
@@ -37,26 +35,25 @@ view Tile(show_id: Str, sheet: Sheet, number: Int, depth: Depth) {
   </a>
 }
 
-view JointTag(show_id: Str, west: Sheet, east: Sheet, is_locked: Bool) {
-  live signed = SignedJoint(west, east)
-  live status = overall_status(@signed.lines)
+view JointTag(show_id: Str, signed: SignedJoint) {
+  live status = overall_status(signed.lines)
 
   <a
     class="joint-tag is-{@status.name}"
-    class.misfit={not @signed.joint.fits()}
-    href="/shows/{show_id}/modules/{west.module.id}#step-east"
-    data-tip="{west.module.design.name} meets {east.module.design.name}"
+    class.misfit={not signed.joint.fits()}
+    href="/shows/{show_id}/modules/{signed.west.id}#step-east"
+    data-tip="{signed.west.design.name} meets {signed.east.design.name}"
   >
     <b>
       if @status is :approved {
         "Agreed"
-      } else if @status is :sent_back and @signed.joint.fits() {
+      } else if @status is :sent_back and signed.joint.fits() {
         "Sent back"
       } else {
-        "{fit_words(@signed.joint)}"
+        "{joint_fit_words(signed.joint)}"
       }
     </b>
-    for name in waiting_on(@signed.lines) { <div>{name}</div> }
-    if is_locked { <div><LockMark/></div> }
+    for name in waiting_on(signed.lines) { <div>{name}</div> }
+    if signed.is_locked { <div><LockMark/></div> }
   </a>
 }
