@@ -2,6 +2,7 @@
 import ../../src/account
 import ../../src/boards { Board, Sheet }
 import ../../src/lines { Line }
+import ./addresses { sheet_address, step_address }
 import ./lamps { LampKey, Lamps, StepIcon }
 import ./layout { MemberLayout }
 import ./progress { ModuleBadge, waiting_on }
@@ -71,7 +72,7 @@ view MyTurns(board: Board) {
           <li>
             <span class="lamp is-{line.status.name}"><StepIcon step={line.step}/></span>
             <div>
-              <a href="/shows/{board.id}/modules/{sheet.module.id}#step-{line.step.name}">
+              <a href={step_address(board.id, sheet.module.id, line.step)}>
                 {sheet.module.design.name}
               </a>
               <small>{task_words(sheet, line)}</small>
@@ -102,7 +103,7 @@ view MyModules(show_id: Str, mine: List<Sheet>) {
       for sheet in mine key sheet.module.id {
         <li>
           <div>
-            <a href="/shows/{show_id}/modules/{sheet.module.id}">{sheet.module.design.name}</a>
+            <a href={sheet_address(show_id, sheet.module.id)}>{sheet.module.design.name}</a>
             if not sheet.is_cleared {
               <small>"Waiting on {waiting_on(sheet.lines).join("; ")}"</small>
             }

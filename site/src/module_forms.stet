@@ -9,6 +9,7 @@ import ../../share/standard { usual_design }
 import ../../share/subject { Module }
 import ../../src/boards { Board }
 import ../../src/modules
+import ./addresses { sheet_address }
 import ./board_parts { lineup_of }
 import ./consequences { Consequences }
 import ./design_fields { DesignFields }
@@ -61,7 +62,7 @@ view SubmitForm(board: Board) {
     on.submit={
       id = await submit(form)
       form.reset()
-      router.push("/shows/{board.id}/modules/{id}")
+      router.push(sheet_address(board.id, id))
     }
   >
     <drafts.Autosave name="submission"/>
@@ -116,7 +117,7 @@ view EditForm(board: Board, module: Module, at: Int) {
   live lineup = lineup_of(board)
   var draft = Draft.of(module.design)
 
-  fn leave() { router.push("/shows/{board.id}/modules/{module.id}") }
+  fn leave() { router.push(sheet_address(board.id, module.id)) }
 
   <form
     edits={edit @draft}

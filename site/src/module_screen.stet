@@ -4,6 +4,7 @@ import router
 import widgets/dialog
 import ../../src/boards { Board, Sheet }
 import ../../src/modules
+import ./addresses { edit_address, sheet_address }
 import ./handover_dialog { HandOverButton }
 import ./layout { MemberLayout }
 import ./line_card { LineCard }
@@ -26,7 +27,7 @@ view ModuleScreen(show_id: Text, id: Text) at "/shows/{show_id}/modules/{id}" in
           </p>
         </hgroup>
         if sheet.may_change {
-          <a class="button" href="/shows/{show_id}/modules/{id}/edit">"Edit module"</a>
+          <a class="button" href={edit_address(show_id, id)}>"Edit module"</a>
         }
         <HandOverButton show_id={show_id} sheet={sheet}/>
         if sheet.may_withdraw { <WithdrawButton show_id={show_id} sheet={sheet}/> }
@@ -50,12 +51,12 @@ pub view NoSuchModule(board: Board) {
 view NeighborLinks(board: Board, at: Int) {
   <nav class="row" aria-label="Neighbors">
     if board.sheets.get(at - 1) is some(west) {
-      <a href="/shows/{board.id}/modules/{west.module.id}">
+      <a href={sheet_address(board.id, west.module.id)}>
         "← {west.module.design.name} ({west.owner})"
       </a>
     }
     if board.sheets.get(at + 1) is some(east) {
-      <a class="end" href="/shows/{board.id}/modules/{east.module.id}">
+      <a class="end" href={sheet_address(board.id, east.module.id)}>
         "{east.module.design.name} ({east.owner}) →"
       </a>
     }

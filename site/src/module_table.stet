@@ -2,6 +2,7 @@
 import fields
 import extra/data_table { DataTable }
 import ../../src/boards { Board }
+import ./addresses { sheet_address }
 import ./progress { ModuleBadge, waiting_on }
 
 data ModuleRow { id: Text, place: Int, name: Text, owner: Text, unsigned: Int, waiting_on: Text }
@@ -35,7 +36,7 @@ pub view ModuleTable(board: Board) {
   <DataTable table={@table} label="Modules">
     view cell(row, field) {
       match field {
-        "name" => <a class="row-link" href="/shows/{board.id}/modules/{row.id}">{row.name}</a>
+        "name" => <a class="row-link" href={sheet_address(board.id, row.id)}>{row.name}</a>
         "unsigned" => if board.sheets.get(row.place - 1) is some(sheet) {
           <ModuleBadge sheet={sheet}/>
         }

@@ -1,6 +1,7 @@
 // The whole layout from west to east. It wraps as a line of text does, and each joint has a tag
 // hanging under it.
 import ../../src/boards { Board, Sheet }
+import ./addresses { sheet_address, step_address }
 import ./board_parts { SignedJoint, signed_joints_of }
 import ./lamps { Lamps }
 import ./lock_mark { LockMark }
@@ -26,7 +27,7 @@ view Tile(show_id: Str, sheet: Sheet, number: Int, depth: Depth) {
 
   <a
     class="tile is-{overall_status(sheet.lines).name}"
-    href="/shows/{show_id}/modules/{sheet.module.id}"
+    href={sheet_address(show_id, sheet.module.id)}
   >
     <strong data-tip={@name}>{@name}</strong>
     <small>{sheet.owner}</small>
@@ -41,7 +42,7 @@ view JointTag(show_id: Str, signed: SignedJoint) {
   <a
     class="joint-tag is-{@status.name}"
     class.misfit={not signed.joint.fits()}
-    href="/shows/{show_id}/modules/{signed.west.id}#step-east"
+    href={step_address(show_id, signed.west.id, :east)}
     data-tip="{signed.west.design.name} meets {signed.east.design.name}"
   >
     <b>
