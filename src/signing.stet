@@ -2,7 +2,7 @@
 import calls { Seen }
 import server/backend { Tx }
 import ../share/design { Note }
-import ../share/refusals { details_changed }
+import ../share/stale_press { details_changed }
 import ../share/subject { Slot, Subject, subject_of }
 import ./access
 import ./lineup { Lineup, Signature, Verdict }
@@ -21,7 +21,7 @@ pub fn review_of(lineup: Lineup, slot: Slot) -> Review? {
 }
 
 // `is_overtaken` says that the details changed while the page was showing them, and that the signer
-// hasn't been told. They may not have noticed, and only the page can know.
+// hasn't been told. share/stale_press.stet says how that differs from checking `seen`.
 export mutation sign(
   edit db: State,
   edit tx: Tx,
@@ -102,6 +102,7 @@ export mutation ask_again(
   }
 }
 
+// This is the last of the three layers in share/stale_press.stet.
 fn unchanged_review(lineup: Lineup, seen: Seen<Review>) -> Review {
   claim if succeeds {
     result == seen.value

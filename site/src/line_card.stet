@@ -1,21 +1,19 @@
 // One line of a module's sheet: what there is to examine, its signature, and what can be done next.
 import calls
 import widgets/relative_time { RelativeTime }
-import widgets/toasts
 import ../../share/pair { Pair }
 import ../../share/subject { Subject, neighbor_of }
 import ../../src/boards { Board, Sheet }
 import ../../src/lines { Line, ShownSignature }
 import ../../src/lineup { LineupChange }
 import ../../src/locks
-import ../../src/signing
 import ./board_parts { lineup_of }
+import ./decision { Decision }
 import ./facts { Facts, Faults, changes_between }
 import ./joint_drawing { JointDrawing }
 import ./lamps { StepIcon }
 import ./lock_mark { LockMark }
 import ./progress { either, status_tone, status_words }
-import ./sheet_watch
 
 pub view LineCard(board: Board, sheet: Sheet, line: Line) {
   <article id="step-{line.step.name}" class="card stack line is-{line.status.name}" tabindex="-1">
@@ -95,64 +93,6 @@ fn change_words(change: LineupChange) -> Text {
     :submitted(name) => "submitted {name}"
     :taken_out(name) => "took out {name}"
     :reordered => "reordered the lineup"
-  }
-}
-
-// Each call passes the details that were on the screen. If they've changed, nothing is saved.
-view Decision(show_id: Text, line: Line) {
-  live decision = calls.deciding_on(line.review)
-  live step_name = line.step.title.lower_ascii()
-  var is_explaining = false
-
-  if line.status is :sent_back and line.is_my_turn {
-    <form on.submit={await Server.signing.ask_again(show_id, @decision.seen, form)}>
-      <label>
-        "Reply about the {@step_name}"
-        <textarea name="reply" required></textarea>
-      </label>
-      <small class="muted">"If the measurements have changed, edit the module instead."</small>
-      <footer><button>"Ask for another look"</button></footer>
-    </form>
-  } else if @is_explaining and line.may_send_back {
-    <form
-      on.submit={
-        await sheet_watch.sign(show_id, @decision.seen, :sent_back, form)
-        @is_explaining = false
-      }
-    >
-      <label>
-        "What needs to change?"
-        <textarea
-          name="note"
-          value={line.review.subject.faults().join(" ")}
-          required
-          autofocus
-        ></textarea>
-      </label>
-      <footer>
-        <button type="button" on.click={@is_explaining = false}>"Cancel"</button>
-        <button class="danger">"Send it back"</button>
-      </footer>
-    </form>
-  } else if line.may_approve or line.may_send_back {
-    <div class="row">
-      if line.may_approve {
-        <button
-          class="primary"
-          on.click={
-            await sheet_watch.sign(show_id, @decision.seen, :approved, "")
-            toasts.show("You've signed for the {@step_name}.", kind: :success)
-          }
-        >
-          "Approve {@step_name}"
-        </button>
-      }
-      if line.may_send_back {
-        <button aria-label="Send back {@step_name}" on.click={@is_explaining = true}>
-          "Send back"
-        </button>
-      }
-    </div>
   }
 }
 

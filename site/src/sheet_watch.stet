@@ -1,12 +1,9 @@
 // Keeps a signer from signing for details that changed on their open sheet, until they've been
-// told.
-//
-// `calls.deciding_on` isn't enough for that. It lets a press through if the change brought its
-// button, or came with the answer to a save, and it can't watch a step that has yet to appear.
+// told. This is the second of the three layers in share/stale_press.stet.
 import calls { Seen }
 import router
 import ../../share/design { Note }
-import ../../share/refusals { changed_code, details_changed }
+import ../../share/stale_press { changed_code, details_changed }
 import ../../share/subject { Step, Subject }
 import ../../src/lines { Line }
 import ../../src/lineup { Verdict }
