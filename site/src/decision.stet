@@ -58,6 +58,7 @@ view ReplyForm(step_name: Str, on.send: Reply) {
 }
 
 view ReasonForm(faults: List<Text>, on.send: Reason, on.cancel) {
+  // allow(unchecked-edit): the faults only suggest a reason, and aren't a saved note.
   <form on.submit={await on.send(form)}>
     <label>
       "What needs to change?"
