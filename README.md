@@ -20,7 +20,7 @@ Open http://127.0.0.1:8080 and sign in with that address and password, which mak
 | Wiring | DCC, a bus of 14 AWG or thicker, and Powerpole connectors |
 | A joint | Every track has a mate within 1.0 mm, and the rail heights are within 0.5 mm. Two blank ends always fit |
 
-They're set in share/standard.stet and share/joint.stet, and the claims repeat the figures, so changing one means changing its claim too. That doesn't cancel earlier approvals.
+They're set in share/standard.stet, and the claims repeat the figures, so changing one means changing its claim too. That doesn't cancel earlier approvals.
 
 ## What's proved, and what's tested
 These are proved of every change that the server can save, in `State.rules`. Loading the sample show is exempt from those about modules and signatures, since it arrives already signed.
@@ -65,7 +65,7 @@ These are proved for every input, of the function that's named. That the server 
 - Someone counts as a signer exactly when they're the person named above, the module isn't theirs, and for an inspection, they haven't passed the other one (`is_signer`).
 - A decision is only saved for the details that its signer saw, with the verdict that they gave. It signs nothing else, and replaces no signature that they hadn't seen. One that's refused alters nothing (`signing.sign`).
 - A joint is said to fit exactly when every track has a mate within 1.0 mm, and the rails, if there are any, are level to 0.5 mm (`Joint.fits`).
-- Two tracks within 1.0 mm of each other are always paired (`Joint.crossings`). How the others are paired is only tested.
+- Two tracks within 1.0 mm of each other are always paired (`Joint.pairings`). How the others are paired is only tested.
 - A fault is found, and so blocks an approval, exactly when something is outside the table above (`Subject.faults`).
 
 A suggested order is checked on every call: it has every module once, keeps every lock, and rates no worse than the saved order (`Survey.suggestion`). The search itself isn't proved. share/ordering.tests compares it with a plain model: against every order of up to 7 modules, and against every move of a module or a run for 12, 13 and 24. Suggestions and best places are worked out in the page, which sends nothing for them. Reading the ends, approvals and locks off the board for that is only tested.

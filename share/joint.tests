@@ -1,4 +1,4 @@
-import ./design { Tracks }
+import ./design { TrackPosition, Tracks }
 
 fn joint(west: Tracks, east: Tracks, east_height: Millimeters = 8) -> Joint {
   Joint {
@@ -16,9 +16,9 @@ test "a joint fits up to the tolerances, and not a tenth beyond" {
 }
 
 test "the track that's left over is the one that lines up worst" {
-  expect joint([50, 100, 150], [102, 150]).crossings()
+  expect joint([50, 100, 150], [102, 150]).pairings()
     == [:west_only(50), :pair(100, 102), :pair(150, 150)]
-  expect joint([100, 200], [100, 150, 200]).crossings()
+  expect joint([100, 200], [100, 150, 200]).pairings()
     == [:pair(100, 100), :east_only(150), :pair(200, 200)]
   expect joint([], [100]).faults() == ["The track at 100.0 mm has nothing to meet."]
 }
@@ -42,8 +42,8 @@ test "every track is drawn once, and a joint has faults exactly when it doesn't 
 ) {
   tried = joint(nudged_tracks(west), nudged_tracks(east), Millimeters.units(80 + step))
   expect tried.faults().is_empty() == tried.fits()
-  expect tried.crossings().count(it => it is not :east_only(_)) == tried.west.tracks.size
-  expect tried.crossings().count(it => it is not :west_only(_)) == tried.east.tracks.size
+  expect tried.pairings().count(it => it is not :east_only(_)) == tried.west.tracks.size
+  expect tried.pairings().count(it => it is not :west_only(_)) == tried.east.tracks.size
 }
 
 test "tracks are drawn in order, and are only left over if nothing between two that meet is free" (
@@ -53,11 +53,11 @@ test "tracks are drawn in order, and are only left over if nothing between two t
   tried = joint(nudged_tracks(west), nudged_tracks(east))
   var wests = List<TrackPosition>(), easts = List<TrackPosition>()
   var is_west_over = false, is_east_over = false
-  for crossing in tried.crossings() {
-    if crossing is :pair(track, _) | :west_only(track) { wests.push(track) }
-    if crossing is :pair(_, track) | :east_only(track) { easts.push(track) }
-    is_west_over = crossing is :west_only(_) or (is_west_over and not crossing.fits())
-    is_east_over = crossing is :east_only(_) or (is_east_over and not crossing.fits())
+  for pairing in tried.pairings() {
+    if pairing is :pair(track, _) | :west_only(track) { wests.push(track) }
+    if pairing is :pair(_, track) | :east_only(track) { easts.push(track) }
+    is_west_over = pairing is :west_only(_) or (is_west_over and not pairing.fits())
+    is_east_over = pairing is :east_only(_) or (is_east_over and not pairing.fits())
     expect not (is_west_over and is_east_over)
   }
 

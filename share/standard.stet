@@ -1,4 +1,4 @@
-// What the club accepts. The tolerances for two ends that meet are in joint.stet.
+// What the club accepts.
 import ./design { Design, End, Millimeters, Radius, Wiring }
 
 pub const min_radius = 750
@@ -6,6 +6,10 @@ pub const lowest_rail: Millimeters = 7.0
 pub const highest_rail: Millimeters = 9.0
 pub const usual_rail: Millimeters = 8.0
 pub const thinnest_bus = 14
+
+// How far two ends that meet may be from matching.
+pub const max_track_offset: Millimeters = 1.0
+pub const max_rail_step: Millimeters = 0.5
 
 // A plain double-track module, which a new form starts from.
 pub fn usual_design(name: Str) -> Design {

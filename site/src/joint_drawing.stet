@@ -1,6 +1,8 @@
 // Two ends drawn face to face, from above and from the front, with each mismatch measured.
 import ../../share/design { End, Millimeters }
-import ../../share/joint { Crossing, Joint, max_rail_step, max_track_offset }
+import ../../share/joint { Joint }
+import ../../share/standard { max_rail_step, max_track_offset }
+import ../../share/track_pairing { Pairing }
 import ./progress { joint_fit_words }
 import ./track_plan { as_float }
 
@@ -9,7 +11,7 @@ const track_pitch = 48
 
 // The west module is drawn from x = 0 to 190, and the east one from 290 to 480.
 pub view JointDrawing(joint: Joint, west_name: Str, east_name: Str) {
-  live back_to_front = joint.crossings().reversed()
+  live back_to_front = joint.pairings().reversed()
   live plan_height = track_pitch * max(1, @back_to_front.size) + 16
   live plan_bottom = plan_top + @plan_height
   live has_tracks = not @back_to_front.is_empty()
@@ -25,9 +27,9 @@ pub view JointDrawing(joint: Joint, west_name: Str, east_name: Str) {
       for x in [0, 290] {
         <rect class="deck" x={x} y={plan_top} width="190" height={@plan_height}/>
       }
-      for i, crossing in @back_to_front key i {
+      for i, pairing in @back_to_front key i {
         <g transform="translate(0 {plan_top + 32 + track_pitch * i})">
-          <CrossingRow crossing={crossing}/>
+          <PairingRow pairing={pairing}/>
         </g>
       }
       if @has_tracks {
@@ -45,20 +47,20 @@ pub view JointDrawing(joint: Joint, west_name: Str, east_name: Str) {
 // How far to raise one side, and lower the other, for a small difference to show.
 fn enlarged(difference: Millimeters) -> F64 { (as_float(difference) * 2.0).clamp(-10.0, 10.0) }
 
-view CrossingRow(crossing: Crossing) {
-  match crossing {
+view PairingRow(pairing: Pairing) {
+  match pairing {
     :pair(west, east) => {
       lift = enlarged(west - east)
       <Track is_west={true} position={west} lift={lift}/>
       <Track is_west={false} position={east} lift={-lift}/>
       <Gap
         lift={lift}
-        fits={crossing.fits()}
+        fits={pairing.fits()}
         label={if west == east { "In line" } else { "{(west - east).abs()} mm" }}
       />
     }
     :west_only(position) | :east_only(position) => {
-      <Track is_west={crossing is :west_only(_)} position={position} lift={0.0}/>
+      <Track is_west={pairing is :west_only(_)} position={position} lift={0.0}/>
       <Gap lift={0.0} fits={false} label="No mate"/>
     }
   }

@@ -46,10 +46,10 @@ pub fn joint_fit_words(joint: Joint) -> Text {
     return "Tracks: {joint.west.tracks.size} to {joint.east.tracks.size}"
   }
 
-  unmatched = joint.crossings().count(it => it.offset() is none)
+  unmatched = joint.pairings().count(it => it.offset() is none)
   if unmatched > 0 { return "{unmatched} unmatched" }
 
-  misses = joint.crossings().filter(it => not it.fits()).filter_map(it => it.offset())
+  misses = joint.pairings().filter(it => not it.fits()).filter_map(it => it.offset())
   if misses.max() is some(offset) { return "{offset} mm off" }
   step = joint.rail_step() else panic("the tracks line up, so it's the rails that don't fit")
   "{step} mm step"

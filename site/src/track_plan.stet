@@ -1,7 +1,7 @@
 // A schematic of a module from above, with its front edge at the bottom. Only the ends are
 // measured, so what's between them is a guess.
 import ../../share/design { Design, Millimeters }
-import ../../share/joint { Crossing, pair_up }
+import ../../share/track_pairing { Pairing }
 
 // The positions that a drawing spans. Plans that are side by side share one, so their tracks meet.
 pub data Depth { front: F64, back: F64 }
@@ -26,14 +26,14 @@ pub fn as_float(length: Millimeters) -> F64 { F64(length.units) / 10.0 }
 
 pub view TrackPlan(design: Design, depth: Depth) {
   <svg class="track-plan" viewBox="0 0 140 44" preserveAspectRatio="none" aria-hidden="true">
-    for i, run in pair_up(design.west.tracks, design.east.tracks) key i {
+    for i, run in track_pairing.through_module(design) key i {
       <path class="ties" d={path_of(run, depth)}/>
       <path class="rails" d={path_of(run, depth)}/>
     }
   </svg>
 }
 
-fn path_of(run: Crossing, depth: Depth) -> Text {
+fn path_of(run: Pairing, depth: Depth) -> Text {
   match run {
     :pair(west, east) => {
       (start, end) = (depth.y(west, 44.0), depth.y(east, 44.0))
