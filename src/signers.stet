@@ -5,12 +5,8 @@ import ./lineup { Lineup }
 
 // Whether the slot is one for this person's signature, now or when its turn comes.
 pub fn is_signer(lineup: Lineup, slot: Slot, actor: Actor) -> Bool {
-  claim if result {
-    lineup.module(slot.module_id) is some(it) and it.owner_id != actor.id
-  }
-
-  claim if result and slot.step is :track { actor.role is :track_inspector }
-  claim if result and slot.step is :wiring { actor.role is :wiring_inspector }
+  // The second claim says nothing of a module that isn't in the lineup.
+  claim if result { lineup.module(slot.module_id) is not none }
   claim every at, module in lineup.modules {
     if module.id == slot.module_id { result == may_sign(lineup, at, slot.step, actor) }
   }
