@@ -11,7 +11,7 @@ pub fn Joint.rail_step(self) -> Millimeters? {
   (try @west.rail_height - try @east.rail_height).abs()
 }
 
-pub fn Joint.is_uneven(self) -> Bool { @rail_step() is some(step) and step > max_rail_step }
+fn Joint.is_uneven(self) -> Bool { @rail_step() is some(step) and step > max_rail_step }
 
 // No train runs off this joint, whichever way it's going. The figures are written out again, so
 // that a slip in the constants above is caught.

@@ -10,7 +10,7 @@ pub const max_exact = 12
 pub data Ends { west: End, east: End }
 
 // A joint has a signature on each of its two sheets.
-pub type Approvals = Int where 0 <= it <= 2
+type Approvals = Int where 0 <= it <= 2
 pub data SavedJoint { approvals: Approvals, is_locked: Bool }
 
 // All that decides which order is better. The joint at `i` is between the modules at `i` and
@@ -19,11 +19,11 @@ pub data Survey { modules: List<Ends>, joints: List<SavedJoint> }
   where joints.size <= max(0, modules.size - 1)
 
 // The first of these that differs decides, and fewer is better. At a dead end, two blank ends meet.
-pub data Rating { misfits: Int, dead_ends: Int, canceled: Int, parted: Int }
+data Rating { misfits: Int, dead_ends: Int, canceled: Int, parted: Int }
 
 pub Rating is Ordered
 
-pub fn Survey.saved_order(self) -> List<Int> { List.filled_by(@modules.size, at => at) }
+fn Survey.saved_order(self) -> List<Int> { List.filled_by(@modules.size, at => at) }
 
 fn Survey.joint(self, west: Int, east: Int) -> Joint {
   Joint { west: @modules[west].east, east: @modules[east].west }

@@ -128,7 +128,7 @@ test "of twelve modules, the best order is found even if no one move leads towar
 }
 
 // Module k has a track at 100 + 5k mm at its west end, and at 105 + 5k mm at its east end.
-pub fn staircase_ends(k: Int) -> Ends {
+fn staircase_ends(k: Int) -> Ends {
   Ends { west: end_at(1000 + 50 * k), east: end_at(1050 + 50 * k) }
 }
 

@@ -32,7 +32,7 @@ pub data Club {
   cy: TestClient,
 }
 
-pub const double_end = End { tracks: [100, 150], rail_height: 8 }
+const double_end = End { tracks: [100, 150], rail_height: 8 }
 pub const single_end = End { tracks: [100], rail_height: 8 }
 pub const blank_end = End { tracks: [], rail_height: none }
 

@@ -65,7 +65,7 @@ pub fn Lineup.mentions(self, member_id: Str) -> Bool {
     or @signatures.any((_, signature) => signature.signer_id == member_id)
 }
 
-pub fn Lineup.needs(self, slot: Slot) -> Bool { subject_of(@modules, slot) is not none }
+fn Lineup.needs(self, slot: Slot) -> Bool { subject_of(@modules, slot) is not none }
 
 // The slot's signature, if it still stands for the details as they are now.
 pub fn Lineup.current(self, slot: Slot) -> Signature? {
@@ -99,7 +99,7 @@ pub fn Lineup.is_cleared(self, module_id: Str) -> Bool {
   })
 }
 
-pub spec fn Lineup.has_current_approval(self, module_id: Str, step: Step) -> Bool {
+spec fn Lineup.has_current_approval(self, module_id: Str, step: Step) -> Bool {
   @signatures.get(Slot { module_id, step }) is some(signature)
     and signature.verdict is :approved
     and signature.standing is :current

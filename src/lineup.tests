@@ -22,7 +22,7 @@ pub fn approval(lineup: Lineup, slot: Slot, signer_id: Str) -> Signature {
   }
 }
 
-pub const any_cause = Cause { member_id: "b", at: Moment.epoch(), change: :reordered }
+const any_cause = Cause { member_id: "b", at: Moment.epoch(), change: :reordered }
 
 // The modules a, b and c, with all their approvals.
 fn all_approved() -> Lineup {

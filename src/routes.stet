@@ -14,14 +14,12 @@ import ./shows
 import ./signing
 import ./state { database }
 
-// To keep one user from filling the server, add `calls_per_tenant` (`stet doc OVERLOAD`).
 pub fn config() -> http.Config {
   http.Config {
-    logged_params: ["id"],  // The log shows each mutation's id, so it mustn't be a secret.
+    logged_params: ["id"],  // These are ids of shows, modules and members, and no secret.
   }
 }
 
-// A file's add_routes serves its queries and mutations.
 pub fn add(edit router: backend.Router) {
   account.add_routes(edit router)
   boards.add_routes(edit router)
@@ -37,7 +35,6 @@ pub fn add(edit router: backend.Router) {
   router.background(() => account_mail.send_links(database))
 }
 
-// Says who sent each request.
 pub fn identify(request: backend.Credentials) -> backend.Identity {
   backend.identify(request, database.members())
 }

@@ -25,7 +25,7 @@ pub State is store.Tables
 
 pub const database = saved_state.Database<State>.new()
 
-// Users sign in with an email address that they've shown is theirs. Their session is in a cookie.
+// Members sign in with an email address that they've shown is theirs. Their session is in a cookie.
 pub const store_options: saved_state.Options = saved_state.Options {
   members: members.Options {
     token_transport: :cookie,
@@ -38,7 +38,7 @@ pub const store_options: saved_state.Options = saved_state.Options {
 pub State is saved_state.Stored {
   keeps_members = true
   keeps_jobs = true
-  staff_role = Role.coordinator.rank()  // The lowest rank for an export that takes `Staff`.
+  staff_role = Role.coordinator.rank()  // So an export that takes `Staff` is for coordinators.
 
   // This runs after every change, whichever mutation, job or sign-in made it. If a rule is broken,
   // nothing is saved. Each file in rules/ has one subject's rules, and below them their conditions.

@@ -1,5 +1,5 @@
-// The page. Each screen is a view with an address. To add one, write it in a file of its own and
-// import that file here.
+// The page: its screens, which are the files that are imported here, and what's shown in place of
+// one.
 import calls { CallError }
 import site
 import ./layout { VisitorLayout }
@@ -13,7 +13,6 @@ import ./show_screen
 import ./shows_screen
 import ./sign_in { SignInForm }
 
-// The page's settings, which an ordinary app leaves as they are.
 const config = site.Config {}
 
 // This takes a screen's place if there's no such address, or if a query that the screen awaits is

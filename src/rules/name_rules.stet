@@ -15,7 +15,7 @@ pub type UserName = Text
   where not it.is_blank() and it.char_count() <= 40, "Enter a name of up to 40 characters."
 
 // Each member's name, by their id.
-pub type Names = store.Table<Text, UserName>
+type Names = store.Table<Text, UserName>
 
 // `before` and `after` are the members' names. The modules' and the shows' are in `change`.
 pub fn enforce(change: Change, before: Names, after: Names, edit tx: Tx) {
