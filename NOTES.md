@@ -38,11 +38,11 @@ None.
 The sample show arrives with its members' modules and signatures already in it, which is the one exception to rules 3, 9 and 11.
 
 ## Other rules
+README.md has the tolerances, and the limits that a club should know.
 
 ### Accounts
 - A visitor can only sign in or reset a password. Members are invited by a coordinator.
-- Every member sees every show, module and signature. Only a coordinator manages people, sees their email addresses, and loads or removes the sample club.
-- A step can wait on someone who hasn't accepted their invitation. Only People says that they can't sign in yet.
+- Only a coordinator manages people, sees their email addresses, and loads or removes the sample club.
 
 ### Names
 - Members choose their own names. All that they've signed or canceled shows the new name, even in past shows.
@@ -54,8 +54,7 @@ The sample show arrives with its members' modules and signatures already in it, 
 - A show is over when its last day has ended in every time zone. A coordinator can still rename or delete it, or reopen it by moving its dates. New dates can't end on a day that has passed.
 
 ### Submitting and editing
-- A lineup holds up to 60 modules, and an end up to 4 tracks, at least 30 mm apart.
-- A module takes its place when it's submitted, without the coordinator's acceptance, even between two cleared modules. The form warns what that cancels.
+- The forms for submitting and editing, and the reorder dialog, list the approvals that saving would cancel.
 - A module's form is kept on the member's device, even after they sign out, until they save it or press Cancel.
 - When a blank end gets its first track, the form suggests a rail height of 8.0 mm, unless one was typed there before.
 
@@ -67,9 +66,8 @@ The sample show arrives with its members' modules and signatures already in it, 
 ### Signing
 - An inspector's own module needs another inspector of the same kind. If the club has none, the layout says so.
 - Once its turn has come, a step that can't be approved reads "Out of tolerance" in place of "Ready to sign", and waits on its signer.
-- Approvals stand when a tolerance is tightened, so a module that's now outside it still says "Cleared".
 - Sending a module back takes a written reason. It then waits on its owner, until they change what was examined or reply and ask for another look. If their account is disabled, it waits on "an owner who has left".
-- A signer can change their mind: they may send back what they approved, or approve what they sent back. So may another inspector of the same kind. A sheet keeps only the latest signature for each step.
+- A signer can change their mind: they may send back what they approved, or approve what they sent back. Another inspector of the same kind may do either in their place. A sheet keeps only the latest signature for each step.
 - A decision is refused if someone else has decided the same step since it was shown.
 - Changing a measurement back doesn't restore a signature. But someone whose sheet showed the first values all along may still sign, since those are the values that they examined.
 - A canceled signature says whether the change edited a module, submitted one, took one out or reordered the lineup. The module is named as that change left it, or as it was when taken out.
@@ -79,7 +77,6 @@ The sample show arrives with its members' modules and signatures already in it, 
 - It lists by name everyone but the owner who can act in that show. So it leaves out those who have left, those who haven't accepted their invitation, and outside the sample show, the sample members. A request that names one of them is refused.
 - A handover that rule 2 stops says which steps are in the way. Once those have been sent back, it goes through. Each such step then waits on the new owner's reply, and someone else signs it.
 - Only whoever signs for a step now can send back what a former owner or a stand-in signed.
-- A reply that the former owner gave reads "The owner replied", with no name.
 - A handover is refused if the module has changed hands since it was shown, even if it has come back to the same owner. That dialog then has to be opened again. An edit or a move since then doesn't stop it.
 
 ### Locks
@@ -107,7 +104,6 @@ The first of these that differs decides, and fewer is better. A module is never 
 - On the form for submitting, each place says whether the ends as typed would fit, or how many of its new joints wouldn't. "Best place" selects the unlocked place that gives the best order, and on a tie, the one furthest east. Both need valid ends, which may be out of tolerance, and nothing else. Typing never changes the selected place.
 
 ### The sample club
-- Real members can act in the sample show. A sample coordinator manages all of it, so they can take out a real member's module, or delete the show with it.
 - The question before the sample club is removed names its show as it's called now, if it's still there. A refusal under rule 20 names the show, counts the real members' modules, and says to take them out or delete the show first.
 
 ### What an earlier version saved
